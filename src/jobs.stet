@@ -1,0 +1,90 @@
+// The queue of jobs, and the account that each job keeps of its sheets.
+import json { Json }
+import ./paper { Paper }
+
+pub type JobId = Int where it >= 1
+pub type SheetCount = Size where it >= 1, "must be 1 or more"
+
+// A job's name, a plotter's name or a ticket. Each has to fit between spaces in a plotter's line.
+pub type Word = Text where is_word(it), "must be one word of ASCII letters, digits, - _ and ."
+
+pub fn is_word(text: Str) -> Bool {
+  text.size > 0
+    and text.bytes.all(byte => byte.is_letter() or byte.is_digit() or byte is '-' | '_' | '.')
+}
+
+// A sheet that may have reached a plotter. Its ticket is never used for another attempt.
+pub data SentSheet { ticket: Word, plotter: Word }
+
+pub type Fate = plotted | unplotted
+
+pub type Job {
+  pub readonly id: JobId,
+  pub readonly name: Word,
+  pub readonly paper: Paper,
+  pub readonly ordered: SheetCount,
+  pub readonly plotted: Size,
+  pub readonly waiting: Size,
+  pub readonly unconfirmed: List<SentSheet>,
+}
+  // Each sheet that was ordered is in exactly one place.
+  claim @plotted + @waiting + @unconfirmed.size == @ordered
+
+pub Job is Json
+
+pub fn Job.new(id: JobId, name: Word, paper: Paper, ordered: SheetCount) -> Job {
+  claim result.waiting == ordered
+
+  Job { id, name, paper, ordered, plotted: 0, waiting: ordered, unconfirmed: [] }
+}
+
+pub fn Job.is_finished(self) -> Bool {
+  claim result == (@waiting == 0 and @unconfirmed.is_empty())
+
+  @plotted == @ordered
+}
+
+// Moves a waiting sheet to the unconfirmed ones.
+pub fn Job.send(edit self, sheet: SentSheet) {
+  require @waiting > 0
+  claim @unconfirmed == old @unconfirmed + [sheet]
+  claim @plotted == old @plotted and @waiting == old @waiting - 1
+
+  @waiting -= 1
+  @unconfirmed.push(sheet)
+}
+
+// Records what became of an unconfirmed sheet. Returns false if the job has no such ticket.
+pub fn Job.settle(edit self, ticket: Str, fate: Fate) -> Bool {
+  claim result == (old @unconfirmed).any(sheet => sheet.ticket == ticket)
+  claim @plotted == old @plotted + if result and fate is :plotted { 1 } else { 0 }
+  claim @waiting == old @waiting + if result and fate is :unplotted { 1 } else { 0 }
+  claim every sheet in old @unconfirmed { sheet.ticket == ticket or @unconfirmed.has(sheet) }
+
+  position = @unconfirmed.find_where(sheet => sheet.ticket == ticket) else return false
+  _ = @unconfirmed.remove(position)
+  match fate {
+    :plotted => @plotted += 1
+    :unplotted => @waiting += 1
+  }
+
+  true
+}
+
+// The jobs are in the order that they were added. An id is never used twice.
+pub data Queue { last_id: Size = 0, jobs: List<Job> = [] }
+
+pub Queue is Json { is_saved = true }
+
+pub fn Queue.add(edit self, name: Word, paper: Paper, sheets: SheetCount) -> JobId {
+  @last_id += 1
+  @jobs.push(Job(@last_id, name, paper, sheets))
+  @last_id
+}
+
+pub fn Queue.without_finished_jobs(self) -> Queue {
+  // A job leaves the queue when all of its sheets are plotted, and no sooner.
+  claim result.jobs == @jobs.filter(job => job.plotted < job.ordered)
+
+  Queue { last_id: @last_id, jobs: @jobs.filter(job => not job.is_finished()) }
+}

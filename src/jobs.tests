@@ -1,0 +1,31 @@
+const square = Paper { width: 150, height: 150 }
+
+test "a sheet is settled once, as plotted or as waiting again" {
+  var job = Job(1, "crane", square, 2)
+  job.send(SentSheet { ticket: "t1", plotter: "ada" })
+  job.send(SentSheet { ticket: "t2", plotter: "bo" })
+  expect job.waiting == 0 and not job.is_finished()
+
+  expect job.settle("t2", :unplotted)
+  expect not job.settle("t2", :plotted)
+  expect job.settle("t1", :plotted)
+  expect job.plotted == 1 and job.waiting == 1 and job.unconfirmed.is_empty()
+}
+
+test "a finished job leaves the queue, and its id isn't used again" {
+  var queue = Queue {}
+  expect queue.add("crane", square, 1) == 1
+  queue.jobs[0].send(SentSheet { ticket: "t1", plotter: "ada" })
+  expect queue.without_finished_jobs().jobs.size == 1
+
+  expect queue.jobs[0].settle("t1", :plotted)
+  queue = queue.without_finished_jobs()
+  expect queue.jobs.is_empty()
+  expect queue.add("frog", square, 1) == 2
+}
+
+test "a saved job whose sheets don't add up is refused" {
+  saved = json.encode(Job(1, "crane", square, 3))
+  expect json.decode<Job>(saved).waiting == 3
+  expect json.decode<Job>(saved.replace(`"waiting":3`, `"waiting":2`)) fails json.Error { .. }
+}
