@@ -72,9 +72,11 @@ pub fn Job.settle(edit self, ticket: Str, fate: Fate) -> Bool {
 }
 
 // The jobs are in the order that they were added. An id is never used twice.
-pub data Queue { last_id: Size = 0, jobs: List<Job> = [] }
+pub data Queue { last_id: Size, jobs: List<Job> }
 
 pub Queue is Json { is_saved = true }
+
+pub fn Queue.new() -> Queue { Queue { last_id: 0, jobs: [] } }
 
 pub fn Queue.add(edit self, name: Word, paper: Paper, sheets: SheetCount) -> JobId {
   @last_id += 1

@@ -13,7 +13,7 @@ test "a sheet is settled once, as plotted or as waiting again" {
 }
 
 test "a finished job leaves the queue, and its id isn't used again" {
-  var queue = Queue {}
+  var queue = Queue()
   expect queue.add("crane", square, 1) == 1
   queue.jobs[0].send(SentSheet { ticket: "t1", plotter: "ada" })
   expect queue.without_finished_jobs().jobs.size == 1

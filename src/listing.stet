@@ -1,0 +1,16 @@
+// The queue as a person reads it.
+import ./jobs { Job, Queue }
+
+pub fn describe(queue: Queue) -> Text {
+  left = queue.without_finished_jobs().jobs
+  if left.is_empty() { "the queue is empty\n" } else { left.map(describe_job).join("") }
+}
+
+fn describe_job(job: Job) -> Text {
+  var text = "job {job.id} {job.name} {job.paper}: {job.waiting} of {job.ordered} to plot\n"
+  for sheet in job.unconfirmed {
+    text.add("  and 1 UNCONFIRMED on {sheet.plotter}, ticket {sheet.ticket}\n")
+  }
+
+  text
+}

@@ -1,0 +1,45 @@
+// The queue's folder, which holds queue.json and a copy of each job's pattern.
+import error
+import io
+import json
+import ./jobs { JobId, Queue }
+
+// This is long enough for another quick command to end, though not for a drain.
+const lock_wait = 2s
+
+// The right to change a queue. Only one process has it at a time, until it drops this or dies.
+pub type Store { folder: Path, lock: io.Lock }
+
+pub fn Store.open(folder: Path) -> Store {
+  lock = io.lock("{folder}/", lock_wait) catch io.Error { reason: :busy, .. } {
+    fail error.other("the queue is in use by another crease command")
+  }
+
+  Store { folder, lock }
+}
+
+pub fn Store.open_or_create(folder: Path) -> Store {
+  io.make_folders(folder)
+  Store.open(folder)
+}
+
+// Reading needs no lock, since a save replaces the whole file at once.
+pub fn read_queue(folder: Path) -> Queue {
+  json.decode_saved<Queue>(io.read(queue_file(folder))) catch json.Error(problem) {
+    fail error.other("{queue_file(folder).display()} is damaged: {problem}")
+  }
+}
+
+pub fn Store.load_or_empty(self) -> Queue {
+  read_queue(@folder) catch io.Error { reason: :missing, .. } { Queue() }
+}
+
+pub fn Store.save(self, queue: Queue) {
+  io.save(queue_file(@folder), json.pretty(json.encode(queue.without_finished_jobs())) + "\n")
+}
+
+pub fn Store.save_pattern(self, job: JobId, pattern: [u8]) { io.save(@pattern_file(job), pattern) }
+
+fn queue_file(folder: Path) -> Path { "{folder}/queue.json" }
+
+fn Store.pattern_file(self, job: JobId) -> Path { "{@folder}/job-{job}.pattern" }
