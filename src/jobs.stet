@@ -18,6 +18,9 @@ pub data SentSheet { ticket: Word, plotter: Word }
 
 pub type Fate = plotted | unplotted
 
+// Why the latest drain had to leave a job's waiting sheets in the queue.
+pub type Reason = fits_no_plotter
+
 pub type Job {
   pub readonly id: JobId,
   pub readonly name: Word,
@@ -26,6 +29,7 @@ pub type Job {
   pub readonly plotted: Size,
   pub readonly waiting: Size,
   pub readonly unconfirmed: List<SentSheet>,
+  pub reason: Reason? = none,
 }
   // Each sheet that was ordered is in exactly one place.
   claim @plotted + @waiting + @unconfirmed.size == @ordered

@@ -12,5 +12,10 @@ fn describe_job(job: Job) -> Text {
     text.add("  and 1 UNCONFIRMED on {sheet.plotter}, ticket {sheet.ticket}\n")
   }
 
+  match job.reason {
+    none => {}
+    some(:fits_no_plotter) => text.add("  held: no plotter takes {job.paper} paper\n")
+  }
+
   text
 }

@@ -1,0 +1,42 @@
+const small = 0
+const large = 1
+
+// Each order is the side of a square of paper, and a number of sheets.
+fn dispatcher_for(orders: [(paper.Millimeters, jobs.SheetCount)]) -> Dispatcher {
+  var queue = Queue()
+  for (side, sheets) in orders {
+    _ = queue.add("kit", Paper { width: side, height: side }, sheets)
+  }
+
+  Dispatcher(queue, [
+    Station { name: "small", largest_paper: Paper { width: 200, height: 200 } },
+    Station { name: "large", largest_paper: Paper { width: 400, height: 400 } },
+  ])
+}
+
+fn Dispatcher.reserved(edit self, plotter: Size, ticket: Word) -> Sheet {
+  @reserve(plotter, ticket) else panic("there's a sheet for this plotter")
+}
+
+test "each plotter gets the oldest job that it can take" {
+  var run = dispatcher_for([(500, 1), (300, 1), (100, 2)])
+  expect run.reserved(small, "a").job == 3
+  expect run.reserved(large, "b").job == 2
+  expect run.reserved(large, "c").job == 3
+  expect not run.has_work(small) and not run.has_work(large)
+}
+
+test "a sheet that wasn't plotted can go to another plotter" {
+  var run = dispatcher_for([(100, 1)])
+  sheet = run.reserved(small, "a")
+  expect run.reserve(large, "b") is none
+
+  run.settle(sheet, :unplotted)
+  run.settle(run.reserved(large, "b"), :plotted)
+  expect run.snapshot().jobs[0].is_finished()
+}
+
+test "only a job that fits no plotter is held" {
+  run = dispatcher_for([(401, 1), (400, 1)])
+  expect run.snapshot().jobs.map(job => job.reason) == [some(:fits_no_plotter), none]
+}
