@@ -2,10 +2,13 @@
 import cli
 import error
 import io
+import settings
 import system
+import ./drain
 import ./jobs { SheetCount, Word }
 import ./listing
 import ./paper { Paper }
+import ./plotters
 import ./store { Store }
 
 // Keeps a queue of crease patterns, and shares it among plotters.
@@ -17,16 +20,26 @@ data Options {
 type Command =
   | add(name: Word, pattern: cli.File, Order)  // put a job at the end of the queue
   | list                                       // show the sheets that are left
+  | drain(Drain)                               // plot the queue
 
 data Order {
   paper: Paper,        // the paper's size in millimeters, as in 150x150
   sheets: SheetCount,  // how many sheets to plot
 }
 
+data Drain {
+  plotters: cli.File?,    // the list of plotters (default: plotters.json)
+  timeout: Timeout = 5m,  // how long a plotter may stay silent
+}
+
+type Timeout = Duration where it > 0s, "must be more than 0s"
+
 Options is cli.Cli { queue as "--queue FOLDER", command as "COMMAND" }
 Order is cli.Cli { paper as "--paper WxH" }
+Drain is cli.Cli { plotters as "--plotters FILE" }
 
 const exit_done: u8 = 0
+const exit_sheets_left: u8 = 1
 const exit_failed: u8 = 2
 
 fn add(folder: Path, name: Word, pattern_file: Path, order: Order) {
@@ -41,11 +54,26 @@ fn add(folder: Path, name: Word, pattern_file: Path, order: Order) {
   Console.print("added job {id}")
 }
 
+fn load_plotters() -> List<plotters.Plotter> {
+  settings.load(() => {
+    :drain(options) = cli.given<Options>().command else panic("only drain needs the plotters")
+    plotters.read(if options.plotters is some(named) { named.path() } else { "plotters.json" })
+  })
+}
+
+fn drain_queue(folder: Path, options: Drain) -> u8 {
+  machines = load_plotters()
+  queue = drain.run(Store.open(folder), machines, drain.Patience { timeout: options.timeout })
+  io.write_stdout(listing.describe(queue))
+  if queue.jobs.all(job => job.is_finished()) { exit_done } else { exit_sheets_left }
+}
+
 fn run(options: Options) -> u8 {
   folder: Path = if options.queue is some(named) { named.path() } else { "queue" }
   match options.command {
     :add(name, pattern, order) => add(folder, name, pattern.path(), order)
     :list => io.write_stdout(listing.describe(store.read_queue(folder)))
+    :drain(how) => return drain_queue(folder, how)
   }
 
   exit_done

@@ -30,8 +30,10 @@ pub fn read_queue(folder: Path) -> Queue {
   }
 }
 
+pub fn Store.load(self) -> Queue { read_queue(@folder) }
+
 pub fn Store.load_or_empty(self) -> Queue {
-  read_queue(@folder) catch io.Error { reason: :missing, .. } { Queue() }
+  @load() catch io.Error { reason: :missing, .. } { Queue() }
 }
 
 pub fn Store.save(self, queue: Queue) {
@@ -39,6 +41,8 @@ pub fn Store.save(self, queue: Queue) {
 }
 
 pub fn Store.save_pattern(self, job: JobId, pattern: [u8]) { io.save(@pattern_file(job), pattern) }
+
+pub fn Store.read_pattern(self, job: JobId) -> List<u8> { io.read(@pattern_file(job)) }
 
 fn queue_file(folder: Path) -> Path { "{folder}/queue.json" }
 

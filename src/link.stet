@@ -1,0 +1,52 @@
+// One connection to a plotter, which carries one request.
+import error
+import net
+import streams
+import tasks
+import ./dispatch { Sheet }
+import ./plotters { Plotter }
+import ./protocol { Answer }
+
+// An attempt that went wrong. This says nothing about whether a sheet was plotted.
+pub data Trouble { why: Text }
+
+pub type Link { connection: net.Conn, lines: streams.LineReader, timeout: Duration }
+
+// Connects, and waits for the plotter to say that it's ready. So no sheet is put in doubt by a
+// machine that was silent all along, or sent to another machine that now has this address.
+pub fn Link.open(plotter: Plotter, timeout: Duration) -> Link {
+  with_timeout(timeout, () => {
+    connection = net.connect_within(plotter.address.host, plotter.address.port, timeout)
+    var link = Link { connection, lines: streams.LineReader.new(protocol.max_line_bytes), timeout }
+    if not protocol.is_greeting(link.read_line(), plotter.name) {
+      fail Trouble { why: "its greeting wasn't READY {plotter.name}" }
+    }
+
+    link
+  })
+}
+
+pub fn Link.plot(edit self, sheet: Sheet, pattern: [u8]) -> Answer {
+  @exchange(protocol.plot_request(sheet, pattern), sheet.ticket)
+}
+
+fn Link.exchange(edit self, request: [u8], ticket: Str) -> Answer {
+  with_timeout(@timeout, () => {
+    @connection.add(request)
+    protocol.read_answer(@read_line(), ticket)
+      else fail Trouble { why: "its reply wasn't an answer about this sheet" }
+  })
+}
+
+fn Link.read_line(edit self) -> Text {
+  if not @connection.next_line(edit @lines) { fail Trouble { why: "it hung up" } }
+  @lines.line().utf8_lossy()
+}
+
+fn with_timeout<T>(timeout: Duration, talk: fn() -> T fails Trouble | error.Error) -> T {
+  tasks.limit_waits(timeout, talk) catch error.Error(problem) {
+    fail Trouble {
+      why: if problem.cause is :timed_out { "silent for {timeout}" } else { "{problem}" },
+    }
+  }
+}
