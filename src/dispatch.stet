@@ -2,21 +2,33 @@
 // and jobs by their positions, which don't change while it lives.
 import ./jobs { Fate, Job, JobId, Queue, Reason, SentSheet, Word }
 import ./paper { Paper }
+import ./protocol { Answer }
 
 // A plotter, and what this drain has learned about it.
-pub data Station { name: Word, largest_paper: Paper }
+pub data Station {
+  name: Word,
+  largest_paper: Paper,
+  failures: Size = 0,                    // in a row, since it last plotted a sheet
+  given_up: Text? = none,                // its last failure, once it's out of retries
+  rejections: Map<JobId, Text> = Map(),  // why it won't take each of these jobs
+  unknown_tickets: Set<Text> = Set(),    // those that it can't account for
+}
+
+fn Station.objection(self, job: JobId) -> Text? { @rejections.get(job) else @given_up }
 
 // One attempt at one sheet.
 pub data Sheet { plotter: Size, position: Size, job: JobId, name: Word, paper: Paper, ticket: Word }
 
-pub type Dispatcher { queue: Queue, stations: List<Station> }
+pub type Dispatcher { queue: Queue, stations: List<Station>, retries: Size }
 
-pub fn Dispatcher.new(queue: Queue, stations: List<Station>) -> Dispatcher {
-  Dispatcher { queue, stations }
+pub fn Dispatcher.new(queue: Queue, stations: List<Station>, retries: Size) -> Dispatcher {
+  Dispatcher { queue, stations, retries }
 }
 
 fn Dispatcher.may_plot(self, plotter: Size, position: Size) -> Bool {
-  @queue.jobs[position].paper.fits_within(@stations[plotter].largest_paper)
+  job = @queue.jobs[position]
+  station = @stations[plotter]
+  job.paper.fits_within(station.largest_paper) and station.objection(job.id) is none
 }
 
 // Returns the position of the oldest job that has a sheet for this plotter.
@@ -40,18 +52,80 @@ fn Dispatcher.sheet(self, plotter: Size, position: Size, ticket: Word) -> Sheet 
   Sheet { plotter, position, job: job.id, name: job.name, paper: job.paper, ticket }
 }
 
-pub fn Dispatcher.settle(edit self, sheet: Sheet, fate: Fate) {
+// Returns an unconfirmed sheet that this plotter could account for. It may be from an earlier run.
+pub fn Dispatcher.sheet_in_doubt(self, plotter: Size) -> Sheet? {
+  station = @stations[plotter]
+  if station.given_up is not none { return none }
+
+  for position, job in @queue.jobs {
+    for sent in job.unconfirmed {
+      if sent.plotter == station.name and not station.unknown_tickets.has(sent.ticket) {
+        return @sheet(plotter, position, sent.ticket)
+      }
+    }
+  }
+
+  none
+}
+
+pub fn Dispatcher.record(edit self, sheet: Sheet, answer: Answer) {
+  match answer {
+    :done => {
+      @settle(sheet, :plotted)
+      @stations[sheet.plotter].failures = 0
+    }
+    :failed(_) => @settle(sheet, :unplotted)
+    :rejected(why) => {
+      @settle(sheet, :unplotted)
+      @stations[sheet.plotter].rejections[sheet.job] = why
+    }
+    :unknown => _ = @stations[sheet.plotter].unknown_tickets.add(sheet.ticket)
+  }
+}
+
+fn Dispatcher.settle(edit self, sheet: Sheet, fate: Fate) {
   if not @queue.jobs[sheet.position].settle(sheet.ticket, fate) {
     panic("only its own plotter's task settles a sheet, and only once")
   }
 }
 
-pub fn Dispatcher.has_work(self, plotter: Size) -> Bool { @next_job(plotter) is not none }
+// Returns whether the plotter may be tried again.
+pub fn Dispatcher.note_failure(edit self, plotter: Size, why: Text) -> Bool {
+  edit station = @stations[plotter]
+  if station.failures >= @retries {
+    station.given_up = why
+    return false
+  }
+
+  station.failures += 1
+  true
+}
+
+// A sheet that's being plotted is in doubt, so it counts as work for its plotter.
+pub fn Dispatcher.has_work(self, plotter: Size) -> Bool {
+  @next_job(plotter) is not none or @sheet_in_doubt(plotter) is not none
+}
+
+// Until this is true, an idle plotter stays, since another's sheet may yet come back unplotted.
+pub fn Dispatcher.is_over(self) -> Bool {
+  for plotter in 0..@stations.size {
+    if @has_work(plotter) { return false }
+  }
+
+  true
+}
 
 fn Dispatcher.reason_to_hold(self, job: Job) -> Reason? {
   if job.waiting == 0 { return none }
-  if @stations.any(station => job.paper.fits_within(station.largest_paper)) { return none }
-  :fits_no_plotter
+
+  var objections = List<Text>()
+  for station in @stations {
+    if not job.paper.fits_within(station.largest_paper) { continue }
+    why = station.objection(job.id) else return none
+    objections.push("{station.name}: {why}")
+  }
+
+  if objections.is_empty() { :fits_no_plotter } else { :plotters_failed(objections.join("; ")) }
 }
 
 // Returns the queue as it should be saved now.

@@ -8,10 +8,14 @@ fn dispatcher_for(orders: [(paper.Millimeters, jobs.SheetCount)]) -> Dispatcher 
     _ = queue.add("kit", Paper { width: side, height: side }, sheets)
   }
 
-  Dispatcher(queue, [
-    Station { name: "small", largest_paper: Paper { width: 200, height: 200 } },
-    Station { name: "large", largest_paper: Paper { width: 400, height: 400 } },
-  ])
+  Dispatcher(
+    queue,
+    [
+      Station { name: "small", largest_paper: Paper { width: 200, height: 200 } },
+      Station { name: "large", largest_paper: Paper { width: 400, height: 400 } },
+    ],
+    retries: 1,
+  )
 }
 
 fn Dispatcher.reserved(edit self, plotter: Size, ticket: Word) -> Sheet {
@@ -23,7 +27,7 @@ test "each plotter gets the oldest job that it can take" {
   expect run.reserved(small, "a").job == 3
   expect run.reserved(large, "b").job == 2
   expect run.reserved(large, "c").job == 3
-  expect not run.has_work(small) and not run.has_work(large)
+  expect run.reserve(small, "d") is none and run.reserve(large, "e") is none
 }
 
 test "a sheet that wasn't plotted can go to another plotter" {
@@ -31,12 +35,30 @@ test "a sheet that wasn't plotted can go to another plotter" {
   sheet = run.reserved(small, "a")
   expect run.reserve(large, "b") is none
 
-  run.settle(sheet, :unplotted)
-  run.settle(run.reserved(large, "b"), :plotted)
+  run.record(sheet, :failed("jam"))
+  run.record(run.reserved(large, "b"), :done)
   expect run.snapshot().jobs[0].is_finished()
 }
 
 test "only a job that fits no plotter is held" {
   run = dispatcher_for([(401, 1), (400, 1)])
   expect run.snapshot().jobs.map(job => job.reason) == [some(:fits_no_plotter), none]
+}
+
+test "only failures in a row use up a plotter's retries" {
+  var run = dispatcher_for([(300, 2)])
+  expect run.note_failure(large, "jam")
+  run.record(run.reserved(large, "a"), :done)
+  expect run.note_failure(large, "jam")
+  expect not run.note_failure(large, "fire")
+  expect run.is_over() and run.snapshot().jobs[0].reason == :plotters_failed("large: fire")
+}
+
+test "a sheet in doubt is its own plotter's to account for" {
+  var run = dispatcher_for([(100, 1)])
+  sheet = run.reserved(small, "a")
+  expect run.sheet_in_doubt(small) == sheet and not run.has_work(large) and not run.is_over()
+
+  run.record(sheet, :unknown)
+  expect run.is_over() and run.snapshot().jobs[0].unconfirmed.size == 1
 }

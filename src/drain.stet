@@ -7,17 +7,31 @@ import ./dispatch { Dispatcher, Sheet, Station }
 import ./jobs { Queue }
 import ./link { Link, Trouble }
 import ./plotters { Plotter }
+import ./protocol { Answer }
 import ./store { Store }
 
-pub data Patience { timeout: Duration }
+pub data Patience { timeout: Duration, retries: Size, pause: Duration }
 
-shared port Run = Dispatcher { reserve, settle, snapshot }
+shared port Run = Dispatcher {
+  has_work,
+  is_over,
+  note_failure,
+  record,
+  reserve,
+  sheet_in_doubt,
+  snapshot,
+}
+
 shared port Saving = semaphore.Semaphore
+
+// This is woken after each change that could give a plotter work, or end the drain.
+const changed = tasks.Notify.new()
 
 // Returns the queue as it was last saved.
 pub fn run(storage: Store, plotters: [Plotter], patience: Patience) -> Queue {
   stations = plotters.map(each => Station { name: each.name, largest_paper: each.largest_paper })
-  with Run = Dispatcher(storage.load(), stations), Saving = semaphore.Semaphore.new(1) {
+  dispatcher = Dispatcher(storage.load(), stations, patience.retries)
+  with Run = dispatcher, Saving = semaphore.Semaphore.new(1) {
     tasks.each_index(plotters.size, index => work(storage, index, plotters[index], patience))
     save(storage)
     Run.snapshot()
@@ -25,29 +39,74 @@ pub fn run(storage: Store, plotters: [Plotter], patience: Patience) -> Queue {
 }
 
 fn work(storage: Store, index: Size, plotter: Plotter, patience: Patience) {
-  loop {
-    var line = Link.open(plotter, patience.timeout) catch trouble {
-      return io.print_error("{plotter.name}: {trouble.why}")
+  while wait_for_work(index) {
+    take_turn(storage, index, plotter, patience.timeout) catch Trouble(trouble) {
+      will_retry = Run.note_failure(index, trouble.why)
+      changed.wake_all()
+      io.print_error("{plotter.name}: {trouble.why}")
+      if not will_retry {
+        return io.print_error("{plotter.name}: left out for the rest of this run")
+      }
+
+      _ = changed.wait_until(patience.pause, () => Run.is_over())
     }
-
-    sheet = Run.reserve(index, "{uuid.v4(Random.bytes(16))}") else return
-    pattern = storage.read_pattern(sheet.job)
-
-    // The sheet is saved as unconfirmed before it's sent, so that a crash can't get it sent twice.
-    save(storage)
-    answer = line.plot(sheet, pattern) catch trouble {
-      return io.print_error("{plotter.name}: {trouble.why}")
-    }
-
-    match answer {
-      :done => Run.settle(sheet, :plotted)
-      :failed(_) | :rejected(_) => return Run.settle(sheet, :unplotted)
-      :unknown => return
-    }
-
-    save(storage)
-    io.print_error("{plotter.name}: plotted a sheet of job {sheet.job} {sheet.name}")
   }
+}
+
+fn wait_for_work(index: Size) -> Bool {
+  changed.wait_until(forever, () => Run.has_work(index) or Run.is_over()) and Run.has_work(index)
+}
+
+// A plotter gets no new sheet until it has answered for its earlier ones.
+fn take_turn(storage: Store, index: Size, plotter: Plotter, timeout: Duration) {
+  var line = connect(plotter, timeout) else return
+  if Run.sheet_in_doubt(index) is some(sheet) {
+    record(storage, plotter, sheet, line.ask(sheet))
+  } else if Run.reserve(index, "{uuid.v4(Random.bytes(16))}") is some(sheet) {
+    plot(storage, plotter, edit line, sheet)
+  }
+}
+
+// Returns none if the drain ends first, so that nobody waits for a silent plotter in vain.
+fn connect(plotter: Plotter, timeout: Duration) -> Link? {
+  tasks.cancel_when(
+    () => Link.open(plotter, timeout),
+    () => _ = changed.wait_until(forever, () => Run.is_over()),
+  ) catch trouble {
+    if Run.is_over() { return none }
+    fail trouble
+  }
+}
+
+fn plot(storage: Store, plotter: Plotter, edit line: Link, sheet: Sheet) {
+  pattern = storage.read_pattern(sheet.job) catch e {
+    return record(storage, plotter, sheet, :rejected("can't read the pattern: {e}"))
+  }
+
+  // The sheet is saved as unconfirmed before it's sent, so that a crash can't get it sent twice.
+  save(storage)
+  answer = line.plot(sheet, pattern)
+  record(storage, plotter, sheet, answer)
+  match answer {
+    :done | :rejected(_) => {}
+    :failed(why) => fail Trouble { why }
+    :unknown => fail Trouble { why: "it lost track of a sheet" }
+  }
+}
+
+fn record(storage: Store, plotter: Plotter, sheet: Sheet, answer: Answer) {
+  Run.record(sheet, answer)
+  changed.wake_all()
+  save(storage)
+
+  news = match answer {
+    :done => "plotted a sheet"
+    :failed(_) => "didn't plot a sheet"
+    :rejected(why) => "won't plot it: {why}"
+    :unknown => "can't tell whether it plotted ticket {sheet.ticket}"
+  }
+
+  io.print_error("{plotter.name}: job {sheet.job} {sheet.name}: {news}")
 }
 
 // Saves take turns, and each takes its snapshot during its turn, so an older one never lands last.

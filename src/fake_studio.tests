@@ -4,8 +4,6 @@ import net
 import streams
 import tasks
 
-pub const sheet_time = 10s
-
 pub table Machine | tcp_port: net.Port | largest_side: Int {
   small           | 7001               | 200
   large           | 7002               | 400
@@ -18,14 +16,66 @@ pub const plotters_file = """
   ]
   """
 
-pub data Request { machine: Machine, ticket: Text, job: Text, until: MonotonicTime }
+// What a plotter does with a sheet: whether it scores it, how long that takes, how it replies, and
+// what it says if it's asked later. An empty reply is silence.
+pub table Conduct | scores: Bool | time: Duration | reply: Str               | verdict: Str {
+  normal          | true         | 10s            | "DONE #"                 | "DONE #"
+  slow            | true         | 45s            | "DONE #"                 | "DONE #"
+  lose_reply      | true         | 10s            | ""                       | "DONE #"
+  lose_request    | false        | 0s             | ""                       | "FAILED # never received"
+  jam             | false        | 1s             | "FAILED # paper jam"     | "FAILED # paper jam"
+  reject          | false        | 0s             | "REJECTED # bad pattern" | "REJECTED # bad pattern"
+  wrong_ticket    | false        | 0s             | "DONE other"             | "FAILED # never started"
+  forget          | true         | 10s            | ""                       | "UNKNOWN #"
+  lose_track      | false        | 1s             | "UNKNOWN #"              | "UNKNOWN #"
+  die             | true         | 10s            | ""                       | "DONE #"  // It's mute from then on, until the test revives it.
+}
 
-// The plotter sends this line once `after` has passed.
+pub data Attempt {
+  machine: Machine,
+  ticket: Text,
+  job: Text,
+  conduct: Conduct,
+  until: MonotonicTime,
+}
+
+// The plotter sends this line, unless it's empty, once `after` has passed.
 pub data Reply { line: Text, after: Duration = 0s }
 
-pub data Workshop { requests: List<Request> = [] }
+pub data Workshop {
+  attempts: List<Attempt> = [],
+  plans: Map<Machine, Deque<Conduct>> = Map(),
+  mute: Set<Machine> = Set(),
+  calls: List<Machine> = [],
+  void_tickets: Set<Text> = Set(),
+}
 
-pub shared port Studio = Workshop { plot, scored, scored_on }
+pub shared port Studio = Workshop {
+  ask,
+  attempts_on,
+  calls_to,
+  greet,
+  plan,
+  plot,
+  scored,
+  scored_on,
+  set_mute,
+}
+
+// Sets what the machine does with its next sheets. After those, it's normal.
+fn Workshop.plan(edit self, machine: Machine, conducts: [Conduct]) {
+  for conduct in conducts { @plans.get_or_insert(machine, Deque()).push_back(conduct) }
+}
+
+// A mute machine accepts connections, and says nothing.
+fn Workshop.set_mute(edit self, machine: Machine, is_mute: Bool) {
+  _ = if is_mute { @mute.add(machine) } else { @mute.swap_remove(machine) }
+}
+
+fn Workshop.greet(edit self, machine: Machine) -> Reply {
+  @calls.push(machine)
+  Reply { line: if @mute.has(machine) { "" } else { "READY {machine.name}" } }
+}
 
 fn Workshop.plot(
   edit self,
@@ -34,34 +84,64 @@ fn Workshop.plot(
   job: Text,
   now: MonotonicTime,
 ) -> Reply {
-  expect not @requests.any(earlier => earlier.ticket == ticket)
-  expect not @requests.any(earlier => earlier.machine == machine and earlier.until > now)
-  @requests.push(Request { machine, ticket, job, until: now + sheet_time })
-  Reply { line: "DONE {ticket}", after: sheet_time }
+  if @void_tickets.has(ticket) { return Reply { line: "FAILED {ticket} came too late" } }
+  expect not @attempts.any(earlier => earlier.ticket == ticket)
+  expect not @attempts.any(earlier => earlier.machine == machine and earlier.until > now)
+
+  conduct = @plans.get_or_insert(machine, Deque()).pop_front() else :normal
+  if conduct is :die { @set_mute(machine, true) }
+  @attempts.push(Attempt { machine, ticket, job, conduct, until: now + conduct.time })
+  Reply { line: conduct.reply.replace("#", ticket), after: conduct.time }
+}
+
+fn Workshop.ask(edit self, machine: Machine, ticket: Text, now: MonotonicTime) -> Reply {
+  attempt = @attempts.first_where(each => each.machine == machine and each.ticket == ticket) else {
+    _ = @void_tickets.add(ticket)
+    return Reply { line: "FAILED {ticket} never received" }
+  }
+
+  Reply { line: attempt.conduct.verdict.replace("#", ticket), after: max(attempt.until - now, 0s) }
 }
 
 // How many of a job's sheets have been scored, or are being scored now.
-fn Workshop.scored(self, job: Str) -> Int { @requests.count(request => request.job == job) }
+fn Workshop.scored(self, job: Str) -> Int {
+  @attempts.count(each => each.job == job and each.conduct.scores)
+}
 
 fn Workshop.scored_on(self, machine: Machine) -> List<Text> {
-  @requests.filter(request => request.machine == machine).map(request => request.job)
+  @attempts.filter(each => each.machine == machine and each.conduct.scores).map(each => each.job)
 }
+
+fn Workshop.attempts_on(self, machine: Machine) -> Int {
+  @attempts.count(each => each.machine == machine)
+}
+
+fn Workshop.calls_to(self, machine: Machine) -> Int { @calls.count(each => each == machine) }
 
 pub fn pattern_of(job: Str) -> Text { "folds of {job}\n" }
 
+fn send(client: net.Conn, reply: Reply) {
+  if reply.line != "" and tasks.sleep(reply.after) is :woke { client.add("{reply.line}\n") }
+}
+
 fn answer(machine: Machine, client: net.Conn) {
-  client.add("READY {machine.name}\n")
+  send(client, Studio.greet(machine))
   var lines = streams.LineReader.new(1000)
   if not client.next_line(edit lines) { return }
 
   words: List<Text> = lines.line().utf8_lossy().split(' ').map(word => copy word)
-  ["PLOT", ticket, job, paper, size] = words else panic("that isn't a request: {words}")
-  expect paper.split('x').all(side => side.to_int() is some(mm) and mm <= machine.largest_side)
-  if not client.next_line(edit lines) { return }
-  expect lines.line_with_ending() == pattern_of(job).bytes and size == "{pattern_of(job).size}"
+  match words {
+    ["ASK", ticket] => send(client, Studio.ask(machine, ticket, Clock.monotonic()))
+    ["PLOT", ticket, job, paper, size] => {
+      expect paper.split('x').all(side => side.to_int() is some(mm) and mm <= machine.largest_side)
+      if not client.next_line(edit lines) { return }
+      expect lines.line_with_ending() == pattern_of(job).bytes and size == "{pattern_of(job).size}"
+      send(client, Studio.plot(machine, ticket, job, Clock.monotonic()))
+    }
+    else => panic("that isn't a request: {words}")
+  }
 
-  reply = Studio.plot(machine, ticket, job, Clock.monotonic())
-  if tasks.sleep(reply.after) is :woke { client.add("{reply.line}\n") }
+  expect not client.next_line(edit lines)  // It's crease that hangs up, after one request.
 }
 
 pub fn serve() {

@@ -19,7 +19,9 @@ pub data SentSheet { ticket: Word, plotter: Word }
 pub type Fate = plotted | unplotted
 
 // Why the latest drain had to leave a job's waiting sheets in the queue.
-pub type Reason = fits_no_plotter
+pub type Reason =
+  | fits_no_plotter
+  | plotters_failed(Text)  // Some take its paper, and this says what went wrong with each.
 
 pub type Job {
   pub readonly id: JobId,

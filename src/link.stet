@@ -27,7 +27,12 @@ pub fn Link.open(plotter: Plotter, timeout: Duration) -> Link {
 }
 
 pub fn Link.plot(edit self, sheet: Sheet, pattern: [u8]) -> Answer {
-  @exchange(protocol.plot_request(sheet, pattern), sheet.ticket)
+  @exchange(protocol.plot_request(sheet.ticket, sheet.name, sheet.paper, pattern), sheet.ticket)
+}
+
+// Asks what became of a sheet. This never uses paper, so it's safe to repeat.
+pub fn Link.ask(edit self, sheet: Sheet) -> Answer {
+  @exchange(protocol.ask_request(sheet.ticket), sheet.ticket)
 }
 
 fn Link.exchange(edit self, request: [u8], ticket: Str) -> Answer {

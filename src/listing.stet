@@ -15,6 +15,7 @@ fn describe_job(job: Job) -> Text {
   match job.reason {
     none => {}
     some(:fits_no_plotter) => text.add("  held: no plotter takes {job.paper} paper\n")
+    some(:plotters_failed(why)) => text.add("  held: {why}\n")
   }
 
   text

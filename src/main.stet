@@ -30,6 +30,8 @@ data Order {
 data Drain {
   plotters: cli.File?,    // the list of plotters (default: plotters.json)
   timeout: Timeout = 5m,  // how long a plotter may stay silent
+  retries: Size = 3,      // how often to try a failing plotter again before leaving it out
+  pause: Duration = 5s,   // how long to wait before each retry
 }
 
 type Timeout = Duration where it > 0s, "must be more than 0s"
@@ -63,7 +65,13 @@ fn load_plotters() -> List<plotters.Plotter> {
 
 fn drain_queue(folder: Path, options: Drain) -> u8 {
   machines = load_plotters()
-  queue = drain.run(Store.open(folder), machines, drain.Patience { timeout: options.timeout })
+  patience = drain.Patience {
+    timeout: options.timeout,
+    retries: options.retries,
+    pause: options.pause,
+  }
+
+  queue = drain.run(Store.open(folder), machines, patience)
   io.write_stdout(listing.describe(queue))
   if queue.jobs.all(job => job.is_finished()) { exit_done } else { exit_sheets_left }
 }

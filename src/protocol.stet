@@ -1,6 +1,7 @@
 // The lines that crease and a plotter exchange. README.md describes them for a plotter's builder.
 import printf
-import ./dispatch { Sheet }
+import ./jobs { Word }
+import ./paper { Paper }
 
 pub const max_line_bytes = 4096
 
@@ -13,9 +14,11 @@ pub type Answer =
 
 pub fn is_greeting(line: Str, plotter: Str) -> Bool { line == "READY {plotter}" }
 
-pub fn plot_request(sheet: Sheet, pattern: [u8]) -> List<u8> {
-  concat(["PLOT {sheet.ticket} {sheet.name} {sheet.paper} {pattern.size}\n", pattern])
+pub fn plot_request(ticket: Word, job: Word, paper: Paper, pattern: [u8]) -> List<u8> {
+  concat(["PLOT {ticket} {job} {paper} {pattern.size}\n", pattern])
 }
+
+pub fn ask_request(ticket: Word) -> Text { "ASK {ticket}\n" }
 
 // Returns none unless the line is an answer about this very ticket.
 pub fn read_answer(line: Str, ticket: Str) -> Answer? {

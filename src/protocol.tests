@@ -1,9 +1,6 @@
-import ./paper { Paper }
-
 test "a request gives the pattern's size, and then the pattern" {
   paper = Paper { width: 150, height: 100 }
-  sheet = Sheet { plotter: 0, position: 0, job: 1, name: "crane", paper, ticket: "t1" }
-  expect plot_request(sheet, "a\nb") == "PLOT t1 crane 150x100 3\na\nb".bytes
+  expect plot_request("t1", "crane", paper, "a\nb") == "PLOT t1 crane 150x100 3\na\nb".bytes
 }
 
 test "each answer is understood" {

@@ -1,11 +1,11 @@
 // Drains, run on a simulated machine against the plotters of fake_studio.tests.
 import server/scenarios { CommandResult, run_command, start_command, wait, write_file }
-import ./fake_studio { Studio, Workshop }
+import ./fake_studio { Conduct, Studio, Workshop }
 import ./main
 
 with scenarios, Studio = Workshop {}
 
-const drain = "drain --timeout 30s"
+const drain = "drain --timeout 30s --retries 2"
 
 // Each order is a job's name, the side of its square paper, and its number of sheets.
 fn with_queue(orders: [(Str, Int, Int)], scene: fn()) {
@@ -71,5 +71,97 @@ test "a wrong list of plotters is refused before anything is plotted" {
     refusal = run_command(drain)
     expect refusal.exit_code == 2 and refusal.stderr.contains(complaint)
     expect Studio.scored("crane") == 0
+  })
+}
+
+test "one mishap neither wastes a sheet nor loses one" {
+  with_queue([("dragon", 300, 2)], () => {
+    Studio.plan(:large, [each(Conduct.slow, :lose_reply, :lose_request, :jam, :wrong_ticket)])
+    expect run_command(drain).exit_code == 0
+    expect Studio.scored("dragon") == 2
+  })
+}
+
+test "a silent plotter is tried three times, while the other carries on" {
+  with_queue([("dragon", 300, 1), ("crane", 150, 2)], () => {
+    Studio.set_mute(:large, true)
+    process = start_command(drain)
+    wait(21s)
+    expect Studio.scored("crane") == 2 and process.exit_code() is none
+
+    expect process.wait_for_exit(80s) == 1  // That's three timeouts and two pauses in all.
+    expect Studio.calls_to(:large) == 3
+    expect listed() == "job 1 dragon 300x300: 1 of 1 to plot\n  held: large: silent for 30s\n"
+  })
+}
+
+test "the drain doesn't wait for a silent plotter that it no longer needs" {
+  with_queue([("crane", 150, 1)], () => {
+    Studio.set_mute(:large, true)
+    expect start_command(drain).wait_for_exit(11s) == 0
+  })
+}
+
+test "a plotter that fails every sheet is tried three times" {
+  with_queue([("dragon", 300, 5)], () => {
+    Studio.plan(:large, List.filled(9, each(Conduct.jam, :lose_request, :lose_track)))
+    expect run_command(drain).exit_code == 1
+    expect Studio.attempts_on(:large) == 3
+  })
+}
+
+test "a plotter that's off, or isn't the one that was named, gets no sheet" {
+  with_queue([("dragon", 300, 1)], () => {
+    write_file("plotters.json", fake_studio.plotters_file.replace("7002", each("7001", "7003")))
+    expect run_command(drain).exit_code == 1
+    expect listed().starts_with("job 1 dragon 300x300: 1 of 1 to plot\n  held: large: ")
+    expect Studio.scored("dragon") == 0
+  })
+}
+
+test "an idle plotter takes over a sheet that comes back" {
+  with_queue([("crane", 150, 2)], () => {
+    Studio.plan(:small, [:lose_request, :jam, :jam])
+    expect run_command(drain).exit_code == 0
+    expect Studio.scored_on(:large) == ["crane", "crane"] and Studio.scored("crane") == 2
+  })
+}
+
+test "a rejected job doesn't block the jobs behind it" {
+  with_queue([("dragon", 300, 3), ("lion", 300, 1), ("bear", 300, 1)], () => {
+    Studio.plan(:large, [:reject])
+    scenarios.remove_file("queue/job-2.pattern")
+    expect run_command(drain).stdout == """
+      job 1 dragon 300x300: 3 of 3 to plot
+        held: large: bad pattern
+      job 2 lion 300x300: 1 of 1 to plot
+        held: large: can't read the pattern: "queue/job-2.pattern": no such file or folder
+
+      """
+    expect Studio.scored_on(:large) == ["bear"] and Studio.attempts_on(:large) == 2
+  })
+}
+
+test "a sheet that's never confirmed is flagged, and the next run asks about it" {
+  with_queue([("crane", 150, 3)], () => {
+    Studio.plan(:large, [:die])
+    expect run_command(drain).exit_code == 1
+    expect listed()
+      .starts_with("job 1 crane 150x150: 0 of 3 to plot\n  and 1 UNCONFIRMED on large,")
+
+    Studio.set_mute(:large, false)
+    expect run_command(drain).exit_code == 0
+    expect Studio.scored("crane") == 3
+  })
+}
+
+test "a sheet that its plotter forgot stays flagged, and is never sent again" {
+  with_queue([("dragon", 300, 2)], () => {
+    Studio.plan(:large, [:forget])
+    for _ in 0..2 {
+      expect run_command(drain).exit_code == 1
+      expect listed().starts_with("job 1 dragon 300x300: 0 of 2 to plot\n  and 1 UNCONFIRMED")
+      expect Studio.scored("dragon") == 2
+    }
   })
 }
