@@ -19,16 +19,42 @@ fn Station.objection(self, job: JobId) -> Text? { @rejections.get(job) else @giv
 // One attempt at one sheet.
 pub data Sheet { plotter: Size, position: Size, job: JobId, name: Word, paper: Paper, ticket: Word }
 
-pub type Dispatcher { queue: Queue, stations: List<Station>, retries: Size }
+pub type Stage = running | finishing_jobs | finishing_sheets
+
+pub type Dispatcher {
+  queue: Queue,
+  stations: List<Station>,
+  retries: Size,
+  stage: Stage = :running,
+  under_way: Set<Size> = Set(),  // the jobs of which this drain has sent a sheet
+}
 
 pub fn Dispatcher.new(queue: Queue, stations: List<Station>, retries: Size) -> Dispatcher {
   Dispatcher { queue, stations, retries }
 }
 
+// Moves to the next stage of shutting down, and returns it.
+pub fn Dispatcher.interrupt(edit self) -> Stage {
+  @stage = if @stage is :running { :finishing_jobs } else { :finishing_sheets }
+  @stage
+}
+
+// Goes straight to the last stage.
+pub fn Dispatcher.halt(edit self) { @stage = :finishing_sheets }
+
+table allows_new_sheet(stage: Stage, is_under_way: Bool) -> Bool {
+  :running          | _     => true
+  :finishing_jobs   | true  => true
+  :finishing_jobs   | false => false
+  :finishing_sheets | _     => false
+}
+
 fn Dispatcher.may_plot(self, plotter: Size, position: Size) -> Bool {
   job = @queue.jobs[position]
   station = @stations[plotter]
-  job.paper.fits_within(station.largest_paper) and station.objection(job.id) is none
+  job.paper.fits_within(station.largest_paper)
+    and station.objection(job.id) is none
+    and allows_new_sheet(@stage, @under_way.has(position))
 }
 
 // Returns the position of the oldest job that has a sheet for this plotter.
@@ -47,6 +73,13 @@ pub fn Dispatcher.reserve(edit self, plotter: Size, ticket: Word) -> Sheet? {
   @sheet(plotter, position, ticket)
 }
 
+// Returns whether a reserved sheet may be sent now, since an interrupt can come while it's saved.
+pub fn Dispatcher.start(edit self, sheet: Sheet) -> Bool {
+  if not @may_plot(sheet.plotter, sheet.position) { return false }
+  _ = @under_way.add(sheet.position)
+  true
+}
+
 fn Dispatcher.sheet(self, plotter: Size, position: Size, ticket: Word) -> Sheet {
   job = @queue.jobs[position]
   Sheet { plotter, position, job: job.id, name: job.name, paper: job.paper, ticket }
@@ -58,6 +91,8 @@ pub fn Dispatcher.sheet_in_doubt(self, plotter: Size) -> Sheet? {
   if station.given_up is not none { return none }
 
   for position, job in @queue.jobs {
+    // A shutdown still asks about the jobs under way, or it couldn't save an exact queue.
+    if @stage is not :running and not @under_way.has(position) { continue }
     for sent in job.unconfirmed {
       if sent.plotter == station.name and not station.unknown_tickets.has(sent.ticket) {
         return @sheet(plotter, position, sent.ticket)

@@ -62,3 +62,10 @@ test "a sheet in doubt is its own plotter's to account for" {
   run.record(sheet, :unknown)
   expect run.is_over() and run.snapshot().jobs[0].unconfirmed.size == 1
 }
+
+test "a sheet that was reserved before an interrupt doesn't start a job after it" {
+  var run = dispatcher_for([(100, 2), (100, 1)])
+  sheet = run.reserved(small, "a")
+  expect run.interrupt() == :finishing_jobs
+  expect not run.start(sheet) and run.is_over()
+}

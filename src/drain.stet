@@ -1,6 +1,7 @@
 // Runs a task for each plotter, until none of them has anything left to do.
 import io
 import semaphore
+import sockets
 import tasks
 import uuid
 import ./dispatch { Dispatcher, Sheet, Station }
@@ -13,13 +14,16 @@ import ./store { Store }
 pub data Patience { timeout: Duration, retries: Size, pause: Duration }
 
 shared port Run = Dispatcher {
+  halt,
   has_work,
+  interrupt,
   is_over,
   note_failure,
   record,
   reserve,
   sheet_in_doubt,
   snapshot,
+  start,
 }
 
 shared port Saving = semaphore.Semaphore
@@ -32,9 +36,31 @@ pub fn run(storage: Store, plotters: [Plotter], patience: Patience) -> Queue {
   stations = plotters.map(each => Station { name: each.name, largest_paper: each.largest_paper })
   dispatcher = Dispatcher(storage.load(), stations, patience.retries)
   with Run = dispatcher, Saving = semaphore.Semaphore.new(1) {
-    tasks.each_index(plotters.size, index => work(storage, index, plotters[index], patience))
-    save(storage)
-    Run.snapshot()
+    sockets.receive_signals([:int, :term, :hup], signals => {
+      tasks.cancel_when(
+        () => tasks.each_index(plotters.size, i => work(storage, i, plotters[i], patience)),
+        () => obey(signals),
+      )
+      save(storage)
+      Run.snapshot()
+    })
+  }
+}
+
+// A signal never cancels a task, which would leave its sheet in doubt. It only changes what may be
+// sent next. Whoever sends SIGTERM or SIGHUP won't wait for whole jobs, so those skip a stage.
+fn obey(signals: sockets.SignalQueue) {
+  while signals.next() is some(signal) {
+    if signal is not :int { Run.halt() }
+    stage = Run.interrupt()
+    changed.wake_all()
+    io.print_error(
+      if stage is :finishing_jobs {
+        "finishing the jobs under way; interrupt again to stop after the current sheets"
+      } else {
+        "stopping each plotter after its current sheet"
+      }
+    )
   }
 }
 
@@ -85,6 +111,10 @@ fn plot(storage: Store, plotter: Plotter, edit line: Link, sheet: Sheet) {
 
   // The sheet is saved as unconfirmed before it's sent, so that a crash can't get it sent twice.
   save(storage)
+  if not Run.start(sheet) {
+    return record(storage, plotter, sheet, :failed("never sent"))
+  }
+
   answer = line.plot(sheet, pattern)
   record(storage, plotter, sheet, answer)
   match answer {

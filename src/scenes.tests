@@ -1,5 +1,7 @@
 // Drains, run on a simulated machine against the plotters of fake_studio.tests.
-import server/scenarios { CommandResult, run_command, start_command, wait, write_file }
+import server/scenarios {
+  set_disk_fault, CommandResult, run_command, start_command, wait, write_file,
+}
 import ./fake_studio { Conduct, Studio, Workshop }
 import ./main
 
@@ -163,5 +165,95 @@ test "a sheet that its plotter forgot stays flagged, and is never sent again" {
       expect listed().starts_with("job 1 dragon 300x300: 0 of 2 to plot\n  and 1 UNCONFIRMED")
       expect Studio.scored("dragon") == 2
     }
+  })
+}
+
+const three_kits: [(Str, Int, Int)] = [("dragon", 300, 4), ("crane", 150, 3), ("frog", 150, 2)]
+
+test "one interrupt lets the jobs under way finish, and starts no more" {
+  with_queue(three_kits, () => {
+    process = start_command(drain)
+    wait(5s)
+    process.signal(:int)
+    expect process.wait_for_exit(36s) == 1
+    expect listed() == "job 3 frog 150x150: 2 of 2 to plot\n"
+    expect Studio.scored("dragon") == 4
+      and Studio.scored("crane") == 3
+      and Studio.scored("frog") == 0
+  })
+}
+
+test "a job under way finishes even if its plotter gives out after the interrupt" {
+  with_queue(three_kits, () => {
+    Studio.plan(:small, [:normal, :jam, :jam, :jam])
+    process = start_command(drain)
+    wait(5s)
+    process.signal(:int)
+    expect process.wait_for_exit(2m) == 1
+    expect listed() == "job 3 frog 150x150: 2 of 2 to plot\n"
+    expect Studio.scored_on(:small) == ["crane"] and Studio.scored("crane") == 3
+  })
+}
+
+test "a second interrupt stops each plotter after its current sheet, and the next run does the rest" {
+  with_queue(three_kits, () => {
+    process = start_command(drain)
+    wait(5s)
+    process.signal(:int)
+    wait(10s)
+
+    // Further ones change nothing.
+    for _ in 0..each(1, 3) {
+      process.signal(:int)
+      wait(100ms)
+    }
+
+    expect process.wait_for_exit(6s) == 1
+    expect listed() == """
+      job 1 dragon 300x300: 2 of 4 to plot
+      job 2 crane 150x150: 1 of 3 to plot
+      job 3 frog 150x150: 2 of 2 to plot
+
+      """
+    expect Studio.scored("dragon") == 2 and Studio.scored("crane") == 2
+
+    expect run_command(drain).exit_code == 0
+    for (name, _, sheets) in three_kits { expect Studio.scored(name) == sheets }
+  })
+}
+
+test "SIGTERM and SIGHUP stop after the current sheet, even if its confirmation is lost" {
+  with_queue([("dragon", 300, 3)], () => {
+    (conduct, left) = each((Conduct.normal, 2), (Conduct.lose_reply, 2), (Conduct.lose_request, 3))
+    Studio.plan(:large, [conduct])
+    process = start_command(drain)
+    wait(5s)
+    process.signal(each(:term, :hup))
+    expect process.wait_for_exit(31s) == 1
+    expect listed() == "job 1 dragon 300x300: {left} of 3 to plot\n"
+    expect Studio.attempts_on(:large) == 1
+  })
+}
+
+test "an interrupt doesn't wait for a silent plotter that has no job under way" {
+  with_queue([("dragon", 300, 1)], () => {
+    Studio.set_mute(:large, true)
+    process = start_command(drain)
+    wait(each(5s, 32s))  // It's waiting for the greeting, or pausing before a retry.
+    process.signal(:int)
+    expect process.wait_for_exit(1s) == 1
+    expect listed() == "job 1 dragon 300x300: 1 of 1 to plot\n"
+  })
+}
+
+test "an interrupt during the save before a job's first sheet keeps that job from starting" {
+  with_queue([("dragon", 300, 1)], () => {
+    set_disk_fault(:slow(2s))
+    process = start_command(drain)
+    wait(1s)
+    process.signal(:int)
+    expect process.wait_for_exit(5m) == 1
+    expect process.stderr().contains("didn't plot a sheet")
+    expect listed() == "job 1 dragon 300x300: 1 of 1 to plot\n" and Studio.scored("dragon") == 0
   })
 }
