@@ -110,8 +110,8 @@ fn plot(storage: Store, plotter: Plotter, edit line: Link, sheet: Sheet) {
   }
 
   // The sheet is saved as unconfirmed before it's sent, so that a crash can't get it sent twice.
-  save(storage)
-  if not Run.start(sheet) {
+  is_saved = save_or_halt(storage)
+  if not (is_saved and Run.start(sheet)) {
     return record(storage, plotter, sheet, :failed("never sent"))
   }
 
@@ -127,7 +127,7 @@ fn plot(storage: Store, plotter: Plotter, edit line: Link, sheet: Sheet) {
 fn record(storage: Store, plotter: Plotter, sheet: Sheet, answer: Answer) {
   Run.record(sheet, answer)
   changed.wake_all()
-  save(storage)
+  _ = save_or_halt(storage)
 
   news = match answer {
     :done => "plotted a sheet"
@@ -137,6 +137,19 @@ fn record(storage: Store, plotter: Plotter, sheet: Sheet, answer: Answer) {
   }
 
   io.print_error("{plotter.name}: job {sheet.job} {sheet.name}: {news}")
+}
+
+// Failing here would cancel the other plotters' tasks, and leave their sheets in doubt. So they
+// finish those, and the last save has another try.
+fn save_or_halt(storage: Store) -> Bool {
+  save(storage) catch e {
+    Run.halt()
+    changed.wake_all()
+    io.print_error("can't save the queue, so each plotter stops after its current sheet: {e}")
+    return false
+  }
+
+  true
 }
 
 // Saves take turns, and each takes its snapshot during its turn, so an older one never lands last.

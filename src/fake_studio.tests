@@ -58,6 +58,7 @@ pub shared port Studio = Workshop {
   plan,
   plot,
   scored,
+  is_scored,
   scored_on,
   set_mute,
 }
@@ -108,6 +109,10 @@ fn Workshop.scored(self, job: Str) -> Int {
   @attempts.count(each => each.job == job and each.conduct.scores)
 }
 
+fn Workshop.is_scored(self, ticket: Str) -> Bool {
+  @attempts.any(each => each.ticket == ticket and each.conduct.scores)
+}
+
 fn Workshop.scored_on(self, machine: Machine) -> List<Text> {
   @attempts.filter(each => each.machine == machine and each.conduct.scores).map(each => each.job)
 }
@@ -141,7 +146,8 @@ fn answer(machine: Machine, client: net.Conn) {
     else => panic("that isn't a request: {words}")
   }
 
-  expect not client.next_line(edit lines)  // It's crease that hangs up, after one request.
+  sent_more = client.next_line(edit lines)
+  expect not sent_more  // It's crease that hangs up, after one request.
 }
 
 pub fn serve() {

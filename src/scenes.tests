@@ -1,8 +1,11 @@
 // Drains, run on a simulated machine against the plotters of fake_studio.tests.
+import json
+import tasks
 import server/scenarios {
   set_disk_fault, CommandResult, run_command, start_command, wait, write_file,
 }
 import ./fake_studio { Conduct, Studio, Workshop }
+import ./jobs { Queue }
 import ./main
 
 with scenarios, Studio = Workshop {}
@@ -255,5 +258,106 @@ test "an interrupt during the save before a job's first sheet keeps that job fro
     expect process.wait_for_exit(5m) == 1
     expect process.stderr().contains("didn't plot a sheet")
     expect listed() == "job 1 dragon 300x300: 1 of 1 to plot\n" and Studio.scored("dragon") == 0
+  })
+}
+
+fn saved_queue() -> Queue {
+  json.decode_saved<Queue>(scenarios.read_file("queue/queue.json") else panic("it was saved"))
+}
+
+// What the plotters really scored and what the queue has left add up to each order. A flagged sheet
+// is looked up in the plotters' own records.
+fn check_accounts(orders: [(Str, Int, Int)]) {
+  queue = saved_queue()
+  for (name, _, sheets) in orders {
+    left = queue.jobs.filter(job => job.name == name).sum(job => {
+      job.waiting + job.unconfirmed.count(sheet => not Studio.is_scored(sheet.ticket))
+    })
+
+    expect Studio.scored(name) + left == sheets
+  }
+}
+
+fn finish_and_check(orders: [(Str, Int, Int)]) {
+  expect run_command("drain --retries 20").exit_code == 0
+  for (name, _, sheets) in orders { expect Studio.scored(name) == sheets }
+}
+
+test "when the disk fails, the current sheets finish and no more are sent" {
+  with_queue(three_kits, () => {
+    process = start_command(drain)
+    wait(5s)
+    set_disk_fault(each(:full, :error))
+    expect process.wait_for_exit(6s) == 2 and process.stderr().contains("can't save the queue")
+    expect Studio.attempts_on(:small) == 1 and Studio.attempts_on(:large) == 1
+    check_accounts(three_kits)
+
+    set_disk_fault(:ok)
+    finish_and_check(three_kits)
+  })
+}
+
+test "no sheet is sent that couldn't be saved first" {
+  with_queue(three_kits, () => {
+    set_disk_fault(:full)
+    expect run_command(drain).exit_code == 2
+    expect Studio.attempts_on(:small) == 0 and Studio.attempts_on(:large) == 0
+  })
+}
+
+test "through kills, power cuts, bad disks and lost messages, each kit comes out exact" {
+  set_time_limit(120s)
+  orders: [(Str, Int, Int)] = [("dragon", 300, 1), ("crane", 150, 2)]
+  with_queue(orders, () => {
+    _ = simulate(() => run_command(drain))
+    check_accounts(orders)
+    finish_and_check(orders)
+  })
+}
+
+// Each delay is the time before another interrupt, in quarters of a second.
+fn drain_with_interrupts(command: Str, delays: [u8]) {
+  process = start_command(command)
+  wait(100ms)
+  for delay in delays {
+    wait(250ms * Int(delay))
+    if process.exit_code() is none { process.signal(:int) }
+  }
+
+  expect process.wait_for_exit(1h) is some(0 | 1)
+}
+
+type Plan = List<Conduct> where it.size <= 5
+type Delays = List<u8> where it.size <= 3
+
+test "whatever the plotters do and whenever it's interrupted, the queue agrees with their records" (
+  small: Plan,
+  large: Plan,
+  delays: Delays,
+) {
+  set_time_limit(120s)
+  with_queue(three_kits, () => {
+    Studio.plan(:small, small)
+    Studio.plan(:large, large)
+    drain_with_interrupts(drain, delays)
+    check_accounts(three_kits)
+  })
+}
+
+type Forthcoming = Conduct where it is not :die | :forget | :lose_track
+type ForthcomingPlan = List<Forthcoming> where it.size <= 5
+
+test "if the plotters answer in the end, a stop leaves nothing flagged" (
+  small: ForthcomingPlan,
+  large: ForthcomingPlan,
+  delays: Delays,
+) {
+  set_time_limit(120s)
+  with_queue(three_kits, () => {
+    Studio.plan(:small, small)
+    Studio.plan(:large, large)
+    drain_with_interrupts("drain --timeout 30s --retries 5", delays)
+    expect saved_queue().jobs.all(job => job.unconfirmed.is_empty())
+    check_accounts(three_kits)
   })
 }
