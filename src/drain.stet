@@ -41,8 +41,9 @@ pub fn run(storage: Store, plotters: [Plotter], patience: Patience) -> Queue {
         () => tasks.each_index(plotters.size, i => work(storage, i, plotters[i], patience)),
         () => obey(signals),
       )
-      save(storage)
-      Run.snapshot()
+      queue = Run.snapshot()
+      storage.save_and_tidy(queue)
+      queue
     })
   }
 }

@@ -90,6 +90,22 @@ pub fn Queue.add(edit self, name: Word, paper: Paper, sheets: SheetCount) -> Job
   @last_id
 }
 
+// Returns false if no job has an unconfirmed sheet with this ticket.
+pub fn Queue.settle(edit self, ticket: Str, fate: Fate) -> Bool {
+  for edit job in @jobs {
+    if job.settle(ticket, fate) { return true }
+  }
+
+  false
+}
+
+// Returns false if there's no such job.
+pub fn Queue.remove(edit self, id: JobId) -> Bool {
+  position = @jobs.find_where(job => job.id == id) else return false
+  _ = @jobs.remove(position)
+  true
+}
+
 pub fn Queue.without_finished_jobs(self) -> Queue {
   // A job leaves the queue when all of its sheets are plotted, and no sooner.
   claim result.jobs == @jobs.filter(job => job.plotted < job.ordered)

@@ -5,7 +5,7 @@ import io
 import settings
 import system
 import ./drain
-import ./jobs { SheetCount, Word }
+import ./jobs { Fate, JobId, SheetCount, Word }
 import ./listing
 import ./paper { Paper }
 import ./plotters
@@ -21,6 +21,8 @@ type Command =
   | add(name: Word, pattern: cli.File, Order)  // put a job at the end of the queue
   | list                                       // show the sheets that are left
   | drain(Drain)                               // plot the queue
+  | settle(ticket: Word, fate: Fate)           // say what became of an unconfirmed sheet
+  | remove(job: JobId)                         // cancel what's left of a job
 
 data Order {
   paper: Paper,        // the paper's size in millimeters, as in 150x150
@@ -56,6 +58,20 @@ fn add(folder: Path, name: Word, pattern_file: Path, order: Order) {
   Console.print("added job {id}")
 }
 
+fn settle(folder: Path, ticket: Word, fate: Fate) {
+  storage = Store.open(folder)
+  var queue = storage.load()
+  if not queue.settle(ticket, fate) { fail error.other("no unconfirmed sheet has ticket {ticket}") }
+  storage.save_and_tidy(queue)
+}
+
+fn remove(folder: Path, job: JobId) {
+  storage = Store.open(folder)
+  var queue = storage.load()
+  if not queue.remove(job) { fail error.other("there's no job {job} in the queue") }
+  storage.save_and_tidy(queue)
+}
+
 fn load_plotters() -> List<plotters.Plotter> {
   settings.load(() => {
     :drain(options) = cli.given<Options>().command else panic("only drain needs the plotters")
@@ -82,6 +98,8 @@ fn run(options: Options) -> u8 {
     :add(name, pattern, order) => add(folder, name, pattern.path(), order)
     :list => io.write_stdout(listing.describe(store.read_queue(folder)))
     :drain(how) => return drain_queue(folder, how)
+    :settle(ticket, fate) => settle(folder, ticket, fate)
+    :remove(job) => remove(folder, job)
   }
 
   exit_done

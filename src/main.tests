@@ -47,6 +47,19 @@ test "a job that makes no sense is refused" {
   })
 }
 
+test "removing a job deletes its pattern, and nothing else" {
+  with_tool(() => {
+    expect run_command(add_cranes).exit_code == 0 and run_command(add_frog).exit_code == 0
+    write_file("queue/job-notes.pattern", "mine")
+    expect run_command("remove 1") == CommandResult {}
+    expect run_command("list").stdout == "job 2 frog 200x100: 1 of 1 to plot\n"
+    expect read_file("queue/job-1.pattern") is none and read_file("queue/job-2.pattern") == "<svg/>"
+    expect read_file("queue/job-notes.pattern") == "mine"
+    expect run_command("remove 1")
+      == CommandResult { exit_code: 2, stderr: "crease: there's no job 1 in the queue\n" }
+  })
+}
+
 test "a damaged queue is reported, and never overwritten" {
   with_tool(() => {
     expect run_command(add_cranes).exit_code == 0
@@ -63,7 +76,9 @@ test "a damaged queue is reported, and never overwritten" {
 test "two commands at once act as if one ran after the other" {
   with_tool(() => {
     expect run_command(add_cranes).exit_code == 0
-    check_concurrent(add_cranes, each(add_frog, "list"), reads: ["list"], busy: ["in use"])
+    check_concurrent(add_cranes, each(add_frog, "list", "remove 1"), reads: ["list"], busy: [
+      "in use",
+    ])
   })
 }
 

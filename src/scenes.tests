@@ -361,3 +361,17 @@ test "if the plotters answer in the end, a stop leaves nothing flagged" (
     check_accounts(three_kits)
   })
 }
+
+test "a person can settle a flagged sheet either way, once" {
+  with_queue([("dragon", 300, 1)], () => {
+    (conduct, fate) = each((Conduct.forget, "plotted"), (Conduct.lose_track, "unplotted"))
+    Studio.plan(:large, [conduct])
+    expect run_command(drain).exit_code == 1
+
+    command = "settle {saved_queue().jobs[0].unconfirmed[0].ticket} {fate}"
+    expect run_command(command) == CommandResult {}
+    expect run_command(command).exit_code == 2
+    finish_and_check([("dragon", 300, 1)])
+    expect scenarios.read_file("queue/job-1.pattern") is none
+  })
+}

@@ -40,6 +40,21 @@ pub fn Store.save(self, queue: Queue) {
   io.save(queue_file(@folder), json.pretty(json.encode(queue.without_finished_jobs())) + "\n")
 }
 
+// Saves the queue, and only then deletes the patterns of the jobs that have left it.
+pub fn Store.save_and_tidy(self, queue: Queue) {
+  @save(queue)
+  needed = Set.of(queue.without_finished_jobs().jobs.map(job => job.id))
+  @remove_patterns_except(needed) catch e { io.print_error("can't delete an old pattern: {e}") }
+}
+
+fn Store.remove_patterns_except(self, needed: Set<JobId>) {
+  for name in io.list_names(@folder) {
+    if job_of_pattern(name) is some(job) and not needed.has(job) {
+      io.remove(@pattern_file(job), durable: false)
+    }
+  }
+}
+
 pub fn Store.save_pattern(self, job: JobId, pattern: [u8]) { io.save(@pattern_file(job), pattern) }
 
 pub fn Store.read_pattern(self, job: JobId) -> List<u8> { io.read(@pattern_file(job)) }
@@ -47,3 +62,8 @@ pub fn Store.read_pattern(self, job: JobId) -> List<u8> { io.read(@pattern_file(
 fn queue_file(folder: Path) -> Path { "{folder}/queue.json" }
 
 fn Store.pattern_file(self, job: JobId) -> Path { "{@folder}/job-{job}.pattern" }
+
+fn job_of_pattern(file_name: Str) -> JobId? {
+  digits = try (try file_name.strip_prefix("job-")).strip_suffix(".pattern")
+  JobId.of(try digits.parse_digits(10))
+}
