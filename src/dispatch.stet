@@ -28,6 +28,15 @@ pub type Dispatcher {
   stage: Stage = :running,
   under_way: Set<Size> = Set(),  // the jobs of which this drain has sent a sheet
 }
+  // A shutdown is never undone, and no job joins those under way once it has begun.
+  claim every method {
+    if old @stage is not :running {
+      @stage is not :running and identical(@under_way, old @under_way)
+    }
+  }
+  claim every method {
+    if old @stage is :finishing_sheets { @stage is :finishing_sheets }
+  }
 
 pub fn Dispatcher.new(queue: Queue, stations: List<Station>, retries: Size) -> Dispatcher {
   Dispatcher { queue, stations, retries }
@@ -35,6 +44,8 @@ pub fn Dispatcher.new(queue: Queue, stations: List<Station>, retries: Size) -> D
 
 // Moves to the next stage of shutting down, and returns it.
 pub fn Dispatcher.interrupt(edit self) -> Stage {
+  claim @stage is not :running and (@stage is :finishing_jobs) == (old @stage is :running)
+
   @stage = if @stage is :running { :finishing_jobs } else { :finishing_sheets }
   @stage
 }
@@ -68,6 +79,31 @@ fn Dispatcher.next_job(self, plotter: Size) -> Size? {
 
 // Sets the plotter's next sheet aside as unconfirmed, so that no other plotter can have it.
 pub fn Dispatcher.reserve(edit self, plotter: Size, ticket: Word) -> Sheet? {
+  // The sheet is one of its job's waiting ones, and its paper fits this plotter.
+  claim if result is some(sheet) {
+    sheet.plotter == plotter
+      and sheet.ticket == ticket
+      and sheet.job == (old @queue).jobs[sheet.position].id
+      and sheet.paper == (old @queue).jobs[sheet.position].paper
+      and sheet.paper.fits_within(@stations[plotter].largest_paper)
+      and @queue.jobs[sheet.position].waiting == (old @queue).jobs[sheet.position].waiting - 1
+      and @queue.jobs[sheet.position].unconfirmed.has(SentSheet {
+        ticket,
+        plotter: @stations[plotter].name,
+      })
+  }
+
+  // A working plotter isn't refused while a job that it can take may go on.
+  claim every position, job in (old @queue).jobs {
+    if job.waiting > 0
+        and job.paper.fits_within(@stations[plotter].largest_paper)
+        and @stations[plotter].given_up is none
+        and not @stations[plotter].rejections.has(job.id)
+        and (@stage is :running or (@stage is :finishing_jobs and @under_way.has(position))) {
+      result is some(sheet) and sheet.position <= position
+    }
+  }
+
   position = try @next_job(plotter)
   @queue.jobs[position].send(SentSheet { ticket, plotter: @stations[plotter].name })
   @sheet(plotter, position, ticket)
@@ -75,6 +111,11 @@ pub fn Dispatcher.reserve(edit self, plotter: Size, ticket: Word) -> Sheet? {
 
 // Returns whether a reserved sheet may be sent now, since an interrupt can come while it's saved.
 pub fn Dispatcher.start(edit self, sheet: Sheet) -> Bool {
+  claim if old @stage is :finishing_jobs and result { (old @under_way).has(sheet.position) }
+  claim if old @stage is :finishing_sheets { not result }
+  claim result == old @may_plot(sheet.plotter, sheet.position)
+  claim if result { @under_way.has(sheet.position) }
+
   if not @may_plot(sheet.plotter, sheet.position) { return false }
   _ = @under_way.add(sheet.position)
   true
@@ -104,6 +145,19 @@ pub fn Dispatcher.sheet_in_doubt(self, plotter: Size) -> Sheet? {
 }
 
 pub fn Dispatcher.record(edit self, sheet: Sheet, answer: Answer) {
+  // Only a confirmation counts a sheet as plotted, and only a denial lets it be sent again.
+  claim @queue.jobs.size == (old @queue).jobs.size
+  claim every position, was in (old @queue).jobs {
+    @queue.jobs[position].plotted
+      == was.plotted + if position == sheet.position and answer is :done { 1 } else { 0 }
+  }
+
+  claim every position, was in (old @queue).jobs {
+    @queue.jobs[position].waiting
+      == was.waiting
+        + if position == sheet.position and answer is :failed(_) | :rejected(_) { 1 } else { 0 }
+  }
+
   match answer {
     :done => {
       @settle(sheet, :plotted)
@@ -151,6 +205,10 @@ pub fn Dispatcher.is_over(self) -> Bool {
 }
 
 fn Dispatcher.reason_to_hold(self, job: Job) -> Reason? {
+  claim (result is some(:fits_no_plotter))
+    == (job.waiting > 0
+      and not @stations.any(station => job.paper.fits_within(station.largest_paper)))
+
   if job.waiting == 0 { return none }
 
   var objections = List<Text>()
@@ -165,6 +223,14 @@ fn Dispatcher.reason_to_hold(self, job: Job) -> Reason? {
 
 // Returns the queue as it should be saved now.
 pub fn Dispatcher.snapshot(self) -> Queue {
+  claim result.jobs.size == @queue.jobs.size
+  claim every position, job in @queue.jobs {
+    result.jobs[position].waiting == job.waiting
+      and result.jobs[position].plotted == job.plotted
+      and result.jobs[position].unconfirmed == job.unconfirmed
+      and result.jobs[position].reason == @reason_to_hold(job)
+  }
+
   var queue = copy @queue
   for edit job in queue.jobs { job.reason = @reason_to_hold(job) }
   queue

@@ -33,6 +33,8 @@ const changed = tasks.Notify.new()
 
 // Returns the queue as it was last saved.
 pub fn run(storage: Store, plotters: [Plotter], patience: Patience) -> Queue {
+  claim never uses Link.plot except [plot]
+
   stations = plotters.map(each => Station { name: each.name, largest_paper: each.largest_paper })
   dispatcher = Dispatcher(storage.load(), stations, patience.retries)
   with Run = dispatcher, Saving = semaphore.Semaphore.new(1) {
@@ -106,6 +108,12 @@ fn connect(plotter: Plotter, timeout: Duration) -> Link? {
 }
 
 fn plot(storage: Store, plotter: Plotter, edit line: Link, sheet: Sheet) {
+  // A reserved sheet is sent at most once, after a save, and only with the dispatcher's consent.
+  claim Link.plot.calls.size <= 1
+  claim before Link.plot(_, sent, _) {
+    sent == sheet and Store.save returned _ and last Run.start(sheet) returned true
+  }
+
   pattern = storage.read_pattern(sheet.job) catch e {
     return record(storage, plotter, sheet, :rejected("can't read the pattern: {e}"))
   }
