@@ -37,7 +37,8 @@ pub fn Link.ask(edit self, sheet: Sheet) -> Answer {
 
 fn Link.exchange(edit self, request: [u8], ticket: Str) -> Answer {
   with_timeout(@timeout, () => {
-    @connection.add(request)
+    // A plotter may read the pattern as it plots, which can outlast a write's default limit.
+    tasks.idle_write_timeout(@timeout, () => @connection.add(request))
     protocol.read_answer(@read_line(), ticket)
       else fail Trouble { why: "its reply wasn't an answer about this sheet" }
   })
