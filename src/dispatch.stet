@@ -37,6 +37,8 @@ pub type Dispatcher {
   claim every method {
     if old @stage is :finishing_sheets { @stage is :finishing_sheets }
   }
+  // Only sending a sheet puts a job under way.
+  claim every method except [start] { identical(@under_way, old @under_way) }
 
 pub fn Dispatcher.new(queue: Queue, stations: List<Station>, retries: Size) -> Dispatcher {
   Dispatcher { queue, stations, retries }
@@ -51,7 +53,11 @@ pub fn Dispatcher.interrupt(edit self) -> Stage {
 }
 
 // Goes straight to the last stage.
-pub fn Dispatcher.halt(edit self) { @stage = :finishing_sheets }
+pub fn Dispatcher.halt(edit self) {
+  claim @stage is :finishing_sheets
+
+  @stage = :finishing_sheets
+}
 
 table allows_new_sheet(stage: Stage, is_under_way: Bool) -> Bool {
   :running          | _     => true
@@ -114,7 +120,10 @@ pub fn Dispatcher.start(edit self, sheet: Sheet) -> Bool {
   claim if old @stage is :finishing_jobs and result { (old @under_way).has(sheet.position) }
   claim if old @stage is :finishing_sheets { not result }
   claim result == old @may_plot(sheet.plotter, sheet.position)
-  claim if result { @under_way.has(sheet.position) }
+  claim every position: Size {
+    @under_way.has(position)
+      == ((old @under_way).has(position) or (result and position == sheet.position))
+  }
 
   if not @may_plot(sheet.plotter, sheet.position) { return false }
   _ = @under_way.add(sheet.position)
