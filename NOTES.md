@@ -8,7 +8,8 @@
 - **What does "can take its paper size" mean?** Taken as: the paper is no larger than the plotter's
   largest, either way round. Plotters have no smallest size.
 - **What should a third interrupt do?** Nothing more, since quitting would leave sheets in doubt. A
-  silent plotter can so delay a stop by its timeouts and retries. A kill is safe, and flags its sheet.
+  silent plotter can so delay a stop by its timeouts and retries. A kill is safe, and flags its
+  sheet.
 
 ## Rules that must always hold
 1. No paper is wasted: a sheet that was plotted, or may have been, is never sent again.
@@ -23,20 +24,22 @@
 ## Other rules
 - A free plotter gets a sheet of the oldest job that it can take.
 - After one interrupt, a job under way may be finished by any plotter that takes its paper.
-- A plotter gets no new sheet until it has answered for its unconfirmed ones, even if with `UNKNOWN`.
+- A plotter gets no new sheet until it has answered for its unconfirmed ones, even if with
+  `UNKNOWN`.
 - A plotter's failures are a failed connection, silence, a wrong greeting or reply, and `FAILED` or
   `UNKNOWN` in answer to `PLOT`. A plotted sheet resets their count.
 - Retries, rejections and plotters that were left out are forgotten when a run ends.
-- A job that all its plotters have rejected or been left out of is held, with each one's reason. So is
-  one whose pattern can't be read. Every run works its reasons out afresh.
-- If a save fails during a drain, each plotter stops after its current sheet, and the save is retried.
+- A job that all its plotters have rejected or been left out of is held, with each one's reason. So
+  is one whose pattern can't be read. Every run works its reasons out afresh.
+- If a save fails during a drain, each plotter stops after its current sheet, and the save is
+  retried.
 - While a drain runs, only `list` works on its queue, and shows the sheets being plotted as
   unconfirmed. Other commands wait two seconds, and are then refused.
 - `add` copies the pattern into the queue's folder, and refuses an empty one. The copy is deleted
   after the job has left the queue.
 - `remove` also drops the job's unconfirmed sheets.
-- Names are one word of ASCII letters, digits, `-`, `_` and `.`. Jobs may share one, and plotters may
-  not. Renaming a plotter leaves its unconfirmed sheets for a person to settle.
+- Names are one word of ASCII letters, digits, `-`, `_` and `.`. Jobs may share one, and plotters
+  may not. Renaming a plotter leaves its unconfirmed sheets for a person to settle.
 - The list of plotters can't be inside the queue's folder, since crease may not edit what names its
   hosts.
 - A drain's progress goes to standard error, and the queue that's left to standard output.

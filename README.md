@@ -1,10 +1,11 @@
 # crease
 
-Works through a saved queue of origami crease patterns, keeping several plotters busy at once. However
-it stops, the next run neither plots a sheet twice nor leaves a kit short.
+Works through a saved queue of origami crease patterns, keeping several plotters busy at once.
+However it stops, the next run neither plots a sheet twice nor leaves a kit short.
 
 ## Try it
-Build it with `stet build`, which writes tmp/main. Then, from this folder, with two pretend plotters:
+Build it with `stet build`, which writes tmp/main. Then, from this folder, with two pretend
+plotters:
 
     mkdir tmp/demo && cp tmp/main tmp/demo/crease && cd tmp/demo
     timeout 120 python3 ../../test/stand_in.py ada 7001 &
@@ -22,8 +23,8 @@ The cranes are plotted, and it ends by printing what's left, as `./crease list` 
     job 2 giant-crane 900x900: 1 of 1 to plot
       held: no plotter takes 900x900 paper
 
-`./crease remove 2` cancels that job. Sizes are in millimeters. The queue is the folder queue/, unless
-you give `--queue`, and `./crease drain --help` lists the other options.
+`./crease remove 2` cancels that job. Sizes are in millimeters. The queue is the folder queue/,
+unless you give `--queue`, and `./crease drain --help` lists the other options.
 
 ## Stopping
 - **One Ctrl-C** lets the jobs under way finish, and starts no more.
@@ -37,8 +38,9 @@ for wrong input, or a queue that it can't read or save.
 A plotter has `--timeout` (5m) to answer. After a failure it's tried again, up to `--retries` (3)
 times in a row and `--pause` (5s) apart, and is then left out while the others carry on.
 
-Each sheet is saved as unconfirmed before it's sent. If no answer comes, crease asks the plotter what
-became of it, in this run and in later ones, and never just sends it again. Meanwhile it's flagged:
+Each sheet is saved as unconfirmed before it's sent. If no answer comes, crease asks the plotter
+what became of it, in this run and in later ones, and never just sends it again. Meanwhile it's
+flagged:
 
     job 1 crane 150x150: 2 of 6 to plot
       and 1 UNCONFIRMED on bo, ticket 0b6f1d52-7c1e-4f0a-9d43-5a8e2c7b9f10
@@ -47,11 +49,12 @@ If the plotter can't say, look in its tray, and run `crease settle TICKET plotte
 `crease settle TICKET unplotted`.
 
 ## What a plotter has to do
-crease opens a TCP connection for each request. Lines end with a newline, and a plotter's are at most
-4,096 bytes. The plotter begins with `READY NAME`, giving its name in plotters.json. crease then hangs
-up, or sends one of these:
+crease opens a TCP connection for each request. Lines end with a newline, and a plotter's are at
+most 4,096 bytes. The plotter begins with `READY NAME`, giving its name in plotters.json. crease
+then hangs up, or sends one of these:
 
-- `PLOT TICKET JOB WxH SIZE`, and then SIZE bytes of pattern, as they were in the file. Plot one sheet.
+- `PLOT TICKET JOB WxH SIZE`, and then SIZE bytes of pattern, as they were in the file. Plot one
+  sheet.
 - `ASK TICKET`. Say what became of that sheet, once it's no longer being plotted.
 
 | Answer | Meaning | What crease does |
@@ -70,14 +73,14 @@ Proved:
   they don't is refused when it's read.
 - When a plotter's answer is recorded, only `DONE` counts a sheet as plotted, and only `FAILED` or
   `REJECTED` queues it again. The step that drops jobs before a save drops just the finished ones.
-- A sheet is only reserved for a plotter that takes its paper, and a job with waiting sheets is marked
-  as fitting no plotter exactly when that's so.
-- Once the dispatcher has been told of one interrupt, it consents only to sheets of the jobs under way,
-  and still offers those. After a second, it consents to none.
+- A sheet is only reserved for a plotter that takes its paper, and a job with waiting sheets is
+  marked as fitting no plotter exactly when that's so.
+- Once the dispatcher has been told of one interrupt, it consents only to sheets of the jobs under
+  way, and still offers those. After a second, it consents to none.
 - A reserved sheet is sent at most once, after a successful save and with the dispatcher's consent.
 
-Only tested: the tasks that join these pieces, so the six rules in NOTES.md as wholes, along with the
-signals, timeouts, retries, parsing and what reaches the disk. The tests play the plotters, send the
-interrupts, and compare the saved queue with what the plotters scored, through generated mishaps,
-kills, power cuts and failing disks. Scripts in test/ try the built program with real sockets and
-signals, a 50 MB pattern and 10,000 jobs. It has never been tried with a real plotter.
+Only tested: the tasks that join these pieces, so the six rules in NOTES.md as wholes, along with
+the signals, timeouts, retries, parsing and what reaches the disk. The tests play the plotters, send
+the interrupts, and compare the saved queue with what the plotters scored, through generated
+mishaps, kills, power cuts and failing disks. Scripts in test/ try the built program with real
+sockets and signals, a 50 MB pattern and 10,000 jobs. It has never been tried with a real plotter.
