@@ -83,8 +83,20 @@ fn Dispatcher.next_job(self, plotter: Size) -> Size? {
   none
 }
 
+// Whether the plotter has an unconfirmed sheet of any job, and hasn't even said UNKNOWN of it.
+spec fn Dispatcher.owes_an_answer(self, plotter: Size) -> Bool {
+  any job in @queue.jobs {
+    any sent in job.unconfirmed {
+      sent.plotter == @stations[plotter].name
+        and not @stations[plotter].unknown_tickets.has(sent.ticket)
+    }
+  }
+}
+
 // Sets the plotter's next sheet aside as unconfirmed, so that no other plotter can have it.
 pub fn Dispatcher.reserve(edit self, plotter: Size, ticket: Word) -> Sheet? {
+  require plotter < @stations.size
+
   // The sheet is one of its job's waiting ones, and its paper fits this plotter.
   claim if result is some(sheet) {
     sheet.plotter == plotter
@@ -99,9 +111,13 @@ pub fn Dispatcher.reserve(edit self, plotter: Size, ticket: Word) -> Sheet? {
       })
   }
 
-  // A working plotter isn't refused while a job that it can take may go on.
+  // At every stage, a plotter gets no new sheet until it has answered for its earlier ones.
+  claim if (old self).owes_an_answer(plotter) { result is none }
+
+  // Apart from that, a working plotter isn't refused while a job that it can take may go on.
   claim every position, job in (old @queue).jobs {
     if job.waiting > 0
+        and not (old self).owes_an_answer(plotter)
         and job.paper.fits_within(@stations[plotter].largest_paper)
         and @stations[plotter].given_up is none
         and not @stations[plotter].rejections.has(job.id)
@@ -111,6 +127,7 @@ pub fn Dispatcher.reserve(edit self, plotter: Size, ticket: Word) -> Sheet? {
   }
 
   position = try @next_job(plotter)
+  if @sheet_in_doubt(plotter) is not none { return none }
   @queue.jobs[position].send(SentSheet { ticket, plotter: @stations[plotter].name })
   @sheet(plotter, position, ticket)
 }
@@ -137,12 +154,27 @@ fn Dispatcher.sheet(self, plotter: Size, position: Size, ticket: Word) -> Sheet 
 
 // Returns an unconfirmed sheet that this plotter could account for. It may be from an earlier run.
 pub fn Dispatcher.sheet_in_doubt(self, plotter: Size) -> Sheet? {
+  // A plotter is only asked about a sheet of its own.
+  claim if result is some(sheet) {
+    sheet.plotter == plotter
+      and sheet.job == @queue.jobs[sheet.position].id
+      and @queue.jobs[sheet.position].unconfirmed.has(SentSheet {
+        ticket: sheet.ticket,
+        plotter: @stations[plotter].name,
+      })
+  }
+
+  // One that's wanted for a new sheet is asked just when it owes an answer, so it's never stuck.
+  claim if @next_job(plotter) is not none { (result is not none) == @owes_an_answer(plotter) }
+
   station = @stations[plotter]
   if station.given_up is not none { return none }
 
+  // A shutdown still asks about the jobs under way, or it couldn't save an exact queue. It only
+  // asks about the others if it has a new sheet for this plotter, so as not to wait in vain.
+  asks_about_any_job = @stage is :running or @next_job(plotter) is not none
   for position, job in @queue.jobs {
-    // A shutdown still asks about the jobs under way, or it couldn't save an exact queue.
-    if @stage is not :running and not @under_way.has(position) { continue }
+    if not (asks_about_any_job or @under_way.has(position)) { continue }
     for sent in job.unconfirmed {
       if sent.plotter == station.name and not station.unknown_tickets.has(sent.ticket) {
         return @sheet(plotter, position, sent.ticket)

@@ -22,11 +22,18 @@ fn Dispatcher.reserved(edit self, plotter: Size, ticket: Word) -> Sheet {
   @reserve(plotter, ticket) else panic("there's a sheet for this plotter")
 }
 
+fn Dispatcher.plotted(edit self, plotter: Size, ticket: Word) -> Sheet {
+  sheet = @reserved(plotter, ticket)
+  expect @start(sheet)
+  @record(sheet, :done)
+  sheet
+}
+
 test "each plotter gets the oldest job that it can take" {
   var run = dispatcher_for([(500, 1), (300, 1), (100, 2)])
-  expect run.reserved(small, "a").job == 3
-  expect run.reserved(large, "b").job == 2
-  expect run.reserved(large, "c").job == 3
+  expect run.plotted(small, "a").job == 3
+  expect run.plotted(large, "b").job == 2
+  expect run.plotted(large, "c").job == 3
   expect run.reserve(small, "d") is none and run.reserve(large, "e") is none
 }
 
@@ -68,4 +75,15 @@ test "a sheet that was reserved before an interrupt doesn't start a job after it
   sheet = run.reserved(small, "a")
   expect run.interrupt() == :finishing_jobs
   expect not run.start(sheet) and run.is_over()
+}
+
+test "a shutdown asks about a job that isn't under way only if the plotter is still wanted" {
+  var run = dispatcher_for([(300, 1), (100, 2)])
+  earlier = run.reserved(large, "a")
+  _ = run.plotted(small, "b")
+  expect run.interrupt() == :finishing_jobs
+  expect run.reserve(large, "c") is none and run.sheet_in_doubt(large) == earlier
+
+  _ = run.plotted(small, "d")
+  expect run.sheet_in_doubt(large) is none and run.is_over()
 }

@@ -37,6 +37,7 @@ pub data Attempt {
   job: Text,
   conduct: Conduct,
   until: MonotonicTime,
+  is_answered: Bool,  // It has replied about this ticket, or will without being asked.
 }
 
 // The plotter sends this line, unless it's empty, once `after` has passed.
@@ -46,6 +47,7 @@ pub data Workshop {
   attempts: List<Attempt> = [],
   plans: Map<Machine, Deque<Conduct>> = Map(),
   mute: Set<Machine> = Set(),
+  greeting_delays: Map<Machine, Duration> = Map(),
   calls: List<Machine> = [],
   void_tickets: Set<Text> = Set(),
 }
@@ -60,6 +62,7 @@ pub shared port Studio = Workshop {
   scored,
   is_scored,
   scored_on,
+  set_greeting_delay,
   set_mute,
 }
 
@@ -73,9 +76,16 @@ fn Workshop.set_mute(edit self, machine: Machine, is_mute: Bool) {
   _ = if is_mute { @mute.add(machine) } else { @mute.swap_remove(machine) }
 }
 
+fn Workshop.set_greeting_delay(edit self, machine: Machine, delay: Duration) {
+  @greeting_delays[machine] = delay
+}
+
 fn Workshop.greet(edit self, machine: Machine) -> Reply {
   @calls.push(machine)
-  Reply { line: if @mute.has(machine) { "" } else { "READY {machine.name}" } }
+  Reply {
+    line: if @mute.has(machine) { "" } else { "READY {machine.name}" },
+    after: @greeting_delays.get(machine) else 0s,
+  }
 }
 
 fn Workshop.plot(
@@ -88,19 +98,24 @@ fn Workshop.plot(
   if @void_tickets.has(ticket) { return Reply { line: "FAILED {ticket} came too late" } }
   expect not @attempts.any(earlier => earlier.ticket == ticket)
   expect not @attempts.any(earlier => earlier.machine == machine and earlier.until > now)
+  expect not @attempts.any(earlier => earlier.machine == machine and not earlier.is_answered)
 
   conduct = @plans.get_or_insert(machine, Deque()).pop_front() else :normal
   if conduct is :die { @set_mute(machine, true) }
-  @attempts.push(Attempt { machine, ticket, job, conduct, until: now + conduct.time })
+  is_answered = conduct.reply.contains("#")
+  @attempts.push(Attempt { machine, ticket, job, conduct, until: now + conduct.time, is_answered })
   Reply { line: conduct.reply.replace("#", ticket), after: conduct.time }
 }
 
 fn Workshop.ask(edit self, machine: Machine, ticket: Text, now: MonotonicTime) -> Reply {
-  attempt = @attempts.first_where(each => each.machine == machine and each.ticket == ticket) else {
+  edit attempt = @attempts.first_where(
+    each => each.machine == machine and each.ticket == ticket
+  ) else {
     _ = @void_tickets.add(ticket)
     return Reply { line: "FAILED {ticket} never received" }
   }
 
+  attempt.is_answered = true
   Reply { line: attempt.conduct.verdict.replace("#", ticket), after: max(attempt.until - now, 0s) }
 }
 

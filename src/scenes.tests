@@ -12,16 +12,16 @@ with scenarios, Studio = Workshop {}
 
 const drain = "drain --timeout 30s --retries 2"
 
+fn add_job(name: Str, side: Int, sheets: Int) {
+  write_file("pattern", fake_studio.pattern_of(name))
+  expect run_command("add {name} pattern --paper {side}x{side} --sheets {sheets}").exit_code == 0
+}
+
 // Each order is a job's name, the side of its square paper, and its number of sheets.
 fn with_queue(orders: [(Str, Int, Int)], scene: fn()) {
   scenarios.run(main.main, autostart: false, beside: fake_studio.serve, () => {
     write_file("plotters.json", fake_studio.plotters_file)
-    for (name, side, sheets) in orders {
-      write_file("pattern", fake_studio.pattern_of(name))
-      expect run_command("add {name} pattern --paper {side}x{side} --sheets {sheets}").exit_code
-        == 0
-    }
-
+    for (name, side, sheets) in orders { add_job(name, side, sheets) }
     scene()
   })
 }
@@ -195,6 +195,26 @@ test "a job under way finishes even if its plotter gives out after the interrupt
     expect process.wait_for_exit(2m) == 1
     expect listed() == "job 3 frog 150x150: 2 of 2 to plot\n"
     expect Studio.scored_on(:small) == ["crane"] and Studio.scored("crane") == 3
+  })
+}
+
+test "after an interrupt, a plotter answers for an earlier run's sheet before it gets another" {
+  with_queue([("dragon", 300, 1)], () => {
+    (conduct, exit_code, left) = each(
+      (Conduct.lose_reply, 0, "the queue is empty\n"),
+      (Conduct.lose_request, 1, "job 1 dragon 300x300: 1 of 1 to plot\n"),
+    )
+    Studio.plan(:large, [conduct])
+    expect run_command("drain --timeout 30s --retries 0").exit_code == 1
+    add_job("crane", 150, 4)
+
+    // The large plotter greets just after the interrupt, when only the cranes are under way.
+    Studio.set_greeting_delay(:large, 2s)
+    process = start_command(drain)
+    wait(1s)
+    process.signal(:int)
+    expect process.wait_for_exit(1m) == exit_code and listed() == left
+    expect Studio.scored_on(:large).has("crane") and Studio.scored("crane") == 4
   })
 }
 
