@@ -128,7 +128,7 @@ pub fn Dispatcher.reserve(edit self, plotter: Size, ticket: Word) -> Sheet? {
 
   position = try @next_job(plotter)
   if @sheet_in_doubt(plotter) is not none { return none }
-  @queue.jobs[position].send(SentSheet { ticket, plotter: @stations[plotter].name })
+  @queue.send_at(position, SentSheet { ticket, plotter: @stations[plotter].name })
   @sheet(plotter, position, ticket)
 }
 
@@ -214,7 +214,7 @@ pub fn Dispatcher.record(edit self, sheet: Sheet, answer: Answer) {
 }
 
 fn Dispatcher.settle(edit self, sheet: Sheet, fate: Fate) {
-  if not @queue.jobs[sheet.position].settle(sheet.ticket, fate) {
+  if not @queue.settle_at(sheet.position, sheet.ticket, fate) {
     panic("only its own plotter's task settles a sheet, and only once")
   }
 }
@@ -273,6 +273,6 @@ pub fn Dispatcher.snapshot(self) -> Queue {
   }
 
   var queue = copy @queue
-  for edit job in queue.jobs { job.reason = @reason_to_hold(job) }
+  for position, job in @queue.jobs { queue.set_reason_at(position, @reason_to_hold(job)) }
   queue
 }

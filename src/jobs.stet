@@ -77,8 +77,13 @@ pub fn Job.settle(edit self, ticket: Str, fate: Fate) -> Bool {
   true
 }
 
-// The jobs are in the order that they were added. An id is never used twice.
-pub data Queue { last_id: Size, jobs: List<Job> }
+// The jobs are in the order that they were added.
+pub type Queue { pub readonly last_id: Size, pub readonly jobs: List<Job> }
+  // An id names its job's pattern file, so it's never used twice.
+  claim every job in @jobs { job.id <= @last_id }
+  claim every later in 0..@jobs.size {
+    every earlier in 0..later { @jobs[earlier].id != @jobs[later].id }
+  }
 
 pub Queue is Json { is_saved = true }
 
@@ -88,6 +93,17 @@ pub fn Queue.add(edit self, name: Word, paper: Paper, sheets: SheetCount) -> Job
   @last_id += 1
   @jobs.push(Job(@last_id, name, paper, sheets))
   @last_id
+}
+
+pub fn Queue.send_at(edit self, position: Size, sheet: SentSheet) { @jobs[position].send(sheet) }
+
+// Returns false if the job at this position has no such ticket.
+pub fn Queue.settle_at(edit self, position: Size, ticket: Str, fate: Fate) -> Bool {
+  @jobs[position].settle(ticket, fate)
+}
+
+pub fn Queue.set_reason_at(edit self, position: Size, reason: Reason?) {
+  @jobs[position].reason = reason
 }
 
 // Returns false if no job has an unconfirmed sheet with this ticket.

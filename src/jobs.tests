@@ -29,3 +29,9 @@ test "a saved job whose sheets don't add up is refused" {
   expect json.decode<Job>(saved).waiting == 3
   expect json.decode<Job>(saved.replace(`"waiting":3`, `"waiting":2`)) fails json.Error { .. }
 }
+
+test "a saved queue's ids may be in any order, and have gaps" {
+  jobs = json.encode([Job(7, "crane", square, 1), Job(2, "frog", square, 1)])
+  var queue = json.decode_saved<Queue>(`{"last_id":7,"jobs":` + jobs + "}")
+  expect queue.add("lion", square, 1) == 8
+}

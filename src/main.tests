@@ -73,6 +73,23 @@ test "a damaged queue is reported, and never overwritten" {
   })
 }
 
+test "a queue whose ids could clash is refused, and its patterns are left alone" {
+  with_tool(() => {
+    expect run_command(add_cranes).exit_code == 0 and run_command(add_frog).exit_code == 0
+    saved = read_file("queue/queue.json") else panic("the queue was saved")
+    (from, to) = each((`"last_id": 2`, `"last_id": 1`), (`"id": 2`, `"id": 1`))
+    write_file("queue/queue.json", saved.replace(from, to))
+    write_file("crane.svg", "<svg>another</svg>")
+    write_file("plotters.json", "[]")
+
+    refusal = run_command(each(add_cranes, "list", "drain", "remove 1", "settle t1 plotted"))
+    expect refusal.exit_code == 2 and refusal.stderr.contains("is damaged")
+    expect read_file("queue/queue.json") == saved.replace(from, to)
+    expect read_file("queue/job-1.pattern") == "<svg/>"
+    expect read_file("queue/job-2.pattern") == "<svg/>"
+  })
+}
+
 test "two commands at once act as if one ran after the other" {
   with_tool(() => {
     expect run_command(add_cranes).exit_code == 0
