@@ -81,11 +81,37 @@ pub fn Job.settle(edit self, ticket: Str, fate: Fate) -> Bool {
 pub type Queue { pub readonly last_id: Size, pub readonly jobs: List<Job> }
   // An id names its job's pattern file, so it's never used twice.
   claim every job in @jobs { job.id <= @last_id }
-  claim every later in 0..@jobs.size {
-    every earlier in 0..later { @jobs[earlier].id != @jobs[later].id }
-  }
+  claim @jobs.all_distinct(job => job.id)
 
 pub Queue is Json { is_saved = true }
+
+// What queue.json holds, before its ids have been checked.
+pub data SavedQueue is Json { last_id: Size, jobs: List<Job> }
+
+pub Queue is StandIn {
+  rejection = "the jobs' ids must all differ, and none may be greater than last_id"
+
+  fn stand_in(self) -> SavedQueue { SavedQueue { last_id: @last_id, jobs: @jobs } }
+
+  fn from_stand_in(take saved: SavedQueue) -> Queue? {
+    claim (result is not none)
+      == (saved.jobs.all_distinct(job => job.id) and saved.jobs.all(job => job.id <= saved.last_id))
+    claim if result is some(queue) { queue.last_id == saved.last_id and queue.jobs == saved.jobs }
+
+    var seen = Set<JobId>()
+    for position, job in saved.jobs {
+      invariant saved.jobs[..position].all_distinct(each => each.id)
+      invariant saved.jobs[..position].all(each => each.id <= saved.last_id)
+      invariant every id: JobId {
+        seen.has(id) == saved.jobs[..position].any(each => each.id == id)
+      }
+
+      if job.id > saved.last_id or not seen.add(job.id) { return none }
+    }
+
+    Queue { last_id: saved.last_id, jobs: saved.jobs }
+  }
+}
 
 pub fn Queue.new() -> Queue { Queue { last_id: 0, jobs: [] } }
 

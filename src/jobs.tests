@@ -35,3 +35,14 @@ test "a saved queue's ids may be in any order, and have gaps" {
   var queue = json.decode_saved<Queue>(`{"last_id":7,"jobs":` + jobs + "}")
   expect queue.add("lion", square, 1) == 8
 }
+
+test "a queue is read and written as the first release wrote it" {
+  saved = `{"last_id":3,"jobs":[{"id":1,"name":"crane","paper":"150x150","ordered":4,"plotted":1,`
+    + `"waiting":2,"unconfirmed":[{"ticket":"t1","plotter":"ada"}],`
+    + `"reason":{"plotters_failed":"ada: jam"}}]}`
+  expect json.encode(json.decode_saved<Queue>(saved)) == saved
+}
+
+test "any queue reads back as it was saved" (queue: Queue) {
+  expect json.decode_saved<Queue>(json.pretty(json.encode(queue))) == queue
+}

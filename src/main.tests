@@ -84,6 +84,7 @@ test "a queue whose ids could clash is refused, and its patterns are left alone"
 
     refusal = run_command(each(add_cranes, "list", "drain", "remove 1", "settle t1 plotted"))
     expect refusal.exit_code == 2 and refusal.stderr.contains("is damaged")
+    expect refusal.stderr.contains("ids must all differ, and none may be greater than last_id")
     expect read_file("queue/queue.json") == saved.replace(from, to)
     expect read_file("queue/job-1.pattern") == "<svg/>"
     expect read_file("queue/job-2.pattern") == "<svg/>"
