@@ -30,13 +30,15 @@
   `UNKNOWN` in answer to `PLOT`. A plotted sheet resets their count.
 - Retries, rejections and plotters that were left out are forgotten when a run ends.
 - A job that all its plotters have rejected or been left out of is held, with each one's reason. So
-  is one whose pattern can't be read. Every run works its reasons out afresh.
+  is one whose pattern can't be read, or has become empty. Every run works its reasons out afresh.
 - If a save fails during a drain, each plotter stops after its current sheet, and the save is
   retried.
 - While a drain runs, only `list` works on its queue, and shows the sheets being plotted as
   unconfirmed. Other commands wait two seconds, and are then refused.
 - `add` copies the pattern into the queue's folder, and refuses an empty one. The copy is deleted
   after the job has left the queue.
+- A saved queue is refused as damaged, by every command, if two jobs have the same id or one's is
+  greater than `last_id`.
 - `remove` also drops the job's unconfirmed sheets.
 - Names are one word of ASCII letters, digits, `-`, `_` and `.`. Jobs may share one, and plotters
   may not. Renaming a plotter leaves its unconfirmed sheets for a person to settle.

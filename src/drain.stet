@@ -114,6 +114,11 @@ fn plot(storage: Store, plotter: Plotter, edit line: Link, sheet: Sheet) {
     sent == sheet and Store.save returned _ and last Run.start(sheet) returned true
   }
 
+  // It's sent with its own job's pattern, which isn't empty.
+  claim before Link.plot(_, _, bytes) {
+    not bytes.is_empty() and last Store.read_pattern(_, sheet.job) returned saved and saved == bytes
+  }
+
   pattern = storage.read_pattern(sheet.job) catch e {
     return record(storage, plotter, sheet, :rejected("can't read the pattern: {e}"))
   }

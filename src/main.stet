@@ -47,9 +47,7 @@ const exit_sheets_left: u8 = 1
 const exit_failed: u8 = 2
 
 fn add(folder: Path, name: Word, pattern_file: Path, order: Order) {
-  pattern = io.read(pattern_file)
-  if pattern.is_empty() { fail error.other("{pattern_file.display()} is empty") }
-
+  pattern = store.read_pattern(pattern_file)
   storage = Store.open_or_create(folder)
   var queue = storage.load_or_empty()
   id = queue.add(name, order.paper, order.sheets)

@@ -57,7 +57,16 @@ fn Store.remove_patterns_except(self, needed: Set<JobId>) {
 
 pub fn Store.save_pattern(self, job: JobId, pattern: [u8]) { io.save(@pattern_file(job), pattern) }
 
-pub fn Store.read_pattern(self, job: JobId) -> List<u8> { io.read(@pattern_file(job)) }
+pub fn Store.read_pattern(self, job: JobId) -> List<u8> { read_pattern(@pattern_file(job)) }
+
+// A plotter would confirm an empty pattern, and the kit would get a blank sheet.
+pub fn read_pattern(file: Path) -> List<u8> {
+  claim if succeeds { not result.is_empty() }
+
+  pattern = io.read(file)
+  if pattern.is_empty() { fail error.other("{file.display()} is empty") }
+  pattern
+}
 
 fn queue_file(folder: Path) -> Path { "{folder}/queue.json" }
 
