@@ -5,7 +5,7 @@ import sockets
 import tasks
 import uuid
 import ./dispatch { Dispatcher, Sheet, Station }
-import ./jobs { Queue }
+import ./jobs { Queue, SentSheet }
 import ./link { Link, Trouble }
 import ./plotters { Plotter }
 import ./protocol { Answer }
@@ -108,10 +108,19 @@ fn connect(plotter: Plotter, timeout: Duration) -> Link? {
 }
 
 fn plot(storage: Store, plotter: Plotter, edit line: Link, sheet: Sheet) {
-  // A reserved sheet is sent at most once, after a save, and only with the dispatcher's consent.
+  // A reserved sheet is sent at most once, and only with the dispatcher's consent.
   claim Link.plot.calls.size <= 1
-  claim before Link.plot(_, sent, _) {
-    sent == sheet and Store.save returned _ and last Run.start(sheet) returned true
+  claim before Link.plot(_, sent, _) { sent == sheet and last Run.start(sheet) returned true }
+
+  // By then, a queue has been saved in which its job has its ticket, as unconfirmed on this
+  // plotter.
+  claim before Link.plot(_, _, _) {
+    any Store.save(_, queue) returned _ {
+      any job in queue.jobs {
+        job.id == sheet.job
+          and job.unconfirmed.has(SentSheet { ticket: sheet.ticket, plotter: plotter.name })
+      }
+    }
   }
 
   // It's sent with its own job's pattern, which isn't empty.
@@ -124,8 +133,7 @@ fn plot(storage: Store, plotter: Plotter, edit line: Link, sheet: Sheet) {
   }
 
   // The sheet is saved as unconfirmed before it's sent, so that a crash can't get it sent twice.
-  is_saved = save_or_halt(storage)
-  if not (is_saved and Run.start(sheet)) {
+  if not (save_reservation(storage, plotter, sheet) and Run.start(sheet)) {
     return record(storage, plotter, sheet, :failed("never sent"))
   }
 
@@ -136,6 +144,19 @@ fn plot(storage: Store, plotter: Plotter, edit line: Link, sheet: Sheet) {
     :failed(why) => fail Trouble { why }
     :unknown => fail Trouble { why: "it lost track of a sheet" }
   }
+}
+
+// Other tasks run between a reservation and its save, so this looks at what was really saved.
+fn save_reservation(storage: Store, plotter: Plotter, sheet: Sheet) -> Bool {
+  saved = save_or_halt(storage) else return false
+  if not saved.is_unconfirmed(sheet.job, SentSheet {
+    ticket: sheet.ticket,
+    plotter: plotter.name,
+  }) {
+    panic("a reserved sheet stays unconfirmed until its own plotter's task settles it")
+  }
+
+  true
 }
 
 fn record(storage: Store, plotter: Plotter, sheet: Sheet, answer: Answer) {
@@ -153,20 +174,24 @@ fn record(storage: Store, plotter: Plotter, sheet: Sheet, answer: Answer) {
   io.print_error("{plotter.name}: job {sheet.job} {sheet.name}: {news}")
 }
 
-// Failing here would cancel the other plotters' tasks, and leave their sheets in doubt. So they
-// finish those, and the last save has another try.
-fn save_or_halt(storage: Store) -> Bool {
+// Returns the queue that was saved, if any. Failing here would cancel the other plotters' tasks,
+// and leave their sheets in doubt. So they finish those, and the last save has another try.
+fn save_or_halt(storage: Store) -> Queue? {
+  claim result is not none or Run.halt called
+
   save(storage) catch e {
     Run.halt()
     changed.wake_all()
     io.print_error("can't save the queue, so each plotter stops after its current sheet: {e}")
-    return false
+    return none
   }
-
-  true
 }
 
 // Saves take turns, and each takes its snapshot during its turn, so an older one never lands last.
-fn save(storage: Store) {
-  semaphore.with_permit(Saving, () => storage.save(Run.snapshot()))
+fn save(storage: Store) -> Queue {
+  semaphore.with_permit(Saving, () => {
+    queue = Run.snapshot()
+    storage.save(queue)
+    queue
+  })
 }

@@ -121,6 +121,10 @@ pub fn Queue.add(edit self, name: Word, paper: Paper, sheets: SheetCount) -> Job
   @last_id
 }
 
+pub fn Queue.is_unconfirmed(self, id: JobId, sheet: SentSheet) -> Bool {
+  @jobs.any(job => job.id == id and job.unconfirmed.has(sheet))
+}
+
 pub fn Queue.send_at(edit self, position: Size, sheet: SentSheet) { @jobs[position].send(sheet) }
 
 // Returns false if the job at this position has no such ticket.
@@ -151,6 +155,11 @@ pub fn Queue.remove(edit self, id: JobId) -> Bool {
 pub fn Queue.without_finished_jobs(self) -> Queue {
   // A job leaves the queue when all of its sheets are plotted, and no sooner.
   claim result.jobs == @jobs.filter(job => job.plotted < job.ordered)
+  claim every job in @jobs {
+    if job.waiting > 0 or not job.unconfirmed.is_empty() { result.jobs.has(job) }
+  }
+
+  claim result.last_id == @last_id
 
   Queue { last_id: @last_id, jobs: @jobs.filter(job => not job.is_finished()) }
 }

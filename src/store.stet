@@ -37,7 +37,18 @@ pub fn Store.load_or_empty(self) -> Queue {
 }
 
 pub fn Store.save(self, queue: Queue) {
-  io.save(queue_file(@folder), json.pretty(json.encode(queue.without_finished_jobs())) + "\n")
+  // It only succeeds once this very queue has been written, to outlast a power cut.
+  claim if succeeds {
+    any io.save(file, contents, durable) returned _ {
+      durable and identical(file, queue_file(@folder)) and contents == file_text(queue).bytes
+    }
+  }
+
+  io.save(queue_file(@folder), file_text(queue))
+}
+
+fn file_text(queue: Queue) -> Text {
+  json.pretty(json.encode(queue.without_finished_jobs())) + "\n"
 }
 
 // Saves the queue, and only then deletes the patterns of the jobs that have left it.
