@@ -4,6 +4,7 @@ import net
 import streams
 import tasks
 import ./dispatch { Sheet }
+import ./jobs { Word }
 import ./plotters { Plotter }
 import ./protocol { Answer }
 
@@ -26,16 +27,27 @@ pub fn Link.open(plotter: Plotter, timeout: Duration) -> Link {
   })
 }
 
+// Whether the plotter sent a line that reads as this answer about this ticket. Silence is no
+// answer.
+spec fn was_read(answer: Answer, ticket: Word) -> Bool {
+  any Link.read_line(_) returned line { protocol.read_answer(line, ticket) returned some(answer) }
+}
+
 pub fn Link.plot(edit self, sheet: Sheet, pattern: [u8]) -> Answer {
+  claim if succeeds { was_read(result, sheet.ticket) }
+
   @exchange(protocol.plot_request(sheet.ticket, sheet.name, sheet.paper, pattern), sheet.ticket)
 }
 
 // Asks what became of a sheet. This never uses paper, so it's safe to repeat.
 pub fn Link.ask(edit self, sheet: Sheet) -> Answer {
+  claim if succeeds { was_read(result, sheet.ticket) }
+  claim never uses protocol.plot_request
+
   @exchange(protocol.ask_request(sheet.ticket), sheet.ticket)
 }
 
-fn Link.exchange(edit self, request: [u8], ticket: Str) -> Answer {
+fn Link.exchange(edit self, request: [u8], ticket: Word) -> Answer {
   with_timeout(@timeout, () => {
     // A plotter may read the pattern as it plots, which can outlast a write's default limit.
     tasks.idle_write_timeout(@timeout, () => @connection.add(request))

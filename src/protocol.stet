@@ -20,8 +20,18 @@ pub fn plot_request(ticket: Word, job: Word, paper: Paper, pattern: [u8]) -> Lis
 
 pub fn ask_request(ticket: Word) -> Text { "ASK {ticket}\n" }
 
+// Whether the line is the opening and the ticket, with either nothing more or a space after them.
+spec fn says(line: [u8], opening: [u8], ticket: [u8]) -> Bool {
+  line == opening + ticket or (opening + ticket + [' ']).is_prefix_of(line)
+}
+
 // Returns none unless the line is an answer about this very ticket.
-pub fn read_answer(line: Str, ticket: Str) -> Answer? {
+pub fn read_answer(line: Str, ticket: Word) -> Answer? {
+  claim (result is some(:done)) == says(line, "DONE ", ticket)
+  claim (result is some(:failed(_))) == says(line, "FAILED ", ticket)
+  claim (result is some(:rejected(_))) == says(line, "REJECTED ", ticket)
+  claim (result is some(:unknown)) == says(line, "UNKNOWN ", ticket)
+
   (verb, rest) = line.cut(' ')
   (subject, detail) = (try rest).cut(' ')
   if subject != ticket { return none }
