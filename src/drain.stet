@@ -33,7 +33,8 @@ const changed = tasks.Notify.new()
 
 // Returns the queue as it was last saved.
 pub fn run(storage: Store, plotters: [Plotter], patience: Patience) -> Queue {
-  claim never uses Link.plot except [plot]
+  // What it returns has been saved.
+  claim if succeeds { Store.save(_, result) returned _ }
 
   stations = plotters.map(each => Station { name: each.name, largest_paper: each.largest_paper })
   dispatcher = Dispatcher(storage.load(), stations, patience.retries)
@@ -88,6 +89,28 @@ fn wait_for_work(index: Size) -> Bool {
 
 // A plotter gets no new sheet until it has answered for its earlier ones.
 fn take_turn(storage: Store, index: Size, plotter: Plotter, timeout: Duration) {
+  // The only sheet that's sent is one that was just reserved for this plotter, and hasn't come
+  // back.
+  claim before Link.plot(_, sheet, _) {
+    last Run.reserve(index) returned some(sheet) and not Run.record called
+  }
+
+  // What's recorded is the plotter's own answer about that sheet. crease only speaks for it to put
+  // back a sheet that it has just reserved, and not sent. So silence never changes the queue.
+  claim Run.record.calls.size <= 1
+  claim before Run.record(sheet, answer) {
+    Link.plot(_, sheet) returned answer
+      or Link.ask(_, sheet) returned answer
+      or (Run.reserve(index) returned some(sheet)
+        and not Link.plot called
+        and answer is :failed(_) | :rejected(_))
+  }
+
+  // No answer is dropped, and a save is tried after each.
+  claim after Link.plot(_, sheet, _) returned answer { Run.record(sheet, answer) called }
+  claim after Link.ask(_, sheet) returned answer { Run.record(sheet, answer) called }
+  claim after Run.record(_, _) returned _ { save called }
+
   var line = connect(plotter, timeout) else return
   if Run.sheet_in_doubt(index) is some(sheet) {
     record(storage, plotter, sheet, line.ask(sheet))

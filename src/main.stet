@@ -4,12 +4,20 @@ import error
 import io
 import settings
 import system
+import ./dispatch
 import ./drain
 import ./jobs { Fate, JobId, SheetCount, Word }
+import ./link
 import ./listing
 import ./paper { Paper }
 import ./plotters
 import ./store { Store }
+
+// Sheets are only reserved, sent and accounted for by the functions whose claims say how.
+claim never uses link.Link.plot except [drain.plot]
+claim never uses drain.plot except [drain.take_turn]
+claim never uses dispatch.Dispatcher.reserve except [drain.take_turn]
+claim never uses dispatch.Dispatcher.record except [drain.take_turn]
 
 // Keeps a queue of crease patterns, and shares it among plotters.
 data Options {
