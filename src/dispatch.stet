@@ -39,8 +39,23 @@ pub type Dispatcher {
   }
   // Only sending a sheet puts a job under way.
   claim every method except [start] { identical(@under_way, old @under_way) }
+  // Only a failure or an answer changes what's known of a plotter, and one that's left out stays
+  // out.
+  claim every method except [note_failure, record] { identical(@stations, old @stations) }
+  claim every method {
+    @retries == old @retries
+      and @stations.size == (old @stations).size
+      and every plotter, was in old @stations {
+        @stations[plotter].name == was.name
+          and @stations[plotter].largest_paper == was.largest_paper
+          and (was.given_up is none or @stations[plotter].given_up is not none)
+      }
+  }
 
 pub fn Dispatcher.new(queue: Queue, stations: List<Station>, retries: Size) -> Dispatcher {
+  claim result.queue == queue and identical(result.stations, stations) and result.retries == retries
+  claim result.stage is :running and result.under_way.is_empty()
+
   Dispatcher { queue, stations, retries }
 }
 
@@ -109,6 +124,11 @@ pub fn Dispatcher.reserve(edit self, plotter: Size, ticket: Word) -> Sheet? {
         ticket,
         plotter: @stations[plotter].name,
       })
+  }
+
+  // A plotter gets nothing once it's been left out, nor a job that it has rejected.
+  claim if result is some(sheet) {
+    @stations[plotter].given_up is none and not @stations[plotter].rejections.has(sheet.job)
   }
 
   // At every stage, a plotter gets no new sheet until it has answered for its earlier ones.
@@ -199,6 +219,15 @@ pub fn Dispatcher.record(edit self, sheet: Sheet, answer: Answer) {
         + if position == sheet.position and answer is :failed(_) | :rejected(_) { 1 } else { 0 }
   }
 
+  // Only a sheet that it plotted gives a plotter its retries back, and a rejection is remembered.
+  claim every plotter, was in old @stations {
+    @stations[plotter].given_up == was.given_up
+      and @stations[plotter].failures
+        == if plotter == sheet.plotter and answer is :done { 0 } else { was.failures }
+  }
+
+  claim if answer is :rejected(_) { @stations[sheet.plotter].rejections.has(sheet.job) }
+
   match answer {
     :done => {
       @settle(sheet, :plotted)
@@ -221,6 +250,18 @@ fn Dispatcher.settle(edit self, sheet: Sheet, fate: Fate) {
 
 // Returns whether the plotter may be tried again.
 pub fn Dispatcher.note_failure(edit self, plotter: Size, why: Text) -> Bool {
+  // Each failure uses up one retry, and the first that finds none left puts the plotter out.
+  claim result == ((old @stations)[plotter].failures < @retries)
+  claim if result {
+    @stations[plotter].failures == (old @stations)[plotter].failures + 1
+      and @stations[plotter].given_up == (old @stations)[plotter].given_up
+  } else {
+    @stations[plotter].given_up == why
+  }
+
+  // It costs the other plotters nothing.
+  claim every other, was in old @stations { other == plotter or identical(@stations[other], was) }
+
   edit station = @stations[plotter]
   if station.failures >= @retries {
     station.given_up = why
@@ -233,6 +274,9 @@ pub fn Dispatcher.note_failure(edit self, plotter: Size, why: Text) -> Bool {
 
 // A sheet that's being plotted is in doubt, so it counts as work for its plotter.
 pub fn Dispatcher.has_work(self, plotter: Size) -> Bool {
+  // Nobody waits for a plotter that has been left out.
+  claim if @stations[plotter].given_up is not none { not result }
+
   @next_job(plotter) is not none or @sheet_in_doubt(plotter) is not none
 }
 

@@ -69,6 +69,13 @@ fn obey(signals: sockets.SignalQueue) {
 }
 
 fn work(storage: Store, index: Size, plotter: Plotter, patience: Patience) {
+  // Each failure is counted before the next try, and there's none after the last retry.
+  claim before take_turn(_, turn, _, _) {
+    turn == index
+      and not Run.note_failure returned false
+      and after take_turn failed _ { Run.note_failure(index) called }
+  }
+
   while wait_for_work(index) {
     take_turn(storage, index, plotter, patience.timeout) catch Trouble(trouble) {
       will_retry = Run.note_failure(index, trouble.why)
@@ -104,6 +111,13 @@ fn take_turn(storage: Store, index: Size, plotter: Plotter, timeout: Duration) {
       or (Run.reserve(index) returned some(sheet)
         and not Link.plot called
         and answer is :failed(_) | :rejected(_))
+  }
+
+  // Silence fails the turn, and so do FAILED and UNKNOWN for a new sheet, so no retry is free.
+  claim if succeeds {
+    Link.plot never failed
+      and Link.ask never failed
+      and every Link.plot(_, _, _) returned answer { answer is :done | :rejected(_) }
   }
 
   // No answer is dropped, and a save is tried after each.

@@ -115,6 +115,17 @@ test "a plotter that fails every sheet is tried three times" {
   })
 }
 
+test "--retries sets the number of tries, and each run counts them afresh" {
+  with_queue([("dragon", 300, 1)], () => {
+    (option, tries) = each(("--retries 0", 1), ("--retries 1", 2), ("", 4))
+    Studio.plan(:large, List.filled(8, Conduct.jam))
+    for runs in 1..=2 {
+      expect run_command("drain {option}".trim()).exit_code == 1
+      expect Studio.attempts_on(:large) == runs * tries
+    }
+  })
+}
+
 test "a plotter that's off, or isn't the one that was named, gets no sheet" {
   with_queue([("dragon", 300, 1)], () => {
     write_file("plotters.json", fake_studio.plotters_file.replace("7002", each("7001", "7003")))
