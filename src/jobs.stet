@@ -39,7 +39,8 @@ pub type Job {
 pub Job is Json
 
 pub fn Job.new(id: JobId, name: Word, paper: Paper, ordered: SheetCount) -> Job {
-  claim result.waiting == ordered
+  claim result.id == id and result.name == name and result.paper == paper
+  claim result.ordered == ordered and result.waiting == ordered
 
   Job { id, name, paper, ordered, plotted: 0, waiting: ordered, unconfirmed: [] }
 }
@@ -48,6 +49,24 @@ pub fn Job.is_finished(self) -> Bool {
   claim result == (@waiting == 0 and @unconfirmed.is_empty())
 
   @plotted == @ordered
+}
+
+// Whether these are the same order, whatever has become of its sheets.
+pub spec fn Job.is_same_order(self, other: Job) -> Bool {
+  @id == other.id and @name == other.name and @paper == other.paper and @ordered == other.ordered
+}
+
+pub spec fn Job.has_ticket(self, ticket: Str) -> Bool {
+  any sheet in @unconfirmed { sheet.ticket == ticket }
+}
+
+// Whether this is the job that it was, but for one sheet with this ticket having met this fate.
+pub spec fn Job.is_settled_from(self, was: Job, ticket: Str, fate: Fate) -> Bool {
+  @is_same_order(was)
+    and @plotted == was.plotted + (if fate is :plotted { 1 } else { 0 })
+    and @waiting == was.waiting + (if fate is :unplotted { 1 } else { 0 })
+    and was.unconfirmed.find_where(sheet => sheet.ticket == ticket) is some(position)
+    and @unconfirmed == was.unconfirmed.without(position)
 }
 
 // Moves a waiting sheet to the unconfirmed ones.
@@ -66,6 +85,7 @@ pub fn Job.settle(edit self, ticket: Str, fate: Fate) -> Bool {
   claim @plotted == old @plotted + if result and fate is :plotted { 1 } else { 0 }
   claim @waiting == old @waiting + if result and fate is :unplotted { 1 } else { 0 }
   claim every sheet in old @unconfirmed { sheet.ticket == ticket or @unconfirmed.has(sheet) }
+  claim if result { @is_settled_from(old self, ticket, fate) } else { self == old self }
 
   position = @unconfirmed.find_where(sheet => sheet.ticket == ticket) else return false
   _ = @unconfirmed.remove(position)
@@ -116,6 +136,10 @@ pub Queue is StandIn {
 pub fn Queue.new() -> Queue { Queue { last_id: 0, jobs: [] } }
 
 pub fn Queue.add(edit self, name: Word, paper: Paper, sheets: SheetCount) -> JobId {
+  // The job goes at the end, under an id that has never been used, and the others are as they were.
+  claim result == @last_id and result > old @last_id
+  claim @jobs == old @jobs + [Job(result, name, paper, sheets)]
+
   @last_id += 1
   @jobs.push(Job(@last_id, name, paper, sheets))
   @last_id
@@ -136,10 +160,21 @@ pub fn Queue.set_reason_at(edit self, position: Size, reason: Reason?) {
   @jobs[position].reason = reason
 }
 
+// Whether one job has had this ticket settled, and all the rest of the queue is as it was.
+pub spec fn Queue.is_settled_from(self, was: Queue, ticket: Str, fate: Fate) -> Bool {
+  @last_id == was.last_id and @jobs.size == was.jobs.size and any position in 0..@jobs.size {
+    @jobs[position].is_settled_from(was.jobs[position], ticket, fate)
+      and @jobs == was.jobs.with_item_at(position, @jobs[position])
+  }
+}
+
 // Returns false if no job has an unconfirmed sheet with this ticket.
 pub fn Queue.settle(edit self, ticket: Str, fate: Fate) -> Bool {
-  for edit job in @jobs {
-    if job.settle(ticket, fate) { return true }
+  claim result == any job in old @jobs { job.has_ticket(ticket) }
+  claim if result { @is_settled_from(old self, ticket, fate) } else { self == old self }
+
+  for position in 0..@jobs.size {
+    if @settle_at(position, ticket, fate) { return true }
   }
 
   false
@@ -147,6 +182,9 @@ pub fn Queue.settle(edit self, ticket: Str, fate: Fate) -> Bool {
 
 // Returns false if there's no such job.
 pub fn Queue.remove(edit self, id: JobId) -> Bool {
+  claim result == (old @jobs).any(job => job.id == id)
+  claim @jobs == (old @jobs).filter(job => job.id != id) and @last_id == old @last_id
+
   position = @jobs.find_where(job => job.id == id) else return false
   _ = @jobs.remove(position)
   true

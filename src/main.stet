@@ -6,7 +6,7 @@ import settings
 import system
 import ./dispatch
 import ./drain
-import ./jobs { Fate, JobId, SheetCount, Word }
+import ./jobs { Fate, Job, JobId, SheetCount, Word }
 import ./link
 import ./listing
 import ./paper { Paper }
@@ -55,6 +55,21 @@ const exit_sheets_left: u8 = 1
 const exit_failed: u8 = 2
 
 fn add(folder: Path, name: Word, pattern_file: Path, order: Order) {
+  // No queued job's pattern is overwritten.
+  claim before Store.save_pattern(_, id, _) {
+    last Store.load_or_empty returned was and every job in was.jobs { job.id != id }
+  }
+
+  // What's saved is the queue that was read, and then the new job, whose pattern is already there.
+  claim before Store.save(_, saved) {
+    last Store.load_or_empty returned was
+      and saved.last_id > was.last_id
+      and saved.jobs == was.jobs + [Job(saved.last_id, name, order.paper, order.sheets)]
+      and Store.save_pattern(_, saved.last_id) returned _
+  }
+
+  claim if succeeds { Store.save returned _ }
+
   pattern = store.read_pattern(pattern_file)
   storage = Store.open_or_create(folder)
   var queue = storage.load_or_empty()
@@ -65,6 +80,12 @@ fn add(folder: Path, name: Word, pattern_file: Path, order: Order) {
 }
 
 fn settle(folder: Path, ticket: Word, fate: Fate) {
+  claim before Store.save(_, saved) {
+    last Store.load returned was and saved.is_settled_from(was, ticket, fate)
+  }
+
+  claim if succeeds { Store.save returned _ }
+
   storage = Store.open(folder)
   var queue = storage.load()
   if not queue.settle(ticket, fate) { fail error.other("no unconfirmed sheet has ticket {ticket}") }
@@ -72,6 +93,14 @@ fn settle(folder: Path, ticket: Word, fate: Fate) {
 }
 
 fn remove(folder: Path, job: JobId) {
+  claim before Store.save(_, saved) {
+    last Store.load returned was
+      and saved.last_id == was.last_id
+      and saved.jobs == was.jobs.filter(other => other.id != job)
+  }
+
+  claim if succeeds { Store.save returned _ }
+
   storage = Store.open(folder)
   var queue = storage.load()
   if not queue.remove(job) { fail error.other("there's no job {job} in the queue") }

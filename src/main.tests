@@ -106,3 +106,66 @@ test "whatever fails, a job is added whole or not at all" {
     check_all_or_nothing(add_frog, reads: ["list"])
   })
 }
+
+// A queue as a killed drain might leave it.
+const flagged_queue = `
+  {"last_id": 3, "jobs": [
+    {"id": 1, "name": "crane", "paper": "150x150", "ordered": 4, "plotted": 1, "waiting": 1,
+      "unconfirmed": [{"ticket": "t1", "plotter": "ada"}, {"ticket": "t2", "plotter": "bo"}]},
+    {"id": 3, "name": "frog", "paper": "200x100", "ordered": 1, "plotted": 0, "waiting": 0,
+      "unconfirmed": [{"ticket": "t3", "plotter": "cy"}]}
+  ]}
+  `
+
+fn write_flagged_queue() {
+  write_file("queue/queue.json", flagged_queue)
+  for id in [1, 3] { write_file("queue/job-{id}.pattern", "<svg/>") }
+}
+
+test "add, settle and remove change one job, and leave the others and their flags alone" {
+  with_tool(() => {
+    write_flagged_queue()
+    first_flag = "  and 1 UNCONFIRMED on ada, ticket t1\n"
+    cranes =
+      "job 1 crane 150x150: 1 of 4 to plot\n{first_flag}  and 1 UNCONFIRMED on bo, ticket t2\n"
+    frog = "job 3 frog 200x100: 0 of 1 to plot\n  and 1 UNCONFIRMED on cy, ticket t3\n"
+    (command, exit_code, left) = each(
+      (add_frog, 0, "{cranes}{frog}job 4 frog 200x100: 1 of 1 to plot\n"),
+      ("settle t2 plotted", 0, "job 1 crane 150x150: 1 of 4 to plot\n{first_flag}{frog}"),
+      ("settle t2 unplotted", 0, "job 1 crane 150x150: 2 of 4 to plot\n{first_flag}{frog}"),
+      ("settle t3 plotted", 0, cranes),
+      ("settle t plotted", 2, "{cranes}{frog}"),
+      ("remove 1", 0, frog),
+      ("remove 2", 2, "{cranes}{frog}"),
+    )
+    expect run_command(command).exit_code == exit_code
+    expect run_command("list").stdout == left
+    for id in [1, 3] {
+      expect (read_file("queue/job-{id}.pattern") == "<svg/>") == left.contains("job {id} ")
+    }
+  })
+}
+
+test "whatever fails, settle and remove happen whole or not at all" {
+  with_tool(() => {
+    expect run_command(add_cranes).exit_code == 0
+    write_flagged_queue()
+
+    // The pattern of a job that leaves may outlast a failure, until the next command that tidies.
+    (command, old_patterns): (Str, List<Text>) = each(
+      ("settle t2 unplotted", []),
+      ("settle t3 plotted", ["queue/job-3.pattern"]),
+      ("remove 1", ["queue/job-1.pattern"]),
+    )
+    check_all_or_nothing(command, reads: ["list"], ignored_files: old_patterns)
+  })
+}
+
+test "a pattern that was left behind is deleted by the next command that tidies" {
+  with_tool(() => {
+    write_flagged_queue()
+    write_file("queue/job-2.pattern", "<svg/>")
+    expect run_command("settle t1 plotted") == CommandResult {}
+    expect read_file("queue/job-2.pattern") is none
+  })
+}

@@ -33,6 +33,11 @@ pub fn read_queue(folder: Path) -> Queue {
 pub fn Store.load(self) -> Queue { read_queue(@folder) }
 
 pub fn Store.load_or_empty(self) -> Queue {
+  // A queue that's there but can't be read is never taken for an empty one.
+  claim if succeeds {
+    read_queue returned result or read_queue failed io.Error { reason: :missing, .. }
+  }
+
   @load() catch io.Error { reason: :missing, .. } { Queue() }
 }
 
@@ -51,8 +56,15 @@ fn file_text(queue: Queue) -> Text {
   json.pretty(json.encode(queue.without_finished_jobs())) + "\n"
 }
 
-// Saves the queue, and only then deletes the patterns of the jobs that have left it.
 pub fn Store.save_and_tidy(self, queue: Queue) {
+  // A pattern is only deleted after the save, and never that of a job that has a sheet left.
+  claim before Store.remove_pattern(_, id) {
+    Store.save(_, queue) returned _
+      and every job in queue.jobs { job.id != id or job.is_finished() }
+  }
+
+  claim never uses io.remove except [Store.remove_pattern]
+
   @save(queue)
   needed = Set.of(queue.without_finished_jobs().jobs.map(job => job.id))
   @remove_patterns_except(needed) catch e { io.print_error("can't delete an old pattern: {e}") }
@@ -60,11 +72,11 @@ pub fn Store.save_and_tidy(self, queue: Queue) {
 
 fn Store.remove_patterns_except(self, needed: Set<JobId>) {
   for name in io.list_names(@folder) {
-    if job_of_pattern(name) is some(job) and not needed.has(job) {
-      io.remove(@pattern_file(job), durable: false)
-    }
+    if job_of_pattern(name) is some(job) and not needed.has(job) { @remove_pattern(job) }
   }
 }
+
+fn Store.remove_pattern(self, job: JobId) { io.remove(@pattern_file(job), durable: false) }
 
 pub fn Store.save_pattern(self, job: JobId, pattern: [u8]) { io.save(@pattern_file(job), pattern) }
 
