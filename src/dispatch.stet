@@ -39,6 +39,8 @@ pub type Dispatcher {
   }
   // Only sending a sheet puts a job under way.
   claim every method except [start] { identical(@under_way, old @under_way) }
+  // Only a reservation or an answer changes the queue.
+  claim every method except [reserve, record, settle] { @queue == old @queue }
   // Only a failure or an answer changes what's known of a plotter, and one that's left out stays
   // out.
   claim every method except [note_failure, record] { identical(@stations, old @stations) }
@@ -124,6 +126,16 @@ pub fn Dispatcher.reserve(edit self, plotter: Size, ticket: Word) -> Sheet? {
         ticket,
         plotter: @stations[plotter].name,
       })
+  }
+
+  // Nothing else in the queue changes.
+  claim if result is some(sheet) {
+    @queue.is_sent_from(old @queue, sheet.position, SentSheet {
+      ticket,
+      plotter: @stations[plotter].name,
+    })
+  } else {
+    @queue == old @queue
   }
 
   // A plotter gets nothing once it's been left out, nor a job that it has rejected.
@@ -219,6 +231,21 @@ pub fn Dispatcher.record(edit self, sheet: Sheet, answer: Answer) {
         + if position == sheet.position and answer is :failed(_) | :rejected(_) { 1 } else { 0 }
   }
 
+  // It's this very ticket that's settled, and nothing else in the queue changes.
+  claim match answer {
+    :done => @queue.is_settled_from(old @queue, sheet.ticket, :plotted)
+    :failed(_) | :rejected(_) => @queue.is_settled_from(old @queue, sheet.ticket, :unplotted)
+    :unknown => @queue == old @queue
+  }
+
+  // A plotter is only excused from answering for a sheet by saying that it can't.
+  claim every plotter, was in old @stations {
+    every ticket in @stations[plotter].unknown_tickets {
+      was.unknown_tickets.has(ticket)
+        or (plotter == sheet.plotter and ticket == sheet.ticket and answer is :unknown)
+    }
+  }
+
   // Only a sheet that it plotted gives a plotter its retries back, and a rejection is remembered.
   claim every plotter, was in old @stations {
     @stations[plotter].given_up == was.given_up
@@ -282,6 +309,22 @@ pub fn Dispatcher.has_work(self, plotter: Size) -> Bool {
 
 // Until this is true, an idle plotter stays, since another's sheet may yet come back unplotted.
 pub fn Dispatcher.is_over(self) -> Bool {
+  // A drain isn't over while a job may go on, and a working plotter could take one of its waiting
+  // sheets, or be asked about one of its unconfirmed ones.
+  claim every station in @stations {
+    every position, job in @queue.jobs {
+      if result and station.given_up is none and (@stage is :running or @under_way.has(position)) {
+        (job.waiting == 0
+            or @stage is :finishing_sheets
+            or not job.paper.fits_within(station.largest_paper)
+            or station.rejections.has(job.id))
+          and every sent in job.unconfirmed {
+            sent.plotter != station.name or station.unknown_tickets.has(sent.ticket)
+          }
+      }
+    }
+  }
+
   for plotter in 0..@stations.size {
     if @has_work(plotter) { return false }
   }
@@ -293,6 +336,14 @@ fn Dispatcher.reason_to_hold(self, job: Job) -> Reason? {
   claim (result is some(:fits_no_plotter))
     == (job.waiting > 0
       and not @stations.any(station => job.paper.fits_within(station.largest_paper)))
+
+  // A job has a reason exactly when it has sheets waiting, and no working plotter will take them.
+  claim (result is not none)
+    == (job.waiting > 0 and every station in @stations {
+      not job.paper.fits_within(station.largest_paper)
+        or station.given_up is not none
+        or station.rejections.has(job.id)
+    })
 
   if job.waiting == 0 { return none }
 
@@ -308,9 +359,10 @@ fn Dispatcher.reason_to_hold(self, job: Job) -> Reason? {
 
 // Returns the queue as it should be saved now.
 pub fn Dispatcher.snapshot(self) -> Queue {
-  claim result.jobs.size == @queue.jobs.size
+  claim result.last_id == @queue.last_id and result.jobs.size == @queue.jobs.size
   claim every position, job in @queue.jobs {
-    result.jobs[position].waiting == job.waiting
+    result.jobs[position].is_same_order(job)
+      and result.jobs[position].waiting == job.waiting
       and result.jobs[position].plotted == job.plotted
       and result.jobs[position].unconfirmed == job.unconfirmed
       and result.jobs[position].reason == @reason_to_hold(job)

@@ -149,6 +149,17 @@ pub fn Queue.is_unconfirmed(self, id: JobId, sheet: SentSheet) -> Bool {
   @jobs.any(job => job.id == id and job.unconfirmed.has(sheet))
 }
 
+// Whether one of this job's waiting sheets has been sent, and all the rest of the queue is as it
+// was.
+pub spec fn Queue.is_sent_from(self, was: Queue, position: Size, sheet: SentSheet) -> Bool {
+  @last_id == was.last_id
+    and position < @jobs.size == was.jobs.size
+    and @jobs[position].is_same_order(was.jobs[position])
+    and @jobs[position].plotted == was.jobs[position].plotted
+    and @jobs[position].unconfirmed == was.jobs[position].unconfirmed + [sheet]
+    and @jobs == was.jobs.with_item_at(position, @jobs[position])
+}
+
 pub fn Queue.send_at(edit self, position: Size, sheet: SentSheet) { @jobs[position].send(sheet) }
 
 // Returns false if the job at this position has no such ticket.
