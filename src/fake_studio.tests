@@ -57,6 +57,7 @@ pub shared port Studio = Workshop {
   attempts_on,
   calls_to,
   greet,
+  jobs_sent,
   plan,
   plot,
   scored,
@@ -131,6 +132,9 @@ fn Workshop.is_scored(self, ticket: Str) -> Bool {
 fn Workshop.scored_on(self, machine: Machine) -> List<Text> {
   @attempts.filter(each => each.machine == machine and each.conduct.scores).map(each => each.job)
 }
+
+// The job of each sheet that has reached a plotter, in order.
+fn Workshop.jobs_sent(self) -> List<Text> { @attempts.map(each => each.job) }
 
 fn Workshop.attempts_on(self, machine: Machine) -> Int {
   @attempts.count(each => each.machine == machine)

@@ -4,7 +4,7 @@ import tasks
 import server/scenarios {
   set_disk_fault, CommandResult, run_command, start_command, wait, write_file,
 }
-import ./fake_studio { Conduct, Studio, Workshop }
+import ./fake_studio { Conduct, Machine, Studio, Workshop }
 import ./jobs { Queue }
 import ./main
 
@@ -362,16 +362,32 @@ test "through kills, power cuts, bad disks and lost messages, each kit comes out
   })
 }
 
-// Each delay is the time before another interrupt, in quarters of a second.
+// Each delay is the time before another interrupt, in quarters of a second. What the plotters were
+// sent is compared with what each stage of the stop allows.
 fn drain_with_interrupts(command: Str, delays: [u8]) {
+  earlier = Studio.jobs_sent().size
   process = start_command(command)
   wait(100ms)
+  var sent_by_interrupt = List<List<Text>>()
   for delay in delays {
     wait(250ms * Int(delay))
     if process.exit_code() is none { process.signal(:int) }
+    wait(10ms)  // A sheet may be on its way.
+    sent_by_interrupt.push(Studio.jobs_sent()[earlier..])
   }
 
-  expect process.wait_for_exit(1h) is some(0 | 1)
+  exit_code = process.wait_for_exit(1h)
+  left = saved_queue().jobs
+  expect exit_code == if left.is_empty() { 0 } else { 1 }
+
+  sent = Studio.jobs_sent()[earlier..]
+  if sent_by_interrupt.get(0) is some(under_way) { expect sent.all(job => under_way.has(job)) }
+  if sent_by_interrupt.get(1) is some(last_sheets) {
+    expect sent == last_sheets
+  } else {
+    owed = left.filter(job => delays.is_empty() or sent.has(job.name))
+    expect owed.all(job => job.waiting == 0 or job.reason is not none)
+  }
 }
 
 type Plan = List<Conduct> where it.size <= 5
@@ -386,6 +402,32 @@ test "whatever the plotters do and whenever it's interrupted, the queue agrees w
   with_queue(three_kits, () => {
     Studio.plan(:small, small)
     Studio.plan(:large, large)
+    drain_with_interrupts(drain, delays)
+    check_accounts(three_kits)
+  })
+}
+
+type Seconds = Int where 0 <= it <= 25
+
+test "a drain that follows a killed one keeps the same rules, however slowly the plotters greet" (
+  plans: [Plan; 2],
+  greetings: [Seconds; 2],
+  killed_after: Seconds,
+  delays: Delays,
+) {
+  set_time_limit(120s)
+  with_queue(three_kits, () => {
+    for machine in Machine.all { Studio.plan(machine, plans[Int(machine)]) }
+    killed = start_command(drain)
+    wait(500ms + 1s * killed_after)
+    killed.signal(:kill)
+    wait(100ms)
+    check_accounts(three_kits)
+
+    for machine in Machine.all {
+      Studio.set_greeting_delay(machine, 1s * greetings[Int(machine)])
+    }
+
     drain_with_interrupts(drain, delays)
     check_accounts(three_kits)
   })
