@@ -37,8 +37,8 @@
   unconfirmed. Other commands wait two seconds, and are then refused.
 - `add` copies the pattern into the queue's folder, and refuses an empty one. The copy is deleted
   after the job has left the queue.
-- A saved queue is refused as damaged, by every command, if two jobs have the same id or one's is
-  greater than `last_id`.
+- A saved queue is refused as damaged, by every command, if two jobs have the same id, an id is
+  greater than `last_id`, or two sheets have the same ticket.
 - `remove` also drops the job's unconfirmed sheets.
 - Names are one word of ASCII letters, digits, `-`, `_` and `.`. Jobs may share one, and plotters
   may not. Renaming a plotter leaves its unconfirmed sheets for a person to settle.

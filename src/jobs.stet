@@ -145,6 +145,18 @@ pub fn Queue.add(edit self, name: Word, paper: Paper, sheets: SheetCount) -> Job
   @last_id
 }
 
+// Returns a ticket that's on two sheets, if any is. One DONE would count both as plotted.
+pub fn Queue.repeated_ticket(self) -> Word? {
+  var seen = Set<Text>()
+  for job in @jobs {
+    for sheet in job.unconfirmed {
+      if not seen.add(sheet.ticket) { return sheet.ticket }
+    }
+  }
+
+  none
+}
+
 pub fn Queue.is_unconfirmed(self, id: JobId, sheet: SentSheet) -> Bool {
   @jobs.any(job => job.id == id and job.unconfirmed.has(sheet))
 }

@@ -73,6 +73,10 @@ fn add(folder: Path, name: Word, pattern_file: Path, order: Order) {
   pattern = store.read_pattern(pattern_file)
   storage = Store.open_or_create(folder)
   var queue = storage.load_or_empty()
+  if Size.of(queue.last_id + 1) is none {
+    fail error.other("the queue has no id left for another job")
+  }
+
   id = queue.add(name, order.paper, order.sheets)
   storage.save_pattern(id, pattern)  // This comes first, so that no saved job lacks its pattern.
   storage.save(queue)

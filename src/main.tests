@@ -169,3 +169,24 @@ test "a pattern that was left behind is deleted by the next command that tidies"
     expect read_file("queue/job-2.pattern") is none
   })
 }
+
+test "a queue that has one ticket on two sheets is refused" {
+  with_tool(() => {
+    write_file("queue/queue.json", flagged_queue.replace(each("t2", "t3"), "t1"))
+    write_file("plotters.json", "[]")
+    expect run_command(each("drain", "settle t1 plotted")) == CommandResult {
+      exit_code: 2,
+      stderr: "crease: \"queue/queue.json\" is damaged: two sheets have ticket t1\n",
+    }
+  })
+}
+
+test "add refuses a queue that has no id left, and doesn't crash" {
+  with_tool(() => {
+    write_file("queue/queue.json", `{"last_id": 72057594037927936, "jobs": []}`)
+    expect run_command(add_frog) == CommandResult {
+      exit_code: 2,
+      stderr: "crease: the queue has no id left for another job\n",
+    }
+  })
+}

@@ -25,9 +25,16 @@ pub fn Store.open_or_create(folder: Path) -> Store {
 
 // Reading needs no lock, since a save replaces the whole file at once.
 pub fn read_queue(folder: Path) -> Queue {
-  json.decode_saved<Queue>(io.read(queue_file(folder))) catch json.Error(problem) {
-    fail error.other("{queue_file(folder).display()} is damaged: {problem}")
+  file = queue_file(folder)
+  queue = json.decode_saved<Queue>(io.read(file)) catch json.Error(problem) {
+    fail error.other("{file.display()} is damaged: {problem}")
   }
+
+  if queue.repeated_ticket() is some(ticket) {
+    fail error.other("{file.display()} is damaged: two sheets have ticket {ticket}")
+  }
+
+  queue
 }
 
 pub fn Store.load(self) -> Queue { read_queue(@folder) }
