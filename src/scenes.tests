@@ -344,6 +344,52 @@ test "when the disk fails, the current sheets finish and no more are sent" {
   })
 }
 
+test "a save that fails ends the drain for the idle plotters too" {
+  with_queue([("dragon", 300, 3)], () => {
+    process = start_command(drain)
+    wait(5s)
+
+    // The large plotter's first sheet is confirmed while the small one waits for work.
+    set_disk_fault(each(:full, :error))
+    expect process.wait_for_exit(6s) == 2 and Studio.attempts_on(:large) == 1
+  })
+}
+
+test "a save that failed is tried again when the other plotters have stopped" {
+  with_queue([("dragon", 300, 2), ("crane", 150, 2)], () => {
+    Studio.plan(:large, [:slow])
+    process = start_command("drain")
+    wait(5s)
+    set_disk_fault(:full)
+    wait(10s)
+    set_disk_fault(:ok)
+    expect process.wait_for_exit(31s) == 1
+    expect listed() == "job 1 dragon 300x300: 1 of 2 to plot\njob 2 crane 150x150: 1 of 2 to plot\n"
+  })
+}
+
+test "a slow save never lands on top of a later one, which would lose a sent sheet's ticket" {
+  orders: [(Str, Int, Int)] = [("dragon", 300, 1), ("crane", 150, 1)]
+  with_queue(orders, () => {
+    Studio.set_greeting_delay(:small, 1s)
+    Studio.set_greeting_delay(:large, 2s)
+    process = start_command(drain)
+
+    // The disk stalls partway through the small plotter's turn, and has recovered by the large
+    // one's.
+    wait(1s + 100us * each(0..40))
+    set_disk_fault(:slow(3s), optional: true)
+    wait(500ms)
+    set_disk_fault(:ok)
+    while process.exit_code() is none {
+      check_accounts(orders)
+      wait(500ms)
+    }
+
+    expect process.exit_code() == 0
+  })
+}
+
 test "no sheet is sent that couldn't be saved first" {
   with_queue(three_kits, () => {
     set_disk_fault(:full)
