@@ -34,6 +34,10 @@ spec fn was_read(answer: Answer, ticket: Word) -> Bool {
 }
 
 pub fn Link.plot(edit self, sheet: Sheet, pattern: [u8]) -> Answer {
+  claim before protocol.plot_request(ticket, job, paper, bytes) {
+    ticket == sheet.ticket and job == sheet.name and paper == sheet.paper and bytes == pattern
+  }
+
   claim if succeeds { was_read(result, sheet.ticket) }
 
   @exchange(protocol.plot_request(sheet.ticket, sheet.name, sheet.paper, pattern), sheet.ticket)

@@ -18,3 +18,11 @@ test "nothing else confirms a sheet" {
 test "a plotter's words can't act on the terminal" {
   expect read_answer("FAILED t1 \u{1b}[2J", "t1") == :failed("\u{fffd}[2J")
 }
+
+test "only the plotter's exact name is its greeting" {
+  expect is_greeting("READY ada", "ada")
+  expect not is_greeting(
+    each("", "READY", "READY ad", "READY ada2", "READY ada ", "BUSY ada"),
+    "ada",
+  )
+}

@@ -52,11 +52,29 @@ test "a job that fits no plotter stays queued with the reason, until one takes i
   })
 }
 
-test "a second drain of the same queue is refused" {
+test "with no plotters, every job is held" {
+  with_queue([("crane", 150, 1)], () => {
+    write_file("plotters.json", "[]")
+    expect run_command(drain) == CommandResult {
+      exit_code: 1,
+      stdout: "job 1 crane 150x150: 1 of 1 to plot\n  held: no plotter takes 150x150 paper\n",
+    }
+  })
+}
+
+test "during a drain, list shows the sheets being plotted, and every other command is refused" {
   with_queue([("crane", 150, 2)], () => {
     first = start_command(drain)
     wait(1s)
-    expect run_command(drain) == CommandResult {
+    expect listed().count("UNCONFIRMED") == 2
+
+    command = each(
+      "{drain}",
+      "add frog pattern --paper 9x9 --sheets 1",
+      "remove 1",
+      "settle {saved_queue().jobs[0].unconfirmed[0].ticket} unplotted",
+    )
+    expect run_command(command) == CommandResult {
       exit_code: 2,
       stderr: "crease: the queue is in use by another crease command\n",
     }
@@ -97,6 +115,15 @@ test "a silent plotter is tried three times, while the other carries on" {
     expect process.wait_for_exit(80s) == 1  // That's three timeouts and two pauses in all.
     expect Studio.calls_to(:large) == 3
     expect listed() == "job 1 dragon 300x300: 1 of 1 to plot\n  held: large: silent for 30s\n"
+  })
+}
+
+test "by default, a silent plotter gets four tries of five minutes, five seconds apart" {
+  with_queue([("dragon", 300, 1)], () => {
+    Studio.set_mute(:large, true)
+    process = start_command("drain")
+    expect process.wait_for_exit(20m + 14s) is none
+    expect process.wait_for_exit(2s) == 1 and Studio.calls_to(:large) == 4
   })
 }
 
@@ -195,6 +222,22 @@ test "a sheet that its plotter forgot stays flagged, and is never sent again" {
       expect listed().starts_with("job 1 dragon 300x300: 0 of 2 to plot\n  and 1 UNCONFIRMED")
       expect Studio.scored("dragon") == 2
     }
+  })
+}
+
+test "a renamed plotter's sheet is left for a person, and no other plotter is asked about it" {
+  with_queue([("dragon", 300, 2)], () => {
+    Studio.plan(:large, [:normal, :lose_reply])
+    expect run_command("drain --timeout 30s --retries 0").exit_code == 1
+    flagged = listed()
+    expect flagged.starts_with(
+      "job 1 dragon 300x300: 0 of 2 to plot\n  and 1 UNCONFIRMED on large,"
+    )
+
+    add_job("crane", 150, 1)
+    write_file("plotters.json", fake_studio.plotters_file.replace(`"large"`, `"renamed"`))
+    expect run_command(drain).exit_code == 1 and listed() == flagged
+    expect Studio.scored("dragon") == 2 and Studio.scored("crane") == 1
   })
 }
 
