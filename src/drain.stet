@@ -135,6 +135,9 @@ fn take_turn(storage: Store, index: Size, plotter: Plotter, timeout: Duration) {
 
 // Returns none if the drain ends first, so that nobody waits for a silent plotter in vain.
 fn connect(plotter: Plotter, timeout: Duration) -> Link? {
+  // Until then, a failed connection fails the turn, and so uses up a retry.
+  claim if succeeds { Link.open never failed or Run.is_over returned true }
+
   tasks.cancel_when(
     () => Link.open(plotter, timeout),
     () => _ = changed.wait_until(forever, () => Run.is_over()),
