@@ -33,7 +33,6 @@ const changed = tasks.Notify.new()
 
 // Returns the queue as it was last saved.
 pub fn run(storage: Store, plotters: [Plotter], patience: Patience) -> Queue {
-  // What it returns has been saved.
   claim if succeeds { Store.save(_, result) returned _ }
 
   stations = plotters.map(each => Station { name: each.name, largest_paper: each.largest_paper })
@@ -189,10 +188,8 @@ fn plot(storage: Store, plotter: Plotter, edit line: Link, sheet: Sheet) {
 // Other tasks run between a reservation and its save, so this looks at what was really saved.
 fn save_reservation(storage: Store, plotter: Plotter, sheet: Sheet) -> Bool {
   saved = save_or_halt(storage) else return false
-  if not saved.is_unconfirmed(sheet.job, SentSheet {
-    ticket: sheet.ticket,
-    plotter: plotter.name,
-  }) {
+  sent = SentSheet { ticket: sheet.ticket, plotter: plotter.name }
+  if not saved.is_unconfirmed(sheet.job, sent) {
     panic("a reserved sheet stays unconfirmed until its own plotter's task settles it")
   }
 

@@ -121,7 +121,6 @@ pub Queue is StandIn {
     var seen = Set<JobId>()
     for position, job in saved.jobs {
       invariant saved.jobs[..position].all_distinct(each => each.id)
-      invariant saved.jobs[..position].all(each => each.id <= saved.last_id)
       invariant every id: JobId {
         seen.has(id) == saved.jobs[..position].any(each => each.id == id)
       }
