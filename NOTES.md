@@ -10,6 +10,8 @@
 - **What should a third interrupt do?** Nothing more, since quitting would leave sheets in doubt. A
   silent plotter can so delay a stop by its timeouts and retries. A kill is safe, and flags its
   sheet.
+- **Should a saved pattern that's been cut short or edited be noticed?** Taken as no, unless it's
+  empty or can't be read. The queue keeps no size or checksum, so the file is plotted as it is.
 
 ## Rules that must always hold
 1. No paper is wasted: a sheet that was plotted, or may have been, is never sent again.
@@ -25,7 +27,9 @@
 - A free plotter gets a sheet of the oldest job that it can take.
 - After one interrupt, a job under way may be finished by any plotter that takes its paper.
 - A plotter gets no new sheet until it has answered for its unconfirmed ones, even if with
-  `UNKNOWN`.
+  `UNKNOWN`. During a stop, it's asked about a job that isn't under way only if there's a new sheet
+  for it.
+- Whatever follows the ticket and a space in a `DONE` or `UNKNOWN` line is ignored.
 - A plotter's failures are a failed connection, silence, a wrong greeting or reply, and `FAILED` or
   `UNKNOWN` in answer to `PLOT`. A plotted sheet resets their count.
 - Retries, rejections and plotters that were left out are forgotten when a run ends.
@@ -36,7 +40,7 @@
 - While a drain runs, only `list` works on its queue, and shows the sheets being plotted as
   unconfirmed. Other commands wait two seconds, and are then refused.
 - `add` copies the pattern into the queue's folder, and refuses an empty one. The copy is deleted
-  after the job has left the queue.
+  after the job has left the queue, or if that fails, by a later `drain`, `settle` or `remove`.
 - A saved queue is refused as damaged, by every command, if two jobs have the same id, an id is
   greater than `last_id`, or two sheets have the same ticket.
 - `remove` also drops the job's unconfirmed sheets.

@@ -68,19 +68,48 @@ An answer is final. So a plotter that's asked about a ticket that it never got a
 refuses that ticket if it comes late. The queue is only as exact as these answers are true.
 
 ## What's proved and what's tested
-Proved:
-- A job's plotted, waiting and unconfirmed sheets always add up to its order. A saved queue in which
-  they don't is refused when it's read.
-- When a plotter's answer is recorded, only `DONE` counts a sheet as plotted, and only `FAILED` or
-  `REJECTED` queues it again. The step that drops jobs before a save drops just the finished ones.
-- A sheet is only reserved for a plotter that takes its paper, and a job with waiting sheets is
-  marked as fitting no plotter exactly when that's so.
-- Once the dispatcher has been told of one interrupt, it consents only to sheets of the jobs under
-  way, and still offers those. After a second, it consents to none.
-- A reserved sheet is sent at most once, after a successful save and with the dispatcher's consent.
+### Proved, and where each proof stops
+- **The accounts.** A job's plotted, waiting and unconfirmed sheets always add up to its order, and
+  a queue's ids are distinct and no greater than its `last_id`. A saved queue that breaks either
+  rule is refused when it's read.
+- **`add`, `settle` and `remove`** each save the queue that they read, with the one change that was
+  asked for and every other job as it was. `add` saves its pattern first, under an id that no queued
+  job has. Tidying only deletes a pattern after the save, and only if its job has no sheet left. The
+  lock that keeps other commands out, and the patterns' file names, are only tested.
+- **Answers.** A line reads as done exactly when it's `DONE` and the sheet's own ticket, and then
+  either nothing or a space. The same goes for the other three answers. A drain records each answer
+  that it reads, and makes up none, except to put back a sheet that it reserved and never sent. Only
+  `DONE` counts a sheet as plotted, only `FAILED` or `REJECTED` queues it again, and neither changes
+  any other sheet. The step that drops jobs before a save drops just the finished ones.
+- **Sending.** A reserved sheet is sent at most once, with the dispatcher's consent, and with the
+  pattern that was read for its job, which isn't empty. How the request is spelled is only tested.
+- **Who gets a sheet.** One is only reserved for a plotter that takes its paper, hasn't rejected its
+  job, and has answered for all of its unconfirmed sheets, even during a stop. A job with waiting
+  sheets gets a reason exactly when no working plotter will take it, and is marked as fitting none
+  exactly when that's so. Reading the list of plotters, and reaching the right one, are only tested.
+- **Stopping.** Once the dispatcher has been told of one interrupt, it consents only to sheets of
+  the jobs under way. It still offers those, and doesn't call the drain over while a working plotter
+  could take one, or be asked about one. After a second, it consents to none. Passing the signals on
+  to it, and waking the plotters' tasks, are only tested.
+- **Retries.** A failed connection, a request that gets no answer, and `FAILED` or `UNKNOWN` for a
+  new sheet each use up a retry before the plotter's next turn. Only a plotted sheet gives them
+  back. After a failure with none left, the plotter gets no other turn, and the drain's end doesn't
+  wait for it. The timeouts, the pauses and reading `--retries` are only tested.
 
-Only tested: the tasks that join these pieces, so the six rules in NOTES.md as wholes, along with
-the signals, timeouts, retries, parsing and what reaches the disk. The tests play the plotters, send
-the interrupts, and compare the saved queue with what the plotters scored, through generated
-mishaps, kills, power cuts and failing disks. Scripts in test/ try the built program with real
-sockets and signals, a 50 MB pattern and 10,000 jobs. It has never been tried with a real plotter.
+### Checked at run time
+- Before each sheet is sent, crease checks that the queue that it has just saved holds that sheet's
+  ticket, under its job and its plotter, and panics if it doesn't. It's proved that no sheet is sent
+  without passing this check, and that a save only succeeds after a durable write of that queue's
+  text. That the text reads back, and that an older save never lands on top of it, are only tested.
+- Each queue that's read is checked for a ticket that's on two sheets. That check is only tested.
+
+### Only tested
+Each proof is about one command, one plotter's task or one call to the dispatcher. How the tasks run
+together is only tested, and so are the six rules in NOTES.md as wholes. The tests play the
+plotters, send the interrupts, and compare the saved queue with what the plotters scored, through
+generated mishaps, kills, power cuts and failing disks. The generated drains also check what's sent
+after each interrupt. Scripts in test/ try the built program with real sockets and signals, a 50 MB
+pattern and 10,000 jobs.
+
+Nothing checks that a saved pattern still has the bytes that were added, beyond its not being empty.
+crease has never been tried with a real plotter.
