@@ -3,6 +3,7 @@
 import json
 import os
 import queue
+import shutil
 import signal
 import subprocess
 import sys
@@ -103,6 +104,26 @@ def kill():
     studio.finish_three_kits()
 
 
+def replaced_folder(is_deleted):
+    """Someone deletes the queue's folder or moves it away, and begins a new queue at its name."""
+    studio = Studio("deleted" if is_deleted else "moved")
+    drain = studio.start_three_kits()
+    if is_deleted:
+        shutil.rmtree(f"{studio.folder}/queue")
+    else:
+        os.rename(f"{studio.folder}/queue", f"{studio.folder}/monday")
+    studio.add("lion", "150x150", "1", b"<lion/>")
+    studio.may_finish.set()
+    exit_code = drain.wait(PATIENCE)
+
+    assert {pattern for _, pattern in studio.scored} == {b"<svg/>"}
+    assert studio.run("list").stdout == "job 1 lion 150x150: 1 of 1 to plot\n"
+    assert (exit_code, len(studio.scored)) == ((2, 2) if is_deleted else (0, 7))
+    if not is_deleted:
+        assert studio.run("list", "--queue", "monday").stdout == "the queue is empty\n"
+    assert studio.run("drain").returncode == 0 and studio.scored[-1] == ("lion", b"<lion/>")
+
+
 def large_queue():
     """A 50 MB pattern, and then 50 sheets behind 10,000 jobs that fit no plotter."""
     studio = Studio("large")
@@ -125,4 +146,6 @@ interrupts(1, "job 3 frog 150x150: 2 of 2 to plot\n")
 interrupts(2, AFTER_FIRST_SHEETS)
 closed_output()
 kill()
+replaced_folder(is_deleted=True)
+replaced_folder(is_deleted=False)
 large_queue()
