@@ -19,6 +19,21 @@ claim never uses drain.plot except [drain.take_turn]
 claim never uses dispatch.Dispatcher.reserve except [drain.take_turn]
 claim never uses dispatch.Dispatcher.record except [drain.take_turn]
 
+// A folder's name may come to mean another folder, which this command hasn't locked. So the queue's
+// files are only reached through the open folder. A name only opens that, or reads the user's input.
+claim never uses files except [
+  io.Folder.open_to_read,
+  io.Folder.open_to_edit,
+  io.make_folders,
+  io.Folder.lock,
+  io.Folder.read,
+  io.Folder.list_names,
+  io.Folder.save,
+  io.Folder.remove,
+  read_new_pattern,
+  plotters.read,
+]
+
 // Keeps a queue of crease patterns, and shares it among plotters.
 data Options {
   queue: cli.File?,  // the queue's folder (default: queue)
@@ -70,7 +85,7 @@ fn add(folder: Path, name: Word, pattern_file: Path, order: Order) {
 
   claim if succeeds { Store.save returned _ }
 
-  pattern = store.read_pattern(pattern_file)
+  pattern = read_new_pattern(pattern_file)
   storage = Store.open_or_create(folder)
   var queue = storage.load_or_empty()
   if Size.of(queue.last_id + 1) is none {
@@ -82,6 +97,8 @@ fn add(folder: Path, name: Word, pattern_file: Path, order: Order) {
   storage.save(queue)
   Console.print("added job {id}")
 }
+
+fn read_new_pattern(file: Path) -> List<u8> { store.read_pattern(file) }
 
 fn settle(folder: Path, ticket: Word, fate: Fate) {
   claim before Store.save(_, saved) {
