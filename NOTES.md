@@ -39,6 +39,8 @@
   retried.
 - While a drain runs, only `list` works on its queue, and shows the sheets being plotted as
   unconfirmed. Other commands wait two seconds, and are then refused.
+- A command keeps to the folder that it opened. A drain follows one that's moved, and stops as for a
+  failed save if it's deleted. The folder may be reached by a link, but its files may not be links.
 - `add` copies the pattern into the queue's folder, and refuses an empty one. The copy is deleted
   after the job has left the queue, or if that fails, by a later `drain`, `settle` or `remove`.
 - A saved queue is refused as damaged, by every command, if two jobs have the same id, an id is

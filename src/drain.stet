@@ -36,7 +36,12 @@ pub fn run(storage: Store, plotters: [Plotter], patience: Patience) -> Queue {
   claim if succeeds { Store.save(_, result) returned _ }
 
   // It keeps to the folder that was locked for it, and opens no other.
-  claim never uses files except [io.Folder.read, io.Folder.list_names, io.Folder.save, io.Folder.remove]
+  claim never uses files except [
+    io.Folder.read,
+    io.Folder.list_names,
+    io.Folder.save,
+    io.Folder.remove,
+  ]
 
   stations = plotters.map(each => Station { name: each.name, largest_paper: each.largest_paper })
   dispatcher = Dispatcher(storage.load(), stations, patience.retries)

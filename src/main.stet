@@ -20,7 +20,8 @@ claim never uses dispatch.Dispatcher.reserve except [drain.take_turn]
 claim never uses dispatch.Dispatcher.record except [drain.take_turn]
 
 // A folder's name may come to mean another folder, which this command hasn't locked. So the queue's
-// files are only reached through the open folder. A name only opens that, or reads the user's input.
+// files are only reached through the open folder. A name only opens that, or reads the user's
+// input.
 claim never uses files except [
   io.Folder.open_to_read,
   io.Folder.open_to_edit,
@@ -30,7 +31,7 @@ claim never uses files except [
   io.Folder.list_names,
   io.Folder.save,
   io.Folder.remove,
-  read_new_pattern,
+  store.read_new_pattern,
   plotters.read,
 ]
 
@@ -85,7 +86,7 @@ fn add(folder: Path, name: Word, pattern_file: Path, order: Order) {
 
   claim if succeeds { Store.save returned _ }
 
-  pattern = read_new_pattern(pattern_file)
+  pattern = store.read_new_pattern(pattern_file)
   storage = Store.open_or_create(folder)
   var queue = storage.load_or_empty()
   if Size.of(queue.last_id + 1) is none {
@@ -97,8 +98,6 @@ fn add(folder: Path, name: Word, pattern_file: Path, order: Order) {
   storage.save(queue)
   Console.print("added job {id}")
 }
-
-fn read_new_pattern(file: Path) -> List<u8> { store.read_pattern(file) }
 
 fn settle(folder: Path, ticket: Word, fate: Fate) {
   claim before Store.save(_, saved) {
@@ -152,7 +151,7 @@ fn run(options: Options) -> u8 {
   folder: Path = if options.queue is some(named) { named.path() } else { "queue" }
   match options.command {
     :add(name, pattern, order) => add(folder, name, pattern.path(), order)
-    :list => io.write_stdout(listing.describe(store.read_queue(folder)))
+    :list => io.write_stdout(listing.describe(store.read_queue(io.Folder.open_to_read(folder))))
     :drain(how) => return drain_queue(folder, how)
     :settle(ticket, fate) => settle(folder, ticket, fate)
     :remove(job) => remove(folder, job)

@@ -26,10 +26,8 @@ test "--queue names another folder" {
   with_tool(() => {
     expect run_command("--queue kits {add_frog}").exit_code == 0
     expect run_command("list --queue kits").stdout == "job 1 frog 200x100: 1 of 1 to plot\n"
-    expect run_command("list") == CommandResult {
-      exit_code: 2,
-      stderr: "crease: \"queue/queue.json\": no such file or folder\n",
-    }
+    expect run_command("list")
+      == CommandResult { exit_code: 2, stderr: "crease: \"queue\": no such file or folder\n" }
   })
 }
 

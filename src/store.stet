@@ -7,31 +7,36 @@ import ./jobs { JobId, Queue }
 // This is long enough for another quick command to end, though not for a drain.
 const lock_wait = 2s
 
-// The right to change a queue. Only one process has it at a time, until it drops this or dies.
-pub type Store { folder: Path, lock: io.Lock }
+const queue_file = "queue.json"
 
-pub fn Store.open(folder: Path) -> Store {
-  lock = io.lock("{folder}/", lock_wait) catch io.Error { reason: :busy, .. } {
+// The right to change a queue. Only one process has it at a time, until it drops this or dies.
+// It holds the folder open, and so keeps to the one that it locked, even if that's moved or
+// deleted.
+pub type Store { folder: io.Folder, lock: io.Lock }
+
+pub fn Store.open(path: Path) -> Store {
+  folder = io.Folder.open_to_edit(path)
+  lock = folder.lock(lock_wait) catch io.Error { reason: :busy, .. } {
     fail error.other("the queue is in use by another crease command")
   }
 
   Store { folder, lock }
 }
 
-pub fn Store.open_or_create(folder: Path) -> Store {
-  io.make_folders(folder)
-  Store.open(folder)
+pub fn Store.open_or_create(path: Path) -> Store {
+  io.make_folders(path)
+  Store.open(path)
 }
 
 // Reading needs no lock, since a save replaces the whole file at once.
-pub fn read_queue(folder: Path) -> Queue {
-  file = queue_file(folder)
-  queue = json.decode_saved<Queue>(io.read(file)) catch json.Error(problem) {
-    fail error.other("{file.display()} is damaged: {problem}")
+pub fn read_queue(folder: io.Folder) -> Queue {
+  file = folder.name_of(queue_file)
+  queue = json.decode_saved<Queue>(folder.read(queue_file)) catch json.Error(problem) {
+    fail error.other("{file} is damaged: {problem}")
   }
 
   if queue.repeated_ticket() is some(ticket) {
-    fail error.other("{file.display()} is damaged: two sheets have ticket {ticket}")
+    fail error.other("{file} is damaged: two sheets have ticket {ticket}")
   }
 
   queue
@@ -51,12 +56,12 @@ pub fn Store.load_or_empty(self) -> Queue {
 pub fn Store.save(self, queue: Queue) {
   // It only succeeds once this very queue has been written, to outlast a power cut.
   claim if succeeds {
-    any io.save(file, contents, durable) returned _ {
-      durable and identical(file, queue_file(@folder)) and contents == file_text(queue).bytes
+    any io.Folder.save(_, file, contents, _, durable) returned _ {
+      durable and file == queue_file and contents == file_text(queue).bytes
     }
   }
 
-  io.save(queue_file(@folder), file_text(queue))
+  @folder.save(queue_file, file_text(queue))
 }
 
 fn file_text(queue: Queue) -> Text {
@@ -70,7 +75,7 @@ pub fn Store.save_and_tidy(self, queue: Queue) {
       and every job in queue.jobs { job.id != id or job.is_finished() }
   }
 
-  claim never uses io.remove except [Store.remove_pattern]
+  claim never uses io.Folder.remove except [Store.remove_pattern]
 
   @save(queue)
   needed = Set.of(queue.without_finished_jobs().jobs.map(job => job.id))
@@ -78,29 +83,41 @@ pub fn Store.save_and_tidy(self, queue: Queue) {
 }
 
 fn Store.remove_patterns_except(self, needed: Set<JobId>) {
-  for name in io.list_names(@folder) {
+  for name in @folder.list_names() {
     if job_of_pattern(name) is some(job) and not needed.has(job) { @remove_pattern(job) }
   }
 }
 
-fn Store.remove_pattern(self, job: JobId) { io.remove(@pattern_file(job), durable: false) }
+fn Store.remove_pattern(self, job: JobId) { @folder.remove(pattern_file(job), durable: false) }
 
-pub fn Store.save_pattern(self, job: JobId, pattern: [u8]) { io.save(@pattern_file(job), pattern) }
+pub fn Store.save_pattern(self, job: JobId, pattern: [u8]) {
+  @folder.save(pattern_file(job), pattern)
+}
 
-pub fn Store.read_pattern(self, job: JobId) -> List<u8> { read_pattern(@pattern_file(job)) }
-
-// A plotter would confirm an empty pattern, and the kit would get a blank sheet.
-pub fn read_pattern(file: Path) -> List<u8> {
+pub fn Store.read_pattern(self, job: JobId) -> List<u8> {
   claim if succeeds { not result.is_empty() }
 
-  pattern = io.read(file)
-  if pattern.is_empty() { fail error.other("{file.display()} is empty") }
+  file = pattern_file(job)
+  pattern = @folder.read(file)
+  refuse_empty(pattern, @folder.name_of(file))
   pattern
 }
 
-fn queue_file(folder: Path) -> Path { "{folder}/queue.json" }
+// Reads the user's own file, for a job that's being added.
+pub fn read_new_pattern(file: Path) -> List<u8> {
+  claim if succeeds { not result.is_empty() }
 
-fn Store.pattern_file(self, job: JobId) -> Path { "{@folder}/job-{job}.pattern" }
+  pattern = io.read(file)
+  refuse_empty(pattern, file.display())
+  pattern
+}
+
+// A plotter would confirm an empty pattern, and the kit would get a blank sheet.
+fn refuse_empty(pattern: [u8], file: Str) {
+  if pattern.is_empty() { fail error.other("{file} is empty") }
+}
+
+fn pattern_file(job: JobId) -> Text { "job-{job}.pattern" }
 
 fn job_of_pattern(file_name: Str) -> JobId? {
   digits = try (try file_name.strip_prefix("job-")).strip_suffix(".pattern")
