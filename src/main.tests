@@ -188,3 +188,18 @@ test "add refuses a queue that has no id left, and doesn't crash" {
     }
   })
 }
+
+test "add doesn't begin a queue over the patterns of one whose queue.json was put aside" {
+  with_tool(() => {
+    expect run_command(add_cranes).exit_code == 0 and run_command(add_frog).exit_code == 0
+    scenarios.remove_file("queue/queue.json")
+    write_file("crane.svg", "<svg>another</svg>")
+
+    expect run_command(add_frog) == CommandResult {
+      exit_code: 2,
+      stderr: "crease: won't begin a queue in a folder that has job-1.pattern but no queue.json\n",
+    }
+
+    expect read_file("queue/job-1.pattern") == "<svg/>" and read_file("queue/queue.json") is none
+  })
+}
