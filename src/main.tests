@@ -203,3 +203,48 @@ test "add doesn't begin a queue over the patterns of one whose queue.json was pu
     expect read_file("queue/job-1.pattern") == "<svg/>" and read_file("queue/queue.json") is none
   })
 }
+
+table Stranger | file: Str {
+  first_id     | "job-1.pattern"
+  second_id    | "job-2.pattern"
+  distant_id   | "job-900.pattern"
+  no_id        | "job-notes.pattern"
+  drawing      | "crane.svg"
+  backup       | "queue.json.old"
+}
+
+table Step | command: Str {
+  add      | "add frog crane.svg --paper 200x100 --sheets 1"
+  drain    | "drain"
+  remove   | "remove 1"
+  settle   | "settle t1 plotted"
+}
+
+type Steps = List<Step> where it.size <= 4
+
+test "whatever is run in a folder that isn't a queue, the files that it had are kept" (
+  strangers: Set<Stranger>,
+  steps: Steps,
+) {
+  with_tool(() => {
+    write_file("plotters.json", "[]")
+    for stranger in strangers { write_file("queue/{stranger.file}", "mine") }
+    for step in steps {
+      exit_code = run_command(step.command).exit_code
+      for stranger in strangers { expect read_file("queue/{stranger.file}") == "mine" }
+
+      // Only a name that crease might use stands in its way.
+      if step is :add {
+        is_in_the_way = strangers.any(stranger => stranger is :first_id | :second_id | :distant_id)
+        expect exit_code == if is_in_the_way { 2 } else { 0 }
+      }
+    }
+  })
+}
+
+test "whatever fails in a queue's first add, it can be run again" {
+  with_tool(() => {
+    _ = simulate(() => run_command(add_cranes))
+    expect run_command(add_frog).exit_code == 0
+  })
+}
