@@ -43,6 +43,8 @@
   failed save if it's deleted. The folder may be reached by a link, but its files may not be links.
 - `add` copies the pattern into the queue's folder, and refuses an empty one. The copy is deleted
   after the job has left the queue, or if that fails, by a later `drain`, `settle` or `remove`.
+- In a queue's folder, every file named `job-N.pattern` is crease's to replace or delete. So `add`
+  won't begin a queue in a folder that has one already, but no queue.json.
 - A saved queue is refused as damaged, by every command, if two jobs have the same id, an id is
   greater than `last_id`, or two sheets have the same ticket.
 - `remove` also drops the job's unconfirmed sheets.

@@ -27,6 +27,7 @@ claim never uses files except [
   io.Folder.open_to_edit,
   io.make_folders,
   io.Folder.lock,
+  io.Folder.exists,
   io.Folder.read,
   io.Folder.list_names,
   io.Folder.save,
@@ -73,12 +74,12 @@ const exit_failed: u8 = 2
 fn add(folder: Path, name: Word, pattern_file: Path, order: Order) {
   // No queued job's pattern is overwritten.
   claim before Store.save_pattern(_, id, _) {
-    last Store.load_or_empty returned was and every job in was.jobs { job.id != id }
+    last Store.load returned was and every job in was.jobs { job.id != id }
   }
 
   // What's saved is the queue that was read, and then the new job, whose pattern is already there.
   claim before Store.save(_, saved) {
-    last Store.load_or_empty returned was
+    last Store.load returned was
       and saved.last_id > was.last_id
       and saved.jobs == was.jobs + [Job(saved.last_id, name, order.paper, order.sheets)]
       and Store.save_pattern(_, saved.last_id) returned _
@@ -88,7 +89,7 @@ fn add(folder: Path, name: Word, pattern_file: Path, order: Order) {
 
   pattern = store.read_new_pattern(pattern_file)
   storage = Store.open_or_create(folder)
-  var queue = storage.load_or_empty()
+  var queue = storage.load()
   if Size.of(queue.last_id + 1) is none {
     fail error.other("the queue has no id left for another job")
   }

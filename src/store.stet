@@ -24,8 +24,27 @@ pub fn Store.open(path: Path) -> Store {
 }
 
 pub fn Store.open_or_create(path: Path) -> Store {
+  // A queue that's there is never replaced by an empty one, even if it can't be read.
+  claim before io.Folder.save(_, file, _, _, _) {
+    file == queue_file and io.Folder.exists(_, queue_file) returned false
+  }
+
   io.make_folders(path)
-  Store.open(path)
+  storage = Store.open(path)
+  if not storage.folder.exists(queue_file) { storage.begin_queue() }
+  storage
+}
+
+// An empty queue is saved before any pattern is. So a pattern with no queue.json is someone else's,
+// or belongs to a queue that was put aside, and a new queue would overwrite or delete it.
+fn Store.begin_queue(self) {
+  for name in @folder.list_names() {
+    if job_of_pattern(name) is not none {
+      fail error.other("won't begin a queue in a folder that has {name} but no queue.json")
+    }
+  }
+
+  @folder.save(queue_file, file_text(Queue()))
 }
 
 // Reading needs no lock, since a save replaces the whole file at once.
@@ -43,15 +62,6 @@ pub fn read_queue(folder: io.Folder) -> Queue {
 }
 
 pub fn Store.load(self) -> Queue { read_queue(@folder) }
-
-pub fn Store.load_or_empty(self) -> Queue {
-  // A queue that's there but can't be read is never taken for an empty one.
-  claim if succeeds {
-    read_queue returned result or read_queue failed io.Error { reason: :missing, .. }
-  }
-
-  @load() catch io.Error { reason: :missing, .. } { Queue() }
-}
 
 pub fn Store.save(self, queue: Queue) {
   // It only succeeds once this very queue has been written, to outlast a power cut.
