@@ -31,6 +31,9 @@ pub table Conduct | scores: Bool | time: Duration | reply: Str               | v
   die             | true         | 10s            | ""                       | "DONE #"  // It's mute from then on, until the test revives it.
 }
 
+// What a plotter does with the pattern, if it answers as soon as it has a request's first line.
+pub type Haste = reads_on | stops_reading | hangs_up
+
 pub data Attempt {
   machine: Machine,
   ticket: Text,
@@ -48,6 +51,7 @@ pub data Workshop {
   plans: Map<Machine, Deque<Conduct>> = Map(),
   mute: Set<Machine> = Set(),
   greeting_delays: Map<Machine, Duration> = Map(),
+  haste: Haste? = none,
   calls: List<Machine> = [],
   void_tickets: Set<Text> = Set(),
 }
@@ -57,6 +61,7 @@ pub shared port Studio = Workshop {
   attempts_on,
   calls_to,
   greet,
+  haste_for,
   jobs_sent,
   plan,
   plot,
@@ -64,6 +69,7 @@ pub shared port Studio = Workshop {
   is_scored,
   scored_on,
   set_greeting_delay,
+  set_haste,
   set_mute,
 }
 
@@ -79,6 +85,14 @@ fn Workshop.set_mute(edit self, machine: Machine, is_mute: Bool) {
 
 fn Workshop.set_greeting_delay(edit self, machine: Machine, delay: Duration) {
   @greeting_delays[machine] = delay
+}
+
+fn Workshop.set_haste(edit self, haste: Haste) { @haste = haste }
+
+// A machine that will score its next sheet has to read the pattern, sooner or later.
+fn Workshop.haste_for(self, machine: Machine) -> Haste? {
+  conduct = @plans.get(machine)?.first() else Conduct.normal
+  if conduct.scores and @haste is not some(:reads_on) { none } else { @haste }
 }
 
 fn Workshop.greet(edit self, machine: Machine) -> Reply {
@@ -142,7 +156,12 @@ fn Workshop.attempts_on(self, machine: Machine) -> Int {
 
 fn Workshop.calls_to(self, machine: Machine) -> Int { @calls.count(each => each == machine) }
 
-pub fn pattern_of(job: Str) -> Text { "folds of {job}\n" }
+// This is more than the simulated network can buffer.
+const huge_bytes = 200_000
+
+pub fn pattern_of(job: Str) -> Text {
+  "folds of {job}".pad_end(if job.starts_with("huge") { huge_bytes } else { 0 }) + "\n"
+}
 
 fn send(client: net.Conn, reply: Reply) {
   if reply.line != "" and tasks.sleep(reply.after) is :woke { client.add("{reply.line}\n") }
@@ -150,7 +169,7 @@ fn send(client: net.Conn, reply: Reply) {
 
 fn answer(machine: Machine, client: net.Conn) {
   send(client, Studio.greet(machine))
-  var lines = streams.LineReader.new(1000)
+  var lines = streams.LineReader.new(huge_bytes + 1)
   if not client.next_line(edit lines) { return }
 
   words: List<Text> = lines.line().utf8_lossy().split(' ').map(word => copy word)
@@ -158,6 +177,11 @@ fn answer(machine: Machine, client: net.Conn) {
     ["ASK", ticket] => send(client, Studio.ask(machine, ticket, Clock.monotonic()))
     ["PLOT", ticket, job, paper, size] => {
       expect paper.split('x').all(side => side.to_int() is some(mm) and mm <= machine.largest_side)
+      if Studio.haste_for(machine) is some(haste) {
+        send(client, Studio.plot(machine, ticket, job, Clock.monotonic()))
+        return after_early_answer(client, edit lines, haste, ticket, job)
+      }
+
       if not client.next_line(edit lines) { return }
       expect lines.line_with_ending() == pattern_of(job).bytes and size == "{pattern_of(job).size}"
       send(client, Studio.plot(machine, ticket, job, Clock.monotonic()))
@@ -167,6 +191,26 @@ fn answer(machine: Machine, client: net.Conn) {
 
   sent_more = client.next_line(edit lines)
   expect not sent_more  // It's crease that hangs up, after one request.
+}
+
+fn after_early_answer(
+  client: net.Conn,
+  edit lines: streams.LineReader,
+  haste: Haste,
+  ticket: Str,
+  job: Str,
+) {
+  match haste {
+    :reads_on => {
+      _ = tasks.sleep(1s)
+      has_pattern = client.next_line(edit lines) catch _ { false }
+      if Studio.is_scored(ticket) {
+        expect has_pattern and lines.line_with_ending() == pattern_of(job).bytes
+      }
+    }
+    :stops_reading => _ = tasks.sleep(1h)
+    :hangs_up => _ = tasks.sleep(100ms)  // A reset would overtake the answer.
+  }
 }
 
 pub fn serve() {

@@ -4,7 +4,7 @@ import tasks
 import server/scenarios {
   set_disk_fault, CommandResult, run_command, start_command, wait, write_file,
 }
-import ./fake_studio { Conduct, Machine, Studio, Workshop }
+import ./fake_studio { Conduct, Haste, Machine, Studio, Workshop }
 import ./jobs { Queue }
 import ./main
 
@@ -537,6 +537,32 @@ test "if the plotters answer in the end, a stop leaves nothing flagged" (
     drain_with_interrupts("drain --timeout 30s --retries 5", delays)
     expect saved_queue().jobs.all(job => job.unconfirmed.is_empty())
     check_accounts(three_kits)
+  })
+}
+
+type Prompt = Conduct where it is :normal | :jam | :reject | :lose_track
+type PromptPlan = List<Prompt> where it.size <= 4
+
+test "an answer counts the same however early it comes, and is never asked for again" (
+  plan: PromptPlan,
+  haste: Haste,
+) {
+  set_time_limit(120s)
+  orders: [(Str, Int, Int)] = [("huge-lion", 300, 1), ("huge-bear", 300, 2), ("dragon", 300, 1)]
+  with_queue(orders, () => {
+    Studio.plan(:large, plan)
+    Studio.set_haste(haste)
+    faults = plan.count(conduct => conduct is :jam | :lose_track)
+    drained = run_command("drain --timeout 30s --retries {faults}")
+    wait(2s)
+
+    expect not drained.stderr.contains("left out") and not drained.stderr.contains("silent")
+    expect Studio.calls_to(:large) == Studio.attempts_on(:large)
+    expect saved_queue().jobs.all(job => {
+      job.waiting == 0 or job.reason == :plotters_failed("large: bad pattern")
+    })
+
+    check_accounts(orders)
   })
 }
 
