@@ -67,6 +67,9 @@ then hangs up, or sends one of these:
 An answer is final. So a plotter that's asked about a ticket that it never got answers `FAILED`, and
 refuses that ticket if it comes late. The queue is only as exact as these answers are true.
 
+A plotter needn't read a pattern before it answers. crease then stops sending it, unless the answer
+is `DONE`.
+
 ## What's proved and what's tested
 ### Proved, and where each proof stops
 - **The accounts.** A job's plotted, waiting and unconfirmed sheets always add up to its order, and

@@ -19,7 +19,7 @@ pub fn Link.open(plotter: Plotter, timeout: Duration) -> Link {
   with_timeout(timeout, () => {
     connection = net.connect_within(plotter.address.host, plotter.address.port, timeout)
     var link = Link { connection, lines: streams.LineReader.new(protocol.max_line_bytes), timeout }
-    if not protocol.is_greeting(link.read_line(), plotter.name) {
+    if not protocol.is_greeting(read_line(link.connection, edit link.lines), plotter.name) {
       fail Trouble { why: "its greeting wasn't READY {plotter.name}" }
     }
 
@@ -30,7 +30,7 @@ pub fn Link.open(plotter: Plotter, timeout: Duration) -> Link {
 // Whether the plotter sent a line that reads as this answer about this ticket. Silence is no
 // answer.
 spec fn was_read(answer: Answer, ticket: Word) -> Bool {
-  any Link.read_line(_) returned line { protocol.read_answer(line, ticket) returned some(answer) }
+  any read_line(_, _) returned line { protocol.read_answer(line, ticket) returned some(answer) }
 }
 
 pub fn Link.plot(edit self, sheet: Sheet, pattern: [u8]) -> Answer {
@@ -51,18 +51,35 @@ pub fn Link.ask(edit self, sheet: Sheet) -> Answer {
   @exchange(protocol.ask_request(sheet.ticket), sheet.ticket)
 }
 
+// Listens while it sends, since a plotter may refuse a sheet without reading its pattern.
 fn Link.exchange(edit self, request: [u8], ticket: Word) -> Answer {
-  with_timeout(@timeout, () => {
-    // A plotter may read the pattern as it plots, which can outlast a write's default limit.
-    tasks.idle_write_timeout(@timeout, () => @connection.add(request))
-    protocol.read_answer(@read_line(), ticket)
-      else fail Trouble { why: "its reply wasn't an answer about this sheet" }
+  (answer, _) = with_timeout(@timeout, () => {
+    tasks.all(
+      () => listen(@connection, edit @lines, ticket),
+      () => send(@connection, request, @timeout),
+    )
   })
+
+  answer else fail Trouble { why: "its reply wasn't an answer about this sheet" }
 }
 
-fn Link.read_line(edit self) -> Text {
-  if not @connection.next_line(edit @lines) { fail Trouble { why: "it hung up" } }
-  @lines.line().utf8_lossy()
+fn listen(connection: net.Conn, edit lines: streams.LineReader, ticket: Word) -> Answer? {
+  answer = try protocol.read_answer(read_line(connection, edit lines), ticket)
+
+  // This breaks off a pattern that's still being sent, but never that of a sheet that will count.
+  if answer is not :done { Net.shutdown(connection) }
+  answer
+}
+
+// A failed write isn't the outcome. The listener gets an answer, a hang-up or silence.
+fn send(connection: net.Conn, request: [u8], timeout: Duration) {
+  // A plotter may read the pattern as it plots, which can outlast a write's default limit.
+  tasks.idle_write_timeout(timeout, () => connection.add(request)) catch _ {}
+}
+
+fn read_line(connection: net.Conn, edit lines: streams.LineReader) -> Text {
+  if not connection.next_line(edit lines) { fail Trouble { why: "it hung up" } }
+  lines.line().utf8_lossy()
 }
 
 fn with_timeout<T>(timeout: Duration, talk: fn() -> T fails Trouble | error.Error) -> T {
