@@ -201,6 +201,19 @@ test "a job whose saved pattern has become empty is held, until that's put back"
   })
 }
 
+test "a job whose saved pattern has been cut short is held" {
+  with_queue([("dragon", 300, 2), ("bear", 300, 1)], () => {
+    write_file("queue/job-1.pattern", "folds of dra\n")
+    expect run_command(drain).exit_code == 1
+    expect listed() == """
+      job 1 dragon 300x300: 2 of 2 to plot
+        held: large: can't read the pattern: "queue/job-1.pattern" has changed since it was added
+
+      """
+    expect Studio.scored_on(:large) == ["bear"] and Studio.attempts_on(:large) == 1
+  })
+}
+
 test "a sheet that's never confirmed is flagged, and the next run asks about it" {
   with_queue([("crane", 150, 3)], () => {
     Studio.plan(:large, [:die])
