@@ -214,6 +214,41 @@ test "a job whose saved pattern has been cut short is held" {
   })
 }
 
+type Damage = cut(u8) | flip(u8) | append(u8) | swap_for_bear
+
+fn damaged(pattern: [u8], damage: Damage) -> List<u8> {
+  var bytes = copy pattern
+  match damage {
+    :cut(size) => bytes.truncate(Int(size) % pattern.size)
+    :flip(bit) => bytes[Int(bit) / 8 % pattern.size] ^= u8(1) << (bit % 8)
+    :append(byte) => bytes.push(byte)
+    :swap_for_bear => bytes = copy fake_studio.pattern_of("bear").bytes
+  }
+
+  bytes
+}
+
+// The fake plotters check the bytes of each pattern that they get.
+test "whatever becomes of a saved pattern, only the one that was added is plotted" (
+  damage: Damage,
+  is_during_drain: Bool,
+) {
+  set_time_limit(120s)
+  orders: [(Str, Int, Int)] = [("lion", 300, 2), ("bear", 300, 1)]
+  with_queue(orders, () => {
+    pattern = fake_studio.pattern_of("lion")
+    if not is_during_drain { write_file("queue/job-1.pattern", damaged(pattern, damage)) }
+    process = start_command(drain)
+    wait(5s)
+    write_file("queue/job-1.pattern", damaged(pattern, damage))
+    expect process.wait_for_exit(1h) == 1
+    expect Studio.jobs_sent() == if is_during_drain { ["lion", "bear"] } else { ["bear"] }
+
+    write_file("queue/job-1.pattern", pattern)
+    finish_and_check(orders)
+  })
+}
+
 test "a sheet that's never confirmed is flagged, and the next run asks about it" {
   with_queue([("crane", 150, 3)], () => {
     Studio.plan(:large, [:die])
