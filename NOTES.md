@@ -10,8 +10,8 @@
 - **What should a third interrupt do?** Nothing more, since quitting would leave sheets in doubt. A
   silent plotter can so delay a stop by its timeouts and retries. A kill is safe, and flags its
   sheet.
-- **Should a saved pattern that's been cut short or edited be noticed?** Taken as no, unless it's
-  empty or can't be read. The queue keeps no size or checksum, so the file is plotted as it is.
+- **May a saved pattern be edited in place?** Taken as no, since an edit can't be told from damage,
+  which would waste paper. The job is held. To change a pattern, `remove` the job and `add` it again.
 
 ## Rules that must always hold
 1. No paper is wasted: a sheet that was plotted, or may have been, is never sent again.
@@ -34,7 +34,9 @@
   `UNKNOWN` in answer to `PLOT`. A plotted sheet resets their count.
 - Retries, rejections and plotters that were left out are forgotten when a run ends.
 - A job that all its plotters have rejected or been left out of is held, with each one's reason. So
-  is one whose pattern can't be read, or has become empty. Every run works its reasons out afresh.
+  is one whose pattern can't be read, or has changed since it was added. Every run works its reasons
+  out afresh.
+- A job that was saved without a checksum is plotted from its file as it is, unless that's empty.
 - If a save fails during a drain, each plotter stops after its current sheet, and the save is
   retried.
 - While a drain runs, only `list` works on its queue, and shows the sheets being plotted as

@@ -17,7 +17,15 @@ pub data Station {
 fn Station.objection(self, job: JobId) -> Text? { @rejections.get(job) else @given_up }
 
 // One attempt at one sheet.
-pub data Sheet { plotter: Size, position: Size, job: JobId, name: Word, paper: Paper, ticket: Word }
+pub data Sheet {
+  plotter: Size,
+  position: Size,
+  job: JobId,
+  name: Word,
+  paper: Paper,
+  checksum: Text?,
+  ticket: Word,
+}
 
 pub type Stage = running | finishing_jobs | finishing_sheets
 
@@ -120,6 +128,7 @@ pub fn Dispatcher.reserve(edit self, plotter: Size, ticket: Word) -> Sheet? {
       and sheet.ticket == ticket
       and sheet.job == (old @queue).jobs[sheet.position].id
       and sheet.paper == (old @queue).jobs[sheet.position].paper
+      and sheet.checksum == (old @queue).jobs[sheet.position].checksum
       and sheet.paper.fits_within(@stations[plotter].largest_paper)
       and @queue.jobs[sheet.position].waiting == (old @queue).jobs[sheet.position].waiting - 1
       and @queue.jobs[sheet.position].unconfirmed.has(SentSheet {
@@ -181,7 +190,15 @@ pub fn Dispatcher.start(edit self, sheet: Sheet) -> Bool {
 
 fn Dispatcher.sheet(self, plotter: Size, position: Size, ticket: Word) -> Sheet {
   job = @queue.jobs[position]
-  Sheet { plotter, position, job: job.id, name: job.name, paper: job.paper, ticket }
+  Sheet {
+    plotter,
+    position,
+    job: job.id,
+    name: job.name,
+    paper: job.paper,
+    checksum: job.checksum,
+    ticket,
+  }
 }
 
 // Returns an unconfirmed sheet that this plotter could account for. It may be from an earlier run.

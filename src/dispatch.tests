@@ -5,7 +5,7 @@ const large = 1
 fn dispatcher_for(orders: [(paper.Millimeters, jobs.SheetCount)]) -> Dispatcher {
   var queue = Queue()
   for (side, sheets) in orders {
-    _ = queue.add("kit", Paper { width: side, height: side }, sheets)
+    _ = queue.add("kit", Paper { width: side, height: side }, sheets, jobs.checksum_of("<svg/>"))
   }
 
   Dispatcher(

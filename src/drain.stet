@@ -172,10 +172,17 @@ fn plot(storage: Store, plotter: Plotter, edit line: Link, sheet: Sheet) {
 
   // It's sent with its own job's pattern, which isn't empty.
   claim before Link.plot(_, _, bytes) {
-    not bytes.is_empty() and last Store.read_pattern(_, sheet.job) returned saved and saved == bytes
+    not bytes.is_empty()
+      and last Store.read_pattern(_, sheet.job, _) returned saved
+      and saved == bytes
   }
 
-  pattern = storage.read_pattern(sheet.job) catch e {
+  // That has the checksum that the job was added with.
+  claim before Link.plot(_, _, bytes) {
+    sheet.checksum is none or sheet.checksum == jobs.checksum_of(bytes)
+  }
+
+  pattern = storage.read_pattern(sheet.job, sheet.checksum) catch e {
     return record(storage, plotter, sheet, :rejected("can't read the pattern: {e}"))
   }
 

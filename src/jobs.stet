@@ -1,5 +1,7 @@
 // The queue of jobs, and the account that each job keeps of its sheets.
+import codec
 import json { Json }
+import sha256
 import ./paper { Paper }
 
 pub type JobId = Int where it >= 1
@@ -12,6 +14,8 @@ pub fn is_word(text: Str) -> Bool {
   text.size > 0
     and text.bytes.all(byte => byte.is_letter() or byte.is_digit() or byte is '-' | '_' | '.')
 }
+
+pub fn checksum_of(pattern: [u8]) -> Text { codec.hex(sha256.sha256(pattern)) }
 
 // A sheet that may have reached a plotter. Its ticket is never used for another attempt.
 pub data SentSheet { ticket: Word, plotter: Word }
@@ -32,17 +36,18 @@ pub type Job {
   pub readonly waiting: Size,
   pub readonly unconfirmed: List<SentSheet>,
   pub reason: Reason? = none,
+  pub readonly checksum: Text? = none,  // of its pattern, unless an older crease added it
 }
   // Each sheet that was ordered is in exactly one place.
   claim @plotted + @waiting + @unconfirmed.size == @ordered
 
 pub Job is Json
 
-pub fn Job.new(id: JobId, name: Word, paper: Paper, ordered: SheetCount) -> Job {
+pub fn Job.new(id: JobId, name: Word, paper: Paper, ordered: SheetCount, checksum: Text) -> Job {
   claim result.id == id and result.name == name and result.paper == paper
-  claim result.ordered == ordered and result.waiting == ordered
+  claim result.ordered == ordered and result.waiting == ordered and result.checksum == checksum
 
-  Job { id, name, paper, ordered, plotted: 0, waiting: ordered, unconfirmed: [] }
+  Job { id, name, paper, ordered, plotted: 0, waiting: ordered, unconfirmed: [], checksum }
 }
 
 pub fn Job.is_finished(self) -> Bool {
@@ -53,7 +58,11 @@ pub fn Job.is_finished(self) -> Bool {
 
 // Whether these are the same order, whatever has become of its sheets.
 pub spec fn Job.is_same_order(self, other: Job) -> Bool {
-  @id == other.id and @name == other.name and @paper == other.paper and @ordered == other.ordered
+  @id == other.id
+    and @name == other.name
+    and @paper == other.paper
+    and @ordered == other.ordered
+    and @checksum == other.checksum
 }
 
 pub spec fn Job.has_ticket(self, ticket: Str) -> Bool {
@@ -134,13 +143,13 @@ pub Queue is StandIn {
 
 pub fn Queue.new() -> Queue { Queue { last_id: 0, jobs: [] } }
 
-pub fn Queue.add(edit self, name: Word, paper: Paper, sheets: SheetCount) -> JobId {
+pub fn Queue.add(edit self, name: Word, paper: Paper, sheets: SheetCount, checksum: Text) -> JobId {
   // The job goes at the end, under an id that has never been used, and the others are as they were.
   claim result == @last_id and result > old @last_id
-  claim @jobs == old @jobs + [Job(result, name, paper, sheets)]
+  claim @jobs == old @jobs + [Job(result, name, paper, sheets, checksum)]
 
   @last_id += 1
-  @jobs.push(Job(@last_id, name, paper, sheets))
+  @jobs.push(Job(@last_id, name, paper, sheets, checksum))
   @last_id
 }
 

@@ -81,8 +81,11 @@ fn add(folder: Path, name: Word, pattern_file: Path, order: Order) {
   claim before Store.save(_, saved) {
     last Store.load returned was
       and saved.last_id > was.last_id
-      and saved.jobs == was.jobs + [Job(saved.last_id, name, order.paper, order.sheets)]
-      and Store.save_pattern(_, saved.last_id) returned _
+      and any Store.save_pattern(_, id, bytes) returned _ {
+        id == saved.last_id
+          and saved.jobs
+            == was.jobs + [Job(id, name, order.paper, order.sheets, jobs.checksum_of(bytes))]
+      }
   }
 
   claim if succeeds { Store.save returned _ }
@@ -94,7 +97,7 @@ fn add(folder: Path, name: Word, pattern_file: Path, order: Order) {
     fail error.other("the queue has no id left for another job")
   }
 
-  id = queue.add(name, order.paper, order.sheets)
+  id = queue.add(name, order.paper, order.sheets, jobs.checksum_of(pattern))
   storage.save_pattern(id, pattern)  // This comes first, so that no saved job lacks its pattern.
   storage.save(queue)
   Console.print("added job {id}")

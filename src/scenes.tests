@@ -214,6 +214,22 @@ test "a job whose saved pattern has been cut short is held" {
   })
 }
 
+const queue_without_checksums = `
+  {"last_id": 1, "jobs": [{"id": 1, "name": "lion", "paper": "300x300",
+    "ordered": 1, "plotted": 0, "waiting": 1, "unconfirmed": []}]}
+  `
+
+test "a job that was saved without a checksum is still plotted, unless its pattern is empty" {
+  with_queue([], () => {
+    write_file("queue/queue.json", queue_without_checksums)
+    write_file("queue/job-1.pattern", "")
+    expect run_command(drain).exit_code == 1 and Studio.jobs_sent().is_empty()
+
+    write_file("queue/job-1.pattern", fake_studio.pattern_of("lion"))
+    finish_and_check([("lion", 300, 1)])
+  })
+}
+
 type Damage = cut(u8) | flip(u8) | append(u8) | swap_for_bear
 
 fn damaged(pattern: [u8], damage: Damage) -> List<u8> {

@@ -104,12 +104,17 @@ pub fn Store.save_pattern(self, job: JobId, pattern: [u8]) {
   @folder.save(pattern_file(job), pattern)
 }
 
-pub fn Store.read_pattern(self, job: JobId) -> List<u8> {
+pub fn Store.read_pattern(self, job: JobId, checksum: Text?) -> List<u8> {
   claim if succeeds { not result.is_empty() }
+  claim if succeeds { checksum is none or checksum == jobs.checksum_of(result) }
 
   file = pattern_file(job)
   pattern = @folder.read(file)
   refuse_empty(pattern, @folder.name_of(file))
+  if checksum is some(added) and added != jobs.checksum_of(pattern) {
+    fail error.other("{@folder.name_of(file)} has changed since it was added")
+  }
+
   pattern
 }
 
