@@ -50,8 +50,8 @@ If the plotter can't say, look in its tray, and run `crease settle TICKET plotte
 
 ## What a plotter has to do
 crease opens a TCP connection for each request. Lines end with a newline, and a plotter's are at
-most 4,096 bytes. The plotter begins with `READY NAME`, giving its name in plotters.json. crease
-then hangs up, or sends one of these:
+most 4,096 bytes, counting that. The plotter begins with `READY NAME`, giving its name in
+plotters.json. crease then hangs up, or sends one of these:
 
 - `PLOT TICKET JOB WxH SIZE`, and then SIZE bytes of pattern, as they were in the file. Plot one
   sheet.

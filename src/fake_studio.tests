@@ -52,6 +52,7 @@ pub data Workshop {
   mute: Set<Machine> = Set(),
   greeting_delays: Map<Machine, Duration> = Map(),
   haste: Haste? = none,
+  reply_bytes: Size = 0,  // It pads its replies to PLOT with spaces, to this size.
   calls: List<Machine> = [],
   void_tickets: Set<Text> = Set(),
 }
@@ -71,6 +72,7 @@ pub shared port Studio = Workshop {
   set_greeting_delay,
   set_haste,
   set_mute,
+  set_reply_bytes,
 }
 
 // Sets what the machine does with its next sheets. After those, it's normal.
@@ -86,6 +88,8 @@ fn Workshop.set_mute(edit self, machine: Machine, is_mute: Bool) {
 fn Workshop.set_greeting_delay(edit self, machine: Machine, delay: Duration) {
   @greeting_delays[machine] = delay
 }
+
+fn Workshop.set_reply_bytes(edit self, size: Size) { @reply_bytes = size }
 
 fn Workshop.set_haste(edit self, haste: Haste) { @haste = haste }
 
@@ -119,7 +123,7 @@ fn Workshop.plot(
   if conduct is :die { @set_mute(machine, true) }
   is_answered = conduct.reply.contains("#")
   @attempts.push(Attempt { machine, ticket, job, conduct, until: now + conduct.time, is_answered })
-  Reply { line: conduct.reply.replace("#", ticket), after: conduct.time }
+  Reply { line: conduct.reply.replace("#", ticket).pad_end(@reply_bytes), after: conduct.time }
 }
 
 fn Workshop.ask(edit self, machine: Machine, ticket: Text, now: MonotonicTime) -> Reply {

@@ -105,6 +105,15 @@ test "one mishap neither wastes a sheet nor loses one" {
   })
 }
 
+test "a plotter's line may have 4,096 bytes with its newline, and a longer one confirms nothing" {
+  with_queue([("dragon", 300, 1)], () => {
+    (size, flags) = each((4096, 0), (4097, 1))
+    Studio.set_reply_bytes(size - 1)
+    expect run_command("drain --retries 0").stdout.count("UNCONFIRMED") == flags
+    finish_and_check([("dragon", 300, 1)])
+  })
+}
+
 test "a silent plotter is tried three times, while the other carries on" {
   with_queue([("dragon", 300, 1), ("crane", 150, 2)], () => {
     Studio.set_mute(:large, true)
