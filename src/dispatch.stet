@@ -270,6 +270,9 @@ pub fn Dispatcher.record(edit self, sheet: Sheet, answer: Answer) {
         == if plotter == sheet.plotter and answer is :done { 0 } else { was.failures }
   }
 
+  // One that has said UNKNOWN isn't asked again, or it would be asked for ever.
+  claim if answer is :unknown { @stations[sheet.plotter].unknown_tickets.has(sheet.ticket) }
+
   claim if answer is :rejected(_) { @stations[sheet.plotter].rejections.has(sheet.job) }
 
   match answer {
@@ -340,6 +343,17 @@ pub fn Dispatcher.is_over(self) -> Bool {
           }
       }
     }
+  }
+
+  // Nor does it go on unless a working plotter could take a waiting sheet, or owes an answer.
+  claim result or any plotter, station in @stations {
+    station.given_up is none
+      and (@owes_an_answer(plotter) or any position, job in @queue.jobs {
+        job.waiting > 0
+          and job.paper.fits_within(station.largest_paper)
+          and not station.rejections.has(job.id)
+          and (@stage is :running or (@stage is :finishing_jobs and @under_way.has(position)))
+      })
   }
 
   for plotter in 0..@stations.size {

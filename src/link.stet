@@ -38,6 +38,12 @@ pub fn Link.plot(edit self, sheet: Sheet, pattern: [u8]) -> Answer {
     ticket == sheet.ticket and job == sheet.name and paper == sheet.paper and bytes == pattern
   }
 
+  // That request is all that's written, and it's written only once.
+  claim net.Conn.add.calls.size <= 1
+  claim before net.Conn.add(_, bytes) {
+    last protocol.plot_request returned request and request == bytes
+  }
+
   claim if succeeds { was_read(result, sheet.ticket) }
 
   @exchange(protocol.plot_request(sheet.ticket, sheet.name, sheet.paper, pattern), sheet.ticket)
