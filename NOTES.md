@@ -8,8 +8,15 @@
 - **What does "can take its paper size" mean?** Taken as: the paper is no larger than the plotter's
   largest, either way round. Plotters have no smallest size.
 - **What should a third interrupt do?** Nothing more, since quitting would leave sheets in doubt. A
-  silent plotter can so delay a stop by its timeouts and retries. A kill is safe, and flags its
-  sheet.
+  silent plotter can so delay a stop by its timeouts and retries, which is 20 minutes by default,
+  even if its sheet is from an earlier run. A kill is safe, and flags its sheet.
+- **Should a job that makes every plotter fail be set aside?** Taken as no: `FAILED` and silence are
+  the machine's fault, and only `REJECTED` is the job's. So a pattern that jams each plotter puts
+  them all out, in every run, and the jobs behind it are held until it's removed.
+- **Does the time that a plotter takes to read a pattern count toward `--timeout`?** Taken as yes.
+  So one that plots as it reads is cut off partway if a large pattern takes longer, on every retry.
+- **Should a drain go on while nobody reads its progress?** Taken as no. Once standard error is
+  blocked, as by Ctrl-S or a pager, no sheet is sent and no signal is obeyed until it's read.
 - **May a saved pattern be edited in place?** Taken as no, since an edit can't be told from damage,
   which would waste paper. The job is held. To change a pattern, `remove` the job and `add` it again.
 

@@ -77,15 +77,18 @@ is `DONE`.
   rule is refused when it's read.
 - **`add`, `settle` and `remove`** each save the queue that they read, with the one change that was
   asked for and every other job as it was. `add` saves its pattern first, under an id that no queued
-  job has. Tidying only deletes a pattern after the save, and only if its job has no sheet left. The
-  lock that keeps other commands out, and the patterns' file names, are only tested.
+  job has, and gives the job that pattern's checksum. It only begins a new queue where there's no
+  queue.json. Tidying only deletes a pattern after the save, and only if its job has no sheet left.
+  A drain reaches files only through the folder that was opened for it. The lock that keeps other
+  commands out, the patterns' file names, and refusing a folder of stray patterns are only tested.
 - **Answers.** A line reads as done exactly when it's `DONE` and the sheet's own ticket, and then
   either nothing or a space. The same goes for the other three answers. A drain records each answer
   that it reads, and makes up none, except to put back a sheet that it reserved and never sent. Only
   `DONE` counts a sheet as plotted, only `FAILED` or `REJECTED` queues it again, and neither changes
   any other sheet. The step that drops jobs before a save drops just the finished ones.
 - **Sending.** A reserved sheet is sent at most once, with the dispatcher's consent, and with the
-  pattern that was read for its job, which isn't empty. How the request is spelled is only tested.
+  pattern that was read for its job. That isn't empty, and has the job's checksum. How the request
+  is spelled, working out a checksum, and hearing an answer that comes early are only tested.
 - **Who gets a sheet.** One is only reserved for a plotter that takes its paper, hasn't rejected its
   job, and has answered for all of its unconfirmed sheets, even during a stop. A job with waiting
   sheets gets a reason exactly when no working plotter will take it, and is marked as fitting none
@@ -114,5 +117,5 @@ generated mishaps, kills, power cuts and failing disks. The generated drains als
 after each interrupt. Scripts in test/ try the built program with real sockets and signals, a 50 MB
 pattern and 10,000 jobs.
 
-Nothing checks that a saved pattern still has the bytes that were added, beyond its not being empty.
-crease has never been tried with a real plotter.
+A job that an older crease added has no checksum, so damage to its pattern is only noticed if that
+leaves it empty. crease has never been tried with a real plotter.
