@@ -18,7 +18,7 @@
 - **Should a drain go on while nobody reads its progress?** Taken as no. Once standard error is
   blocked, as by Ctrl-S or a pager, no sheet is sent and no signal is obeyed until it's read.
 - **May a saved pattern be edited in place?** Taken as no, since an edit can't be told from damage,
-  which would waste paper. The job is held. To change a pattern, `remove` the job and `add` it again.
+  which would waste paper. The job is held. To change a pattern, `remove` the job and add it again.
 
 ## Rules that must always hold
 1. No paper is wasted: a sheet that was plotted, or may have been, is never sent again.

@@ -66,8 +66,11 @@ pub fn Store.load(self) -> Queue { read_queue(@folder) }
 pub fn Store.save(self, queue: Queue) {
   // It only succeeds once this very queue has been written, to outlast a power cut.
   claim if succeeds {
-    any io.Folder.save(_, file, contents, _, durable) returned _ {
-      durable and file == queue_file and contents == file_text(queue).bytes
+    any io.Folder.save(folder, file, contents, _, durable) returned _ {
+      durable
+        and identical(folder, @folder)
+        and file == queue_file
+        and contents == file_text(queue).bytes
     }
   }
 
