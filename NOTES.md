@@ -1,38 +1,32 @@
 # Notes
 
 ## Open questions about the spec
-- **May several plotters work on one job?** Taken as yes, since otherwise one large job would leave
-  all but one plotter idle. A job is "under way" once this run has sent one of its sheets.
-- **Is a sheet that's never confirmed "still unplotted"?** Nobody can know, so it's counted neither
-  way. It stays in the queue, flagged, until its plotter or a person says what became of it.
-- **What does "can take its paper size" mean?** Taken as: the paper is no larger than the plotter's
-  largest, either way round. Plotters have no smallest size.
-- **What should a third interrupt do?** Nothing more, since quitting would leave sheets in doubt. A
-  silent plotter can so delay a stop by its timeouts and retries, which is 20 minutes by default,
-  even if its sheet is from an earlier run. A kill is safe, and flags its sheet.
 - **Should a job that makes every plotter fail be set aside?** Taken as no: `FAILED` and silence are
   the machine's fault, and only `REJECTED` is the job's. So a pattern that jams each plotter puts
   them all out, in every run, and the jobs behind it are held until it's removed.
-- **Does the time that a plotter takes to read a pattern count toward `--timeout`?** Taken as yes.
-  So one that plots as it reads is cut off partway if a large pattern takes longer, on every retry.
-- **Should a drain go on while nobody reads its progress?** Taken as no. Once standard error is
-  blocked, as by Ctrl-S or a pager, no sheet is sent and no signal is obeyed until it's read.
-- **May a saved pattern be edited in place?** Taken as no, since an edit can't be told from damage,
-  which would waste paper. The job is held. To change a pattern, `remove` the job and add it again.
 
 ## Rules that must always hold
 1. No paper is wasted: a sheet that was plotted, or may have been, is never sent again.
-2. No kit is short: a sheet leaves the queue only when it's known to be plotted, so after a stop the
-   queue lists exactly the sheets that are left.
+2. No kit is short: a sheet leaves the queue only when it's known to be plotted, so however a drain
+   ends, the queue lists exactly the sheets that are left, and flags those that may be.
 3. A job only goes to a plotter that can take its paper. One that fits none stays queued, with a
    reason.
 4. After one interrupt, the jobs under way finish and no other job starts.
-5. After a second interrupt, each plotter finishes its current sheet and gets no other.
+5. After a second interrupt, SIGTERM or SIGHUP, no plotter gets another sheet. The drain waits for
+   the current ones, unless a further Ctrl-C quits it. SIGTERM and SIGHUP never do.
 6. A silent or broken plotter is tried a limited number of times, and doesn't hold up the others.
 
 ## Other rules
+- Several plotters may work on one job. A job is "under way" once this run has sent one of its
+  sheets.
+- An unconfirmed sheet counts as neither plotted nor unplotted. It stays in the queue, flagged,
+  until its plotter or a person says what became of it.
+- A plotter takes paper that's no larger than its largest, either way round. It has no smallest.
 - A free plotter gets a sheet of the oldest job that it can take.
 - After one interrupt, a job under way may be finished by any plotter that takes its paper.
+- On quitting, answers that were already read count. A sheet that was sent, even partly, and not
+  answered stays flagged, and one that was never sent is still to plot. Quitting isn't a plotter's
+  failure, and gives no job a reason to be held.
 - A plotter gets no new sheet until it has answered for its unconfirmed ones, even if with
   `UNKNOWN`. During a stop, it's asked about a job that isn't under way only if there's a new sheet
   for it.
@@ -43,9 +37,10 @@
 - A job that all its plotters have rejected or been left out of is held, with each one's reason. So
   is one whose pattern can't be read, or has changed since it was added. Every run works its reasons
   out afresh.
+- A saved pattern can't be edited. To change one, `remove` its job and add it again.
 - A job that was saved without a checksum is plotted from its file as it is, unless that's empty.
 - If a save fails during a drain, each plotter stops after its current sheet, and the save is
-  retried.
+  retried. That doesn't count as an interrupt, so it still takes three Ctrl-Cs to quit.
 - While a drain runs, only `list` works on its queue, and shows the sheets being plotted as
   unconfirmed. Other commands wait two seconds, and are then refused.
 - A command keeps to the folder that it opened. A drain follows one that's moved, and stops as for a
@@ -62,3 +57,5 @@
 - The list of plotters can't be inside the queue's folder, since crease may not edit what names its
   hosts.
 - A drain's progress goes to standard error, and the queue that's left to standard output.
+- While standard error is blocked, as by Ctrl-S or a pager, a drain sends no sheet and obeys no
+  signal.

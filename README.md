@@ -35,8 +35,9 @@ unless you give `--queue`, and `./crease drain --help` lists the other options.
 for wrong input, or a queue that it can't read or save.
 
 ## Silent plotters and unconfirmed sheets
-A plotter has `--timeout` (5m) to answer. After a failure it's tried again, up to `--retries` (3)
-times in a row and `--pause` (5s) apart, and is then left out while the others carry on.
+A plotter has `--timeout` (5m) to answer. That includes sending it the pattern, so allow for one
+that plots as it reads. After a failure it's tried again, up to `--retries` (3) times in a row and
+`--pause` (5s) apart, and is then left out while the others carry on.
 
 Each sheet is saved as unconfirmed before it's sent. If no answer comes, crease asks the plotter
 what became of it, in this run and in later ones, and never just sends it again. Meanwhile it's
