@@ -49,6 +49,7 @@ pub data Reply { line: Text, after: Duration = 0s }
 pub data Workshop {
   attempts: List<Attempt> = [],
   plans: Map<Machine, Deque<Conduct>> = Map(),
+  jamming_jobs: Set<Text> = Set(),
   mute: Set<Machine> = Set(),
   greeting_delays: Map<Machine, Duration> = Map(),
   haste: Haste? = none,
@@ -64,6 +65,7 @@ pub shared port Studio = Workshop {
   greet,
   haste_for,
   jobs_sent,
+  jobs_sent_to,
   plan,
   plot,
   scored,
@@ -71,6 +73,7 @@ pub shared port Studio = Workshop {
   scored_on,
   set_greeting_delay,
   set_haste,
+  set_jamming,
   set_mute,
   set_reply_bytes,
 }
@@ -79,6 +82,9 @@ pub shared port Studio = Workshop {
 fn Workshop.plan(edit self, machine: Machine, conducts: [Conduct]) {
   for conduct in conducts { @plans.get_or_insert(machine, Deque()).push_back(conduct) }
 }
+
+// Every machine jams on each sheet of these jobs, and keeps its plan for the others.
+fn Workshop.set_jamming(edit self, jobs: [Text]) { @jamming_jobs = Set.of(jobs) }
 
 // A mute machine accepts connections, and says nothing.
 fn Workshop.set_mute(edit self, machine: Machine, is_mute: Bool) {
@@ -119,7 +125,12 @@ fn Workshop.plot(
   expect not @attempts.any(earlier => earlier.machine == machine and earlier.until > now)
   expect not @attempts.any(earlier => earlier.machine == machine and not earlier.is_answered)
 
-  conduct = @plans.get_or_insert(machine, Deque()).pop_front() else :normal
+  conduct: Conduct = if @jamming_jobs.has(job) {
+    :jam
+  } else {
+    @plans.get_or_insert(machine, Deque()).pop_front() else :normal
+  }
+
   if conduct is :die { @set_mute(machine, true) }
   is_answered = conduct.reply.contains("#")
   @attempts.push(Attempt { machine, ticket, job, conduct, until: now + conduct.time, is_answered })
@@ -153,6 +164,10 @@ fn Workshop.scored_on(self, machine: Machine) -> List<Text> {
 
 // The job of each sheet that has reached a plotter, in order.
 fn Workshop.jobs_sent(self) -> List<Text> { @attempts.map(each => each.job) }
+
+fn Workshop.jobs_sent_to(self, machine: Machine) -> List<Text> {
+  @attempts.filter(each => each.machine == machine).map(each => each.job)
+}
 
 fn Workshop.attempts_on(self, machine: Machine) -> Int {
   @attempts.count(each => each.machine == machine)

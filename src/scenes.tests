@@ -194,6 +194,46 @@ test "a rejected job doesn't block the jobs behind it" {
   })
 }
 
+test "a job that jams every plotter is set aside, and the next run tries it afresh" {
+  with_queue([("knot", 150, 5), ("crane", 150, 6)], () => {
+    Studio.set_jamming(["knot"])
+    for runs in 1..=2 {
+      drained = run_command("drain")
+      expect Studio.scored("crane") == 6 and drained.exit_code == 1
+      expect drained.stdout
+        == "job 1 knot 150x150: 5 of 5 to plot\n  held: small: paper jam; large: paper jam\n"
+      expect not drained.stderr.contains("left out")
+      for machine in Machine.all {
+        expect Studio.jobs_sent_to(machine).count(job => job == "knot") == runs * 4
+        notice = "\n{machine.name}: job 1 knot: set aside for the rest of this run\n"
+        expect drained.stderr.count(notice) == 1
+      }
+    }
+  })
+}
+
+test "a plotter that jams on a second job in a row is left out" {
+  with_queue([], () => {
+    for name in ["a", "b", "c", "d", "e", "f"] { add_job(name, 300, 1) }
+    Studio.plan(:large, List.filled(9, Conduct.jam))
+    process = start_command("drain --retries 1")
+    expect process.wait_for_exit(12s) is none  // It takes three jams and two pauses.
+    expect process.wait_for_exit(2s) == 1
+    expect Studio.jobs_sent() == ["a", "a", "b"]
+    expect process.stderr().ends_with("large: left out for the rest of this run\n")
+    expect process.stdout().count("1 of 1 to plot\n  held: large: paper jam\n") == 6
+  })
+}
+
+test "a plotted sheet lets a plotter blame another job, and the first stays set aside" {
+  with_queue([("knot", 300, 1), ("crane", 300, 1), ("snarl", 300, 1), ("frog", 300, 1)], () => {
+    Studio.set_jamming(["knot", "snarl"])
+    expect run_command("drain --retries 1").exit_code == 1
+    expect Studio.jobs_sent() == ["knot", "knot", "crane", "snarl", "snarl", "frog"]
+    expect saved_queue().jobs.map(job => job.name) == ["knot", "snarl"]
+  })
+}
+
 test "a job whose saved pattern has become empty is held, until that's put back" {
   with_queue([("dragon", 300, 2), ("bear", 300, 1)], () => {
     write_file("queue/job-1.pattern", "")
