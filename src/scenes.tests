@@ -653,6 +653,87 @@ test "if the plotters answer in the end, a stop leaves nothing flagged" (
   })
 }
 
+type Retries = Int where 0 <= it <= 3
+type FewSheets = Int where 1 <= it <= 3
+data Kit { is_large: Bool, sheets: FewSheets }
+type Kits = List<Kit> where 2 <= it.size <= 4
+
+test "wherever a jamming job is in the queue, every other job is plotted" (
+  kits: Kits,
+  pick: u8,
+  retries: Retries,
+  greetings: [Seconds; 2],
+) {
+  set_time_limit(120s)
+  with_queue([], () => {
+    for at, kit in kits {
+      add_job("kit{at}", if kit.is_large { 300 } else { 150 }, kit.sheets)
+    }
+
+    for machine in Machine.all {
+      Studio.set_greeting_delay(machine, 1s * greetings[Int(machine)])
+    }
+
+    jamming = Int(pick) % kits.size
+    Studio.set_jamming(["kit{jamming}"])
+    expect run_command("drain --retries {retries}").exit_code == 1
+    for at, kit in kits {
+      expect Studio.scored("kit{at}") == if at == jamming { 0 } else { kit.sheets }
+    }
+
+    expect saved_queue().jobs.map(job => job.waiting) == [kits[jamming].sheets]
+  })
+}
+
+// A plain model of which one-sheet jobs a lone plotter is sent, if it follows this plan.
+fn jobs_due(names: [Text], plan: [Conduct], retries: Int) -> List<Text> {
+  var sent = List<Text>(), retries_left = retries, may_blame = true
+  for name in names {
+    loop {
+      conduct = plan.get(sent.size) else Conduct.normal
+      sent.push(name)
+      if conduct is :die { return sent }
+      if conduct is :reject { break }
+      if conduct is :jam and retries_left == 0 and may_blame {
+        may_blame = false
+        break
+      }
+
+      if conduct is not :normal {
+        if retries_left == 0 { return sent }
+        retries_left -= 1
+      }
+
+      if conduct.verdict.starts_with("DONE") {
+        retries_left = retries
+        may_blame = true
+      }
+
+      if not conduct.verdict.starts_with("FAILED") { break }
+    }
+  }
+
+  sent
+}
+
+// Each none is a jam, so that those are drawn often.
+type JammingPlan = List<Conduct?> where it.size <= 8
+
+test "whatever a plotter does, it blames one job at most between plotted sheets, and only by FAILED" (
+  steps: JammingPlan,
+  retries: Retries,
+) {
+  set_time_limit(120s)
+  with_queue([], () => {
+    names: List<Text> = ["a", "b", "c", "d"]
+    for name in names { add_job(name, 300, 1) }
+    plan = steps.map(step => step else Conduct.jam)
+    Studio.plan(:large, plan)
+    _ = run_command("drain --timeout 30s --retries {retries}")
+    expect Studio.jobs_sent() == jobs_due(names, plan, retries)
+  })
+}
+
 type Prompt = Conduct where it is :normal | :jam | :reject | :lose_track
 type PromptPlan = List<Prompt> where it.size <= 4
 
