@@ -1,9 +1,7 @@
 # Notes
 
 ## Open questions about the spec
-- **Should a job that makes every plotter fail be set aside?** Taken as no: `FAILED` and silence are
-  the machine's fault, and only `REJECTED` is the job's. So a pattern that jams each plotter puts
-  them all out, in every run, and the jobs behind it are held until it's removed.
+None.
 
 ## Rules that must always hold
 1. No paper is wasted: a sheet that was plotted, or may have been, is never sent again.
@@ -14,7 +12,10 @@
 4. After one interrupt, the jobs under way finish and no other job starts.
 5. After a second interrupt, SIGTERM or SIGHUP, no plotter gets another sheet. The drain waits for
    the current ones, unless a further Ctrl-C quits it. SIGTERM and SIGHUP never do.
-6. A silent or broken plotter is tried a limited number of times, and doesn't hold up the others.
+6. A plotter fails at most `--retries` + 2 times in a run without plotting a sheet in between, and
+   a silent or broken one doesn't hold up the others.
+7. One job that plotters always answer with `FAILED` never, by itself, keeps another job from being
+   plotted.
 
 ## Other rules
 - Several plotters may work on one job. A job is "under way" once this run has sent one of its
@@ -33,10 +34,10 @@
 - Whatever follows the ticket and a space in a `DONE` or `UNKNOWN` line is ignored.
 - A plotter's failures are a failed connection, silence, a wrong greeting or reply, and `FAILED` or
   `UNKNOWN` in answer to `PLOT`. A plotted sheet resets their count.
-- Retries, rejections and plotters that were left out are forgotten when a run ends.
-- A job that all its plotters have rejected or been left out of is held, with each one's reason. So
-  is one whose pattern can't be read, or has changed since it was added. Every run works its reasons
-  out afresh.
+- Retries, jobs that were set aside and plotters that were left out are forgotten when a run ends.
+- A job is held, with each plotter's reason, if all those that take its paper have set it aside or
+  been left out. So is one whose pattern can't be read, or has changed since it was added. Every run
+  works its reasons out afresh.
 - A saved pattern can't be edited. To change one, `remove` its job and add it again.
 - A job that was saved without a checksum is plotted from its file as it is, unless that's empty.
 - If a save fails during a drain, each plotter stops after its current sheet, and the save is

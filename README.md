@@ -39,6 +39,12 @@ A plotter has `--timeout` (5m) to answer. That includes sending it the pattern, 
 that plots as it reads. After a failure it's tried again, up to `--retries` (3) times in a row and
 `--pause` (5s) apart, and is then left out while the others carry on.
 
+If a plotter with no retries left answers `FAILED` to a sheet, the job is blamed first. It's set
+aside for that plotter for the rest of the run, and other plotters may still take it. After the
+pause the plotter carries on, and its next failure of any kind leaves it out. Only a plotted sheet
+gives back its retries, and this one chance to blame a job. So two jamming jobs in a row can't be
+told from a broken plotter, and still put it out. `remove` one of them to reach the jobs behind.
+
 Each sheet is saved as unconfirmed before it's sent. If no answer comes, crease asks the plotter
 what became of it, in this run and in later ones, and never just sends it again. Meanwhile it's
 flagged:
@@ -90,18 +96,21 @@ is `DONE`.
 - **Sending.** A reserved sheet is sent at most once, with the dispatcher's consent, and with the
   pattern that was read for its job. That isn't empty, and has the job's checksum. How the request
   is spelled, working out a checksum, and hearing an answer that comes early are only tested.
-- **Who gets a sheet.** One is only reserved for a plotter that takes its paper, hasn't rejected its
-  job, and has answered for all of its unconfirmed sheets, even during a stop. A job with waiting
-  sheets gets a reason exactly when no working plotter will take it, and is marked as fitting none
-  exactly when that's so. Reading the list of plotters, and reaching the right one, are only tested.
+- **Who gets a sheet.** One is only reserved for a plotter that takes its paper, hasn't rejected or
+  blamed its job, and has answered for all of its unconfirmed sheets, even during a stop. A job with
+  waiting sheets gets a reason exactly when no working plotter will take it, and is marked as
+  fitting none exactly when that's so. Reading the list of plotters, and reaching the right one, are
+  only tested.
 - **Stopping.** Once the dispatcher has been told of one interrupt, it consents only to sheets of
   the jobs under way. It still offers those, and doesn't call the drain over while a working plotter
   could take one, or be asked about one. After a second, it consents to none. Passing the signals on
   to it, and waking the plotters' tasks, are only tested.
 - **Retries.** A failed connection, a request that gets no answer, and `FAILED` or `UNKNOWN` for a
   new sheet each use up a retry before the plotter's next turn. Only a plotted sheet gives them
-  back. After a failure with none left, the plotter gets no other turn, and the drain's end doesn't
-  wait for it. The timeouts, the pauses and reading `--retries` are only tested.
+  back. The first failure with none left sets the sheet's job aside for the rest of the run if it's
+  a `FAILED` for a new sheet. After any other failure with none left, the plotter gets no other
+  turn, and the drain's end doesn't wait for it. The timeouts, the pauses, reading `--retries`, and
+  that the jobs behind a jamming one do get plotted are only tested.
 
 ### Checked at run time
 - Before each sheet is sent, crease checks that the queue that it has just saved holds that sheet's
@@ -112,7 +121,7 @@ is `DONE`.
 
 ### Only tested
 Each proof is about one command, one plotter's task or one call to the dispatcher. How the tasks run
-together is only tested, and so are the six rules in NOTES.md as wholes. The tests play the
+together is only tested, and so are the seven rules in NOTES.md as wholes. The tests play the
 plotters, send the interrupts, and compare the saved queue with what the plotters scored, through
 generated mishaps, kills, power cuts and failing disks. The generated drains also check what's sent
 after each interrupt. Scripts in test/ try the built program with real sockets and signals, a 50 MB

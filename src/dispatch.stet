@@ -9,8 +9,8 @@ pub data Station {
   name: Word,
   largest_paper: Paper,
   failures: Size = 0,                    // in a row, since it last plotted a sheet
-  given_up: Text? = none,                // its last failure, once it's out of retries
-  rejections: Map<JobId, Text> = Map(),  // why it won't take each of these jobs
+  given_up: Text? = none,                // its last failure, once it's been left out
+  rejections: Map<JobId, Text> = Map(),  // why each of these jobs is set aside for it
   unknown_tickets: Set<Text> = Set(),    // those that it can't account for
 }
 
@@ -60,6 +60,14 @@ pub type Dispatcher {
           and @stations[plotter].largest_paper == was.largest_paper
           and (was.given_up is none or @stations[plotter].given_up is not none)
       }
+  }
+  // A job that's set aside for a plotter stays so.
+  claim every method {
+    every plotter, was in old @stations {
+      every job: JobId {
+        not was.rejections.has(job) or @stations[plotter].rejections.has(job)
+      }
+    }
   }
 
 pub fn Dispatcher.new(queue: Queue, stations: List<Station>, retries: Size) -> Dispatcher {
@@ -295,28 +303,48 @@ fn Dispatcher.settle(edit self, sheet: Sheet, fate: Fate) {
   }
 }
 
-// Returns whether the plotter may be tried again.
-pub fn Dispatcher.note_failure(edit self, plotter: Size, why: Text) -> Bool {
-  // Each failure uses up one retry, and the first that finds none left puts the plotter out.
-  claim result == ((old @stations)[plotter].failures < @retries)
-  claim if result {
-    @stations[plotter].failures == (old @stations)[plotter].failures + 1
-      and @stations[plotter].given_up == (old @stations)[plotter].given_up
-  } else {
+// What a failure costs: a retry, the job of this sheet, or the plotter.
+pub type Penalty = retry | set_aside(Sheet) | left_out
+
+// `jammed` is the sheet, if the failure was a FAILED in answer to its PLOT.
+pub fn Dispatcher.note_failure(edit self, plotter: Size, why: Text, jammed: Sheet?) -> Penalty {
+  // Each failure uses up one retry. The first that finds none left is blamed on its job if it's a
+  // jam, and any other puts the plotter out.
+  claim @stations[plotter].failures == (old @stations)[plotter].failures + 1
+  claim (result is :retry) == (@stations[plotter].failures <= @retries)
+  claim (result is :set_aside(_))
+    == (@stations[plotter].failures == @retries + 1 and jammed is not none)
+  claim if result is :left_out {
     @stations[plotter].given_up == why
+  } else {
+    @stations[plotter].given_up == (old @stations)[plotter].given_up
   }
+
+  // Only the job that jammed is set aside, with the plotter's reason.
+  claim every job: JobId {
+    if result is :set_aside(sheet) and job == sheet.job {
+      jammed == sheet and @stations[plotter].rejections.get(job) == why
+    } else {
+      @stations[plotter].rejections.get(job) == (old @stations)[plotter].rejections.get(job)
+    }
+  }
+
+  // A broken plotter can't go on blaming one job after another.
+  claim @stations[plotter].failures < @retries + 2 or @stations[plotter].given_up is not none
 
   // It costs the other plotters nothing.
   claim every other, was in old @stations { other == plotter or identical(@stations[other], was) }
 
   edit station = @stations[plotter]
-  if station.failures >= @retries {
-    station.given_up = why
-    return false
+  station.failures += 1
+  if station.failures <= @retries { return :retry }
+  if station.failures == @retries + 1 and jammed is some(sheet) {
+    station.rejections[sheet.job] = why
+    return :set_aside(sheet)
   }
 
-  station.failures += 1
-  true
+  station.given_up = why
+  :left_out
 }
 
 // A sheet that's being plotted is in doubt, so it counts as work for its plotter.

@@ -54,10 +54,10 @@ test "only a job that fits no plotter is held" {
 
 test "only failures in a row use up a plotter's retries" {
   var run = dispatcher_for([(300, 2)])
-  expect run.note_failure(large, "jam")
+  expect run.note_failure(large, "smoke", none) is :retry
   run.record(run.reserved(large, "a"), :done)
-  expect run.note_failure(large, "jam")
-  expect not run.note_failure(large, "fire")
+  expect run.note_failure(large, "smoke", none) is :retry
+  expect run.note_failure(large, "fire", none) is :left_out
   expect run.is_over() and run.snapshot().jobs[0].reason == :plotters_failed("large: fire")
 }
 

@@ -76,20 +76,24 @@ fn obey(signals: sockets.SignalQueue) {
 }
 
 fn work(storage: Store, index: Size, plotter: Plotter, patience: Patience) {
-  // Each failure is counted before the next try, and there's none after the last retry.
+  // Each failure is counted before the next try, and there's none once the plotter is left out.
   claim before take_turn(_, turn, _, _) {
     turn == index
-      and not Run.note_failure returned false
-      and after take_turn failed _ { Run.note_failure(index) called }
+      and not Run.note_failure returned :left_out
+      and after take_turn failed Trouble(trouble) {
+        Run.note_failure(index, trouble.why, trouble.jammed) called
+      }
   }
 
   while wait_for_work(index) {
     take_turn(storage, index, plotter, patience.timeout) catch Trouble(trouble) {
-      will_retry = Run.note_failure(index, trouble.why)
+      penalty = Run.note_failure(index, trouble.why, trouble.jammed)
       changed.wake_all()
       io.print_error("{plotter.name}: {trouble.why}")
-      if not will_retry {
-        return io.print_error("{plotter.name}: left out for the rest of this run")
+      match penalty {
+        :retry => {}
+        :set_aside(sheet) => report(plotter, sheet, "set aside for the rest of this run")
+        :left_out => return io.print_error("{plotter.name}: left out for the rest of this run")
       }
 
       _ = changed.wait_until(patience.pause, () => Run.is_over())
@@ -125,6 +129,15 @@ fn take_turn(storage: Store, index: Size, plotter: Plotter, timeout: Duration) {
     Link.plot never failed
       and Link.ask never failed
       and every Link.plot(_, _, _) returned answer { answer is :done | :rejected(_) }
+  }
+
+  // A job can be blamed exactly when the plotter has answered its PLOT with FAILED.
+  claim if fails Trouble(trouble) {
+    if trouble.jammed is some(sheet) {
+      Link.plot(_, sheet) returned :failed(_)
+    } else {
+      Link.plot never returned :failed(_)
+    }
   }
 
   // No answer is dropped, and a save is tried after each.
@@ -195,7 +208,7 @@ fn plot(storage: Store, plotter: Plotter, edit line: Link, sheet: Sheet) {
   record(storage, plotter, sheet, answer)
   match answer {
     :done | :rejected(_) => {}
-    :failed(why) => fail Trouble { why }
+    :failed(why) => fail Trouble { why, jammed: sheet }
     :unknown => fail Trouble { why: "it lost track of a sheet" }
   }
 }
@@ -223,6 +236,10 @@ fn record(storage: Store, plotter: Plotter, sheet: Sheet, answer: Answer) {
     :unknown => "can't tell whether it plotted ticket {sheet.ticket}"
   }
 
+  report(plotter, sheet, news)
+}
+
+fn report(plotter: Plotter, sheet: Sheet, news: Str) {
   io.print_error("{plotter.name}: job {sheet.job} {sheet.name}: {news}")
 }
 

@@ -8,8 +8,11 @@ import ./jobs { Word }
 import ./plotters { Plotter }
 import ./protocol { Answer }
 
-// An attempt that went wrong. This says nothing about whether a sheet was plotted.
-pub data Trouble { why: Text }
+// An attempt that went wrong. Its sheet may have been plotted all the same, unless it jammed.
+pub data Trouble {
+  why: Text,
+  jammed: Sheet? = none,  // the sheet, if the plotter answered its PLOT with FAILED
+}
 
 pub type Link { connection: net.Conn, lines: streams.LineReader, timeout: Duration }
 
