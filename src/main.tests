@@ -22,6 +22,16 @@ test "jobs are listed in the order that they were added" {
   })
 }
 
+test "add succeeds if nobody reads its output, and says so on standard error" {
+  with_tool(() => {
+    scenarios.set_disk_fault(:slow(1s))  // This lets the reader go first.
+    process = scenarios.start_command(add_cranes)
+    process.close_output()
+    expect process.wait_for_exit(1m) == 0 and process.stderr() == "added job 1\n"
+    expect run_command("list").stdout == "job 1 crane 150x150: 3 of 3 to plot\n"
+  })
+}
+
 test "--queue names another folder" {
   with_tool(() => {
     expect run_command("--queue kits {add_frog}").exit_code == 0
