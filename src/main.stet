@@ -36,6 +36,9 @@ claim never uses files except [
   plotters.read,
 ]
 
+// An ordinary print replaces main's exit code if it's lost. cli only prints before a command runs.
+claim never uses Stdout except [io.write_stdout, cli.read, cli.report]
+
 // Keeps a queue of crease patterns, and shares it among plotters.
 data Options {
   queue: cli.File?,  // the queue's folder (default: queue)
@@ -165,6 +168,10 @@ fn run(options: Options) -> u8 {
 }
 
 fn main() -> u8 {
+  // A script may retry a command that fails, so one that has saved its change succeeds. Only a
+  // drain, which is always safe to run again, has more to report.
+  claim if Store.save returned _ and drain.run never called { result == 0 }
+
   options = cli.read<Options>("crease") catch e { return cli.report(e) }
   run(options) catch e {
     io.report(exit_failed, "crease: {system.unquoted_line("{e}")}")
