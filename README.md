@@ -32,7 +32,8 @@ unless you give `--queue`, and `./crease drain --help` lists the other options.
 - **After a kill or a power cut**, the sheets that were on the plotters are flagged, as below.
 
 `drain` exits with 0 if the queue is empty, and with 1 if sheets are left. Any command exits with 2
-for wrong input, or a queue that it can't read or save.
+for wrong input, or a queue that it can't read or save. Once `add` has saved its job, it exits
+with 0. If it can't write `added job N` to standard output, it tries standard error.
 
 ## Silent plotters and unconfirmed sheets
 A plotter has `--timeout` (5m) to answer. That includes sending it the pattern, so allow for one
@@ -88,6 +89,8 @@ is `DONE`.
   queue.json. Tidying only deletes a pattern after the save, and only if its job has no sheet left.
   A drain reaches files only through the folder that was opened for it. The lock that keeps other
   commands out, the patterns' file names, and refusing a folder of stray patterns are only tested.
+- **Once their save has succeeded,** those three exit with 0, unless they're killed. That a broken
+  standard error can't change this, and what `add` prints, are only tested.
 - **Answers.** A line reads as done exactly when it's `DONE` and the sheet's own ticket, and then
   either nothing or a space. The same goes for the other three answers. A drain records each answer
   that it reads, and makes up none, except to put back a sheet that it reserved and never sent. Only

@@ -74,7 +74,7 @@ const exit_done: u8 = 0
 const exit_sheets_left: u8 = 1
 const exit_failed: u8 = 2
 
-fn add(folder: Path, name: Word, pattern_file: Path, order: Order) {
+fn add(folder: Path, name: Word, pattern_file: Path, order: Order) -> JobId {
   // No queued job's pattern is overwritten.
   claim before Store.save_pattern(_, id, _) {
     last Store.load returned was and every job in was.jobs { job.id != id }
@@ -103,7 +103,13 @@ fn add(folder: Path, name: Word, pattern_file: Path, order: Order) {
   id = queue.add(name, order.paper, order.sheets, jobs.checksum_of(pattern))
   storage.save_pattern(id, pattern)  // This comes first, so that no saved job lacks its pattern.
   storage.save(queue)
-  Console.print("added job {id}")
+  id
+}
+
+// This comes after the queue is unlocked, since it may wait for a slow reader.
+fn announce(id: JobId) {
+  news = "added job {id}"
+  io.write_stdout("{news}\n") catch _ { io.print_error(news) }
 }
 
 fn settle(folder: Path, ticket: Word, fate: Fate) {
@@ -157,7 +163,7 @@ fn drain_queue(folder: Path, options: Drain) -> u8 {
 fn run(options: Options) -> u8 {
   folder: Path = if options.queue is some(named) { named.path() } else { "queue" }
   match options.command {
-    :add(name, pattern, order) => add(folder, name, pattern.path(), order)
+    :add(name, pattern, order) => announce(add(folder, name, pattern.path(), order))
     :list => io.write_stdout(listing.describe(store.read_queue(io.Folder.open_to_read(folder))))
     :drain(how) => return drain_queue(folder, how)
     :settle(ticket, fate) => settle(folder, ticket, fate)

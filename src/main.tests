@@ -41,6 +41,54 @@ test "--queue names another folder" {
   })
 }
 
+const absent_plotter = `[{"name": "ada", "address": "127.0.0.1:1", "largest_paper": "210x297"}]`
+
+fn drain_with_absent_plotter() -> Text {
+  write_file("plotters.json", absent_plotter)
+  drained = run_command("drain --retries 1 --pause 10ms --timeout 1s")
+  expect drained.exit_code == 1 and drained.stderr.contains("left out")
+  drained.stdout
+}
+
+test "a refused connection is never blamed on a job" {
+  with_tool(() => {
+    expect run_command("add knot crane.svg --paper 150x150 --sheets 5")
+      == CommandResult { stdout: "added job 1\n" }
+    expect run_command("add crane crane.svg --paper 150x150 --sheets 6")
+      == CommandResult { stdout: "added job 2\n" }
+    refusal = run_command("add frog missing.svg --paper 150x150 --sheets 2")
+    expect refusal.exit_code == 2
+      and refusal.stdout == ""
+      and refusal.stderr.contains("missing.svg")
+
+    expect drain_with_absent_plotter() == """
+      job 1 knot 150x150: 5 of 5 to plot
+        held: ada: connection refused
+      job 2 crane 150x150: 6 of 6 to plot
+        held: ada: connection refused
+
+      """
+  })
+}
+
+const flagged_cranes = `
+  {"last_id": 1, "jobs": [{"id": 1, "name": "crane", "paper": "150x150", "ordered": 3,
+    "plotted": 0, "waiting": 2, "unconfirmed": [{"ticket": "t1", "plotter": "ada"}]}]}
+  `
+
+test "a plotter that can't be reached keeps its flagged sheet" {
+  with_tool(() => {
+    write_file("queue/queue.json", flagged_cranes)
+    write_file("queue/job-1.pattern", "<svg/>")
+    expect drain_with_absent_plotter() == """
+      job 1 crane 150x150: 2 of 3 to plot
+        and 1 UNCONFIRMED on ada, ticket t1
+        held: ada: connection refused
+
+      """
+  })
+}
+
 test "a job that makes no sense is refused" {
   with_tool(() => {
     job = each(
