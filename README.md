@@ -29,6 +29,9 @@ unless you give `--queue`, and `./crease drain --help` lists the other options.
 ## Stopping
 - **One Ctrl-C** lets the jobs under way finish, and starts no more.
 - **A second**, or SIGTERM or SIGHUP, stops each plotter after its current sheet.
+- **A third Ctrl-C**, or one after SIGTERM or SIGHUP, quits without waiting for any plotter. Sheets
+  that were sent and not answered are flagged, for the next run to ask about. SIGTERM and SIGHUP
+  never quit like this, however many come.
 - **After a kill or a power cut**, the sheets that were on the plotters are flagged, as below.
 
 `drain` exits with 0 if the queue is empty, and with 1 if sheets are left. Any command exits with 2
@@ -108,12 +111,16 @@ is `DONE`.
   the jobs under way. It still offers those, and doesn't call the drain over while a working plotter
   could take one, or be asked about one. After a second, it consents to none. Passing the signals on
   to it, and waking the plotters' tasks, are only tested.
-- **Retries.** A failed connection, a request that gets no answer, and `FAILED` or `UNKNOWN` for a
-  new sheet each use up a retry before the plotter's next turn. Only a plotted sheet gives them
-  back. The first failure with none left sets the sheet's job aside for the rest of the run if it's
-  a `FAILED` for a new sheet. After any other failure with none left, the plotter gets no other
-  turn, and the drain's end doesn't wait for it. The timeouts, the pauses, reading `--retries`, and
-  that the jobs behind a jamming one do get plotted are only tested.
+- **Quitting.** The dispatcher quits at a third interrupt, or one after SIGTERM or SIGHUP, and at
+  nothing else. It then calls the drain over. A request that ends unanswered while it's quitting
+  isn't counted as a failure, and a reserved sheet that crease never tried to send is put back. That
+  the waits end at once is only tested.
+- **Retries.** Until the drain is over, a failed connection, a request that gets no answer, and
+  `FAILED` or `UNKNOWN` for a new sheet each use up a retry before the plotter's next turn. Only a
+  plotted sheet gives them back. The first failure with none left sets the sheet's job aside for the
+  rest of the run if it's a `FAILED` for a new sheet. After any other failure with none left, the
+  plotter gets no other turn, and the drain's end doesn't wait for it. The timeouts, the pauses,
+  reading `--retries`, and that the jobs behind a jamming one do get plotted are only tested.
 
 ### Checked at run time
 - Before each sheet is sent, crease checks that the queue that it has just saved holds that sheet's

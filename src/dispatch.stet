@@ -27,24 +27,38 @@ pub data Sheet {
   ticket: Word,
 }
 
-pub type Stage = running | finishing_jobs | finishing_sheets
+// A drain only moves forward through these.
+pub type Stage = running | finishing_jobs | finishing_sheets | quitting
+
+fn later(a: Stage, b: Stage) -> Stage {
+  if Int(a) > Int(b) { a } else { b }
+}
+
+table after_interrupt(stage: Stage) -> Stage {
+  :running                       => :finishing_jobs
+  :finishing_jobs                => :finishing_sheets
+  :finishing_sheets or :quitting => :quitting
+}
 
 pub type Dispatcher {
   queue: Queue,
   stations: List<Station>,
   retries: Size,
   stage: Stage = :running,
+  signaled: Stage = :running,    // what signals have asked for, which a failed save may overtake
   under_way: Set<Size> = Set(),  // the jobs of which this drain has sent a sheet
 }
+  // A drain has stopped at least as far as it was asked to, and only quits if it was asked to.
+  claim Int(@stage) >= Int(@signaled) and (@stage is :quitting) == (@signaled is :quitting)
+  claim every method except [interrupt, terminate] { @signaled == old @signaled }
+  claim every method except [interrupt] { (@stage is :quitting) == (old @stage is :quitting) }
   // A shutdown is never undone, and no job joins those under way once it has begun.
   claim every method {
     if old @stage is not :running {
       @stage is not :running and identical(@under_way, old @under_way)
     }
   }
-  claim every method {
-    if old @stage is :finishing_sheets { @stage is :finishing_sheets }
-  }
+  claim every method { Int(@stage) >= Int(old @stage) }
   // Only sending a sheet puts a job under way.
   claim every method except [start] { identical(@under_way, old @under_way) }
   // Only a reservation or an answer changes the queue.
@@ -72,24 +86,49 @@ pub type Dispatcher {
 
 pub fn Dispatcher.new(queue: Queue, stations: List<Station>, retries: Size) -> Dispatcher {
   claim result.queue == queue and identical(result.stations, stations) and result.retries == retries
-  claim result.stage is :running and result.under_way.is_empty()
+  claim result.stage is :running and result.signaled is :running and result.under_way.is_empty()
 
   Dispatcher { queue, stations, retries }
 }
 
-// Moves to the next stage of shutting down, and returns it.
-pub fn Dispatcher.interrupt(edit self) -> Stage {
-  claim @stage is not :running and (@stage is :finishing_jobs) == (old @stage is :running)
+// Takes a Ctrl-C.
+pub fn Dispatcher.interrupt(edit self) {
+  claim Int(@signaled) == min(Int(old @signaled) + 1, 3)
+  claim Int(@stage) == max(Int(old @stage), Int(@signaled))
 
-  @stage = if @stage is :running { :finishing_jobs } else { :finishing_sheets }
-  @stage
+  @signaled = after_interrupt(@signaled)
+  @stage = later(@stage, @signaled)
 }
 
-// Goes straight to the last stage.
-pub fn Dispatcher.halt(edit self) {
-  claim @stage is :finishing_sheets
+// Takes a SIGTERM or a SIGHUP. Whoever sends those won't wait for whole jobs, so they skip a stage.
+pub fn Dispatcher.terminate(edit self) {
+  claim @signaled is :finishing_sheets | :quitting
 
-  @stage = :finishing_sheets
+  @signaled = later(@signaled, :finishing_sheets)
+  @stage = later(@stage, @signaled)
+}
+
+// Stops each plotter after its current sheet, without bringing a Ctrl-C any nearer to quitting.
+pub fn Dispatcher.halt(edit self) {
+  claim @stage is :finishing_sheets | :quitting
+
+  @stage = later(@stage, :finishing_sheets)
+}
+
+pub fn Dispatcher.is_quitting(self) -> Bool { @stage is :quitting }
+
+// What to tell someone who has just sent a signal.
+pub fn Dispatcher.stop_notice(self) -> Text {
+  match @stage {
+    :running => panic("a signal always begins a stop")
+    :finishing_jobs =>
+      "finishing the jobs under way; interrupt again to stop after the current sheets"
+    :finishing_sheets if @signaled is :finishing_jobs =>
+      "stopping each plotter after its current sheet"
+    :finishing_sheets =>
+      "stopping each plotter after its current sheet; interrupt again to quit and flag those sheets"
+    :quitting => "quitting; sheets that haven't been answered stay flagged"
+  }
 }
 
 table allows_new_sheet(stage: Stage, is_under_way: Bool) -> Bool {
@@ -97,6 +136,7 @@ table allows_new_sheet(stage: Stage, is_under_way: Bool) -> Bool {
   :finishing_jobs   | true  => true
   :finishing_jobs   | false => false
   :finishing_sheets | _     => false
+  :quitting         | _     => false
 }
 
 fn Dispatcher.may_plot(self, plotter: Size, position: Size) -> Bool {
@@ -184,7 +224,7 @@ pub fn Dispatcher.reserve(edit self, plotter: Size, ticket: Word) -> Sheet? {
 // Returns whether a reserved sheet may be sent now, since an interrupt can come while it's saved.
 pub fn Dispatcher.start(edit self, sheet: Sheet) -> Bool {
   claim if old @stage is :finishing_jobs and result { (old @under_way).has(sheet.position) }
-  claim if old @stage is :finishing_sheets { not result }
+  claim if old @stage is :finishing_sheets | :quitting { not result }
   claim result == old @may_plot(sheet.plotter, sheet.position)
   claim every position: Size {
     @under_way.has(position)
@@ -225,7 +265,7 @@ pub fn Dispatcher.sheet_in_doubt(self, plotter: Size) -> Sheet? {
   claim if @next_job(plotter) is not none { (result is not none) == @owes_an_answer(plotter) }
 
   station = @stations[plotter]
-  if station.given_up is not none { return none }
+  if station.given_up is not none or @stage is :quitting { return none }
 
   // A shutdown still asks about the jobs under way, or it couldn't save an exact queue. It only
   // asks about the others if it has a new sheet for this plotter, so as not to wait in vain.
@@ -357,9 +397,11 @@ pub fn Dispatcher.has_work(self, plotter: Size) -> Bool {
 
 // Until this is true, an idle plotter stays, since another's sheet may yet come back unplotted.
 pub fn Dispatcher.is_over(self) -> Bool {
-  // A drain isn't over while a job may go on, and a working plotter could take one of its waiting
-  // sheets, or be asked about one of its unconfirmed ones.
-  claim every station in @stations {
+  claim if @stage is :quitting { result }
+
+  // Otherwise it isn't over while a job may go on, and a working plotter could take one of its
+  // waiting sheets, or be asked about one of its unconfirmed ones.
+  claim @stage is :quitting or every station in @stations {
     every position, job in @queue.jobs {
       if result and station.given_up is none and (@stage is :running or @under_way.has(position)) {
         (job.waiting == 0

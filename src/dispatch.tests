@@ -73,7 +73,8 @@ test "a sheet in doubt is its own plotter's to account for" {
 test "a sheet that was reserved before an interrupt doesn't start a job after it" {
   var run = dispatcher_for([(100, 2), (100, 1)])
   sheet = run.reserved(small, "a")
-  expect run.interrupt() == :finishing_jobs
+  run.interrupt()
+  expect run.stage == :finishing_jobs
   expect not run.start(sheet) and run.is_over()
 }
 
@@ -81,7 +82,8 @@ test "a shutdown asks about a job that isn't under way only if the plotter is st
   var run = dispatcher_for([(300, 1), (100, 2)])
   earlier = run.reserved(large, "a")
   _ = run.plotted(small, "b")
-  expect run.interrupt() == :finishing_jobs
+  run.interrupt()
+  expect run.stage == :finishing_jobs
   expect run.reserve(large, "c") is none and run.sheet_in_doubt(large) == earlier
 
   _ = run.plotted(small, "d")

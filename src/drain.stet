@@ -18,12 +18,15 @@ shared port Run = Dispatcher {
   has_work,
   interrupt,
   is_over,
+  is_quitting,
   note_failure,
   record,
   reserve,
   sheet_in_doubt,
   snapshot,
   start,
+  stop_notice,
+  terminate,
 }
 
 shared port Saving = semaphore.Semaphore
@@ -58,20 +61,13 @@ pub fn run(storage: Store, plotters: [Plotter], patience: Patience) -> Queue {
   }
 }
 
-// A signal never cancels a task, which would leave its sheet in doubt. It only changes what may be
-// sent next. Whoever sends SIGTERM or SIGHUP won't wait for whole jobs, so those skip a stage.
+// A signal never cancels a plotter's task, which could lose an answer or break off a save. It only
+// tells the dispatcher, and each task then sees what it may still send or wait for.
 fn obey(signals: sockets.SignalQueue) {
   while signals.next() is some(signal) {
-    if signal is not :int { Run.halt() }
-    stage = Run.interrupt()
+    if signal is :int { Run.interrupt() } else { Run.terminate() }
     changed.wake_all()
-    io.print_error(
-      if stage is :finishing_jobs {
-        "finishing the jobs under way; interrupt again to stop after the current sheets"
-      } else {
-        "stopping each plotter after its current sheet"
-      }
-    )
+    io.print_error(Run.stop_notice())
   }
 }
 
@@ -124,12 +120,17 @@ fn take_turn(storage: Store, index: Size, plotter: Plotter, timeout: Duration) {
         and answer is :failed(_) | :rejected(_))
   }
 
-  // Silence fails the turn, and so do FAILED and UNKNOWN for a new sheet, so no retry is free.
+  // Silence fails the turn unless the drain is quitting, and so do FAILED and UNKNOWN for a new
+  // sheet, so no retry is free.
   claim if succeeds {
-    Link.plot never failed
-      and Link.ask never failed
+    ((Link.plot never failed and Link.ask never failed) or Run.is_quitting returned true)
       and every Link.plot(_, _, _) returned answer { answer is :done | :rejected(_) }
   }
+
+  // A request that's broken off by quitting is never held against the plotter.
+  claim succeeds
+    or (Link.plot never failed and Link.ask never failed)
+    or last Run.is_quitting returned false
 
   // A job can be blamed exactly when the plotter has answered its PLOT with FAILED.
   claim if fails Trouble(trouble) {
@@ -147,7 +148,8 @@ fn take_turn(storage: Store, index: Size, plotter: Plotter, timeout: Duration) {
 
   var line = connect(plotter, timeout) else return
   if Run.sheet_in_doubt(index) is some(sheet) {
-    record(storage, plotter, sheet, line.ask(sheet))
+    answer = unless_quitting(() => line.ask(sheet)) else return
+    record(storage, plotter, sheet, answer)
   } else if Run.reserve(index, "{uuid.v4(Random.bytes(16))}") is some(sheet) {
     plot(storage, plotter, edit line, sheet)
   }
@@ -163,6 +165,18 @@ fn connect(plotter: Plotter, timeout: Duration) -> Link? {
     () => _ = changed.wait_until(forever, () => Run.is_over()),
   ) catch trouble {
     if Run.is_over() { return none }
+    fail trouble
+  }
+}
+
+// Returns none if the drain quits before the answer has been read. That leaves the sheet flagged,
+// and is no failure of the plotter's.
+fn unless_quitting(request: fn() -> Answer fails Trouble) -> Answer? {
+  tasks.cancel_when(
+    request,
+    () => _ = changed.wait_until(forever, () => Run.is_quitting()),
+  ) catch trouble {
+    if Run.is_quitting() { return none }
     fail trouble
   }
 }
@@ -195,6 +209,9 @@ fn plot(storage: Store, plotter: Plotter, edit line: Link, sheet: Sheet) {
     sheet.checksum is none or sheet.checksum == jobs.checksum_of(bytes)
   }
 
+  // One that crease doesn't try to send is put back, and not left flagged.
+  claim Link.plot called or Run.record(sheet, _) called
+
   pattern = storage.read_pattern(sheet.job, sheet.checksum) catch e {
     return record(storage, plotter, sheet, :rejected("can't read the pattern: {e}"))
   }
@@ -204,7 +221,7 @@ fn plot(storage: Store, plotter: Plotter, edit line: Link, sheet: Sheet) {
     return record(storage, plotter, sheet, :failed("never sent"))
   }
 
-  answer = line.plot(sheet, pattern)
+  answer = unless_quitting(() => line.plot(sheet, pattern)) else return
   record(storage, plotter, sheet, answer)
   match answer {
     :done | :rejected(_) => {}

@@ -19,6 +19,8 @@ pub type Link { connection: net.Conn, lines: streams.LineReader, timeout: Durati
 // Connects, and waits for the plotter to say that it's ready. So no sheet is put in doubt by a
 // machine that was silent all along, or sent to another machine that now has this address.
 pub fn Link.open(plotter: Plotter, timeout: Duration) -> Link {
+  claim if fails Trouble(trouble) { trouble.jammed is none }
+
   with_timeout(timeout, () => {
     connection = net.connect_within(plotter.address.host, plotter.address.port, timeout)
     var link = Link { connection, lines: streams.LineReader.new(protocol.max_line_bytes), timeout }
@@ -48,6 +50,7 @@ pub fn Link.plot(edit self, sheet: Sheet, pattern: [u8]) -> Answer {
   }
 
   claim if succeeds { was_read(result, sheet.ticket) }
+  claim if fails Trouble(trouble) { trouble.jammed is none }
 
   @exchange(protocol.plot_request(sheet.ticket, sheet.name, sheet.paper, pattern), sheet.ticket)
 }
@@ -55,6 +58,7 @@ pub fn Link.plot(edit self, sheet: Sheet, pattern: [u8]) -> Answer {
 // Asks what became of a sheet. This never uses paper, so it's safe to repeat.
 pub fn Link.ask(edit self, sheet: Sheet) -> Answer {
   claim if succeeds { was_read(result, sheet.ticket) }
+  claim if fails Trouble(trouble) { trouble.jammed is none }
   claim never uses protocol.plot_request
 
   @exchange(protocol.ask_request(sheet.ticket), sheet.ticket)

@@ -1,8 +1,9 @@
 // Drains, run on a simulated machine against the plotters of fake_studio.tests.
 import json
 import tasks
+import unix
 import server/scenarios {
-  set_disk_fault, CommandResult, run_command, start_command, wait, write_file,
+  set_disk_fault, CommandResult, HostProcess, run_command, start_command, wait, write_file,
 }
 import ./fake_studio { Conduct, Haste, Machine, Studio, Workshop }
 import ./jobs { Queue }
@@ -407,11 +408,12 @@ test "a second interrupt stops each plotter after its current sheet, and the nex
     wait(5s)
     process.signal(:int)
     wait(10s)
+    process.signal(:int)
 
-    // Further ones change nothing.
-    for _ in 0..each(1, 3) {
-      process.signal(:int)
+    // SIGTERM then changes nothing.
+    for _ in 0..each(0, 2) {
       wait(100ms)
+      process.signal(:term)
     }
 
     expect process.wait_for_exit(6s) == 1
@@ -461,6 +463,98 @@ test "an interrupt during the save before a job's first sheet keeps that job fro
     expect process.wait_for_exit(5m) == 1
     expect process.stderr().contains("didn't plot a sheet")
     expect listed() == "job 1 dragon 300x300: 1 of 1 to plot\n" and Studio.scored("dragon") == 0
+  })
+}
+
+const offer_to_quit =
+  "stopping each plotter after its current sheet; interrupt again to quit and flag those sheets\n"
+
+fn send_signals(process: HostProcess, signals: [unix.SignalKind]) {
+  for signal in signals {
+    if process.exit_code() is none { process.signal(signal) }
+    wait(100ms)
+  }
+}
+
+test "a third Ctrl-C, or one after SIGTERM or SIGHUP, quits and leaves the sheet for the next run" {
+  with_queue([("crane", 300, 3)], () => {
+    Studio.plan(:large, [:lose_reply])
+    process = start_command("drain --retries {each(0, 3)}")
+    wait(5s)
+    earlier: List<unix.SignalKind> = each([:int, :int], [:term], [:hup], [:int, :term])
+    send_signals(process, earlier)
+    expect process.wait_for_exit(1m) is none and process.stderr().ends_with(offer_to_quit)
+
+    process.signal(:int)
+    expect process.wait_for_exit(100ms) == 1 and not process.stderr().contains("large:")
+    ticket = saved_queue().jobs[0].unconfirmed[0].ticket
+    expect process.stdout()
+      == "job 1 crane 300x300: 2 of 3 to plot\n  and 1 UNCONFIRMED on large, ticket {ticket}\n"
+
+    finish_and_check([("crane", 300, 3)])
+    expect Studio.attempts_on(:large) == 3
+  })
+}
+
+test "SIGTERM and SIGHUP never quit, however many come" {
+  with_queue([("crane", 300, 3)], () => {
+    process = start_command("drain")
+    wait(5s)
+    send_signals(process, List.filled(3, each(unix.SignalKind.term, :hup)))
+    expect process.wait_for_exit(4s) is none and process.wait_for_exit(2s) == 1
+    expect process.stdout() == "job 1 crane 300x300: 2 of 3 to plot\n"
+  })
+}
+
+test "quitting doesn't wait for a pause, a greeting or the answer to an ASK" {
+  with_queue([("crane", 300, 3)], () => {
+    // The sheet times out at 15s. The pause lasts until 20s, the greeting 25s and the ASK 35s.
+    Studio.plan(:large, [:slow])
+    Studio.set_greeting_delay(:large, 5s)
+    process = start_command("drain --timeout 10s --retries 1")
+    wait(each(17s, 22s, 27s))
+    send_signals(process, [:int, :int])
+    expect process.exit_code() is none
+
+    process.signal(:int)
+    expect process.wait_for_exit(100ms) == 1 and process.stderr().count("large:") == 1
+    expect listed().count("UNCONFIRMED") == 1 and not listed().contains("held")
+    finish_and_check([("crane", 300, 3)])
+  })
+}
+
+test "quitting during a save keeps the answer that was read, and puts back a sheet that wasn't sent" {
+  with_queue([("crane", 300, 3)], () => {
+    // The first sheet is reserved at 2s, and confirmed at 12s.
+    Studio.set_greeting_delay(:large, 2s)
+    (delay, left) = each((1s, 3), (11s, 2))
+    process = start_command("drain --retries 0")
+    wait(delay)
+    set_disk_fault(:slow(2s))
+    wait(2s)
+    send_signals(process, [:int, :int, :int])
+    expect process.wait_for_exit(1m) == 1 and process.stderr().contains("quitting")
+    expect listed() == "job 1 crane 300x300: {left} of 3 to plot\n"
+    expect Studio.attempts_on(:large) == 3 - left
+  })
+}
+
+test "a failed save doesn't count as an interrupt, so it still takes three to quit" {
+  with_queue([("dragon", 300, 2), ("crane", 150, 2)], () => {
+    Studio.plan(:large, [:slow])
+    process = start_command("drain")
+    wait(5s)
+    set_disk_fault(:full)
+    wait(10s)
+    set_disk_fault(:ok)
+
+    send_signals(process, [:int])
+    expect process.stderr().ends_with("stopping each plotter after its current sheet\n")
+    send_signals(process, [:int])
+    expect process.wait_for_exit(5s) is none and process.stderr().ends_with(offer_to_quit)
+    send_signals(process, [:int])
+    expect process.exit_code() == 1 and listed().count("UNCONFIRMED") == 1
+    expect listed().ends_with("job 2 crane 150x150: 1 of 2 to plot\n")
   })
 }
 
@@ -638,7 +732,7 @@ test "a drain that follows a killed one keeps the same rules, however slowly the
 type Forthcoming = Conduct where it is not :die | :forget | :lose_track
 type ForthcomingPlan = List<Forthcoming> where it.size <= 5
 
-test "if the plotters answer in the end, a stop leaves nothing flagged" (
+test "if the plotters answer in the end, only quitting leaves a sheet flagged" (
   small: ForthcomingPlan,
   large: ForthcomingPlan,
   delays: Delays,
@@ -648,7 +742,10 @@ test "if the plotters answer in the end, a stop leaves nothing flagged" (
     Studio.plan(:small, small)
     Studio.plan(:large, large)
     drain_with_interrupts("drain --timeout 30s --retries 5", delays)
-    expect saved_queue().jobs.all(job => job.unconfirmed.is_empty())
+    for machine in Machine.all {
+      expect listed().count("UNCONFIRMED on {machine.name}") <= if delays.size < 3 { 0 } else { 1 }
+    }
+
     check_accounts(three_kits)
   })
 }
