@@ -79,7 +79,7 @@ An answer is final. So a plotter that's asked about a ticket that it never got a
 refuses that ticket if it comes late. The queue is only as exact as these answers are true.
 
 A plotter needn't read a pattern before it answers. crease then stops sending it, unless the answer
-is `DONE`.
+is `DONE`. An early `DONE` counts even if a timeout or quitting then cuts the pattern short.
 
 ## What's proved and what's tested
 ### Proved, and where each proof stops

@@ -750,6 +750,50 @@ test "if the plotters answer in the end, only quitting leaves a sheet flagged" (
   })
 }
 
+table Stop | signal: unix.SignalKind {
+  ctrl_c   | :int
+  term     | :term
+  hang_up  | :hup
+}
+
+type Stops = List<Stop> where 1 <= it.size <= 5
+
+test "whatever signals come, just the right ones quit, and they flag just the unanswered sheets" (
+  stops: Stops,
+  delay: Seconds,
+) {
+  set_time_limit(120s)
+  with_queue(three_kits, () => {
+    process = start_command("drain --retries 0")
+    wait(200ms + 1s * delay)  // Both plotters are then busy until the last signal has come.
+    send_signals(process, stops.map(stop => stop.signal))
+
+    earlier = stops[..stops.find_last_where(stop => stop is :ctrl_c) else 0]
+    quits = earlier.size >= 2 or earlier.any(stop => stop is not :ctrl_c)
+    expect (process.exit_code() is not none) == quits
+    expect process.wait_for_exit(if stops == [:ctrl_c] { 40s } else { 10s }) == 1
+    expect process.stdout() == listed() and not listed().contains("held")
+    expect listed().count("UNCONFIRMED") == if quits { 2 } else { 0 }
+    check_accounts(three_kits)
+    finish_and_check(three_kits)
+  })
+}
+
+test "however near to its sending a drain quits, a sheet is flagged just if it was sent" {
+  with_queue([("crane", 150, 2)], () => {
+    for machine in Machine.all { Studio.set_greeting_delay(machine, 1s) }
+    process = start_command("drain --retries 0")
+    wait(1s + 100us * each(0..80))
+    process.signal(:term)
+    process.signal(:int)
+    expect process.wait_for_exit(100ms) == 1
+    wait(1s)
+    expect listed().count("UNCONFIRMED") == Studio.jobs_sent().size
+      and not listed().contains("held")
+    finish_and_check([("crane", 150, 2)])
+  })
+}
+
 type Retries = Int where 0 <= it <= 3
 type FewSheets = Int where 1 <= it <= 3
 data Kit { is_large: Bool, sheets: FewSheets }
