@@ -1,7 +1,12 @@
 # Notes
 
 ## Open questions about the spec
-None.
+- **What should `add` do if the disk fails at its very last sync?** The job is then in the queue,
+  but may not outlast a power cut. Taken as a failed save, so it exits with 2, and a script that
+  retries without looking at `list` orders the kit twice. Exiting with 0 could lose the kit instead.
+- **Does an early `DONE` count if quitting then cuts its pattern short?** Taken as yes, since an
+  answer is final, and those already read count. So a plotter that says `DONE` before it has read
+  the pattern can leave a kit short, as it can at a timeout.
 
 ## Rules that must always hold
 1. No paper is wasted: a sheet that was plotted, or may have been, is never sent again.

@@ -36,7 +36,8 @@ unless you give `--queue`, and `./crease drain --help` lists the other options.
 
 `drain` exits with 0 if the queue is empty, and with 1 if sheets are left. Any command exits with 2
 for wrong input, or a queue that it can't read or save. Once `add` has saved its job, it exits
-with 0. If it can't write `added job N` to standard output, it tries standard error.
+with 0. If it can't write `added job N` to standard output, it tries standard error. A save that
+fails at its last step may still leave the job queued, so after a disk error, check `list` first.
 
 ## Silent plotters and unconfirmed sheets
 A plotter has `--timeout` (5m) to answer. That includes sending it the pattern, so allow for one
