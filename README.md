@@ -93,8 +93,8 @@ is `DONE`. An early `DONE` counts even if a timeout or quitting then cuts the pa
   queue.json. Tidying only deletes a pattern after the save, and only if its job has no sheet left.
   A drain reaches files only through the folder that was opened for it. The lock that keeps other
   commands out, the patterns' file names, and refusing a folder of stray patterns are only tested.
-- **Once their save has succeeded,** those three exit with 0, unless they're killed. That a broken
-  standard error can't change this, and what `add` prints, are only tested.
+- **Once their save has succeeded,** those three exit with 0, short of a kill or a panic. That a
+  broken standard error can't change this, and what `add` prints, are only tested.
 - **Answers.** A line reads as done exactly when it's `DONE` and the sheet's own ticket, and then
   either nothing or a space. The same goes for the other three answers. A drain records each answer
   that it reads, and makes up none, except to put back a sheet that it reserved and never sent. Only

@@ -120,6 +120,9 @@ fn take_turn(storage: Store, index: Size, plotter: Plotter, timeout: Duration) {
         and answer is :failed(_) | :rejected(_))
   }
 
+  // A reserved sheet that crease doesn't try to send is put back, and not left flagged.
+  claim Run.reserve never returned some(_) or Link.plot called or Run.record called
+
   // Silence fails the turn unless the drain is quitting, and so do FAILED and UNKNOWN for a new
   // sheet, so no retry is free.
   claim if succeeds {
@@ -208,9 +211,6 @@ fn plot(storage: Store, plotter: Plotter, edit line: Link, sheet: Sheet) {
   claim before Link.plot(_, _, bytes) {
     sheet.checksum is none or sheet.checksum == jobs.checksum_of(bytes)
   }
-
-  // One that crease doesn't try to send is put back, and not left flagged.
-  claim Link.plot called or Run.record(sheet, _) called
 
   pattern = storage.read_pattern(sheet.job, sheet.checksum) catch e {
     return record(storage, plotter, sheet, :rejected("can't read the pattern: {e}"))
