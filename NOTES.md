@@ -1,12 +1,7 @@
 # Notes
 
 ## Open questions about the spec
-- **What should `add` do if the disk fails at its very last sync?** The job is then in the queue,
-  but may not outlast a power cut. Taken as a failed save, so it exits with 2, and a script that
-  retries without looking at `list` orders the kit twice. Exiting with 0 could lose the kit instead.
-- **Does an early `DONE` count if quitting then cuts its pattern short?** Taken as yes, since an
-  answer is final, and those already read count. So a plotter that says `DONE` before it has read
-  the pattern can leave a kit short, as it can at a timeout.
+None.
 
 ## Rules that must always hold
 1. No paper is wasted: a sheet that was plotted, or may have been, is never sent again.
@@ -21,14 +16,21 @@
    a silent or broken one doesn't hold up the others.
 7. One job that plotters always answer with `FAILED` never, by itself, keeps another job from being
    plotted.
+8. A change that exits with 0 is made exactly once and never lost, even if a drain ends or is killed
+   meanwhile. One that's refused is never made, short of a failed last sync.
+9. Whatever is changed during a drain, rules 1 and 2 still hold.
 
 ## Other rules
 - Several plotters may work on one job. A job is "under way" once this run has sent one of its
-  sheets.
+  sheets, even if a rush job then overtakes it.
 - An unconfirmed sheet counts as neither plotted nor unplotted. It stays in the queue, flagged,
   until its plotter or a person says what became of it.
 - A plotter takes paper that's no larger than its largest, either way round. It has no smallest.
-- A free plotter gets a sheet of the oldest job that it can take.
+- The queue's order is rush jobs first, then the others, each by lowest id. Listings use it, and a
+  free plotter gets a sheet of the first job in it that it may take. Rush never breaks off a sheet
+  or overrides a stop, and changes nothing else about a job.
+- If the disk fails at a command's very last sync, it exits with 2, though the change may be made.
+- An early `DONE` counts, even if a timeout or quitting then cuts its pattern short.
 - After one interrupt, a job under way may be finished by any plotter that takes its paper.
 - On quitting, answers that were already read count. A sheet that was sent, even partly, and not
   answered stays flagged, and one that was never sent is still to plot. Quitting isn't a plotter's
@@ -47,8 +49,19 @@
 - A job that was saved without a checksum is plotted from its file as it is, unless that's empty.
 - If a save fails during a drain, each plotter stops after its current sheet, and the save is
   retried. That doesn't count as an interrupt, so it still takes three Ctrl-Cs to quit.
-- While a drain runs, only `list` works on its queue, and shows the sheets being plotted as
-  unconfirmed. Other commands wait two seconds, and are then refused.
+- Every command but a second drain works while a drain runs or stops, and `list` shows the sheets
+  being plotted as unconfirmed. A command that can't get at the queue in two seconds is refused,
+  which busy or silent plotters never cause.
+- Once a change has exited with 0, the drain follows it in choosing every later sheet, and an idle
+  plotter starts on new work within a second. A change adds no line to the drain's progress.
+- No change gives back retries, recalls a plotter that was left out, or undoes a job's being set
+  aside.
+- A drain waits for a removed job's sheets that are on the plotters. Their answers, or silence, are
+  reported and count for or against the plotter, but they're never asked about.
+- `settle` is refused while a living drain is sending that sheet, or waiting for an answer to its
+  `PLOT` or `ASK`.
+- A drain ends when it has nothing to do, and its listing and exit code describe the queue at that
+  moment. A job that comes later waits for the next run.
 - A command keeps to the folder that it opened. A drain follows one that's moved, and stops as for a
   failed save if it's deleted. The folder may be reached by a link, but its files may not be links.
 - `add` copies the pattern into the queue's folder, and refuses an empty one. The copy is deleted
