@@ -37,17 +37,33 @@ pub type Job {
   pub readonly unconfirmed: List<SentSheet>,
   pub reason: Reason? = none,
   pub readonly checksum: Text? = none,  // of its pattern, unless an older crease added it
+  pub rush: Bool = false,
 }
   // Each sheet that was ordered is in exactly one place.
   claim @plotted + @waiting + @unconfirmed.size == @ordered
 
-pub Job is Json
+pub Job is Json { omits_defaults = true }
 
-pub fn Job.new(id: JobId, name: Word, paper: Paper, ordered: SheetCount, checksum: Text) -> Job {
-  claim result.id == id and result.name == name and result.paper == paper
+pub fn Job.new(
+  id: JobId,
+  name: Word,
+  paper: Paper,
+  ordered: SheetCount,
+  checksum: Text,
+  rush: Bool = false,
+) -> Job {
+  claim result.id == id and result.name == name and result.paper == paper and result.rush == rush
   claim result.ordered == ordered and result.waiting == ordered and result.checksum == checksum
 
-  Job { id, name, paper, ordered, plotted: 0, waiting: ordered, unconfirmed: [], checksum }
+  Job { id, name, paper, ordered, plotted: 0, waiting: ordered, unconfirmed: [], checksum, rush }
+}
+
+// The queue's order is that of this key.
+pub fn Job.rank(self) -> (Bool, JobId) { (not @rush, @id) }
+
+// Rush jobs come first, and then the others, each by lowest id.
+pub spec fn Job.is_ahead_of(self, other: Job) -> Bool {
+  if @rush == other.rush { @id < other.id } else { @rush }
 }
 
 pub fn Job.is_finished(self) -> Bool {
@@ -63,6 +79,7 @@ pub spec fn Job.is_same_order(self, other: Job) -> Bool {
     and @paper == other.paper
     and @ordered == other.ordered
     and @checksum == other.checksum
+    and @rush == other.rush
 }
 
 pub spec fn Job.has_ticket(self, ticket: Str) -> Bool {
@@ -143,13 +160,20 @@ pub Queue is StandIn {
 
 pub fn Queue.new() -> Queue { Queue { last_id: 0, jobs: [] } }
 
-pub fn Queue.add(edit self, name: Word, paper: Paper, sheets: SheetCount, checksum: Text) -> JobId {
+pub fn Queue.add(
+  edit self,
+  name: Word,
+  paper: Paper,
+  sheets: SheetCount,
+  checksum: Text,
+  rush: Bool = false,
+) -> JobId {
   // The job goes at the end, under an id that has never been used, and the others are as they were.
   claim result == @last_id and result > old @last_id
-  claim @jobs == old @jobs + [Job(result, name, paper, sheets, checksum)]
+  claim @jobs == old @jobs + [Job(result, name, paper, sheets, checksum, rush)]
 
   @last_id += 1
-  @jobs.push(Job(@last_id, name, paper, sheets, checksum))
+  @jobs.push(Job(@last_id, name, paper, sheets, checksum, rush))
   @last_id
 }
 
@@ -218,6 +242,23 @@ pub fn Queue.remove(edit self, id: JobId) -> Bool {
 
   position = @jobs.find_where(job => job.id == id) else return false
   _ = @jobs.remove(position)
+  true
+}
+
+// Whether this job now has this mark, and all the rest of the queue is as it was.
+pub spec fn Queue.is_marked_from(self, was: Queue, id: JobId, rush: Bool) -> Bool {
+  @last_id == was.last_id and @jobs.size == was.jobs.size and every position, job in was.jobs {
+    @jobs[position] == if job.id == id { Job { ..job, rush } } else { job }
+  }
+}
+
+// Returns false if there's no such job.
+pub fn Queue.set_rush(edit self, id: JobId, rush: Bool) -> Bool {
+  claim result == (old @jobs).any(job => job.id == id)
+  claim @is_marked_from(old self, id, rush)
+
+  position = @jobs.find_where(job => job.id == id) else return false
+  @jobs[position].rush = rush
   true
 }
 

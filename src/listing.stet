@@ -2,12 +2,13 @@
 import ./jobs { Job, Queue }
 
 pub fn describe(queue: Queue) -> Text {
-  left = queue.without_finished_jobs().jobs
+  left = queue.without_finished_jobs().jobs.sorted_by(job => job.rank())
   if left.is_empty() { "the queue is empty\n" } else { left.map(describe_job).join("") }
 }
 
 fn describe_job(job: Job) -> Text {
-  var text = "job {job.id} {job.name} {job.paper}: {job.waiting} of {job.ordered} to plot\n"
+  mark = if job.rush { ", rush" } else { "" }
+  var text = "job {job.id} {job.name} {job.paper}: {job.waiting} of {job.ordered} to plot{mark}\n"
   for sheet in job.unconfirmed {
     text.add("  and 1 UNCONFIRMED on {sheet.plotter}, ticket {sheet.ticket}\n")
   }

@@ -46,15 +46,18 @@ data Options {
 }
 
 type Command =
-  | add(name: Word, pattern: cli.File, Order)  // put a job at the end of the queue
+  | add(name: Word, pattern: cli.File, Order)  // put a job in the queue
   | list                                       // show the sheets that are left
   | drain(Drain)                               // plot the queue
   | settle(ticket: Word, fate: Fate)           // say what became of an unconfirmed sheet
   | remove(job: JobId)                         // cancel what's left of a job
+  | rush(job: JobId)                           // put a job ahead of the ordinary ones
+  | unrush(job: JobId)                         // make a rush job ordinary again
 
 data Order {
   paper: Paper,        // the paper's size in millimeters, as in 150x150
   sheets: SheetCount,  // how many sheets to plot
+  rush: Bool,          // put it ahead of the ordinary jobs
 }
 
 data Drain {
@@ -87,7 +90,8 @@ fn add(folder: Path, name: Word, pattern_file: Path, order: Order) -> JobId {
       and any Store.save_pattern(_, id, bytes) returned _ {
         id == saved.last_id
           and saved.jobs
-            == was.jobs + [Job(id, name, order.paper, order.sheets, jobs.checksum_of(bytes))]
+            == was.jobs
+              + [Job(id, name, order.paper, order.sheets, jobs.checksum_of(bytes), order.rush)]
       }
   }
 
@@ -100,7 +104,7 @@ fn add(folder: Path, name: Word, pattern_file: Path, order: Order) -> JobId {
     fail error.other("the queue has no id left for another job")
   }
 
-  id = queue.add(name, order.paper, order.sheets, jobs.checksum_of(pattern))
+  id = queue.add(name, order.paper, order.sheets, jobs.checksum_of(pattern), order.rush)
   storage.save_pattern(id, pattern)  // This comes first, so that no saved job lacks its pattern.
   storage.save(queue)
   id
@@ -136,9 +140,24 @@ fn remove(folder: Path, job: JobId) {
 
   storage = Store.open(folder)
   var queue = storage.load()
-  if not queue.remove(job) { fail error.other("there's no job {job} in the queue") }
+  if not queue.remove(job) { fail no_such_job(job) }
   storage.save_and_tidy(queue)
 }
+
+fn set_rush(folder: Path, job: JobId, rush: Bool) {
+  claim before Store.save(_, saved) {
+    last Store.load returned was and saved.is_marked_from(was, job, rush)
+  }
+
+  claim if succeeds { Store.save returned _ }
+
+  storage = Store.open(folder)
+  var queue = storage.load()
+  if not queue.set_rush(job, rush) { fail no_such_job(job) }
+  storage.save(queue)
+}
+
+fn no_such_job(job: JobId) -> error.Error { error.other("there's no job {job} in the queue") }
 
 fn load_plotters() -> List<plotters.Plotter> {
   settings.load(() => {
@@ -168,6 +187,8 @@ fn run(options: Options) -> u8 {
     :drain(how) => return drain_queue(folder, how)
     :settle(ticket, fate) => settle(folder, ticket, fate)
     :remove(job) => remove(folder, job)
+    :rush(job) => set_rush(folder, job, true)
+    :unrush(job) => set_rush(folder, job, false)
   }
 
   exit_done

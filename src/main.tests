@@ -89,6 +89,63 @@ test "a plotter that can't be reached keeps its flagged sheet" {
   })
 }
 
+const crane_and_giant = `
+  {"last_id": 2, "jobs": [
+    {"id": 1, "name": "crane", "paper": "150x150", "ordered": 3, "plotted": 0, "waiting": 2,
+      "unconfirmed": [{"ticket": "t1", "plotter": "ada"}]},
+    {"id": 2, "name": "giant", "paper": "900x900", "ordered": 1, "plotted": 0, "waiting": 1,
+      "unconfirmed": []}
+  ]}
+  `
+
+test "rush jobs are listed first, and the mark changes nothing else" {
+  with_tool(() => {
+    write_file("queue/queue.json", crane_and_giant)
+    for id in [1, 2] { write_file("queue/job-{id}.pattern", "<svg/>") }
+    expect run_command("add frog crane.svg --paper 150x150 --sheets 2 --rush")
+      == CommandResult { stdout: "added job 3\n" }
+    expect run_command("list").stdout == """
+      job 3 frog 150x150: 2 of 2 to plot, rush
+      job 1 crane 150x150: 2 of 3 to plot
+        and 1 UNCONFIRMED on ada, ticket t1
+      job 2 giant 900x900: 1 of 1 to plot
+
+      """
+
+    expect run_command("rush 2") == CommandResult {}
+    expect drain_with_absent_plotter() == """
+      job 2 giant 900x900: 1 of 1 to plot, rush
+        held: no plotter takes 900x900 paper
+      job 3 frog 150x150: 2 of 2 to plot, rush
+        held: ada: connection refused
+      job 1 crane 150x150: 2 of 3 to plot
+        and 1 UNCONFIRMED on ada, ticket t1
+        held: ada: connection refused
+
+      """
+
+    for command in ["unrush 3", "rush 2", "unrush 1"] {
+      expect run_command(command) == CommandResult {}
+    }
+
+    for command in ["rush 9", "unrush 9"] {
+      expect run_command(command)
+        == CommandResult { exit_code: 2, stderr: "crease: there's no job 9 in the queue\n" }
+    }
+
+    expect run_command("list").stdout == """
+      job 2 giant 900x900: 1 of 1 to plot, rush
+        held: no plotter takes 900x900 paper
+      job 1 crane 150x150: 2 of 3 to plot
+        and 1 UNCONFIRMED on ada, ticket t1
+        held: ada: connection refused
+      job 3 frog 150x150: 2 of 2 to plot
+        held: ada: connection refused
+
+      """
+  })
+}
+
 test "a job that makes no sense is refused" {
   with_tool(() => {
     job = each(
@@ -150,9 +207,12 @@ test "a queue whose ids could clash is refused, and its patterns are left alone"
 test "two commands at once act as if one ran after the other" {
   with_tool(() => {
     expect run_command(add_cranes).exit_code == 0
-    check_concurrent(add_cranes, each(add_frog, "list", "remove 1"), reads: ["list"], busy: [
-      "in use",
-    ])
+    check_concurrent(
+      add_cranes,
+      each(add_frog, "list", "remove 1", "rush 1"),
+      reads: ["list"],
+      busy: ["in use"],
+    )
   })
 }
 
@@ -202,7 +262,7 @@ test "add, settle and remove change one job, and leave the others and their flag
   })
 }
 
-test "whatever fails, settle and remove happen whole or not at all" {
+test "whatever fails, settle, remove and rush happen whole or not at all" {
   with_tool(() => {
     expect run_command(add_cranes).exit_code == 0
     write_flagged_queue()
@@ -212,6 +272,7 @@ test "whatever fails, settle and remove happen whole or not at all" {
       ("settle t2 unplotted", []),
       ("settle t3 plotted", ["queue/job-3.pattern"]),
       ("remove 1", ["queue/job-1.pattern"]),
+      ("rush 3", []),
     )
     check_all_or_nothing(command, reads: ["list"], ignored_files: old_patterns)
   })
