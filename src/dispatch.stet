@@ -147,13 +147,15 @@ fn Dispatcher.may_plot(self, plotter: Size, position: Size) -> Bool {
     and allows_new_sheet(@stage, @under_way.has(position))
 }
 
-// Returns the position of the oldest job that has a sheet for this plotter.
+// Returns the position of the first job, in the queue's order, that has a sheet for this plotter.
 fn Dispatcher.next_job(self, plotter: Size) -> Size? {
+  var first: Size? = none
   for position, job in @queue.jobs {
-    if job.waiting > 0 and @may_plot(plotter, position) { return position }
+    if first is some(best) and @queue.jobs[best].rank() < job.rank() { continue }
+    if job.waiting > 0 and @may_plot(plotter, position) { first = position }
   }
 
-  none
+  first
 }
 
 // Whether the plotter has an unconfirmed sheet of any job, and hasn't even said UNKNOWN of it.
@@ -203,7 +205,8 @@ pub fn Dispatcher.reserve(edit self, plotter: Size, ticket: Word) -> Sheet? {
   // At every stage, a plotter gets no new sheet until it has answered for its earlier ones.
   claim if (old self).owes_an_answer(plotter) { result is none }
 
-  // Apart from that, a working plotter isn't refused while a job that it can take may go on.
+  // Apart from that, a working plotter isn't refused while a job that it can take may go on, and
+  // no such job is ahead of the one that it gets.
   claim every position, job in (old @queue).jobs {
     if job.waiting > 0
         and not (old self).owes_an_answer(plotter)
@@ -211,7 +214,7 @@ pub fn Dispatcher.reserve(edit self, plotter: Size, ticket: Word) -> Sheet? {
         and @stations[plotter].given_up is none
         and not @stations[plotter].rejections.has(job.id)
         and (@stage is :running or (@stage is :finishing_jobs and @under_way.has(position))) {
-      result is some(sheet) and sheet.position <= position
+      result is some(sheet) and not job.is_ahead_of(@queue.jobs[sheet.position])
     }
   }
 

@@ -37,6 +37,15 @@ test "each plotter gets the oldest job that it can take" {
   expect run.reserve(small, "d") is none and run.reserve(large, "e") is none
 }
 
+test "rush jobs come first, by id, and one that a plotter can't take doesn't delay it" {
+  var run = dispatcher_for([(100, 1), (100, 1), (500, 1), (300, 1), (100, 1)])
+  for id in [5, 4, 3, 2] { expect run.queue.set_rush(id, true) }
+  expect run.plotted(small, "a").job == 2
+  expect run.plotted(small, "b").job == 5
+  expect run.plotted(large, "c").job == 4
+  expect run.plotted(large, "d").job == 1
+}
+
 test "a sheet that wasn't plotted can go to another plotter" {
   var run = dispatcher_for([(100, 1)])
   sheet = run.reserved(small, "a")

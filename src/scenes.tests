@@ -53,6 +53,32 @@ test "a job that fits no plotter stays queued with the reason, until one takes i
   })
 }
 
+const shuffled_queue = `
+  {"last_id": 3, "jobs": [
+    {"id": 3, "name": "c", "paper": "300x300", "ordered": 1, "plotted": 0, "waiting": 1,
+      "unconfirmed": []},
+    {"id": 1, "name": "a", "paper": "300x300", "ordered": 1, "plotted": 0, "waiting": 1,
+      "unconfirmed": []},
+    {"id": 2, "name": "b", "paper": "300x300", "ordered": 1, "plotted": 0, "waiting": 1,
+      "unconfirmed": []}
+  ]}
+  `
+
+test "jobs are listed and plotted with rush ones first, and then by id, however they were saved" {
+  with_queue([], () => {
+    write_file("queue/queue.json", shuffled_queue)
+    for at, name in ["a", "b", "c"] {
+      write_file("queue/job-{at + 1}.pattern", fake_studio.pattern_of(name))
+    }
+
+    (command, order): (Str, List<Text>) =
+      each(("unrush 1", ["a", "b", "c"]), ("rush 2", ["b", "a", "c"]))
+    expect run_command(command) == CommandResult {}
+    expect listed().lines().map(line => "{line.words().get(2) else ""}") == order
+    expect run_command(drain).exit_code == 0 and Studio.jobs_sent() == order
+  })
+}
+
 test "with no plotters, every job is held" {
   with_queue([("crane", 150, 1)], () => {
     write_file("plotters.json", "[]")
