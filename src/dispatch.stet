@@ -1,5 +1,5 @@
-// Decides which plotter gets which sheet during one drain. It uses no ports, and it knows plotters
-// and jobs by their positions, which don't change while it lives.
+// Decides which plotter gets which sheet during one drain. It uses no ports. It knows plotters by
+// their positions, and jobs by their ids, since jobs come and go while it lives.
 import ./jobs { Fate, Job, JobId, Queue, Reason, SentSheet, Word }
 import ./paper { Paper }
 import ./protocol { Answer }
@@ -19,7 +19,6 @@ fn Station.objection(self, job: JobId) -> Text? { @rejections.get(job) else @giv
 // One attempt at one sheet.
 pub data Sheet {
   plotter: Size,
-  position: Size,
   job: JobId,
   name: Word,
   paper: Paper,
@@ -45,8 +44,8 @@ pub type Dispatcher {
   stations: List<Station>,
   retries: Size,
   stage: Stage = :running,
-  signaled: Stage = :running,    // what signals have asked for, which a failed save may overtake
-  under_way: Set<Size> = Set(),  // the jobs of which this drain has sent a sheet
+  signaled: Stage = :running,     // what signals have asked for, which a failed save may overtake
+  under_way: Set<JobId> = Set(),  // the jobs of which this drain has sent a sheet
 }
   // A drain has stopped at least as far as it was asked to, and only quits if it was asked to.
   claim Int(@stage) >= Int(@signaled) and (@stage is :quitting) == (@signaled is :quitting)
@@ -139,12 +138,11 @@ table allows_new_sheet(stage: Stage, is_under_way: Bool) -> Bool {
   :quitting         | _     => false
 }
 
-fn Dispatcher.may_plot(self, plotter: Size, position: Size) -> Bool {
-  job = @queue.jobs[position]
+fn Dispatcher.may_plot(self, plotter: Size, job: Job) -> Bool {
   station = @stations[plotter]
   job.paper.fits_within(station.largest_paper)
     and station.objection(job.id) is none
-    and allows_new_sheet(@stage, @under_way.has(position))
+    and allows_new_sheet(@stage, @under_way.has(job.id))
 }
 
 // Returns the position of the first job, in the queue's order, that has a sheet for this plotter.
@@ -152,7 +150,7 @@ fn Dispatcher.next_job(self, plotter: Size) -> Size? {
   var first: Size? = none
   for position, job in @queue.jobs {
     if first is some(best) and @queue.jobs[best].rank() < job.rank() { continue }
-    if job.waiting > 0 and @may_plot(plotter, position) { first = position }
+    if job.waiting > 0 and @may_plot(plotter, job) { first = position }
   }
 
   first
@@ -176,23 +174,19 @@ pub fn Dispatcher.reserve(edit self, plotter: Size, ticket: Word) -> Sheet? {
   claim if result is some(sheet) {
     sheet.plotter == plotter
       and sheet.ticket == ticket
-      and sheet.job == (old @queue).jobs[sheet.position].id
-      and sheet.paper == (old @queue).jobs[sheet.position].paper
-      and sheet.checksum == (old @queue).jobs[sheet.position].checksum
       and sheet.paper.fits_within(@stations[plotter].largest_paper)
-      and @queue.jobs[sheet.position].waiting == (old @queue).jobs[sheet.position].waiting - 1
-      and @queue.jobs[sheet.position].unconfirmed.has(SentSheet {
+      and any job in (old @queue).jobs {
+        sheet.job == job.id and sheet.paper == job.paper and sheet.checksum == job.checksum
+      }
+  }
+
+  // It becomes unconfirmed, and nothing else in the queue changes.
+  claim if result is some(sheet) {
+    (old @queue).position_of(sheet.job) is some(position)
+      and @queue.is_sent_from(old @queue, position, SentSheet {
         ticket,
         plotter: @stations[plotter].name,
       })
-  }
-
-  // Nothing else in the queue changes.
-  claim if result is some(sheet) {
-    @queue.is_sent_from(old @queue, sheet.position, SentSheet {
-      ticket,
-      plotter: @stations[plotter].name,
-    })
   } else {
     @queue == old @queue
   }
@@ -207,61 +201,55 @@ pub fn Dispatcher.reserve(edit self, plotter: Size, ticket: Word) -> Sheet? {
 
   // Apart from that, a working plotter isn't refused while a job that it can take may go on, and
   // no such job is ahead of the one that it gets.
-  claim every position, job in (old @queue).jobs {
+  claim every job in (old @queue).jobs {
     if job.waiting > 0
         and not (old self).owes_an_answer(plotter)
         and job.paper.fits_within(@stations[plotter].largest_paper)
         and @stations[plotter].given_up is none
         and not @stations[plotter].rejections.has(job.id)
-        and (@stage is :running or (@stage is :finishing_jobs and @under_way.has(position))) {
-      result is some(sheet) and not job.is_ahead_of(@queue.jobs[sheet.position])
+        and (@stage is :running or (@stage is :finishing_jobs and @under_way.has(job.id))) {
+      result is some(sheet) and every chosen in (old @queue).jobs {
+        chosen.id != sheet.job or not job.is_ahead_of(chosen)
+      }
     }
   }
 
   position = try @next_job(plotter)
   if @sheet_in_doubt(plotter) is not none { return none }
   @queue.send_at(position, SentSheet { ticket, plotter: @stations[plotter].name })
-  @sheet(plotter, position, ticket)
+  sheet_of(@queue.jobs[position], plotter, ticket)
 }
 
 // Returns whether a reserved sheet may be sent now, since an interrupt can come while it's saved.
 pub fn Dispatcher.start(edit self, sheet: Sheet) -> Bool {
-  claim if old @stage is :finishing_jobs and result { (old @under_way).has(sheet.position) }
+  claim if old @stage is :finishing_jobs and result { (old @under_way).has(sheet.job) }
   claim if old @stage is :finishing_sheets | :quitting { not result }
-  claim result == old @may_plot(sheet.plotter, sheet.position)
-  claim every position: Size {
-    @under_way.has(position)
-      == ((old @under_way).has(position) or (result and position == sheet.position))
+  claim result == any job in @queue.jobs {
+    job.id == sheet.job and (old self).may_plot(sheet.plotter, job)
   }
 
-  if not @may_plot(sheet.plotter, sheet.position) { return false }
-  _ = @under_way.add(sheet.position)
+  claim every job: JobId {
+    @under_way.has(job) == ((old @under_way).has(job) or (result and job == sheet.job))
+  }
+
+  position = @queue.position_of(sheet.job) else return false
+  if not @may_plot(sheet.plotter, @queue.jobs[position]) { return false }
+  _ = @under_way.add(sheet.job)
   true
 }
 
-fn Dispatcher.sheet(self, plotter: Size, position: Size, ticket: Word) -> Sheet {
-  job = @queue.jobs[position]
-  Sheet {
-    plotter,
-    position,
-    job: job.id,
-    name: job.name,
-    paper: job.paper,
-    checksum: job.checksum,
-    ticket,
-  }
+fn sheet_of(job: Job, plotter: Size, ticket: Word) -> Sheet {
+  Sheet { plotter, job: job.id, name: job.name, paper: job.paper, checksum: job.checksum, ticket }
 }
 
 // Returns an unconfirmed sheet that this plotter could account for. It may be from an earlier run.
 pub fn Dispatcher.sheet_in_doubt(self, plotter: Size) -> Sheet? {
   // A plotter is only asked about a sheet of its own.
   claim if result is some(sheet) {
-    sheet.plotter == plotter
-      and sheet.job == @queue.jobs[sheet.position].id
-      and @queue.jobs[sheet.position].unconfirmed.has(SentSheet {
-        ticket: sheet.ticket,
-        plotter: @stations[plotter].name,
-      })
+    sheet.plotter == plotter and @queue.is_unconfirmed(sheet.job, SentSheet {
+      ticket: sheet.ticket,
+      plotter: @stations[plotter].name,
+    })
   }
 
   // One that's wanted for a new sheet is asked just when it owes an answer, so it's never stuck.
@@ -273,11 +261,11 @@ pub fn Dispatcher.sheet_in_doubt(self, plotter: Size) -> Sheet? {
   // A shutdown still asks about the jobs under way, or it couldn't save an exact queue. It only
   // asks about the others if it has a new sheet for this plotter, so as not to wait in vain.
   asks_about_any_job = @stage is :running or @next_job(plotter) is not none
-  for position, job in @queue.jobs {
-    if not (asks_about_any_job or @under_way.has(position)) { continue }
+  for job in @queue.jobs {
+    if not (asks_about_any_job or @under_way.has(job.id)) { continue }
     for sent in job.unconfirmed {
       if sent.plotter == station.name and not station.unknown_tickets.has(sent.ticket) {
-        return @sheet(plotter, position, sent.ticket)
+        return sheet_of(job, plotter, sent.ticket)
       }
     }
   }
@@ -290,13 +278,13 @@ pub fn Dispatcher.record(edit self, sheet: Sheet, answer: Answer) {
   claim @queue.jobs.size == (old @queue).jobs.size
   claim every position, was in (old @queue).jobs {
     @queue.jobs[position].plotted
-      == was.plotted + if position == sheet.position and answer is :done { 1 } else { 0 }
+      == was.plotted + if was.id == sheet.job and answer is :done { 1 } else { 0 }
   }
 
   claim every position, was in (old @queue).jobs {
     @queue.jobs[position].waiting
       == was.waiting
-        + if position == sheet.position and answer is :failed(_) | :rejected(_) { 1 } else { 0 }
+        + if was.id == sheet.job and answer is :failed(_) | :rejected(_) { 1 } else { 0 }
   }
 
   // It's this very ticket that's settled, and nothing else in the queue changes.
@@ -341,7 +329,8 @@ pub fn Dispatcher.record(edit self, sheet: Sheet, answer: Answer) {
 }
 
 fn Dispatcher.settle(edit self, sheet: Sheet, fate: Fate) {
-  if not @queue.settle_at(sheet.position, sheet.ticket, fate) {
+  if @queue.position_of(sheet.job) is not some(position)
+      or not @queue.settle_at(position, sheet.ticket, fate) {
     panic("only its own plotter's task settles a sheet, and only once")
   }
 }
@@ -405,8 +394,8 @@ pub fn Dispatcher.is_over(self) -> Bool {
   // Otherwise it isn't over while a job may go on, and a working plotter could take one of its
   // waiting sheets, or be asked about one of its unconfirmed ones.
   claim @stage is :quitting or every station in @stations {
-    every position, job in @queue.jobs {
-      if result and station.given_up is none and (@stage is :running or @under_way.has(position)) {
+    every job in @queue.jobs {
+      if result and station.given_up is none and (@stage is :running or @under_way.has(job.id)) {
         (job.waiting == 0
             or @stage is :finishing_sheets
             or not job.paper.fits_within(station.largest_paper)
@@ -421,11 +410,11 @@ pub fn Dispatcher.is_over(self) -> Bool {
   // Nor does it go on unless a working plotter could take a waiting sheet, or owes an answer.
   claim result or any plotter, station in @stations {
     station.given_up is none
-      and (@owes_an_answer(plotter) or any position, job in @queue.jobs {
+      and (@owes_an_answer(plotter) or any job in @queue.jobs {
         job.waiting > 0
           and job.paper.fits_within(station.largest_paper)
           and not station.rejections.has(job.id)
-          and (@stage is :running or (@stage is :finishing_jobs and @under_way.has(position)))
+          and (@stage is :running or (@stage is :finishing_jobs and @under_way.has(job.id)))
       })
   }
 

@@ -189,6 +189,8 @@ pub fn Queue.repeated_ticket(self) -> Word? {
   none
 }
 
+pub fn Queue.position_of(self, id: JobId) -> Size? { @jobs.find_where(job => job.id == id) }
+
 pub fn Queue.is_unconfirmed(self, id: JobId, sheet: SentSheet) -> Bool {
   @jobs.any(job => job.id == id and job.unconfirmed.has(sheet))
 }
@@ -240,7 +242,7 @@ pub fn Queue.remove(edit self, id: JobId) -> Bool {
   claim result == (old @jobs).any(job => job.id == id)
   claim @jobs == (old @jobs).filter(job => job.id != id) and @last_id == old @last_id
 
-  position = @jobs.find_where(job => job.id == id) else return false
+  position = @position_of(id) else return false
   _ = @jobs.remove(position)
   true
 }
@@ -257,7 +259,7 @@ pub fn Queue.set_rush(edit self, id: JobId, rush: Bool) -> Bool {
   claim result == (old @jobs).any(job => job.id == id)
   claim @is_marked_from(old self, id, rush)
 
-  position = @jobs.find_where(job => job.id == id) else return false
+  position = @position_of(id) else return false
   @jobs[position].rush = rush
   true
 }
