@@ -44,8 +44,9 @@ pub type Dispatcher {
   stations: List<Station>,
   retries: Size,
   stage: Stage = :running,
-  signaled: Stage = :running,     // what signals have asked for, which a failed save may overtake
-  under_way: Set<JobId> = Set(),  // the jobs of which this drain has sent a sheet
+  signaled: Stage = :running,      // what signals have asked for, which a failed save may overtake
+  under_way: Set<JobId> = Set(),   // the jobs of which this drain has sent a sheet
+  fates: Map<Text, Fate> = Map(),  // of the tickets that this drain has settled, saved or not
 }
   // A drain has stopped at least as far as it was asked to, and only quits if it was asked to.
   claim Int(@stage) >= Int(@signaled) and (@stage is :quitting) == (@signaled is :quitting)
@@ -60,8 +61,9 @@ pub type Dispatcher {
   claim every method { Int(@stage) >= Int(old @stage) }
   // Only sending a sheet puts a job under way.
   claim every method except [start] { identical(@under_way, old @under_way) }
-  // Only a reservation or an answer changes the queue.
-  claim every method except [reserve, record, settle] { @queue == old @queue }
+  // Only a reservation, an answer or another command changes the queue.
+  claim every method except [reserve, renew, record, settle, follow] { @queue == old @queue }
+  claim every method except [renew, record, settle] { identical(@fates, old @fates) }
   // Only a failure or an answer changes what's known of a plotter, and one that's left out stays
   // out.
   claim every method except [note_failure, record] { identical(@stations, old @stations) }
@@ -86,8 +88,19 @@ pub type Dispatcher {
 pub fn Dispatcher.new(queue: Queue, stations: List<Station>, retries: Size) -> Dispatcher {
   claim result.queue == queue and identical(result.stations, stations) and result.retries == retries
   claim result.stage is :running and result.signaled is :running and result.under_way.is_empty()
+  claim result.fates.is_empty()
 
   Dispatcher { queue, stations, retries }
+}
+
+// Takes over the queue as another command has saved it. That may lack this drain's latest answers,
+// which are put back, and its latest reservations, which `renew` makes again.
+pub fn Dispatcher.follow(edit self, take saved: Queue) {
+  // No command's change is undone, and no answer is lost.
+  claim @queue.is_all_settled_from(old saved, @fates)
+
+  saved.settle_all(@fates)
+  @queue = saved
 }
 
 // Takes a Ctrl-C.
@@ -220,6 +233,55 @@ pub fn Dispatcher.reserve(edit self, plotter: Size, ticket: Word) -> Sheet? {
   sheet_of(@queue.jobs[position], plotter, ticket)
 }
 
+// Chooses a reserved sheet again, since the queue may have changed while its pattern was read.
+// Returns false, and puts the sheet back, if it's no longer the plotter's next.
+pub fn Dispatcher.renew(edit self, sheet: Sheet) -> Bool {
+  // A sheet that's kept is of a job that's still queued, and that the plotter may take. None that
+  // has a sheet for the plotter is ahead of it.
+  claim not result or any chosen in @queue.jobs {
+    sheet == sheet_of(chosen, sheet.plotter, sheet.ticket)
+      and chosen.has_ticket(sheet.ticket)
+      and @may_plot(sheet.plotter, chosen)
+      and every job in @queue.jobs {
+        if job.waiting > 0 and @may_plot(sheet.plotter, job) { not job.is_ahead_of(chosen) }
+      }
+  }
+
+  // It counts nothing as plotted, and touches no other sheet.
+  claim @queue.last_id == (old @queue).last_id and @queue.jobs.size == (old @queue).jobs.size
+  claim every position, was in (old @queue).jobs {
+    @queue.jobs[position].is_same_order(was)
+      and @queue.jobs[position].plotted == was.plotted
+      and (was.id == sheet.job or @queue.jobs[position] == was)
+      and every sent in was.unconfirmed {
+        sent.ticket == sheet.ticket or @queue.jobs[position].unconfirmed.has(sent)
+      }
+  }
+
+  claim every ticket: Text {
+    @fates.get(ticket)
+      == if ticket == sheet.ticket and not result {
+        some(:unplotted)
+      } else {
+        (old @fates).get(ticket)
+      }
+  }
+
+  _ = @queue.settle_in(sheet.job, sheet.ticket, :unplotted)
+  if @next_job(sheet.plotter) is some(position)
+      and sheet == sheet_of(@queue.jobs[position], sheet.plotter, sheet.ticket) {
+    @queue.send_at(position, SentSheet {
+      ticket: sheet.ticket,
+      plotter: @stations[sheet.plotter].name,
+    })
+
+    return true
+  }
+
+  @fates[sheet.ticket] = :unplotted
+  false
+}
+
 // Returns whether a reserved sheet may be sent now, since an interrupt can come while it's saved.
 pub fn Dispatcher.start(edit self, sheet: Sheet) -> Bool {
   claim if old @stage is :finishing_jobs and result { (old @under_way).has(sheet.job) }
@@ -274,24 +336,43 @@ pub fn Dispatcher.sheet_in_doubt(self, plotter: Size) -> Sheet? {
 }
 
 pub fn Dispatcher.record(edit self, sheet: Sheet, answer: Answer) {
+  // The sheet's job may have been removed meanwhile.
+  spec is_queued =
+    (old @queue).jobs.any(job => job.id == sheet.job and job.has_ticket(sheet.ticket))
+
   // Only a confirmation counts a sheet as plotted, and only a denial lets it be sent again.
   claim @queue.jobs.size == (old @queue).jobs.size
   claim every position, was in (old @queue).jobs {
     @queue.jobs[position].plotted
-      == was.plotted + if was.id == sheet.job and answer is :done { 1 } else { 0 }
+      == was.plotted + if is_queued and was.id == sheet.job and answer is :done { 1 } else { 0 }
   }
 
   claim every position, was in (old @queue).jobs {
     @queue.jobs[position].waiting
       == was.waiting
-        + if was.id == sheet.job and answer is :failed(_) | :rejected(_) { 1 } else { 0 }
+        + if is_queued and was.id == sheet.job and answer is :failed(_) | :rejected(_) {
+          1
+        } else {
+          0
+        }
   }
 
-  // It's this very ticket that's settled, and nothing else in the queue changes.
+  // It's this very ticket that's settled, and nothing else in the queue changes. So no answer
+  // brings back a job that was removed.
   claim match answer {
-    :done => @queue.is_settled_from(old @queue, sheet.ticket, :plotted)
-    :failed(_) | :rejected(_) => @queue.is_settled_from(old @queue, sheet.ticket, :unplotted)
-    :unknown => @queue == old @queue
+    :done if is_queued => @queue.is_settled_from(old @queue, sheet.ticket, :plotted)
+    :failed(_) | :rejected(_) if is_queued =>
+      @queue.is_settled_from(old @queue, sheet.ticket, :unplotted)
+    else => @queue == old @queue
+  }
+
+  // The same fate is kept for `follow`.
+  claim every ticket: Text {
+    @fates.get(ticket) == match answer {
+      :done if ticket == sheet.ticket => some(:plotted)
+      :failed(_) | :rejected(_) if ticket == sheet.ticket => some(:unplotted)
+      else => (old @fates).get(ticket)
+    }
   }
 
   // A plotter is only excused from answering for a sheet by saying that it can't.
@@ -329,10 +410,8 @@ pub fn Dispatcher.record(edit self, sheet: Sheet, answer: Answer) {
 }
 
 fn Dispatcher.settle(edit self, sheet: Sheet, fate: Fate) {
-  if @queue.position_of(sheet.job) is not some(position)
-      or not @queue.settle_at(position, sheet.ticket, fate) {
-    panic("only its own plotter's task settles a sheet, and only once")
-  }
+  @fates[sheet.ticket] = fate
+  _ = @queue.settle_in(sheet.job, sheet.ticket, fate)
 }
 
 // What a failure costs: a retry, the job of this sheet, or the plotter.

@@ -98,3 +98,48 @@ test "a shutdown asks about a job that isn't under way only if the plotter is st
   _ = run.plotted(small, "d")
   expect run.sheet_in_doubt(large) is none and run.is_over()
 }
+
+test "following a command's change keeps the answers that weren't saved, and counts none twice" {
+  var run = dispatcher_for([(100, 3)])
+  first = run.reserved(small, "a")
+  second = run.reserved(large, "b")
+  var saved = run.snapshot()
+  run.record(first, :done)
+  run.record(second, :failed("jam"))
+  if each(false, true) { saved = run.snapshot() }
+
+  _ = saved.add("frog", first.paper, 1, jobs.checksum_of("<svg/>"))
+  run.follow(saved)
+  expect run.snapshot().jobs.map(job => (job.plotted, job.waiting)) == [(1, 2), (0, 1)]
+}
+
+test "an answer about a removed job counts for its plotter, and doesn't bring the job back" {
+  var run = dispatcher_for([(100, 2)])
+  expect run.note_failure(small, "smoke", none) is :retry
+  sheet = run.reserved(small, "a")
+  var saved = run.snapshot()
+  expect saved.remove(1)
+  run.follow(saved)
+
+  answer = each(Answer.done, :failed("jam"), :rejected("no"), :unknown)
+  run.record(sheet, answer)
+  expect run.snapshot() == saved and run.is_over()
+  expect (run.note_failure(small, "fire", none) is :retry) == (answer is :done)
+}
+
+test "a reserved sheet is kept through a change, unless its job is removed or overtaken" {
+  var run = dispatcher_for([(100, 1), (100, 1)])
+  var saved = run.snapshot()
+  sheet = run.reserved(small, "a")
+  if each(false, true) { saved = run.snapshot() }  // Another plotter's task may have saved it.
+
+  change = each("rush 1", "rush 2", "remove 1", "remove 2")
+  id = if change.ends_with("1") { 1 } else { 2 }
+  expect if change.starts_with("rush") { saved.set_rush(id, true) } else { saved.remove(id) }
+  run.follow(saved)
+
+  is_kept = change is "rush 1" | "remove 2"
+  expect run.renew(sheet) == is_kept
+  if not is_kept { run.follow(saved) }  // It stays put back, even if the next save fails.
+  expect run.snapshot().jobs.sum(job => job.unconfirmed.size) == if is_kept { 1 } else { 0 }
+}

@@ -123,6 +123,23 @@ pub fn Job.settle(edit self, ticket: Str, fate: Fate) -> Bool {
   true
 }
 
+// Whether this is the job that it was, but for each sheet with one of these tickets having met that
+// ticket's fate.
+pub spec fn Job.is_all_settled_from(self, was: Job, fates: Map<Text, Fate>) -> Bool {
+  @is_same_order(was)
+    and @plotted
+      == was.plotted + was.unconfirmed.count(sheet => fates.get(sheet.ticket) == :plotted)
+    and @unconfirmed == was.unconfirmed.filter(sheet => not fates.has(sheet.ticket))
+}
+
+fn Job.settle_all(edit self, fates: Map<Text, Fate>) {
+  claim @is_all_settled_from(old self, fates)
+
+  @plotted += @unconfirmed.count(sheet => fates.get(sheet.ticket) == :plotted)
+  @waiting += @unconfirmed.count(sheet => fates.get(sheet.ticket) == :unplotted)
+  @unconfirmed.retain(sheet => not fates.has(sheet.ticket))
+}
+
 // The jobs are in the order that they were added.
 pub type Queue { pub readonly last_id: Size, pub readonly jobs: List<Job> }
   // An id names its job's pattern file, so it's never used twice.
@@ -209,8 +226,13 @@ pub spec fn Queue.is_sent_from(self, was: Queue, position: Size, sheet: SentShee
 pub fn Queue.send_at(edit self, position: Size, sheet: SentSheet) { @jobs[position].send(sheet) }
 
 // Returns false if the job at this position has no such ticket.
-pub fn Queue.settle_at(edit self, position: Size, ticket: Str, fate: Fate) -> Bool {
+fn Queue.settle_at(edit self, position: Size, ticket: Str, fate: Fate) -> Bool {
   @jobs[position].settle(ticket, fate)
+}
+
+// Returns false if there's no such job, or it has no such ticket.
+pub fn Queue.settle_in(edit self, id: JobId, ticket: Str, fate: Fate) -> Bool {
+  @position_of(id) is some(position) and @settle_at(position, ticket, fate)
 }
 
 pub fn Queue.set_reason_at(edit self, position: Size, reason: Reason?) {
@@ -235,6 +257,20 @@ pub fn Queue.settle(edit self, ticket: Str, fate: Fate) -> Bool {
   }
 
   false
+}
+
+// Whether this has the jobs that it had, and all that's changed is that these tickets are settled.
+pub spec fn Queue.is_all_settled_from(self, was: Queue, fates: Map<Text, Fate>) -> Bool {
+  @last_id == was.last_id
+    and @jobs.size == was.jobs.size
+    and every position, job in was.jobs { @jobs[position].is_all_settled_from(job, fates) }
+}
+
+// Settles whichever of these tickets it has.
+pub fn Queue.settle_all(edit self, fates: Map<Text, Fate>) {
+  claim @is_all_settled_from(old self, fates)
+
+  for position in 0..@jobs.size { @jobs[position].settle_all(fates) }
 }
 
 // Returns false if there's no such job.
