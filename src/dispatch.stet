@@ -44,9 +44,10 @@ pub type Dispatcher {
   stations: List<Station>,
   retries: Size,
   stage: Stage = :running,
-  signaled: Stage = :running,      // what signals have asked for, which a failed save may overtake
-  under_way: Set<JobId> = Set(),   // the jobs of which this drain has sent a sheet
+  signaled: Stage = :running,  // what signals have asked for, which a failed save may overtake
+  under_way: Set<JobId> = Set(),  // the jobs of which this drain has sent a sheet
   fates: Map<Text, Fate> = Map(),  // of the tickets that this drain has settled, saved or not
+  turns: Size = 0,  // how many plotters are between a greeting and the save of their answer
 }
   // A drain has stopped at least as far as it was asked to, and only quits if it was asked to.
   claim Int(@stage) >= Int(@signaled) and (@stage is :quitting) == (@signaled is :quitting)
@@ -466,7 +467,7 @@ pub fn Dispatcher.has_work(self, plotter: Size) -> Bool {
   @next_job(plotter) is not none or @sheet_in_doubt(plotter) is not none
 }
 
-// Until this is true, an idle plotter stays, since another's sheet may yet come back unplotted.
+// Whether no plotter has work, as far as the queue is known. Another command may yet bring some.
 pub fn Dispatcher.is_over(self) -> Bool {
   claim if @stage is :quitting { result }
 
@@ -503,6 +504,13 @@ pub fn Dispatcher.is_over(self) -> Bool {
 
   true
 }
+
+pub fn Dispatcher.begin_turn(edit self) { @turns += 1 }
+
+pub fn Dispatcher.end_turn(edit self) { @turns -= 1 }
+
+// The queue doesn't show a removed job's sheets, but the drain still waits for them.
+pub fn Dispatcher.may_end(self) -> Bool { @turns == 0 and @is_over() }
 
 fn Dispatcher.reason_to_hold(self, job: Job) -> Reason? {
   claim (result is some(:fits_no_plotter))

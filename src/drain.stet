@@ -1,4 +1,5 @@
-// Runs a task for each plotter, until none of them has anything left to do.
+// Runs a task for each plotter, until none of them has anything left to do. Other commands may
+// change the queue meanwhile, so each save first locks it and follows what they've saved.
 import io
 import semaphore
 import sockets
@@ -9,18 +10,23 @@ import ./jobs { Queue, SentSheet }
 import ./link { Link, Trouble }
 import ./plotters { Plotter }
 import ./protocol { Answer }
-import ./store { Store }
+import ./store { InUse, Lease, Store }
 
 pub data Patience { timeout: Duration, retries: Size, pause: Duration }
 
 shared port Run = Dispatcher {
+  begin_turn,
+  end_turn,
+  follow,
   halt,
   has_work,
   interrupt,
   is_over,
   is_quitting,
+  may_end,
   note_failure,
   record,
+  renew,
   reserve,
   sheet_in_doubt,
   snapshot,
@@ -29,17 +35,31 @@ shared port Run = Dispatcher {
   terminate,
 }
 
+// A task holds this to lock the queue, or to compare it with what's known.
 shared port Saving = semaphore.Semaphore
+
+// The text that the drain last saved or followed. Any other is another command's.
+shared port Known = KnownText { matches, replace }
+
+type KnownText { text: List<u8> }
+
+fn KnownText.matches(self, text: [u8]) -> Bool { @text == text }
+
+fn KnownText.replace(edit self, take text: List<u8>) { @text = text }
+
+// An idle plotter has to start on new work within a second.
+const watch_interval = 250ms
 
 // This is woken after each change that could give a plotter work, or end the drain.
 const changed = tasks.Notify.new()
 
 // Returns the queue as it was last saved.
-pub fn run(storage: Store, plotters: [Plotter], patience: Patience) -> Queue {
+pub fn run(lease: Lease, plotters: [Plotter], patience: Patience) -> Queue {
   claim if succeeds { Store.save(_, result) returned _ }
 
-  // It keeps to the folder that was locked for it, and opens no other.
+  // It keeps to the folder that was opened for it, and opens no other.
   claim never uses files except [
+    Lease.lock_queue,
     io.Folder.read,
     io.Folder.list_names,
     io.Folder.save,
@@ -47,18 +67,50 @@ pub fn run(storage: Store, plotters: [Plotter], patience: Patience) -> Queue {
   ]
 
   stations = plotters.map(each => Station { name: each.name, largest_paper: each.largest_paper })
-  dispatcher = Dispatcher(storage.load(), stations, patience.retries)
-  with Run = dispatcher, Saving = semaphore.Semaphore.new(1) {
+  text = lease.read_text()
+  dispatcher = Dispatcher(lease.parse(text), stations, patience.retries)
+  with Run = dispatcher, Known = KnownText { text }, Saving = semaphore.Semaphore.new(1) {
     sockets.receive_signals([:int, :term, :hup], signals => {
       tasks.cancel_when(
-        () => tasks.each_index(plotters.size, i => work(storage, i, plotters[i], patience)),
-        () => obey(signals),
+        () => watch(lease),
+        () => {
+          _ = tasks.all(
+            () => tasks.each_index(plotters.size, i => work(lease, i, plotters[i], patience)),
+            () => obey(signals),
+          )
+        },
       )
-      queue = Run.snapshot()
-      storage.save_and_tidy(queue)
-      queue
     })
   }
+}
+
+// Follows other commands' changes until the drain ends, and returns the queue as it was then.
+fn watch(lease: Lease) -> Queue {
+  var can_save = true
+  loop {
+    if changed.wait_until(watch_interval, () => Run.may_end()) {
+      if finish(lease) is some(queue) { return queue }
+    } else if can_save and has_changed(lease) {
+      can_save = save_or_halt(lease) is not none  // A damaged queue would be reported every time.
+    }
+  }
+}
+
+// If the queue can't be read, the save that follows says why.
+fn has_changed(lease: Lease) -> Bool {
+  semaphore.with_permit(Saving, () => not Known.matches(lease.read_text())) catch _ { true }
+}
+
+// Returns none if a late change has brought more work. No change can come between deciding that and
+// the last save.
+fn finish(lease: Lease) -> Queue? {
+  semaphore.with_permit(Saving, () => {
+    storage = lock_and_follow(lease)
+    if not Run.may_end() { return none }
+    queue = Run.snapshot()
+    storage.save_and_tidy(queue)
+    some(queue)
+  })
 }
 
 // A signal never cancels a plotter's task, which could lose an answer or break off a save. It only
@@ -71,7 +123,7 @@ fn obey(signals: sockets.SignalQueue) {
   }
 }
 
-fn work(storage: Store, index: Size, plotter: Plotter, patience: Patience) {
+fn work(lease: Lease, index: Size, plotter: Plotter, patience: Patience) {
   // Each failure is counted before the next try, and there's none once the plotter is left out.
   claim before take_turn(_, turn, _, _) {
     turn == index
@@ -81,8 +133,9 @@ fn work(storage: Store, index: Size, plotter: Plotter, patience: Patience) {
       }
   }
 
-  while wait_for_work(index) {
-    take_turn(storage, index, plotter, patience.timeout) catch Trouble(trouble) {
+  // The drain's end cancels this task, but only outside a Turn.
+  while changed.wait_until(forever, () => Run.has_work(index)) {
+    take_turn(lease, index, plotter, patience.timeout) catch Trouble(trouble) {
       penalty = Run.note_failure(index, trouble.why, trouble.jammed)
       changed.wake_all()
       io.print_error("{plotter.name}: {trouble.why}")
@@ -92,17 +145,26 @@ fn work(storage: Store, index: Size, plotter: Plotter, patience: Patience) {
         :left_out => return io.print_error("{plotter.name}: left out for the rest of this run")
       }
 
-      _ = changed.wait_until(patience.pause, () => Run.is_over())
+      _ = tasks.sleep(patience.pause)
     }
   }
 }
 
-fn wait_for_work(index: Size) -> Bool {
-  changed.wait_until(forever, () => Run.has_work(index) or Run.is_over()) and Run.has_work(index)
+// The drain doesn't end while there's one of these.
+unique type Turn {} cleanup end_turn()
+
+fn begin_turn() -> Turn {
+  Run.begin_turn()
+  Turn {}
+}
+
+fn end_turn() {
+  Run.end_turn()
+  changed.wake_all()
 }
 
 // A plotter gets no new sheet until it has answered for its earlier ones.
-fn take_turn(storage: Store, index: Size, plotter: Plotter, timeout: Duration) {
+fn take_turn(lease: Lease, index: Size, plotter: Plotter, timeout: Duration) {
   // The only sheet that's sent is one that was just reserved for this plotter, and hasn't come
   // back.
   claim before Link.plot(_, sheet, _) {
@@ -121,7 +183,9 @@ fn take_turn(storage: Store, index: Size, plotter: Plotter, timeout: Duration) {
   }
 
   // A reserved sheet that crease doesn't try to send is put back, and not left flagged.
-  claim Run.reserve never returned some(_) or Link.plot called or Run.record called
+  claim after Run.reserve(_, _) returned some(sheet) {
+    Link.plot(_, sheet) called or Run.record(sheet) called or Run.renew(sheet) returned false
+  }
 
   // Silence fails the turn unless the drain is quitting, and so do FAILED and UNKNOWN for a new
   // sheet, so no retry is free.
@@ -150,11 +214,19 @@ fn take_turn(storage: Store, index: Size, plotter: Plotter, timeout: Duration) {
   claim after Run.record(_, _) returned _ { save called }
 
   var line = connect(plotter, timeout) else return
-  if Run.sheet_in_doubt(index) is some(sheet) {
-    answer = unless_quitting(() => line.ask(sheet)) else return
-    record(storage, plotter, sheet, answer)
-  } else if Run.reserve(index, "{uuid.v4(Random.bytes(16))}") is some(sheet) {
-    plot(storage, plotter, edit line, sheet)
+  _turn = begin_turn()
+
+  // Another command's change may undo a choice, but only before it has been sent.
+  while Run.has_work(index) {
+    if Run.sheet_in_doubt(index) is some(sheet) {
+      _ = save_or_halt(lease)  // Asking uses no paper, so it goes ahead even if this fails.
+      if Run.sheet_in_doubt(index) != sheet { continue }
+      answer = unless_quitting(() => line.ask(sheet)) else return
+      return record(lease, plotter, sheet, answer)
+    }
+
+    sheet = Run.reserve(index, "{uuid.v4(Random.bytes(16))}") else continue
+    if plot(lease, plotter, edit line, sheet) { return }
   }
 }
 
@@ -163,10 +235,7 @@ fn connect(plotter: Plotter, timeout: Duration) -> Link? {
   // Until then, a failed connection fails the turn, and so uses up a retry.
   claim if succeeds { Link.open never failed or Run.is_over returned true }
 
-  tasks.cancel_when(
-    () => Link.open(plotter, timeout),
-    () => _ = changed.wait_until(forever, () => Run.is_over()),
-  ) catch trouble {
+  Link.open(plotter, timeout) catch trouble {
     if Run.is_over() { return none }
     fail trouble
   }
@@ -184,10 +253,12 @@ fn unless_quitting(request: fn() -> Answer fails Trouble) -> Answer? {
   }
 }
 
-fn plot(storage: Store, plotter: Plotter, edit line: Link, sheet: Sheet) {
+// Returns false, having sent nothing, if the sheet's job turns out to be removed or overtaken.
+fn plot(lease: Lease, plotter: Plotter, edit line: Link, sheet: Sheet) -> Bool {
   // A reserved sheet is sent at most once, and only with the dispatcher's consent.
   claim Link.plot.calls.size <= 1
   claim before Link.plot(_, sent, _) { sent == sheet and last Run.start(sheet) returned true }
+  claim before Link.plot(_, _, _) { last Run.renew(sheet) returned true }
 
   // By then, a queue has been saved in which its job has its ticket, as unconfirmed on this
   // plotter.
@@ -203,7 +274,7 @@ fn plot(storage: Store, plotter: Plotter, edit line: Link, sheet: Sheet) {
   // It's sent with its own job's pattern, which isn't empty.
   claim before Link.plot(_, _, bytes) {
     not bytes.is_empty()
-      and last Store.read_pattern(_, sheet.job, _) returned saved
+      and last Lease.read_pattern(_, sheet.job, _) returned saved
       and saved == bytes
   }
 
@@ -212,40 +283,44 @@ fn plot(storage: Store, plotter: Plotter, edit line: Link, sheet: Sheet) {
     sheet.checksum is none or sheet.checksum == jobs.checksum_of(bytes)
   }
 
-  pattern = storage.read_pattern(sheet.job, sheet.checksum) catch e {
-    return record(storage, plotter, sheet, :rejected("can't read the pattern: {e}"))
+  pattern = lease.read_pattern(sheet.job, sheet.checksum) catch e {
+    refusal = Answer.rejected("can't read the pattern: {e}")
+    saved = save_answer(lease, sheet, refusal)
+    is_removed = saved is some(queue) and queue.position_of(sheet.job) is none
+    if not is_removed { report_answer(plotter, sheet, refusal) }
+    return true
   }
 
   // The sheet is saved as unconfirmed before it's sent, so that a crash can't get it sent twice.
-  if not (save_reservation(storage, plotter, sheet) and Run.start(sheet)) {
-    return record(storage, plotter, sheet, :failed("never sent"))
+  saved = save_or_halt(lease, sheet)
+  sent = SentSheet { ticket: sheet.ticket, plotter: plotter.name }
+  if saved is some(queue) and not queue.is_unconfirmed(sheet.job, sent) { return false }
+  if saved is none or not Run.start(sheet) {
+    record(lease, plotter, sheet, :failed("never sent"))
+    return true
   }
 
-  answer = unless_quitting(() => line.plot(sheet, pattern)) else return
-  record(storage, plotter, sheet, answer)
+  answer = unless_quitting(() => line.plot(sheet, pattern)) else return true
+  record(lease, plotter, sheet, answer)
   match answer {
-    :done | :rejected(_) => {}
+    :done | :rejected(_) => true
     :failed(why) => fail Trouble { why, jammed: sheet }
     :unknown => fail Trouble { why: "it lost track of a sheet" }
   }
 }
 
-// Other tasks run between a reservation and its save, so this looks at what was really saved.
-fn save_reservation(storage: Store, plotter: Plotter, sheet: Sheet) -> Bool {
-  saved = save_or_halt(storage) else return false
-  sent = SentSheet { ticket: sheet.ticket, plotter: plotter.name }
-  if not saved.is_unconfirmed(sheet.job, sent) {
-    panic("a reserved sheet stays unconfirmed until its own plotter's task settles it")
-  }
-
-  true
+fn record(lease: Lease, plotter: Plotter, sheet: Sheet, answer: Answer) {
+  _ = save_answer(lease, sheet, answer)
+  report_answer(plotter, sheet, answer)
 }
 
-fn record(storage: Store, plotter: Plotter, sheet: Sheet, answer: Answer) {
+fn save_answer(lease: Lease, sheet: Sheet, answer: Answer) -> Queue? {
   Run.record(sheet, answer)
   changed.wake_all()
-  _ = save_or_halt(storage)
+  save_or_halt(lease)
+}
 
+fn report_answer(plotter: Plotter, sheet: Sheet, answer: Answer) {
   news = match answer {
     :done => "plotted a sheet"
     :failed(_) => "didn't plot a sheet"
@@ -262,10 +337,10 @@ fn report(plotter: Plotter, sheet: Sheet, news: Str) {
 
 // Returns the queue that was saved, if any. Failing here would cancel the other plotters' tasks,
 // and leave their sheets in doubt. So they finish those, and the last save has another try.
-fn save_or_halt(storage: Store) -> Queue? {
+fn save_or_halt(lease: Lease, reserved: Sheet? = none) -> Queue? {
   claim result is not none or Run.halt called
 
-  save(storage) catch e {
+  save(lease, reserved) catch e {
     Run.halt()
     changed.wake_all()
     io.print_error("can't save the queue, so each plotter stops after its current sheet: {e}")
@@ -274,10 +349,36 @@ fn save_or_halt(storage: Store) -> Queue? {
 }
 
 // Saves take turns, and each takes its snapshot during its turn, so an older one never lands last.
-fn save(storage: Store) -> Queue {
+// `reserved` is a sheet that's about to be sent. It's only saved if it's still the right one.
+fn save(lease: Lease, reserved: Sheet?) -> Queue {
   semaphore.with_permit(Saving, () => {
+    storage = lock_and_follow(lease)
+    if reserved is some(sheet) and not Run.renew(sheet) { changed.wake_all() }
     queue = Run.snapshot()
-    storage.save(queue)
+    Known.replace(storage.save(queue).into_bytes())
     queue
   })
+}
+
+// Until the result is dropped, the dispatcher has every change that another command has saved.
+fn lock_and_follow(lease: Lease) -> Store {
+  storage = patiently(() => lease.lock_queue())
+  text = lease.read_text()
+  if not Known.matches(text) {
+    Run.follow(lease.parse(text))
+    Known.replace(text)
+    changed.wake_all()
+  }
+
+  storage
+}
+
+// A slow command is no reason to stop a drain, so this only gives up on a lock when it's quitting.
+fn patiently<T: Any>(lock: fn() -> T fails InUse | io.Error) -> T {
+  loop {
+    return lock() catch InUse(busy) {
+      if Run.is_quitting() { fail busy }
+      continue
+    }
+  }
 }

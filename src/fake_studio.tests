@@ -56,18 +56,21 @@ pub data Workshop {
   reply_bytes: Size = 0,  // It pads its replies to PLOT with spaces, to this size.
   calls: List<Machine> = [],
   void_tickets: Set<Text> = Set(),
+  questions: List<Text> = [],  // the ticket of each ASK
 }
 
 pub shared port Studio = Workshop {
   ask,
   attempts_on,
   calls_to,
+  excuse,
   greet,
   haste_for,
   jobs_sent,
   jobs_sent_to,
   plan,
   plot,
+  questions_asked,
   scored,
   is_scored,
   scored_on,
@@ -76,6 +79,7 @@ pub shared port Studio = Workshop {
   set_jamming,
   set_mute,
   set_reply_bytes,
+  tickets_sent,
 }
 
 // Sets what the machine does with its next sheets. After those, it's normal.
@@ -138,6 +142,7 @@ fn Workshop.plot(
 }
 
 fn Workshop.ask(edit self, machine: Machine, ticket: Text, now: MonotonicTime) -> Reply {
+  @questions.push(ticket)
   edit attempt = @attempts.first_where(
     each => each.machine == machine and each.ticket == ticket
   ) else {
@@ -148,6 +153,17 @@ fn Workshop.ask(edit self, machine: Machine, ticket: Text, now: MonotonicTime) -
   attempt.is_answered = true
   Reply { line: attempt.conduct.verdict.replace("#", ticket), after: max(attempt.until - now, 0s) }
 }
+
+// A person has dealt with this sheet, so its plotter needn't answer for it before it gets another.
+fn Workshop.excuse(edit self, ticket: Str) {
+  for edit attempt in @attempts {
+    if attempt.ticket == ticket { attempt.is_answered = true }
+  }
+}
+
+fn Workshop.questions_asked(self) -> List<Text> { @questions }
+
+fn Workshop.tickets_sent(self) -> List<Text> { @attempts.map(each => each.ticket) }
 
 // How many of a job's sheets have been scored, or are being scored now.
 fn Workshop.scored(self, job: Str) -> Int {

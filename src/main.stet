@@ -11,7 +11,7 @@ import ./link
 import ./listing
 import ./paper { Paper }
 import ./plotters
-import ./store { Store }
+import ./store { Lease, Store }
 
 // Sheets are only reserved, sent and accounted for by the functions whose claims say how.
 claim never uses link.Link.plot except [drain.plot]
@@ -27,6 +27,9 @@ claim never uses files except [
   io.Folder.open_to_edit,
   io.make_folders,
   io.Folder.lock,
+  io.Folder.open,
+  io.Folder.open_to_write,
+  io.File.lock,
   io.Folder.exists,
   io.Folder.read,
   io.Folder.list_names,
@@ -77,7 +80,7 @@ const exit_done: u8 = 0
 const exit_sheets_left: u8 = 1
 const exit_failed: u8 = 2
 
-fn add(folder: Path, name: Word, pattern_file: Path, order: Order) -> JobId {
+fn add(path: Path, name: Word, pattern_file: Path, order: Order) -> JobId {
   // No queued job's pattern is overwritten.
   claim before Store.save_pattern(_, id, _) {
     last Store.load returned was and every job in was.jobs { job.id != id }
@@ -98,6 +101,8 @@ fn add(folder: Path, name: Word, pattern_file: Path, order: Order) -> JobId {
   claim if succeeds { Store.save returned _ }
 
   pattern = store.read_new_pattern(pattern_file)
+  io.make_folders(path)
+  folder = io.Folder.open_to_edit(path)
   storage = Store.open_or_create(folder)
   var queue = storage.load()
   if Size.of(queue.last_id + 1) is none {
@@ -106,7 +111,7 @@ fn add(folder: Path, name: Word, pattern_file: Path, order: Order) -> JobId {
 
   id = queue.add(name, order.paper, order.sheets, jobs.checksum_of(pattern), order.rush)
   storage.save_pattern(id, pattern)  // This comes first, so that no saved job lacks its pattern.
-  storage.save(queue)
+  _ = storage.save(queue)
   id
 }
 
@@ -116,20 +121,22 @@ fn announce(id: JobId) {
   io.write_stdout("{news}\n") catch _ { io.print_error(news) }
 }
 
-fn settle(folder: Path, ticket: Word, fate: Fate) {
+fn settle(path: Path, ticket: Word, fate: Fate) {
   claim before Store.save(_, saved) {
     last Store.load returned was and saved.is_settled_from(was, ticket, fate)
   }
 
   claim if succeeds { Store.save returned _ }
 
+  folder = io.Folder.open_to_edit(path)
   storage = Store.open(folder)
+  storage.refuse_during_drain()
   var queue = storage.load()
   if not queue.settle(ticket, fate) { fail error.other("no unconfirmed sheet has ticket {ticket}") }
   storage.save_and_tidy(queue)
 }
 
-fn remove(folder: Path, job: JobId) {
+fn remove(path: Path, job: JobId) {
   claim before Store.save(_, saved) {
     last Store.load returned was
       and saved.last_id == was.last_id
@@ -138,23 +145,25 @@ fn remove(folder: Path, job: JobId) {
 
   claim if succeeds { Store.save returned _ }
 
+  folder = io.Folder.open_to_edit(path)
   storage = Store.open(folder)
   var queue = storage.load()
   if not queue.remove(job) { fail no_such_job(job) }
   storage.save_and_tidy(queue)
 }
 
-fn set_rush(folder: Path, job: JobId, rush: Bool) {
+fn set_rush(path: Path, job: JobId, rush: Bool) {
   claim before Store.save(_, saved) {
     last Store.load returned was and saved.is_marked_from(was, job, rush)
   }
 
   claim if succeeds { Store.save returned _ }
 
+  folder = io.Folder.open_to_edit(path)
   storage = Store.open(folder)
   var queue = storage.load()
   if not queue.set_rush(job, rush) { fail no_such_job(job) }
-  storage.save(queue)
+  _ = storage.save(queue)
 }
 
 fn no_such_job(job: JobId) -> error.Error { error.other("there's no job {job} in the queue") }
@@ -174,7 +183,7 @@ fn drain_queue(folder: Path, options: Drain) -> u8 {
     pause: options.pause,
   }
 
-  queue = drain.run(Store.open(folder), machines, patience)
+  queue = drain.run(Lease.open(folder), machines, patience)
   io.write_stdout(listing.describe(queue))
   if queue.jobs.all(job => job.is_finished()) { exit_done } else { exit_sheets_left }
 }

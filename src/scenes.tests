@@ -11,15 +11,15 @@ import ./main
 
 with scenarios, Studio = Workshop {}
 
-const drain = "drain --timeout 30s --retries 2"
+pub const drain = "drain --timeout 30s --retries 2"
 
-fn add_job(name: Str, side: Int, sheets: Int) {
+pub fn add_job(name: Str, side: Int, sheets: Int) {
   write_file("pattern", fake_studio.pattern_of(name))
   expect run_command("add {name} pattern --paper {side}x{side} --sheets {sheets}").exit_code == 0
 }
 
 // Each order is a job's name, the side of its square paper, and its number of sheets.
-fn with_queue(orders: [(Str, Int, Int)], scene: fn()) {
+pub fn with_queue(orders: [(Str, Int, Int)], scene: fn()) {
   scenarios.run(main.main, autostart: false, beside: fake_studio.serve, () => {
     write_file("plotters.json", fake_studio.plotters_file)
     for (name, side, sheets) in orders { add_job(name, side, sheets) }
@@ -27,7 +27,7 @@ fn with_queue(orders: [(Str, Int, Int)], scene: fn()) {
   })
 }
 
-fn listed() -> Text { run_command("list").stdout }
+pub fn listed() -> Text { run_command("list").stdout }
 
 test "the plotters work at once, and each gets only paper that it takes" {
   with_queue([("dragon", 400, 2), ("crane", 150, 4)], () => {
@@ -89,18 +89,13 @@ test "with no plotters, every job is held" {
   })
 }
 
-test "during a drain, list shows the sheets being plotted, and every other command is refused" {
+test "during a drain, list shows the sheets being plotted, and a second drain is refused" {
   with_queue([("crane", 150, 2)], () => {
     first = start_command(drain)
     wait(1s)
     expect listed().count("UNCONFIRMED") == 2
 
-    command = each(
-      "{drain}",
-      "add frog pattern --paper 9x9 --sheets 1",
-      "remove 1",
-      "settle {saved_queue().jobs[0].unconfirmed[0].ticket} unplotted",
-    )
+    command = each("{drain}", "settle {saved_queue().jobs[0].unconfirmed[0].ticket} unplotted")
     expect run_command(command) == CommandResult {
       exit_code: 2,
       stderr: "crease: the queue is in use by another crease command\n",
@@ -495,7 +490,7 @@ test "an interrupt during the save before a job's first sheet keeps that job fro
 const offer_to_quit =
   "stopping each plotter after its current sheet; interrupt again to quit and flag those sheets\n"
 
-fn send_signals(process: HostProcess, signals: [unix.SignalKind]) {
+pub fn send_signals(process: HostProcess, signals: [unix.SignalKind]) {
   for signal in signals {
     if process.exit_code() is none { process.signal(signal) }
     wait(100ms)
@@ -584,13 +579,13 @@ test "a failed save doesn't count as an interrupt, so it still takes three to qu
   })
 }
 
-fn saved_queue() -> Queue {
+pub fn saved_queue() -> Queue {
   json.decode_saved<Queue>(scenarios.read_file("queue/queue.json") else panic("it was saved"))
 }
 
 // What the plotters really scored and what the queue has left add up to each order. A flagged sheet
 // is looked up in the plotters' own records.
-fn check_accounts(orders: [(Str, Int, Int)]) {
+pub fn check_accounts(orders: [(Str, Int, Int)]) {
   queue = saved_queue()
   for (name, _, sheets) in orders {
     left = queue.jobs.filter(job => job.name == name).sum(job => {
@@ -601,7 +596,7 @@ fn check_accounts(orders: [(Str, Int, Int)]) {
   }
 }
 
-fn finish_and_check(orders: [(Str, Int, Int)]) {
+pub fn finish_and_check(orders: [(Str, Int, Int)]) {
   expect run_command("drain --retries 20").exit_code == 0
   for (name, _, sheets) in orders { expect Studio.scored(name) == sheets }
 }

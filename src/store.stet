@@ -4,33 +4,61 @@ import io
 import json
 import ./jobs { JobId, Queue }
 
-// This is long enough for another quick command to end, though not for a drain.
+// This is long enough for another command's change, or one of a drain's saves.
 const lock_wait = 2s
 
 const queue_file = "queue.json"
 
+// This is locked for as long as a drain lives. It's never deleted, or two could lock different
+// files.
+const drain_lock = "drain.lock"
+
+pub data InUse {}
+
+pub InUse is Shown {
+  fn text(self) -> LogLine { "the queue is in use by another crease command" }
+}
+
 // The right to change a queue. Only one process has it at a time, until it drops this or dies.
-// It holds the folder open, and so keeps to the one that it locked, even if that's moved or
+// It has the folder open, and so keeps to the one that it locked, even if that's moved or
 // deleted.
-pub type Store { folder: io.Folder, lock: io.Lock }
+pub type Store { folder: read io.Folder, lock: io.Lock }
 
-pub fn Store.open(path: Path) -> Store {
-  folder = io.Folder.open_to_edit(path)
-  lock = folder.lock(lock_wait) catch io.Error { reason: :busy, .. } {
-    fail error.other("the queue is in use by another crease command")
-  }
-
+pub fn Store.open(folder: io.Folder) -> Store {
+  lock = folder.lock(lock_wait) catch io.Error { reason: :busy, .. } { fail InUse {} }
   Store { folder, lock }
 }
 
-pub fn Store.open_or_create(path: Path) -> Store {
+// The right to drain a queue, which only one process has at a time. It keeps no other command out,
+// so a drain takes a Store for each of its saves.
+pub type Lease { folder: io.Folder, lock: io.File }
+
+pub fn Lease.open(path: Path) -> Lease {
+  folder = io.Folder.open_to_edit(path)
+  storage = Store.open(folder)  // An older crease's drain holds this lock throughout.
+  _ = folder.open(queue_file)   // No lock file is left in a folder that isn't a queue.
+  lock = folder.open_to_write(drain_lock, durable: false)
+  _ = take storage
+
+  lock.lock(lock_wait) catch io.Error { reason: :busy, .. } { fail InUse {} }
+  Lease { folder, lock }
+}
+
+pub fn Lease.lock_queue(self) -> Store { Store.open(@folder) }
+
+// Until a drain says which sheets it's waiting for, none can be settled while it runs.
+pub fn Store.refuse_during_drain(self) {
+  lock = @folder.open(drain_lock) catch io.Error { reason: :missing, .. } { return }
+  lock.lock(0s, shared: true) catch io.Error { reason: :busy, .. } { fail InUse {} }
+}
+
+pub fn Store.open_or_create(folder: io.Folder) -> Store {
   // A queue that's there is never replaced by an empty one, even if it can't be read.
   claim before io.Folder.save(_, file, _, _, _) {
     file == queue_file and io.Folder.exists(_, queue_file) returned false
   }
 
-  io.make_folders(path)
-  storage = Store.open(path)
+  storage = Store.open(folder)
   if not storage.folder.exists(queue_file) { storage.begin_queue() }
   storage
 }
@@ -48,9 +76,16 @@ fn Store.begin_queue(self) {
 }
 
 // Reading needs no lock, since a save replaces the whole file at once.
-pub fn read_queue(folder: io.Folder) -> Queue {
+pub fn read_queue(folder: io.Folder) -> Queue { parse_queue(folder, folder.read(queue_file)) }
+
+// A drain only parses the text if it's changed, since that takes much longer than reading it.
+pub fn Lease.read_text(self) -> List<u8> { @folder.read(queue_file) }
+
+pub fn Lease.parse(self, text: [u8]) -> Queue { parse_queue(@folder, text) }
+
+fn parse_queue(folder: io.Folder, text: [u8]) -> Queue {
   file = folder.name_of(queue_file)
-  queue = json.decode_saved<Queue>(folder.read(queue_file)) catch json.Error(problem) {
+  queue = json.decode_saved<Queue>(text) catch json.Error(problem) {
     fail error.other("{file} is damaged: {problem}")
   }
 
@@ -63,7 +98,8 @@ pub fn read_queue(folder: io.Folder) -> Queue {
 
 pub fn Store.load(self) -> Queue { read_queue(@folder) }
 
-pub fn Store.save(self, queue: Queue) {
+// Returns the text that it saved.
+pub fn Store.save(self, queue: Queue) -> Text {
   // It only succeeds once this very queue has been written, to outlast a power cut.
   claim if succeeds {
     any io.Folder.save(folder, file, contents, _, durable) returned _ {
@@ -71,10 +107,13 @@ pub fn Store.save(self, queue: Queue) {
         and identical(folder, @folder)
         and file == queue_file
         and contents == file_text(queue).bytes
+        and contents == result.bytes
     }
   }
 
-  @folder.save(queue_file, file_text(queue))
+  text = file_text(queue)
+  @folder.save(queue_file, text)
+  text
 }
 
 fn file_text(queue: Queue) -> Text {
@@ -90,7 +129,7 @@ pub fn Store.save_and_tidy(self, queue: Queue) {
 
   claim never uses io.Folder.remove except [Store.remove_pattern]
 
-  @save(queue)
+  _ = @save(queue)
   needed = Set.of(queue.without_finished_jobs().jobs.map(job => job.id))
   @remove_patterns_except(needed) catch e { io.print_error("can't delete an old pattern: {e}") }
 }
@@ -107,7 +146,7 @@ pub fn Store.save_pattern(self, job: JobId, pattern: [u8]) {
   @folder.save(pattern_file(job), pattern)
 }
 
-pub fn Store.read_pattern(self, job: JobId, checksum: Text?) -> List<u8> {
+pub fn Lease.read_pattern(self, job: JobId, checksum: Text?) -> List<u8> {
   claim if succeeds { not result.is_empty() }
   claim if succeeds { checksum is none or checksum == jobs.checksum_of(result) }
 

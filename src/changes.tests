@@ -1,0 +1,179 @@
+// Commands that change the queue while it drains. Only the large plotter takes 300x300 paper, and a
+// sheet takes 10s.
+import server/scenarios { CommandResult, read_file, run_command, start_command, wait, write_file }
+import ./fake_studio { Conduct, Studio, Workshop }
+import ./scenes { add_job, drain, listed, send_signals, with_queue }
+
+with scenarios, Studio = Workshop {}
+
+const cranes_and_boat: [(Str, Int, Int)] = [("crane", 300, 3), ("boat", 300, 1)]
+
+fn add_rush_frogs() {
+  write_file("pattern", fake_studio.pattern_of("frog"))
+  expect run_command("add frog pattern --paper 300x300 --sheets 2 --rush")
+    == CommandResult { stdout: "added job 3\n" }
+}
+
+fn change(command: Str) { expect run_command(command) == CommandResult {} }
+
+test "a rush job that's added overtakes a half-plotted one, without a word from the drain" {
+  with_queue(cranes_and_boat, () => {
+    process = start_command(drain)
+    wait(each(5s, 9.99s))
+    add_rush_frogs()
+    expect listed().starts_with("job 3 frog 300x300: 2 of 2 to plot, rush\n")
+    expect process.wait_for_exit(1m) == 0
+    expect Studio.jobs_sent() == ["crane", "frog", "frog", "crane", "crane", "boat"]
+    expect process.stderr().lines().size == 6 == process.stderr().count("plotted a sheet")
+  })
+}
+
+test "rush doesn't override a stop, in which the jobs under way go on in the new order" {
+  with_queue(cranes_and_boat, () => {
+    boat = "job 2 boat 300x300: 1 of 1 to plot\n"
+    (delay, sent, left): (Duration, List<Text>, Text) = each(
+      (0s, ["crane", "crane", "crane"], "job 3 frog 300x300: 2 of 2 to plot, rush\n{boat}"),
+      (10s, ["crane", "frog", "frog", "crane", "crane"], boat),
+    )
+    process = start_command(drain)
+    wait(5s)
+    add_rush_frogs()
+    wait(delay)
+    process.signal(:int)
+    expect process.wait_for_exit(1m) == 1 and process.stdout() == left
+    expect Studio.jobs_sent() == sent
+  })
+}
+
+test "a rush job that's added during a stop is kept for the next run" {
+  with_queue(cranes_and_boat, () => {
+    (interrupts, cranes) = each((1, 3), (2, 1))
+    process = start_command(drain)
+    wait(5s)
+    send_signals(process, List.filled(interrupts, :int))
+    add_rush_frogs()
+    expect process.wait_for_exit(1m) == 1 and process.stdout().starts_with("job 3 frog")
+    expect Studio.jobs_sent() == List.filled(cranes, "crane")
+  })
+}
+
+test "a change that comes just before a greeting decides that connection's sheet" {
+  with_queue(cranes_and_boat, () => {
+    (command, first) = each(("rush 2", "boat"), ("remove 1", "boat"), ("rush 1", "crane"))
+    Studio.set_greeting_delay(:large, 1.2s)
+    process = start_command(drain)
+    wait(1.1s)
+    change(command)
+    wait(2s)
+    expect Studio.jobs_sent() == [first] and listed().count("UNCONFIRMED") == 1
+    expect process.stderr() == "" and process.wait_for_exit(1m) == 0
+  })
+}
+
+test "a removed job's sheet is waited for and reported, but never asked about or queued again" {
+  with_queue(cranes_and_boat, () => {
+    (conduct, boat_starts, news) = each(
+      (Conduct.normal, 10s, "large: job 1 crane: plotted a sheet\n"),
+      (Conduct.jam, 6s, "large: job 1 crane: didn't plot a sheet\nlarge: paper jam\n"),
+      (Conduct.lose_reply, 35s, "large: silent for 30s\n"),
+    )
+    Studio.plan(:large, [conduct])
+    process = start_command(drain)
+    wait(500ms)
+    change("remove 1")
+    Studio.excuse(Studio.tickets_sent()[0])
+    expect listed() == "job 2 boat 300x300: 1 of 1 to plot\n"
+
+    expect process.wait_for_exit(boat_starts + 9s) is none and process.wait_for_exit(1s) == 0
+    expect process.stderr() == "{news}large: job 2 boat: plotted a sheet\n"
+    expect Studio.jobs_sent() == ["crane", "boat"] and Studio.questions_asked().is_empty()
+    for id in [1, 2] { expect read_file("queue/job-{id}.pattern") is none }
+  })
+}
+
+test "while only a removed job's sheet is left, an idle plotter stays for new work" {
+  with_queue([("crane", 300, 2)], () => {
+    process = start_command(drain)
+    wait(1s)
+    change("remove 1")
+    wait(2s)
+    add_job("frog", 150, 1)
+    wait(1s)
+    expect Studio.jobs_sent_to(:small) == ["frog"] and process.wait_for_exit(10s) == 0
+  })
+}
+
+test "removing the last job ends a drain that's waiting for a greeting, or pausing" {
+  with_queue([("crane", 300, 1)], () => {
+    Studio.set_mute(:large, true)
+    process = start_command(drain)
+    wait(each(5s, 31s))
+    change("remove 1")
+    expect process.wait_for_exit(1s) == 0 and process.stdout() == "the queue is empty\n"
+  })
+}
+
+test "twenty adds at once each get an id, and an idle plotter starts on them within a second" {
+  with_queue([("crane", 300, 1)], () => {
+    Studio.plan(:large, [:lose_reply])
+    process = start_command("drain")
+    wait(1s)
+    names = List.filled_by(20, n => "kit{n}")
+    for name in names { write_file(name, fake_studio.pattern_of(name)) }
+    adds = names.map(name => start_command("add {name} {name} --paper 150x150 --sheets 1"))
+    wait(1s)
+    expect adds.all(add => add.exit_code() == 0) and Studio.attempts_on(:small) == 1
+    expect Set.of(adds.map(add => add.stdout()))
+      == Set.of(List.filled_by(20, n => "added job {n + 2}\n"))
+
+    wait(201s)
+    expect Studio.scored_on(:small).sorted() == names.sorted() and process.exit_code() is none
+  })
+}
+
+test "no change recalls a plotter that was left out, and a new job is held as usual" {
+  with_queue([("knot", 300, 1), ("crane", 150, 9)], () => {
+    Studio.plan(:large, [:jam, :jam])
+    process = start_command("drain --retries 0")
+    wait(15s)
+    attempts = Studio.attempts_on(:large)
+    change("rush 1")
+    add_job("lion", 300, 1)
+    add_job("giant", 900, 1)
+    wait(1s)
+    expect listed().ends_with("""
+      job 3 lion 300x300: 1 of 1 to plot
+        held: large: paper jam
+      job 4 giant 900x900: 1 of 1 to plot
+        held: no plotter takes 900x900 paper
+
+      """)
+    expect process.wait_for_exit(2m) == 1 and process.stdout() == listed()
+    expect Studio.attempts_on(:large) == attempts and Studio.scored("crane") == 9
+  })
+}
+
+test "no change gives back a retry, or a job that was set aside" {
+  with_queue([("knot", 300, 1), ("crane", 300, 2)], () => {
+    Studio.set_jamming(["knot"])
+    process = start_command("drain --retries 1")
+    while process.wait_for_exit(1s) is none {
+      change("unrush 1")
+      change("rush 1")
+    }
+
+    expect Studio.jobs_sent() == ["knot", "knot", "crane", "crane"]
+    expect process.stdout()
+      == "job 1 knot 300x300: 1 of 1 to plot, rush\n  held: large: paper jam\n"
+  })
+}
+
+test "a queue that's damaged during a drain stops it, and isn't overwritten" {
+  with_queue(cranes_and_boat, () => {
+    process = start_command(drain)
+    wait(1s)
+    write_file("queue/queue.json", "\{")
+    expect process.wait_for_exit(10s) == 2 and process.stderr().count("is damaged") == 3
+    expect read_file("queue/queue.json") == "\{" and Studio.jobs_sent() == ["crane"]
+  })
+}
