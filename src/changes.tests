@@ -2,7 +2,7 @@
 // sheet takes 10s.
 import server/scenarios { CommandResult, read_file, run_command, start_command, wait, write_file }
 import ./fake_studio { Conduct, Studio, Workshop }
-import ./scenes { add_job, drain, listed, send_signals, with_queue }
+import ./scenes { add_job, drain, finish_and_check, listed, send_signals, with_queue }
 
 with scenarios, Studio = Workshop {}
 
@@ -175,5 +175,76 @@ test "a queue that's damaged during a drain stops it, and isn't overwritten" {
     write_file("queue/queue.json", "\{")
     expect process.wait_for_exit(10s) == 2 and process.stderr().count("is damaged") == 3
     expect read_file("queue/queue.json") == "\{" and Studio.jobs_sent() == ["crane"]
+  })
+}
+
+fn expect_still_waiting(ticket: Str) {
+  expect run_command("settle {ticket} {each("plotted", "unplotted")}") == CommandResult {
+    exit_code: 2,
+    stderr: "crease: still waiting for large to answer about ticket {ticket}\n",
+  }
+}
+
+test "a sheet that's being plotted can't be settled, and one that the plotter lost track of can" {
+  with_queue([("crane", 300, 2)], () => {
+    Studio.plan(:large, [:lose_track])
+    process = start_command(drain)
+    wait(8s)
+    [first, second] = Studio.tickets_sent() else panic("two sheets have been sent")
+    expect_still_waiting(second)
+    change("settle {first} unplotted")
+    expect process.wait_for_exit(1m) == 0
+    expect Set.of(Studio.tickets_sent()).size == 3 and Studio.scored("crane") == 2
+  })
+}
+
+test "a silent plotter's sheet can be settled between its PLOT and its ASK, and is then not asked about" {
+  with_queue([("crane", 300, 1)], () => {
+    // The sheet times out at 10s. The pause lasts until 15s, the greeting 20s and the ASK 30s.
+    Studio.plan(:large, [:slow])
+    process = start_command("drain --timeout 10s")
+    wait(1s)
+    Studio.set_greeting_delay(:large, 5s)
+    (moment, is_awaited) = each((9s, true), (11s, false), (19.9s, false), (21s, true))
+    wait(moment - 1s)
+    ticket = Studio.tickets_sent()[0]
+    if is_awaited { expect_still_waiting(ticket) } else { change("settle {ticket} plotted") }
+    expect process.wait_for_exit(1m) == 0 and Studio.tickets_sent() == [ticket]
+    expect Studio.questions_asked().is_empty() == not is_awaited
+  })
+}
+
+test "a killed drain keeps the job that was added, and is waiting for nothing" {
+  with_queue([("crane", 300, 2)], () => {
+    killed = start_command(drain)
+    wait(1s)
+    add_job("frog", 300, 1)
+    wait(each(0s, 1s))
+    killed.signal(:kill)
+    ticket = Studio.tickets_sent()[0]
+    expect listed() == """
+      job 1 crane 300x300: 1 of 2 to plot
+        and 1 UNCONFIRMED on large, ticket {ticket}
+      job 2 frog 300x300: 1 of 1 to plot
+
+      """
+
+    // Nor is the next one, until it asks.
+    Studio.set_greeting_delay(:large, 20s)
+    next = if each(false, true) { some(start_command(drain)) } else { none }
+    wait(100ms)
+    expect start_command("settle {ticket} plotted").wait_for_exit(100ms) == 0
+    Studio.excuse(ticket)
+    if next is some(process) { expect process.wait_for_exit(2m) == 0 }
+    finish_and_check([("crane", 300, 2), ("frog", 300, 1)])
+  })
+}
+
+test "however near to a plotter's DONE it comes, settle can't contradict it" {
+  with_queue([("crane", 300, 2)], () => {
+    process = start_command(drain)
+    wait(9.99s + 500us * each(0..60))
+    expect run_command("settle {Studio.tickets_sent()[0]} unplotted").exit_code == 2
+    expect process.wait_for_exit(1m) == 0 and Studio.scored("crane") == 2
   })
 }

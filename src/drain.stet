@@ -10,7 +10,7 @@ import ./jobs { Queue, SentSheet }
 import ./link { Link, Trouble }
 import ./plotters { Plotter }
 import ./protocol { Answer }
-import ./store { InUse, Lease, Store }
+import ./store { Awaited, InUse, Lease, Store }
 
 pub data Patience { timeout: Duration, retries: Size, pause: Duration }
 
@@ -59,6 +59,7 @@ pub fn run(lease: Lease, plotters: [Plotter], patience: Patience) -> Queue {
 
   // It keeps to the folder that was opened for it, and opens no other.
   claim never uses files except [
+    Lease.await,
     Lease.lock_queue,
     io.Folder.read,
     io.Folder.list_names,
@@ -216,17 +217,23 @@ fn take_turn(lease: Lease, index: Size, plotter: Plotter, timeout: Duration) {
   var line = connect(plotter, timeout) else return
   _turn = begin_turn()
 
-  // Another command's change may undo a choice, but only before it has been sent.
+  // Another command's change may undo a choice, but only before it has been sent. A ticket is
+  // awaited before the save that checks the choice, so a `settle` is either seen then, or refused.
   while Run.has_work(index) {
     if Run.sheet_in_doubt(index) is some(sheet) {
-      _ = save_or_halt(lease)  // Asking uses no paper, so it goes ahead even if this fails.
+      // Asking uses no paper, so it goes ahead even if the disk has failed.
+      awaited =
+        await_or_halt(lease, index, SentSheet { ticket: sheet.ticket, plotter: plotter.name })
+      _ = save_or_halt(lease)
       if Run.sheet_in_doubt(index) != sheet { continue }
       answer = unless_quitting(() => line.ask(sheet)) else return
-      return record(lease, plotter, sheet, answer)
+      return record(lease, plotter, sheet, answer, awaited)
     }
 
-    sheet = Run.reserve(index, "{uuid.v4(Random.bytes(16))}") else continue
-    if plot(lease, plotter, edit line, sheet) { return }
+    sent = SentSheet { ticket: "{uuid.v4(Random.bytes(16))}", plotter: plotter.name }
+    awaited = await_or_halt(lease, index, sent) else continue
+    sheet = Run.reserve(index, sent.ticket) else continue
+    if plot(lease, plotter, edit line, sheet, awaited) { return }
   }
 }
 
@@ -254,7 +261,13 @@ fn unless_quitting(request: fn() -> Answer fails Trouble) -> Answer? {
 }
 
 // Returns false, having sent nothing, if the sheet's job turns out to be removed or overtaken.
-fn plot(lease: Lease, plotter: Plotter, edit line: Link, sheet: Sheet) -> Bool {
+fn plot(
+  lease: Lease,
+  plotter: Plotter,
+  edit line: Link,
+  sheet: Sheet,
+  take awaited: Awaited,
+) -> Bool {
   // A reserved sheet is sent at most once, and only with the dispatcher's consent.
   claim Link.plot.calls.size <= 1
   claim before Link.plot(_, sent, _) { sent == sheet and last Run.start(sheet) returned true }
@@ -296,12 +309,12 @@ fn plot(lease: Lease, plotter: Plotter, edit line: Link, sheet: Sheet) -> Bool {
   sent = SentSheet { ticket: sheet.ticket, plotter: plotter.name }
   if saved is some(queue) and not queue.is_unconfirmed(sheet.job, sent) { return false }
   if saved is none or not Run.start(sheet) {
-    record(lease, plotter, sheet, :failed("never sent"))
+    record(lease, plotter, sheet, :failed("never sent"), awaited)
     return true
   }
 
   answer = unless_quitting(() => line.plot(sheet, pattern)) else return true
-  record(lease, plotter, sheet, answer)
+  record(lease, plotter, sheet, answer, awaited)
   match answer {
     :done | :rejected(_) => true
     :failed(why) => fail Trouble { why, jammed: sheet }
@@ -309,8 +322,11 @@ fn plot(lease: Lease, plotter: Plotter, edit line: Link, sheet: Sheet) -> Bool {
   }
 }
 
-fn record(lease: Lease, plotter: Plotter, sheet: Sheet, answer: Answer) {
+fn record(lease: Lease, plotter: Plotter, sheet: Sheet, answer: Answer, take awaited: Awaited?) {
+  // Until an answer is saved, `settle` could contradict it, unless it's UNKNOWN.
+  if answer is :unknown { awaited = none }
   _ = save_answer(lease, sheet, answer)
+  _ = take awaited
   report_answer(plotter, sheet, answer)
 }
 
@@ -341,11 +357,22 @@ fn save_or_halt(lease: Lease, reserved: Sheet? = none) -> Queue? {
   claim result is not none or Run.halt called
 
   save(lease, reserved) catch e {
-    Run.halt()
-    changed.wake_all()
-    io.print_error("can't save the queue, so each plotter stops after its current sheet: {e}")
+    halt("{e}")
     return none
   }
+}
+
+fn await_or_halt(lease: Lease, index: Size, sheet: SentSheet) -> Awaited? {
+  patiently(() => lease.await(index, sheet)) catch e {
+    halt("{e}")
+    return none
+  }
+}
+
+fn halt(why: Str) {
+  Run.halt()
+  changed.wake_all()
+  io.print_error("can't save the queue, so each plotter stops after its current sheet: {why}")
 }
 
 // Saves take turns, and each takes its snapshot during its turn, so an older one never lands last.

@@ -30,6 +30,9 @@ claim never uses files except [
   io.Folder.open,
   io.Folder.open_to_write,
   io.File.lock,
+  io.File.read_all,
+  io.File.resize,
+  io.File.write_at,
   io.Folder.exists,
   io.Folder.read,
   io.Folder.list_names,
@@ -126,11 +129,17 @@ fn settle(path: Path, ticket: Word, fate: Fate) {
     last Store.load returned was and saved.is_settled_from(was, ticket, fate)
   }
 
+  // A person never answers for a plotter that a drain is waiting for.
+  claim before Store.save(_, _) { last Store.awaited_plotter(_, ticket) returned none }
+
   claim if succeeds { Store.save returned _ }
 
   folder = io.Folder.open_to_edit(path)
   storage = Store.open(folder)
-  storage.refuse_during_drain()
+  if storage.awaited_plotter(ticket) is some(plotter) {
+    fail error.other("still waiting for {plotter} to answer about ticket {ticket}")
+  }
+
   var queue = storage.load()
   if not queue.settle(ticket, fate) { fail error.other("no unconfirmed sheet has ticket {ticket}") }
   storage.save_and_tidy(queue)

@@ -95,8 +95,7 @@ test "during a drain, list shows the sheets being plotted, and a second drain is
     wait(1s)
     expect listed().count("UNCONFIRMED") == 2
 
-    command = each("{drain}", "settle {saved_queue().jobs[0].unconfirmed[0].ticket} unplotted")
-    expect run_command(command) == CommandResult {
+    expect run_command(drain) == CommandResult {
       exit_code: 2,
       stderr: "crease: the queue is in use by another crease command\n",
     }

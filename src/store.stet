@@ -2,7 +2,7 @@
 import error
 import io
 import json
-import ./jobs { JobId, Queue }
+import ./jobs { JobId, Queue, SentSheet }
 
 // This is long enough for another command's change, or one of a drain's saves.
 const lock_wait = 2s
@@ -46,10 +46,32 @@ pub fn Lease.open(path: Path) -> Lease {
 
 pub fn Lease.lock_queue(self) -> Store { Store.open(@folder) }
 
-// Until a drain says which sheets it's waiting for, none can be settled while it runs.
-pub fn Store.refuse_during_drain(self) {
-  lock = @folder.open(drain_lock) catch io.Error { reason: :missing, .. } { return }
-  lock.lock(0s, shared: true) catch io.Error { reason: :busy, .. } { fail InUse {} }
+// Shows other commands that the drain is waiting for an answer about a sheet. It's a lock on a file
+// that names the sheet, so it ends when it's dropped, or when the drain dies.
+pub type Awaited { lock: io.File }
+
+// Each plotter has a file of its own, and one sheet at a time.
+pub fn Lease.await(self, plotter: Size, sheet: SentSheet) -> Awaited {
+  lock = @folder.open_to_write("plotter-{plotter}.lock", durable: false)
+  note = "{sheet.ticket} {sheet.plotter}"
+  lock.write_at(0, note)
+  lock.resize(note.size)
+  lock.lock(lock_wait) catch io.Error { reason: :busy, .. } { fail InUse {} }
+  Awaited { lock }
+}
+
+// Returns the plotter that a living drain is waiting for, if it's about this ticket.
+pub fn Store.awaited_plotter(self, ticket: Str) -> Text? {
+  for name in @folder.list_names() {
+    if not (name.starts_with("plotter-") and name.ends_with(".lock")) { continue }
+    file = @folder.open(name)
+    file.lock(0s, shared: true) catch io.Error { reason: :busy, .. } {
+      note = file.read_all().utf8_lossy()
+      if note.strip_prefix("{ticket} ") is some(plotter) { return copy plotter }
+    }
+  }
+
+  none
 }
 
 pub fn Store.open_or_create(folder: io.Folder) -> Store {
