@@ -1,6 +1,8 @@
 // Commands that change the queue while it drains. Only the large plotter takes 300x300 paper, and a
 // sheet takes 10s.
-import server/scenarios { CommandResult, read_file, run_command, start_command, wait, write_file }
+import server/scenarios {
+  CommandResult, read_file, set_disk_fault, run_command, start_command, wait, write_file,
+}
 import ./fake_studio { Conduct, Studio, Workshop }
 import ./scenes { add_job, drain, finish_and_check, listed, send_signals, with_queue }
 
@@ -246,5 +248,20 @@ test "however near to a plotter's DONE it comes, settle can't contradict it" {
     wait(9.99s + 500us * each(0..60))
     expect run_command("settle {Studio.tickets_sent()[0]} unplotted").exit_code == 2
     expect process.wait_for_exit(1m) == 0 and Studio.scored("crane") == 2
+  })
+}
+
+test "plotters that keep a slow disk busy don't keep a command out" {
+  with_queue([("knot", 150, 2)], () => {
+    Studio.set_jamming(["knot"])
+    set_disk_fault(:slow(400ms))
+    process = start_command("drain --retries 1000 --pause 0s")
+    for step in 0..10 {
+      wait(5s + 130ms * step)
+      change("rush 1")
+    }
+
+    change("remove 1")
+    expect process.wait_for_exit(1m) == 0
   })
 }

@@ -29,6 +29,7 @@ claim never uses files except [
   io.Folder.lock,
   io.Folder.open,
   io.Folder.open_to_write,
+  io.File.close,
   io.File.lock,
   io.File.read_all,
   io.File.resize,

@@ -2,6 +2,7 @@
 import error
 import io
 import json
+import tasks
 import ./jobs { JobId, Queue, SentSheet }
 
 // This is long enough for another command's change, or one of a drain's saves.
@@ -12,6 +13,10 @@ const queue_file = "queue.json"
 // This is locked for as long as a drain lives. It's never deleted, or two could lock different
 // files.
 const drain_lock = "drain.lock"
+
+// Whoever is next for the queue's lock holds this one. Locks aren't given in order, so without it a
+// busy drain would take the queue back after each save, before a waiting command had tried again.
+const next_lock = "next.lock"
 
 pub data InUse {}
 
@@ -25,8 +30,21 @@ pub InUse is Shown {
 pub type Store { folder: read io.Folder, lock: io.Lock }
 
 pub fn Store.open(folder: io.Folder) -> Store {
-  lock = folder.lock(lock_wait) catch io.Error { reason: :busy, .. } { fail InUse {} }
+  lock = tasks.limit_waits(lock_wait, () => {
+    _next = wait_to_be_next(folder)
+    folder.lock(lock_wait)
+  }) catch io.Error { reason: :busy, .. } {
+    fail InUse {}
+  }
+
   Store { folder, lock }
+}
+
+// Returns none if the queue has never been drained.
+fn wait_to_be_next(folder: io.Folder) -> io.File? {
+  next = folder.open(next_lock) catch io.Error { reason: :missing, .. } { return none }
+  next.lock(lock_wait)
+  next
 }
 
 // The right to drain a queue, which only one process has at a time. It keeps no other command out,
@@ -38,6 +56,7 @@ pub fn Lease.open(path: Path) -> Lease {
   storage = Store.open(folder)  // An older crease's drain holds this lock throughout.
   _ = folder.open(queue_file)   // No lock file is left in a folder that isn't a queue.
   lock = folder.open_to_write(drain_lock, durable: false)
+  folder.open_to_write(next_lock, durable: false).close()
   _ = take storage
 
   lock.lock(lock_wait) catch io.Error { reason: :busy, .. } { fail InUse {} }
