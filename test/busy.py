@@ -57,7 +57,7 @@ def endless_drain(folder, plotters=6, held_jobs=0, pattern=b"<svg/>", stderr=sub
     set_up(folder, plotters, held_jobs)
     endless = add(folder, 1_000_000, pattern=pattern)
     started = scored[folder]
-    drain = subprocess.Popen([PROGRAM, "drain"], stdout=subprocess.DEVNULL, stderr=stderr)
+    drain = subprocess.Popen([PROGRAM, "drain"], stdout=subprocess.DEVNULL, stderr=stderr, pipesize=4096)
     try:
         assert started.wait(PATIENCE)
         yield drain, endless
@@ -107,6 +107,18 @@ def stuck_command():
         plot_rush_job("after-stuck")
 
 
+def blocked_progress():
+    """Nobody reads the drain's progress, as under a pager, so it stalls at some line or other."""
+    with endless_drain("blocked", stderr=subprocess.PIPE) as (drain, endless):
+        for _ in range(3):
+            earlier = None
+            while earlier != (earlier := crease("list").stdout):
+                time.sleep(0.1)
+            change("rush", endless)
+            os.read(drain.stderr.fileno(), 4096)
+
+
 changes_get_through("many-jobs", held_jobs=10_000)
 changes_get_through("large-pattern", pattern=b"fold\n" * 4_000_000)
 stuck_command()
+blocked_progress()
