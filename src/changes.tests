@@ -1,10 +1,14 @@
 // Commands that change the queue while it drains. Only the large plotter takes 300x300 paper, and a
 // sheet takes 10s.
+import sim
+import tasks
 import server/scenarios {
   CommandResult, read_file, set_disk_fault, run_command, start_command, wait, write_file,
 }
-import ./fake_studio { Conduct, Studio, Workshop }
-import ./scenes { add_job, drain, finish_and_check, listed, send_signals, with_queue }
+import ./fake_studio { Conduct, Machine, Studio, Workshop }
+import ./scenes {
+  add_job, check_accounts, drain, finish_and_check, listed, saved_queue, send_signals, with_queue,
+}
 
 with scenarios, Studio = Workshop {}
 
@@ -245,7 +249,7 @@ test "a killed drain keeps the job that was added, and is waiting for nothing" {
 test "however near to a plotter's DONE it comes, settle can't contradict it" {
   with_queue([("crane", 300, 2)], () => {
     process = start_command(drain)
-    wait(9.99s + 500us * each(0..60))
+    wait(9.98s + 1ms * each(0..=100))
     expect run_command("settle {Studio.tickets_sent()[0]} unplotted").exit_code == 2
     expect process.wait_for_exit(1m) == 0 and Studio.scored("crane") == 2
   })
@@ -263,5 +267,201 @@ test "plotters that keep a slow disk busy don't keep a command out" {
 
     change("remove 1")
     expect process.wait_for_exit(1m) == 0
+  })
+}
+
+test "a job that's added as a drain ends is plotted by it, or is left out of its listing and kept" {
+  with_queue([("crane", 300, 1)], () => {
+    process = start_command(drain)
+    step = each(0..=100)
+    wait(9.98s + 1ms * step)
+    add_job("frog", 300, 1)
+    expect process.wait_for_exit(1m) == 0 and process.stdout() == "the queue is empty\n"
+    if step is 0 | 100 {
+      expect Studio.scored("frog") == if step == 0 { 1 } else { 0 }
+    }
+
+    finish_and_check([("crane", 300, 1), ("frog", 300, 1)])
+  })
+}
+
+test "through kills, power cuts and bad disks, changes during a drain are made once, and kept" {
+  set_time_limit(240s)
+  sim.set_max_delay(4s)  // A process may stall for longer than another waits for its lock.
+  with_queue([("crane", 300, 1), ("giant", 900, 1)], () => {
+    write_file("pattern", fake_studio.pattern_of("frog"))
+    (_, added, removed) = simulate(
+      () => tasks.all(
+        () => run_command(drain),
+        () => run_later("add frog pattern --paper 300x300 --sheets 1"),
+        () => run_later("remove 2"),
+      )
+    )
+
+    left = saved_queue().jobs.map(job => job.name)
+    if removed.exit_code == 0 { expect not left.has("giant") }
+    expect left.has("giant") or not removed.stderr.contains("in use")
+
+    has_frog = saved_queue().last_id == 3
+    if added.exit_code == 0 { expect has_frog }
+    expect not has_frog or not added.stderr.contains("in use")
+
+    orders: [(Str, Int, Int)] = [("crane", 300, 1), ("frog", 300, if has_frog { 1 } else { 0 })]
+    check_accounts(orders)
+    if left.has("giant") { change("remove 2") }
+    finish_and_check(orders)
+  })
+}
+
+// This comes as the first sheet is confirmed.
+fn run_later(command: Str) -> CommandResult {
+  _ = tasks.sleep(10s)
+  run_command(command)
+}
+
+type FewSheets = Int where 1 <= it <= 3
+type SmallId = Int where 1 <= it <= 5
+
+type Step =
+  | add(sheets: FewSheets, is_rush: Bool)
+  | rush(SmallId)
+  | unrush(SmallId)
+  | remove(SmallId)
+  | interrupt
+
+// A plain model of a job. Its name is "kit" and its id.
+data Kit { id: Int, left: Int, is_rush: Bool = false, is_under_way: Bool = false }
+
+fn add_kit(id: Int, side: Int, sheets: Int, is_rush: Bool) {
+  write_file("pattern", fake_studio.pattern_of("kit{id}"))
+  command = "add kit{id} pattern --paper {side}x{side} --sheets {sheets}"
+  expect run_command(if is_rush { "{command} --rush" } else { command })
+    == CommandResult { stdout: "added job {id}\n" }
+}
+
+type Round = List<Step> where it.size <= 2
+type Rounds = List<Round> where it.size <= 5
+
+test "whatever is changed during each sheet, a plotter is sent what a plain model says" (
+  rounds: Rounds,
+) {
+  set_time_limit(120s)
+  with_queue([("kit1", 300, 3), ("kit2", 300, 2)], () => {
+    var kits: List<Kit> = [Kit { id: 1, left: 3 }, Kit { id: 2, left: 2 }]
+    var due = List<Text>(), interrupts = 0
+    process = start_command(drain)
+    wait(5s)
+    loop {
+      open = kits.filter(kit => {
+        kit.left > 0 and (interrupts == 0 or (interrupts == 1 and kit.is_under_way))
+      })
+
+      next = open.first_where(kit => kit.is_rush) else open.first() else break
+      kits[next.id - 1].left -= 1
+      kits[next.id - 1].is_under_way = true
+      due.push("kit{next.id}")
+      expect Studio.jobs_sent() == due
+
+      var queued = kits.filter(kit => kit.left > 0 or kit.id == next.id).map(kit => kit.id)
+      for step in rounds.get(due.size - 1) else [] {
+        match step {
+          :add(sheets, is_rush) => {
+            kits.push(Kit { id: kits.size + 1, left: sheets, is_rush })
+            queued.push(kits.size)
+            add_kit(kits.size, 300, sheets, is_rush)
+          }
+          :rush(id) | :unrush(id) => {
+            verb = if step is :rush(_) { "rush" } else { "unrush" }
+            expect run_command("{verb} {id}").exit_code == if queued.has(id) { 0 } else { 2 }
+            if queued.has(id) { kits[id - 1].is_rush = step is :rush(_) }
+          }
+          :remove(id) => {
+            expect run_command("remove {id}").exit_code == if queued.has(id) { 0 } else { 2 }
+            if queued.has(id) { kits[id - 1].left = 0 }
+            queued.retain(other => other != id)
+          }
+          :interrupt => if interrupts < 2 {
+            send_signals(process, [:int])
+            interrupts += 1
+          }
+        }
+      }
+
+      wait(10s)
+    }
+
+    left = kits.filter(kit => kit.left > 0)
+    expect process.exit_code() == if left.is_empty() { 0 } else { 1 }
+    expect Studio.jobs_sent() == due and process.stdout() == listed()
+    expect saved_queue().jobs.map(job => Kit { id: job.id, left: job.waiting, is_rush: job.rush })
+      == left.map(kit => Kit { ..kit, is_under_way: false })
+  })
+}
+
+type Event = step(Step) | settle_all | kill_and_restart
+
+// Each comes after a delay, in quarters of a second.
+type Events = List<(u8, Event)> where it.size <= 6
+type Plan = List<Conduct> where it.size <= 4
+
+// A person looks in the trays, and settles each flagged sheet that the drain isn't waiting for.
+fn settle_all() {
+  for sheet in saved_queue().jobs.flat_map(job => job.unconfirmed) {
+    Studio.excuse(sheet.ticket)
+    fate = if Studio.is_scored(sheet.ticket) { "plotted" } else { "unplotted" }
+    settled = run_command("settle {sheet.ticket} {fate}")
+    expect settled.exit_code == 0
+      or settled.stderr.contains("still waiting for {sheet.plotter}")
+      or not listed().contains(sheet.ticket)
+  }
+}
+
+test "whatever the plotters do and whatever is changed, no sheet is plotted twice and no kit is short" (
+  plans: [Plan; 2],
+  events: Events,
+) {
+  set_time_limit(120s)
+  with_queue([("kit1", 300, 3), ("kit2", 150, 3)], () => {
+    for machine in Machine.all { Studio.plan(machine, plans[Int(machine)]) }
+    var ordered: List<Int> = [3, 3]
+    var sent_when_removed = Map<Text, Int>()
+    var process = start_command(drain)
+    for (delay, event) in events {
+      wait(100ms + 250ms * (Int(delay) % 80))
+      match event {
+        :step(:add(sheets, is_rush)) => {
+          ordered.push(sheets)
+          add_kit(ordered.size, 150, sheets, is_rush)
+        }
+        :step(:rush(id)) => _ = run_command("rush {id}")
+        :step(:unrush(id)) => _ = run_command("unrush {id}")
+        :step(:remove(id)) => {
+          name = "kit{id}"
+          Studio.excuse(name)
+          if run_command("remove {id}").exit_code == 0 {
+            expect not sent_when_removed.has(name)
+            sent_when_removed[name] = Studio.jobs_sent().count(job => job == name)
+          }
+        }
+        :step(:interrupt) => send_signals(process, [:int])
+        :settle_all => settle_all()
+        :kill_and_restart => {
+          send_signals(process, [:kill])
+          process = start_command(drain)
+        }
+      }
+    }
+
+    expect process.wait_for_exit(1h) == if saved_queue().jobs.is_empty() { 0 } else { 1 }
+    for at, sheets in ordered {
+      name = "kit{at + 1}"
+      if sent_when_removed.get(name) is some(sent) {
+        expect Studio.jobs_sent().count(job => job == name) == sent
+          and Studio.scored(name) <= sheets
+        expect not saved_queue().jobs.any(job => job.name == name)
+      } else {
+        check_accounts([(name, 150, sheets)])
+      }
+    }
   })
 }

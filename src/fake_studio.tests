@@ -56,6 +56,7 @@ pub data Workshop {
   reply_bytes: Size = 0,  // It pads its replies to PLOT with spaces, to this size.
   calls: List<Machine> = [],
   void_tickets: Set<Text> = Set(),
+  excused: Set<Text> = Set(),
   questions: List<Text> = [],  // the ticket of each ASK
 }
 
@@ -126,8 +127,13 @@ fn Workshop.plot(
 ) -> Reply {
   if @void_tickets.has(ticket) { return Reply { line: "FAILED {ticket} came too late" } }
   expect not @attempts.any(earlier => earlier.ticket == ticket)
-  expect not @attempts.any(earlier => earlier.machine == machine and earlier.until > now)
-  expect not @attempts.any(earlier => earlier.machine == machine and not earlier.is_answered)
+  for earlier in @attempts {
+    if earlier.machine == machine
+        and not @excused.has(earlier.ticket)
+        and not @excused.has(earlier.job) {
+      expect earlier.until <= now and earlier.is_answered
+    }
+  }
 
   conduct: Conduct = if @jamming_jobs.has(job) {
     :jam
@@ -154,12 +160,9 @@ fn Workshop.ask(edit self, machine: Machine, ticket: Text, now: MonotonicTime) -
   Reply { line: attempt.conduct.verdict.replace("#", ticket), after: max(attempt.until - now, 0s) }
 }
 
-// A person has dealt with this sheet, so its plotter needn't answer for it before it gets another.
-fn Workshop.excuse(edit self, ticket: Str) {
-  for edit attempt in @attempts {
-    if attempt.ticket == ticket { attempt.is_answered = true }
-  }
-}
+// A person is dealing with this ticket, or removing the job of this name. So crease may send a
+// plotter another sheet without waiting for it to answer.
+fn Workshop.excuse(edit self, ticket_or_job: Text) { _ = @excused.add(ticket_or_job) }
 
 fn Workshop.questions_asked(self) -> List<Text> { @questions }
 

@@ -217,6 +217,7 @@ test "two commands at once act as if one ran after the other" {
 }
 
 test "whatever fails, a job is added whole or not at all" {
+  set_time_limit(120s)
   with_tool(() => {
     expect run_command(add_cranes).exit_code == 0
     check_all_or_nothing(add_frog, reads: ["list"])
