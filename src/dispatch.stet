@@ -159,12 +159,31 @@ fn Dispatcher.may_plot(self, plotter: Size, job: Job) -> Bool {
     and allows_new_sheet(@stage, @under_way.has(job.id))
 }
 
+// Whether, of the first `count` jobs that were added, this is the one for the plotter to take next.
+spec fn Dispatcher.is_first_of(self, count: Size, plotter: Size, first: Size?) -> Bool {
+  (first is none
+      or (first is some(best) and best < count and @has_sheet_for(plotter, @queue.jobs[best])))
+    and every position in 0..count {
+      if @has_sheet_for(plotter, @queue.jobs[position]) {
+        first is some(best) and not @queue.jobs[position].is_ahead_of(@queue.jobs[best])
+      }
+    }
+}
+
+fn Dispatcher.has_sheet_for(self, plotter: Size, job: Job) -> Bool {
+  job.waiting > 0 and @may_plot(plotter, job)
+}
+
 // Returns the position of the first job, in the queue's order, that has a sheet for this plotter.
 fn Dispatcher.next_job(self, plotter: Size) -> Size? {
+  claim @is_first_of(@queue.jobs.size, plotter, result)
+
   var first: Size? = none
   for position, job in @queue.jobs {
+    invariant @is_first_of(position, plotter, first)
+
     if first is some(best) and @queue.jobs[best].rank() < job.rank() { continue }
-    if job.waiting > 0 and @may_plot(plotter, job) { first = position }
+    if @has_sheet_for(plotter, job) { first = position }
   }
 
   first
@@ -246,6 +265,13 @@ pub fn Dispatcher.renew(edit self, sheet: Sheet) -> Bool {
       and every job in @queue.jobs {
         if job.waiting > 0 and @may_plot(sheet.plotter, job) { not job.is_ahead_of(chosen) }
       }
+  }
+
+  // One that the plotter could still take is only put back for the sake of a job that's ahead.
+  claim result or every own in @queue.jobs {
+    if sheet == sheet_of(own, sheet.plotter, sheet.ticket) and @has_sheet_for(sheet.plotter, own) {
+      any job in @queue.jobs { @has_sheet_for(sheet.plotter, job) and job.is_ahead_of(own) }
+    }
   }
 
   // It counts nothing as plotted, and touches no other sheet.

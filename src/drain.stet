@@ -57,6 +57,9 @@ const changed = tasks.Notify.new()
 pub fn run(lease: Lease, plotters: [Plotter], patience: Patience) -> Queue {
   claim if succeeds { Store.save(_, result) returned _ }
 
+  // It can only save through a Store, so it never saves without having followed the queue first.
+  claim never uses Store.open except [lock_and_follow]
+
   // It keeps to the folder that was opened for it, and opens no other.
   claim never uses files except [
     Lease.await,
@@ -105,6 +108,11 @@ fn has_changed(lease: Lease) -> Bool {
 // Returns none if a late change has brought more work. No change can come between deciding that and
 // the last save.
 fn finish(lease: Lease) -> Queue? {
+  claim before Run.may_end() { lock_and_follow returned _ }
+  claim before Store.save(_, queue) {
+    Run.may_end returned true and last Run.snapshot returned queue
+  }
+
   semaphore.with_permit(Saving, () => {
     storage = lock_and_follow(lease)
     if not Run.may_end() { return none }
@@ -305,10 +313,9 @@ fn plot(
   }
 
   // The sheet is saved as unconfirmed before it's sent, so that a crash can't get it sent twice.
-  saved = save_or_halt(lease, sheet)
-  sent = SentSheet { ticket: sheet.ticket, plotter: plotter.name }
-  if saved is some(queue) and not queue.is_unconfirmed(sheet.job, sent) { return false }
-  if saved is none or not Run.start(sheet) {
+  reservation = save_reservation(lease, plotter, sheet)
+  if reservation is :withdrawn { return false }
+  if reservation is :unsaved or not Run.start(sheet) {
     record(lease, plotter, sheet, :failed("never sent"), awaited)
     return true
   }
@@ -320,6 +327,32 @@ fn plot(
     :failed(why) => fail Trouble { why, jammed: sheet }
     :unknown => fail Trouble { why: "it lost track of a sheet" }
   }
+}
+
+type Reservation = saved | withdrawn | unsaved
+
+// Other tasks and commands run between a reservation and its save, so this chooses the sheet again
+// while the queue is locked, and looks at what was really saved.
+fn save_reservation(lease: Lease, plotter: Plotter, sheet: Sheet) -> Reservation {
+  var is_kept = false
+  saved = save(lease, () => is_kept = Run.renew(sheet)) catch e {
+    halt("{e}")
+    return :unsaved
+  }
+
+  if not is_kept {
+    changed.wake_all()
+    return :withdrawn
+  }
+
+  if not saved.is_unconfirmed(sheet.job, SentSheet {
+    ticket: sheet.ticket,
+    plotter: plotter.name,
+  }) {
+    panic("a renewed sheet stays unconfirmed until its own plotter's task settles it")
+  }
+
+  :saved
 }
 
 fn record(lease: Lease, plotter: Plotter, sheet: Sheet, answer: Answer, take awaited: Awaited?) {
@@ -353,10 +386,10 @@ fn report(plotter: Plotter, sheet: Sheet, news: Str) {
 
 // Returns the queue that was saved, if any. Failing here would cancel the other plotters' tasks,
 // and leave their sheets in doubt. So they finish those, and the last save has another try.
-fn save_or_halt(lease: Lease, reserved: Sheet? = none) -> Queue? {
+fn save_or_halt(lease: Lease) -> Queue? {
   claim result is not none or Run.halt called
 
-  save(lease, reserved) catch e {
+  save(lease, () => {}) catch e {
     halt("{e}")
     return none
   }
@@ -376,11 +409,10 @@ fn halt(why: Str) {
 }
 
 // Saves take turns, and each takes its snapshot during its turn, so an older one never lands last.
-// `reserved` is a sheet that's about to be sent. It's only saved if it's still the right one.
-fn save(lease: Lease, reserved: Sheet?) -> Queue {
+fn save(lease: Lease, once_locked: fn()) -> Queue {
   semaphore.with_permit(Saving, () => {
     storage = lock_and_follow(lease)
-    if reserved is some(sheet) and not Run.renew(sheet) { changed.wake_all() }
+    once_locked()
     queue = Run.snapshot()
     Known.replace(storage.save(queue).into_bytes())
     queue
@@ -389,6 +421,13 @@ fn save(lease: Lease, reserved: Sheet?) -> Queue {
 
 // Until the result is dropped, the dispatcher has every change that another command has saved.
 fn lock_and_follow(lease: Lease) -> Store {
+  claim before Lease.read_text(_) { Lease.lock_queue returned _ }
+  claim if succeeds {
+    last Lease.read_text returned text
+      and (last Known.matches(text) returned true
+        or (last Lease.parse(_, text) returned saved and Run.follow(saved) called))
+  }
+
   storage = patiently(() => lease.lock_queue())
   text = lease.read_text()
   if not Known.matches(text) {
