@@ -256,6 +256,8 @@ pub fn Dispatcher.reserve(edit self, plotter: Size, ticket: Word) -> Sheet? {
 // Chooses a reserved sheet again, since the queue may have changed while its pattern was read.
 // Returns false, and puts the sheet back, if it's no longer the plotter's next.
 pub fn Dispatcher.renew(edit self, sheet: Sheet) -> Bool {
+  require sheet.plotter < @stations.size
+
   // A sheet that's kept is of a job that's still queued, and that the plotter may take. None that
   // has a sheet for the plotter is ahead of it.
   claim not result or any chosen in @queue.jobs {
