@@ -2,7 +2,6 @@
 import error
 import io
 import json
-import tasks
 import ./jobs { JobId, Queue, SentSheet }
 
 // This is long enough for another command's change, or one of a drain's saves.
@@ -30,10 +29,11 @@ pub InUse is Shown {
 pub type Store { folder: read io.Folder, lock: io.Lock }
 
 pub fn Store.open(folder: io.Folder) -> Store {
-  lock = tasks.limit_waits(lock_wait, () => {
+  deadline = Clock.monotonic() + lock_wait
+  lock = {
     _next = wait_to_be_next(folder)
-    folder.lock(lock_wait)
-  }) catch io.Error { reason: :busy, .. } {
+    folder.lock(max(deadline - Clock.monotonic(), 0s))
+  } catch io.Error { reason: :busy, .. } {
     fail InUse {}
   }
 

@@ -1,10 +1,13 @@
 #!/usr/bin/env python3
 """Changes a queue while quick plotters keep the built program, $PROGRAM, saving it."""
 import collections
+import concurrent.futures
 import contextlib
 import fcntl
 import json
 import os
+import re
+import signal
 import subprocess
 import sys
 import threading
@@ -17,6 +20,12 @@ PROGRAM = os.environ["PROGRAM"]
 PATIENCE = 60  # seconds, for anything that should happen at once
 
 scored = collections.defaultdict(threading.Event)
+patterns = collections.defaultdict(list)  # of each job's sheets
+
+
+def score(job, pattern):
+    patterns[job].append(pattern[:100])
+    scored[job].set()
 
 
 def crease(*arguments):
@@ -30,9 +39,9 @@ def change(*arguments):
 
 
 def add(name, sheets, *options, pattern=b"<svg/>"):
-    with open("pattern", "wb") as file:
+    with open(name, "wb") as file:
         file.write(pattern)
-    return change("add", name, "pattern", "--paper", "9x9", "--sheets", str(sheets), *options).split()[2]
+    return change("add", name, name, "--paper", "9x9", "--sheets", str(sheets), *options).split()[2]
 
 
 def set_up(folder, plotters, held_jobs):
@@ -40,7 +49,7 @@ def set_up(folder, plotters, held_jobs):
     os.chdir(folder)
     entries = []
     for name in [f"p{n}" for n in range(plotters)]:
-        port = StandIn(name, 0, lambda job, _: scored[job].set()).start().server_address[1]
+        port = StandIn(name, 0, score).start().server_address[1]
         entries.append({"name": name, "address": f"127.0.0.1:{port}", "largest_paper": "9x9"})
     with open("plotters.json", "w") as file:
         json.dump(entries, file)
@@ -83,6 +92,25 @@ def changes_get_through(folder, **load):
             plot_rush_job(f"{folder}-{n}")
 
 
+def many_at_once():
+    """Twenty adds, and someone who tries to settle each sheet that's on a plotter as unplotted."""
+    def meddle():
+        for ticket in re.findall(r"ticket (\S+)", crease("list").stdout):
+            assert crease("settle", ticket, "unplotted").returncode == 2
+
+    names = [f"kit{n}" for n in range(20)]
+    with endless_drain("many") as (_, endless), concurrent.futures.ThreadPoolExecutor(24) as pool:
+        meddlers = [pool.submit(lambda: [meddle() for _ in range(10)]) for _ in range(2)]
+        events = [scored[name] for name in names]
+        ids = pool.map(lambda name: add(name, 3, "--rush", pattern=name.encode()), names)
+        assert sorted(map(int, ids)) == list(range(2, 22))
+        assert all(event.wait(PATIENCE) for event in events)
+        for meddler in meddlers:
+            meddler.result()
+    for name in names:
+        assert patterns[name] == [name.encode()] * 3
+
+
 def take_lock(path):
     file = os.open(path, os.O_RDONLY)
     fcntl.flock(file, fcntl.LOCK_EX)
@@ -107,6 +135,42 @@ def stuck_command():
         plot_rush_job("after-stuck")
 
 
+def next_too_late():
+    """Each of these commands gets to be next just as its own two seconds run out."""
+    set_up("late", plotters=0, held_jobs=1)
+    assert crease("drain").returncode == 1
+    lock = take_lock("queue")
+    commands = []
+    for _ in range(24):
+        commands.append(subprocess.Popen([PROGRAM, "remove", "1"], stderr=subprocess.PIPE))
+        time.sleep(0.01)
+    for command in commands:
+        refusal = command.communicate(timeout=PATIENCE)[1]
+        assert command.returncode == 2 and b"in use" in refusal, refusal
+    os.close(lock)
+    assert crease("list").stdout.startswith("job 1 ")
+    os.chdir("..")
+
+
+def quit_while_stuck():
+    set_up("quit", plotters=1, held_jobs=0)
+    add("quit", 1_000_000)
+    started = scored["quit"]
+    drain = subprocess.Popen([PROGRAM, "drain"], stderr=subprocess.DEVNULL)
+    try:
+        assert started.wait(PATIENCE)
+        locks = [take_lock("queue/next.lock"), take_lock("queue")]
+        for stop in [signal.SIGTERM, signal.SIGINT]:
+            drain.send_signal(stop)
+            time.sleep(0.5)
+        assert drain.wait(20) == 2
+    finally:
+        drain.kill()
+    for lock in locks:
+        os.close(lock)
+    os.chdir("..")
+
+
 def blocked_progress():
     """Nobody reads the drain's progress, as under a pager, so it stalls at some line or other."""
     with endless_drain("blocked", stderr=subprocess.PIPE) as (drain, endless):
@@ -120,5 +184,8 @@ def blocked_progress():
 
 changes_get_through("many-jobs", held_jobs=10_000)
 changes_get_through("large-pattern", pattern=b"fold\n" * 4_000_000)
+many_at_once()
 stuck_command()
+next_too_late()
+quit_while_stuck()
 blocked_progress()
