@@ -60,6 +60,12 @@ None.
   reported and count for or against the plotter, but they're never asked about.
 - `settle` is refused while a living drain is sending that sheet, or waiting for an answer to its
   `PLOT` or `ASK`.
+- `settle` gives that refusal even if the sheet's job has been removed, and until a `DONE`, `FAILED`
+  or `REJECTED` has been saved. It works during the pause and the greeting before an `ASK`.
+- A drain waits for as long as another command holds the queue. Once it's quitting, it gives each
+  save two seconds, and exits with 2 if the last one can't be made.
+- If queue.json is damaged or deleted during a drain, the drain stops as for a failed save, and
+  doesn't overwrite it.
 - A drain ends when it has nothing to do, and its listing and exit code describe the queue at that
   moment. A job that comes later waits for the next run.
 - A command keeps to the folder that it opened. A drain follows one that's moved, and stops as for a
@@ -67,7 +73,8 @@ None.
 - `add` copies the pattern into the queue's folder, and refuses an empty one. The copy is deleted
   after the job has left the queue, or if that fails, by a later `drain`, `settle` or `remove`.
 - In a queue's folder, every file named `job-N.pattern` is crease's to replace or delete. So `add`
-  won't begin a queue in a folder that has one already, but no queue.json.
+  won't begin a queue in a folder that has one already, but no queue.json. A drain also keeps
+  drain.lock, next.lock and `plotter-N.lock` there, which mustn't be deleted while it runs.
 - A saved queue is refused as damaged, by every command, if two jobs have the same id, an id is
   greater than `last_id`, or two sheets have the same ticket.
 - `remove` also drops the job's unconfirmed sheets.
@@ -77,4 +84,4 @@ None.
   hosts.
 - A drain's progress goes to standard error, and the queue that's left to standard output.
 - While standard error is blocked, as by Ctrl-S or a pager, a drain sends no sheet and obeys no
-  signal.
+  signal. Other commands still work, unless a line about a signal or a failure blocked in mid-save.

@@ -26,6 +26,27 @@ The cranes are plotted, and it ends by printing what's left, as `./crease list` 
 `./crease remove 2` cancels that job. Sizes are in millimeters. The queue is the folder queue/,
 unless you give `--queue`, and `./crease drain --help` lists the other options.
 
+## Rush orders
+`add ... --rush` adds a rush job, `rush JOB` marks a queued one, and `unrush JOB` makes it ordinary
+again. Rush jobs are listed and plotted first, and then the others, each by lowest id:
+
+    job 3 frog 150x150: 2 of 2 to plot, rush
+
+A rush job overtakes a half-plotted one, but never breaks off a sheet or overrides a stop.
+
+## Changing the queue while it drains
+`add`, `settle`, `remove`, `rush` and `unrush` work during a drain, several at once. Once one exits
+with 0, its change is saved, and the drain follows it in choosing every later sheet. An idle plotter
+starts on new work within a second. A drain still ends when it has nothing to do, so a job that
+comes after that waits for the next run.
+
+- `remove` begins no more of the job's sheets. The drain still waits for those on the plotters.
+- `settle` is refused while the drain is sending that sheet, or waiting for an answer about it.
+- A second drain is refused, and so is a command that can't get at the queue in two seconds.
+
+The .lock files in the queue's folder are how commands and a drain keep out of each other's way.
+They hold nothing back once a drain has ended or died, so there's never a need to delete them.
+
 ## Stopping
 - **One Ctrl-C** lets the jobs under way finish, and starts no more.
 - **A second**, or SIGTERM or SIGHUP, stops each plotter after its current sheet.
@@ -87,14 +108,24 @@ is `DONE`. An early `DONE` counts even if a timeout or quitting then cuts the pa
 - **The accounts.** A job's plotted, waiting and unconfirmed sheets always add up to its order, and
   a queue's ids are distinct and no greater than its `last_id`. A saved queue that breaks either
   rule is refused when it's read.
-- **`add`, `settle` and `remove`** each save the queue that they read, with the one change that was
+- **`add`, `settle`, `remove`, `rush` and `unrush`** each save the queue that they read, with the one change that was
   asked for and every other job as it was. `add` saves its pattern first, under an id that no queued
   job has, and gives the job that pattern's checksum. It only begins a new queue where there's no
   queue.json. Tidying only deletes a pattern after the save, and only if its job has no sheet left.
-  A drain reaches files only through the folder that was opened for it. The lock that keeps other
-  commands out, the patterns' file names, and refusing a folder of stray patterns are only tested.
-- **Once their save has succeeded,** those three exit with 0, short of a kill or a panic. That a
+  A drain reaches files only through the folder that was opened for it. The locks that make
+  commands take turns, the patterns' file names, and refusing a folder of stray patterns are only
+  tested.
+- **Once their save has succeeded,** those five exit with 0, short of a kill or a panic. That a
   broken standard error can't change this, and what `add` prints, are only tested.
+- **Changes during a drain.** A drain only saves after it has locked the queue and read it, and has
+  followed it unless its text is one that the drain knows. Following takes that queue's jobs, marks
+  and counts as they are, and only settles the tickets that the drain has settled itself. An answer
+  about a removed job changes nothing in the queue. Following changes nothing that's known of a
+  plotter, nor the stage of a stop, nor which jobs are under way. `settle` only saves after finding
+  that no drain is waiting for its ticket. How it finds that, remembering the known text, noticing a
+  change within a second, and waiting for a removed job's sheets are only tested.
+- **The rush order.** When a sheet is reserved, and again as it's saved, no job that has a sheet for
+  that plotter is ahead of its own. The order of a listing is only tested.
 - **Answers.** A line reads as done exactly when it's `DONE` and the sheet's own ticket, and then
   either nothing or a space. The same goes for the other three answers. A drain records each answer
   that it reads, and makes up none, except to put back a sheet that it reserved and never sent. Only
@@ -132,11 +163,12 @@ is `DONE`. An early `DONE` counts even if a timeout or quitting then cuts the pa
 
 ### Only tested
 Each proof is about one command, one plotter's task or one call to the dispatcher. How the tasks run
-together is only tested, and so are the seven rules in NOTES.md as wholes. The tests play the
+together is only tested, and so are the nine rules in NOTES.md as wholes. The tests play the
 plotters, send the interrupts, and compare the saved queue with what the plotters scored, through
 generated mishaps, kills, power cuts and failing disks. The generated drains also check what's sent
-after each interrupt. Scripts in test/ try the built program with real sockets and signals, a 50 MB
-pattern and 10,000 jobs.
+after each interrupt, and compare what's sent after each change with a plain model. Scripts in test/
+try the built program with real sockets and signals, a 50 MB pattern, 10,000 jobs, and many commands
+at once during a busy drain.
 
 A job that an older crease added has no checksum, so damage to its pattern is only noticed if that
 leaves it empty. crease has never been tried with a real plotter.
