@@ -108,20 +108,20 @@ is `DONE`. An early `DONE` counts even if a timeout or quitting then cuts the pa
 - **The accounts.** A job's plotted, waiting and unconfirmed sheets always add up to its order, and
   a queue's ids are distinct and no greater than its `last_id`. A saved queue that breaks either
   rule is refused when it's read.
-- **`add`, `settle`, `remove`, `rush` and `unrush`** each save the queue that they read, with the one change that was
-  asked for and every other job as it was. `add` saves its pattern first, under an id that no queued
-  job has, and gives the job that pattern's checksum. It only begins a new queue where there's no
-  queue.json. Tidying only deletes a pattern after the save, and only if its job has no sheet left.
-  A drain reaches files only through the folder that was opened for it. The locks that make
-  commands take turns, the patterns' file names, and refusing a folder of stray patterns are only
-  tested.
+- **`add`, `settle`, `remove`, `rush` and `unrush`** each save the queue that they read, with the
+  one change that was asked for and every other job as it was. `add` saves its pattern first, under
+  an id that no queued job has, and gives the job that pattern's checksum. It only begins a new
+  queue where there's no queue.json. Tidying only deletes a pattern after the save, and only if its
+  job has no sheet left. A drain reaches files only through the folder that was opened for it. The
+  locks that make commands take turns, the patterns' file names, and refusing a folder of stray
+  patterns are only tested.
 - **Once their save has succeeded,** those five exit with 0, short of a kill or a panic. That a
   broken standard error can't change this, and what `add` prints, are only tested.
 - **Changes during a drain.** A drain only saves after it has locked the queue and read it, and has
   followed it unless its text is one that the drain knows. Following takes that queue's jobs, marks
   and counts as they are, and only settles the tickets that the drain has settled itself. An answer
   about a removed job changes nothing in the queue. Following changes nothing that's known of a
-  plotter, nor the stage of a stop, nor which jobs are under way. `settle` only saves after finding
+  plotter, nor which jobs are under way, and never undoes a stop. `settle` only saves after finding
   that no drain is waiting for its ticket. How it finds that, remembering the known text, noticing a
   change within a second, and waiting for a removed job's sheets are only tested.
 - **The rush order.** When a sheet is reserved, and again as it's saved, no job that has a sheet for

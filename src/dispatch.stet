@@ -276,6 +276,15 @@ pub fn Dispatcher.renew(edit self, sheet: Sheet) -> Bool {
     }
   }
 
+  // A sheet that's put back is no longer flagged, and one that's kept is flagged just once.
+  claim every position, was in (old @queue).jobs {
+    was.id != sheet.job
+      or @queue.jobs[position].unconfirmed.size
+        == was.unconfirmed.size
+          - (if was.has_ticket(sheet.ticket) { 1 } else { 0 })
+          + (if result { 1 } else { 0 })
+  }
+
   // It counts nothing as plotted, and touches no other sheet.
   claim @queue.last_id == (old @queue).last_id and @queue.jobs.size == (old @queue).jobs.size
   claim every position, was in (old @queue).jobs {

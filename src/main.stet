@@ -18,6 +18,8 @@ claim never uses link.Link.plot except [drain.plot]
 claim never uses drain.plot except [drain.take_turn]
 claim never uses dispatch.Dispatcher.reserve except [drain.take_turn]
 claim never uses dispatch.Dispatcher.record except [drain.take_turn]
+claim never uses dispatch.Dispatcher.renew except [drain.take_turn]
+claim never uses dispatch.Dispatcher.follow except [drain.lock_and_follow]
 
 // A folder's name may come to mean another folder, which this command hasn't locked. So the queue's
 // files are only reached through the open folder. A name only opens that, or reads the user's
