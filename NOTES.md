@@ -1,7 +1,10 @@
 # Notes
 
 ## Open questions about the spec
-None.
+- Should `sheets JOB N` be able to cut an order below its plotted and unconfirmed sheets together?
+  The ticket doesn't mention unconfirmed sheets, which include those on the plotters now. With 4
+  plotted and 1 unconfirmed, it would have `sheets JOB 4` finish the job. That would drop the flag
+  of a sheet that may be plotted, against rule 2, so it's refused for now.
 
 ## Rules that must always hold
 1. No paper is wasted: a sheet that was plotted, or may have been, is never sent again.
@@ -19,6 +22,8 @@ None.
 8. A change that exits with 0 is made exactly once and never lost, even if a drain ends or is killed
    meanwhile. One that's refused is never made, short of a failed last sync.
 9. Whatever is changed during a drain, rules 1 and 2 still hold.
+10. Once `sheets` exits with 0, that job's order is the number that was given, and every other job
+    is as it was. When it's refused, the queue is as it was, short of a failed last sync.
 
 ## Other rules
 - Several plotters may work on one job. A job is "under way" once this run has sent one of its
@@ -71,13 +76,19 @@ None.
 - A command keeps to the folder that it opened. A drain follows one that's moved, and stops as for a
   failed save if it's deleted. The folder may be reached by a link, but its files may not be links.
 - `add` copies the pattern into the queue's folder, and refuses an empty one. The copy is deleted
-  after the job has left the queue, or if that fails, by a later `drain`, `settle` or `remove`.
+  after the job has left the queue, or if that fails, by a later `drain`, `settle`, `remove` or
+  `sheets`.
 - In a queue's folder, every file named `job-N.pattern` is crease's to replace or delete. So `add`
   won't begin a queue in a folder that has one already, but no queue.json. A drain also keeps
   drain.lock, next.lock and `plotter-N.lock` there, which mustn't be deleted while it runs.
 - A saved queue is refused as damaged, by every command, if two jobs have the same id, an id is
   greater than `last_id`, or two sheets have the same ticket.
 - `remove` also drops the job's unconfirmed sheets.
+- `sheets JOB N` only changes the job's order and how many of its sheets are to plot. Its plotted
+  and unconfirmed sheets count towards N, and it's refused if they're more than N. If N are plotted
+  and none is unconfirmed, the job is finished.
+- A job that's under way stays so through `sheets`, so after one interrupt it's finished to its new
+  order. A job that has finished has left the queue, and its order can't be raised.
 - Names are one word of ASCII letters, digits, `-`, `_` and `.`. Jobs may share one, and plotters
   may not. Renaming a plotter leaves its unconfirmed sheets for a person to settle.
 - The list of plotters can't be inside the queue's folder, since crease may not edit what names its
