@@ -140,6 +140,25 @@ fn Job.settle_all(edit self, fates: Map<Text, Fate>) {
   @unconfirmed.retain(sheet => not fates.has(sheet.ticket))
 }
 
+// The sheets that are plotted, or may be. No order can be smaller.
+pub fn Job.sheets_used(self) -> Int { @plotted + @unconfirmed.size }
+
+// Whether this is the job that it was, but for ordering this many sheets. Only those that are
+// waiting make up the difference.
+pub spec fn Job.is_resized_from(self, was: Job, sheets: SheetCount) -> Bool {
+  @ordered == sheets
+    and @waiting == was.waiting + sheets - was.ordered
+    and self == Job { ..was, ordered: @ordered, waiting: @waiting }
+}
+
+fn Job.resize(edit self, sheets: SheetCount) {
+  require sheets >= @sheets_used()
+  claim @is_resized_from(old self, sheets)
+
+  @waiting = sheets - @sheets_used()
+  @ordered = sheets
+}
+
 // The jobs are in the order that they were added.
 pub type Queue { pub readonly last_id: Size, pub readonly jobs: List<Job> }
   // An id names its job's pattern file, so it's never used twice.
@@ -298,6 +317,20 @@ pub fn Queue.set_rush(edit self, id: JobId, rush: Bool) -> Bool {
   position = @position_of(id) else return false
   @jobs[position].rush = rush
   true
+}
+
+// Whether this job now orders this many sheets, and all the rest of the queue is as it was.
+pub spec fn Queue.is_resized_from(self, was: Queue, id: JobId, sheets: SheetCount) -> Bool {
+  @last_id == was.last_id and @jobs.size == was.jobs.size and every position, job in was.jobs {
+    if job.id == id { @jobs[position].is_resized_from(job, sheets) } else { @jobs[position] == job }
+  }
+}
+
+pub fn Queue.resize_at(edit self, position: Size, sheets: SheetCount) {
+  require position < @jobs.size and sheets >= @jobs[position].sheets_used()
+  claim @is_resized_from(old self, (old @jobs)[position].id, sheets)
+
+  @jobs[position].resize(sheets)
 }
 
 pub fn Queue.without_finished_jobs(self) -> Queue {

@@ -60,6 +60,7 @@ type Command =
   | drain(Drain)                               // plot the queue
   | settle(ticket: Word, fate: Fate)           // say what became of an unconfirmed sheet
   | remove(job: JobId)                         // cancel what's left of a job
+  | sheets(job: JobId, n: SheetCount)          // make a job's order N sheets in all
   | rush(job: JobId)                           // put a job ahead of the ordinary ones
   | unrush(job: JobId)                         // make a rush job ordinary again
 
@@ -164,6 +165,48 @@ fn remove(path: Path, job: JobId) {
   storage.save_and_tidy(queue)
 }
 
+fn set_sheets(path: Path, job: JobId, sheets: SheetCount) {
+  claim before Store.save(_, saved) {
+    last Store.load returned was and saved.is_resized_from(was, job, sheets)
+  }
+
+  // No sheet that's plotted, or may be, is forgotten or queued again, and none is ordered on top.
+  claim before Store.save(_, saved) {
+    last Store.load returned was and every position, before in was.jobs {
+      saved.jobs[position].plotted == before.plotted
+        and saved.jobs[position].unconfirmed == before.unconfirmed
+        and (before.id != job
+          or before.plotted + before.unconfirmed.size + saved.jobs[position].waiting == sheets)
+    }
+  }
+
+  // It tries to save just when the job is queued, and the new order has room for those sheets.
+  claim (Store.save called)
+    == (last Store.load returned was and any queued in was.jobs {
+      queued.id == job and queued.plotted + queued.unconfirmed.size <= sheets
+    })
+
+  claim succeeds == (Store.save returned _)
+
+  folder = io.Folder.open_to_edit(path)
+  storage = Store.open(folder)
+  var queue = storage.load()
+  position = queue.position_of(job) else fail no_such_job(job)
+  if sheets < queue.jobs[position].sheets_used() { fail too_few(queue.jobs[position], sheets) }
+  queue.resize_at(position, sheets)
+  storage.save_and_tidy(queue)
+}
+
+fn too_few(job: Job, sheets: SheetCount) -> error.Error {
+  if sheets < job.plotted {
+    return error.other("job {job.id} already has {job.plotted} plotted")
+  }
+
+  error.other(
+    "job {job.id} has {job.plotted} plotted and {job.unconfirmed.size} unconfirmed, so its order can't go below {job.sheets_used()} for now"
+  )
+}
+
 fn set_rush(path: Path, job: JobId, rush: Bool) {
   claim before Store.save(_, saved) {
     last Store.load returned was and saved.is_marked_from(was, job, rush)
@@ -208,6 +251,7 @@ fn run(options: Options) -> u8 {
     :drain(how) => return drain_queue(folder, how)
     :settle(ticket, fate) => settle(folder, ticket, fate)
     :remove(job) => remove(folder, job)
+    :sheets(job, sheets) => set_sheets(folder, job, sheets)
     :rush(job) => set_rush(folder, job, true)
     :unrush(job) => set_rush(folder, job, false)
   }

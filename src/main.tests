@@ -146,6 +146,70 @@ test "rush jobs are listed first, and the mark changes nothing else" {
   })
 }
 
+const half_plotted_and_held = `
+  {"last_id": 2, "jobs": [
+    {"id": 1, "name": "crane", "paper": "150x150", "ordered": 6, "plotted": 4, "waiting": 2,
+      "unconfirmed": []},
+    {"id": 2, "name": "giant", "paper": "900x900", "ordered": 3, "plotted": 0, "waiting": 3,
+      "unconfirmed": [], "reason": "fits_no_plotter", "rush": true,
+      "checksum": "cd1fafe3cc7f06f55ead3f0dce39300aca7a8911793e76fcdd327799c0709ac2"}
+  ]}
+  `
+
+fn write_half_plotted_queue() {
+  write_file("queue/queue.json", half_plotted_and_held)
+  for id in [1, 2] { write_file("queue/job-{id}.pattern", "<svg/>\n") }
+}
+
+fn expect_refusal(command: Str, why: Str) {
+  saved = read_file("queue/queue.json")
+  expect run_command(command) == CommandResult { exit_code: 2, stderr: "crease: {why}\n" }
+  expect read_file("queue/queue.json") == saved
+}
+
+test "sheets changes an order, which its plotted sheets count towards and may finish" {
+  with_tool(() => {
+    write_half_plotted_queue()
+    giant = "job 2 giant 900x900: 1 of 1 to plot, rush\n  held: no plotter takes 900x900 paper\n"
+    for command in ["sheets 1 10", "sheets 2 1", "sheets 2 1"] {
+      expect run_command(command) == CommandResult {}
+    }
+
+    expect_refusal("sheets 1 3", "job 1 already has 4 plotted")
+    expect run_command("list").stdout == "{giant}job 1 crane 150x150: 6 of 10 to plot\n"
+    expect_refusal("sheets 2 0", "N: must be 1 or more (see --help)")
+
+    expect run_command("sheets 1 4") == CommandResult {}
+    expect_refusal("sheets 1 5", "there's no job 1 in the queue")
+    expect run_command("list").stdout == giant
+    expect read_file("queue/job-1.pattern") is none
+    expect read_file("queue/job-2.pattern") == "<svg/>\n"
+  })
+}
+
+test "sheets takes just the numbers that add takes" {
+  with_tool(() => {
+    write_half_plotted_queue()
+    (number, exit_code) = each(
+      ("1", 0),
+      ("72057594037927936", 0),
+      ("72057594037927937", 2),
+      ("0", 2),
+      ("-1", 2),
+      ("1.5", 2),
+      ("many", 2),
+    )
+    expect run_command("add frog crane.svg --paper 9x9 --sheets {number}").exit_code == exit_code
+    expect run_command("sheets 2 {number}").exit_code == exit_code
+    order = if exit_code == 0 { number } else { "3" }
+    expect run_command("list").stdout.starts_with("job 2 giant 900x900: {order} of {order} to plot")
+  })
+}
+
+test "--help mentions sheets" {
+  with_tool(() => expect run_command("--help").stdout.contains("\n  sheets JOB N "))
+}
+
 test "a job that makes no sense is refused" {
   with_tool(() => {
     job = each(
@@ -209,7 +273,7 @@ test "two commands at once act as if one ran after the other" {
     expect run_command(add_cranes).exit_code == 0
     check_concurrent(
       add_cranes,
-      each(add_frog, "list", "remove 1", "rush 1"),
+      each(add_frog, "list", "remove 1", "rush 1", "sheets 1 5"),
       reads: ["list"],
       busy: ["in use"],
     )
@@ -260,6 +324,49 @@ test "add, settle and remove change one job, and leave the others and their flag
     for id in [1, 3] {
       expect (read_file("queue/job-{id}.pattern") == "<svg/>") == left.contains("job {id} ")
     }
+  })
+}
+
+test "an order can be cut down to its plotted and unconfirmed sheets, and no further" {
+  with_tool(() => {
+    write_flagged_queue()
+    listing = run_command("list").stdout
+    expect_refusal(
+      "sheets 1 {each(1, 2)}",
+      "job 1 has 1 plotted and 2 unconfirmed, so its order can't go below 3 for now",
+    )
+    expect run_command("sheets 1 3") == CommandResult {}
+    expect run_command("list").stdout == listing.replace("1 of 4", "0 of 3")
+
+    for command in ["settle t1 plotted", "settle t2 unplotted"] {
+      expect run_command(command) == CommandResult {}
+    }
+
+    expect_refusal("sheets 1 1", "job 1 already has 2 plotted")
+    expect run_command("sheets 1 2") == CommandResult {}
+    expect run_command("list").stdout.starts_with("job 3 ")
+  })
+}
+
+test "whatever fails, an order is changed whole or not at all" {
+  with_tool(() => {
+    expect run_command(add_cranes).exit_code == 0
+    write_half_plotted_queue()
+    (command, old_patterns): (Str, List<Text>) =
+      each(("sheets 1 10", []), ("sheets 1 4", ["queue/job-1.pattern"]))
+    check_all_or_nothing(command, reads: ["list"], ignored_files: old_patterns)
+  })
+}
+
+test "two commands that change one job at once act as if one ran after the other" {
+  with_tool(() => {
+    write_half_plotted_queue()
+    check_concurrent(
+      "sheets 1 10",
+      each("sheets 1 4", "sheets 1 5", "rush 1", "remove 1"),
+      reads: ["list"],
+      busy: ["in use"],
+    )
   })
 }
 
