@@ -166,11 +166,118 @@ test "no change gives back a retry, or a job that was set aside" {
     while process.wait_for_exit(1s) is none {
       change("unrush 1")
       change("rush 1")
+      change("sheets 1 2")
+      change("sheets 1 1")
     }
 
     expect Studio.jobs_sent() == ["knot", "knot", "crane", "crane"]
     expect process.stdout()
       == "job 1 knot 300x300: 1 of 1 to plot, rush\n  held: large: paper jam\n"
+  })
+}
+
+const one_plotter = `[{"name": "small", "address": "127.0.0.1:7001", "largest_paper": "200x200"}]`
+
+test "orders that change during a drain are plotted, and in a stop are kept for the next run" {
+  with_queue([("crane", 150, 1), ("boat", 150, 1), ("frog", 150, 5)], () => {
+    write_file("plotters.json", one_plotter)
+    (interrupts, exit_code, sent, left): (Size, Int, List<Text>, Text) = each(
+      (0, 0, ["crane", "boat", "boat", "boat", "frog", "frog"], "the queue is empty\n"),
+      (1, 1, ["crane"], "job 2 boat 150x150: 3 of 3 to plot\njob 3 frog 150x150: 2 of 2 to plot\n"),
+    )
+    process = start_command(drain)
+    wait(5s)
+    send_signals(process, List.filled(interrupts, :int))
+    change("sheets 2 3")
+    change("sheets 3 2")
+    expect process.wait_for_exit(2m) == exit_code and process.stdout() == left
+    expect Studio.jobs_sent() == sent
+  })
+}
+
+test "a job that's under way stays so when its order changes, even during its last sheet" {
+  with_queue(cranes_and_boat, () => {
+    (moment, sheets) = each((5s, 1), (5s, 2), (5s, 5), (25s, 5))
+    process = start_command(drain)
+    wait(moment)
+    send_signals(process, [:int])
+    change("sheets 1 {sheets}")
+    expect process.wait_for_exit(1m) == 1
+    expect process.stdout() == "job 2 boat 300x300: 1 of 1 to plot\n"
+    expect Studio.jobs_sent() == List.filled(sheets, "crane")
+  })
+}
+
+test "an idle plotter starts on a raised order within a second" {
+  with_queue([("crane", 150, 1)], () => {
+    process = start_command(drain)
+    wait(1s)
+    change("sheets 1 2")
+    wait(1s)
+    expect Studio.attempts_on(:small) == 1 and Studio.attempts_on(:large) == 1
+    expect process.wait_for_exit(1m) == 0
+  })
+}
+
+test "a sheet that's on a plotter stays in the order, and is plotted again if it fails" {
+  with_queue([("crane", 300, 5)], () => {
+    Studio.plan(:large, [:normal, each(Conduct.normal, :lose_request, :lose_reply)])
+    process = start_command(drain)
+    wait(15s)
+    expect run_command("sheets 1 1") == CommandResult {
+      exit_code: 2,
+      stderr: "crease: job 1 has 1 plotted and 1 unconfirmed, so its order can't go below 2 for now\n",
+    }
+
+    change("sheets 1 2")
+    expect process.wait_for_exit(2m) == 0 and Studio.scored("crane") == 2
+  })
+}
+
+test "an order that's cut to what's plotted ends a drain that's waiting for a greeting" {
+  with_queue([("crane", 300, 3)], () => {
+    process = start_command(drain)
+    wait(5s)
+    Studio.set_mute(:large, true)
+    wait(10s)
+    change("sheets 1 1")
+    expect read_file("queue/job-1.pattern") is none
+    expect process.wait_for_exit(1s) == 0 and process.stdout() == "the queue is empty\n"
+    expect process.stderr() == "large: job 1 crane: plotted a sheet\n"
+  })
+}
+
+test "however near to a plotter's DONE an order changes, the kit is the size that the exit code says" {
+  set_time_limit(120s)
+  (ordered, wanted) = each((3, 1), (1, 2))
+  with_queue([("crane", 300, ordered)], () => {
+    process = start_command(drain)
+    step = each(0..=100)
+    wait(9.98s + 1ms * step)
+    is_changed = run_command("sheets 1 {wanted}").exit_code == 0
+    if step is 0 | 100 { expect is_changed == (step == 0) }
+    expect process.wait_for_exit(1m) == 0
+    expect Studio.scored("crane") == if is_changed { wanted } else { ordered }
+    expect process.stderr().lines().size == Studio.scored("crane")
+  })
+}
+
+test "through kills, power cuts and bad disks, a kit comes out at its old order or its new one" {
+  set_time_limit(240s)
+  sim.set_max_delay(4s)  // A process may stall for longer than another waits for its lock.
+  with_queue([("crane", 300, 2)], () => {
+    wanted = each(1, 3)
+    (_, changed) =
+      simulate(() => tasks.all(() => run_command(drain), () => run_later("sheets 1 {wanted}")))
+
+    ordered = saved_queue().jobs.first()?.ordered else Studio.scored("crane")
+    expect ordered == wanted or (ordered == 2 and changed.exit_code != 0)
+    if changed.stderr.contains("job 1 ") or changed.stderr.contains("in use") {
+      expect ordered == 2
+    }
+
+    check_accounts([("crane", 300, ordered)])
+    finish_and_check([("crane", 300, ordered)])
   })
 }
 
