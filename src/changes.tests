@@ -427,6 +427,7 @@ fn run_later(command: Str) -> CommandResult {
 }
 
 type FewSheets = Int where 1 <= it <= 3
+type SmallOrder = Int where 1 <= it <= 5
 type SmallId = Int where 1 <= it <= 5
 
 type Step =
@@ -434,6 +435,7 @@ type Step =
   | rush(SmallId)
   | unrush(SmallId)
   | remove(SmallId)
+  | sheets(SmallId, SmallOrder)
   | interrupt
 
 // A plain model of a job. Its name is "kit" and its id.
@@ -486,6 +488,13 @@ test "whatever is changed during each sheet, a plotter is sent what a plain mode
             expect run_command("remove {id}").exit_code == if queued.has(id) { 0 } else { 2 }
             if queued.has(id) { kits[id - 1].left = 0 }
             queued.retain(other => other != id)
+          }
+          :sheets(id, sheets) => {
+            sent = due.count(name => name == "kit{id}")
+            is_allowed = queued.has(id) and sent <= sheets
+            expect run_command("sheets {id} {sheets}").exit_code == if is_allowed { 0 } else { 2 }
+            if is_allowed { kits[id - 1].left = sheets - sent }
+            queued.retain(other => kits[other - 1].left > 0 or other == next.id)
           }
           :interrupt => if interrupts < 2 {
             send_signals(process, [:int])
@@ -549,6 +558,9 @@ test "whatever the plotters do and whatever is changed, no sheet is plotted twic
             expect not sent_when_removed.has(name)
             sent_when_removed[name] = Studio.jobs_sent().count(job => job == name)
           }
+        }
+        :step(:sheets(id, sheets)) => if run_command("sheets {id} {sheets}").exit_code == 0 {
+          ordered[id - 1] = sheets
         }
         :step(:interrupt) => send_signals(process, [:int])
         :settle_all => settle_all()

@@ -89,6 +89,7 @@ def changes_get_through(folder, **load):
     with endless_drain(folder, **load) as (_, endless):
         for n in range(3):
             change("unrush", endless)
+            change("sheets", endless, str(2_000_000 + n))
             plot_rush_job(f"{folder}-{n}")
 
 
@@ -109,6 +110,26 @@ def many_at_once():
             meddler.result()
     for name in names:
         assert patterns[name] == [name.encode()] * 3
+
+
+def changing_orders():
+    """Each kit comes out at the last order that was accepted, however near to its end that came."""
+    def haggle(name):
+        order = 100
+        job = add(name, order, "--rush")
+        for margin in [50, 20, 8, 8, 6, 4, 2, 0, 6, 3, 0]:
+            wanted = max(len(patterns[name]) + margin, 1)
+            answer = crease("sheets", job, str(wanted))
+            if answer.returncode == 0:
+                order = wanted
+            else:
+                assert answer.returncode == 2 and f"job {job} " in answer.stderr, answer
+        return order
+
+    names = [f"class{n}" for n in range(12)]
+    with endless_drain("orders"), concurrent.futures.ThreadPoolExecutor(4) as pool:
+        orders = list(pool.map(haggle, names))
+    assert [len(patterns[name]) for name in names] == orders
 
 
 def take_lock(path):
@@ -185,6 +206,7 @@ def blocked_progress():
 changes_get_through("many-jobs", held_jobs=10_000)
 changes_get_through("large-pattern", pattern=b"fold\n" * 4_000_000)
 many_at_once()
+changing_orders()
 stuck_command()
 next_too_late()
 quit_while_stuck()
