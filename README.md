@@ -34,13 +34,24 @@ again. Rush jobs are listed and plotted first, and then the others, each by lowe
 
 A rush job overtakes a half-plotted one, but never breaks off a sheet or overrides a stop.
 
+## Changing how many sheets a job orders
+`sheets JOB N` makes that job's order N sheets in all, and keeps its id and its place. Those already
+plotted count towards N, so with 4 of 6 plotted, `sheets 1 10` leaves:
+
+    job 1 crane 150x150: 6 of 10 to plot
+
+If exactly N are plotted, the job is finished, and if more are, it's refused. Unconfirmed sheets,
+such as those on the plotters now, may turn out to be plotted, so N has to leave room for them too.
+To go lower, wait for their answers or `settle` them, or `remove` the job.
+
 ## Changing the queue while it drains
-`add`, `settle`, `remove`, `rush` and `unrush` work during a drain, several at once. Once one exits
-with 0, its change is saved, and the drain follows it in choosing every later sheet. An idle plotter
-starts on new work within a second. A drain still ends when it has nothing to do, so a job that
-comes after that waits for the next run.
+`add`, `settle`, `remove`, `sheets`, `rush` and `unrush` work during a drain, several at once. Once
+one exits with 0, its change is saved, and the drain follows it in choosing every later sheet. An
+idle plotter starts on new work within a second. A drain still ends when it has nothing to do, so a
+job that comes after that waits for the next run.
 
 - `remove` begins no more of the job's sheets. The drain still waits for those on the plotters.
+- `sheets` leaves a job under way, so after one Ctrl-C it's finished to its new order.
 - `settle` is refused while the drain is sending that sheet, or waiting for an answer about it.
 - A second drain is refused, and so is a command that can't get at the queue in two seconds.
 
@@ -115,7 +126,12 @@ is `DONE`. An early `DONE` counts even if a timeout or quitting then cuts the pa
   job has no sheet left. A drain reaches files only through the folder that was opened for it. The
   locks that make commands take turns, the patterns' file names, and refusing a folder of stray
   patterns are only tested.
-- **Once their save has succeeded,** those five exit with 0, short of a kill or a panic. That a
+- **`sheets`** saves the queue that it read, with that job's order set to N. Only its waiting sheets
+  make up the difference, and the rest of it and every other job are as they were. Once it has read
+  the queue, it tries to save exactly when the job is there and has at most N sheets plotted or
+  unconfirmed, and it only succeeds if that save does. Reading N, the words of a refusal, and that a
+  finished job's pattern does get deleted are only tested.
+- **Once their save has succeeded,** those six exit with 0, short of a kill or a panic. That a
   broken standard error can't change this, and what `add` prints, are only tested.
 - **Changes during a drain.** A drain only saves after it has locked the queue and read it, and has
   followed it unless its text is one that the drain knows. Following takes that queue's jobs, marks
@@ -163,7 +179,7 @@ is `DONE`. An early `DONE` counts even if a timeout or quitting then cuts the pa
 
 ### Only tested
 Each proof is about one command, one plotter's task or one call to the dispatcher. How the tasks run
-together is only tested, and so are the nine rules in NOTES.md as wholes. The tests play the
+together is only tested, and so are the ten rules in NOTES.md as wholes. The tests play the
 plotters, send the interrupts, and compare the saved queue with what the plotters scored, through
 generated mishaps, kills, power cuts and failing disks. The generated drains also check what's sent
 after each interrupt, and compare what's sent after each change with a plain model. Scripts in test/
