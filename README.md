@@ -115,60 +115,62 @@ A plotter needn't read a pattern before it answers. crease then stops sending it
 is `DONE`. An early `DONE` counts even if a timeout or quitting then cuts the pattern short.
 
 ## What's proved and what's tested
+Each proof covers one command, one plotter's work, or one of the drain's decisions. What joins them
+up is only tested: running the command that you typed with the values that you gave, reading the
+list of plotters, passing on signals, and the locks and timing that let plotters and commands work
+at once. REVIEWS.md lists the known bugs.
+
 ### Proved, and where each proof stops
-- **The accounts.** A job's plotted, waiting and unconfirmed sheets always add up to its order, and
-  a queue's ids are distinct and no greater than its `last_id`. A saved queue that breaks either
-  rule is refused when it's read.
-- **`add`, `settle`, `remove`, `rush` and `unrush`** each save the queue that they read, with the
-  one change that was asked for and every other job as it was. `add` saves its pattern first, under
-  an id that no queued job has, and gives the job that pattern's checksum. It only begins a new
-  queue where there's no queue.json. Tidying only deletes a pattern after the save, and only if its
-  job has no sheet left. A drain reaches files only through the folder that was opened for it. The
-  locks that make commands take turns, the patterns' file names, and refusing a folder of stray
-  patterns are only tested.
-- **`sheets`** saves the queue that it read, with that job's order set to N. Only its waiting sheets
-  make up the difference, and the rest of it and every other job are as they were. Once it has read
+- **The accounts.** A job's plotted, waiting and unconfirmed sheets always add up to its order. No
+  two jobs share an id, and none is above the last id that was given out. A saved queue that breaks
+  these rules is refused. The step that drops jobs before a save drops just the finished ones.
+- **`add`, `settle`, `remove`, `sheets`, `rush` and `unrush`** each save the queue that they read,
+  with their one change and every other job as it was. Once that save has succeeded, they exit with
+  0, short of a kill or a panic. That they accept every valid request is proved for `sheets` alone.
+  What they print, and that a broken standard error can't change the exit code, are only tested.
+- **`sheets`** sets the job's order to N, and changes only its waiting sheets to match. Having read
   the queue, it tries to save exactly when the job is there and has at most N sheets plotted or
-  unconfirmed, and it only succeeds if that save does. Reading N, the words of a refusal, and that a
-  finished job's pattern does get deleted are only tested.
-- **Once their save has succeeded,** those six exit with 0, short of a kill or a panic. That a
-  broken standard error can't change this, and what `add` prints, are only tested.
-- **Changes during a drain.** A drain only saves after it has locked the queue and read it, and has
-  followed it unless its text is one that the drain knows. Following takes that queue's jobs, marks
-  and counts as they are, and only settles the tickets that the drain has settled itself. An answer
-  about a removed job changes nothing in the queue. Following changes nothing that's known of a
-  plotter, nor which jobs are under way, and never undoes a stop. `settle` only saves after finding
-  that no drain is waiting for its ticket. How it finds that, remembering the known text, noticing a
-  change within a second, and waiting for a removed job's sheets are only tested.
-- **The rush order.** When a sheet is reserved, and again as it's saved, no job that has a sheet for
-  that plotter is ahead of its own. The order of a listing is only tested.
-- **Answers.** A line reads as done exactly when it's `DONE` and the sheet's own ticket, and then
-  either nothing or a space. The same goes for the other three answers. A drain records each answer
-  that it reads, and makes up none, except to put back a sheet that it reserved and never sent. Only
-  `DONE` counts a sheet as plotted, only `FAILED` or `REJECTED` queues it again, and neither changes
-  any other sheet. The step that drops jobs before a save drops just the finished ones.
-- **Sending.** A reserved sheet is sent at most once, with the dispatcher's consent, and with the
-  pattern that was read for its job. That isn't empty, and has the job's checksum. How the request
-  is spelled, working out a checksum, and hearing an answer that comes early are only tested.
-- **Who gets a sheet.** One is only reserved for a plotter that takes its paper, hasn't rejected or
-  blamed its job, and has answered for all of its unconfirmed sheets, even during a stop. A job with
-  waiting sheets gets a reason exactly when no working plotter will take it, and is marked as
-  fitting none exactly when that's so. Reading the list of plotters, and reaching the right one, are
-  only tested.
-- **Stopping.** Once the dispatcher has been told of one interrupt, it consents only to sheets of
-  the jobs under way. It still offers those, and doesn't call the drain over while a working plotter
-  could take one, or be asked about one. After a second, it consents to none. Passing the signals on
-  to it, and waking the plotters' tasks, are only tested.
-- **Quitting.** The dispatcher quits at a third interrupt, or one after SIGTERM or SIGHUP, and at
-  nothing else. It then calls the drain over. A request that ends unanswered while it's quitting
-  isn't counted as a failure, and a reserved sheet that crease never tried to send is put back. That
-  the waits end at once is only tested.
-- **Retries.** Until the drain is over, a failed connection, a request that gets no answer, and
-  `FAILED` or `UNKNOWN` for a new sheet each use up a retry before the plotter's next turn. Only a
-  plotted sheet gives them back. The first failure with none left sets the sheet's job aside for the
-  rest of the run if it's a `FAILED` for a new sheet. After any other failure with none left, the
-  plotter gets no other turn, and the drain's end doesn't wait for it. The timeouts, the pauses,
-  reading `--retries`, and that the jobs behind a jamming one do get plotted are only tested.
+  unconfirmed. It succeeds exactly when that save does.
+- **Saved patterns.** `add` saves a pattern before its job, under an id that no queued job has, and
+  gives the job its checksum. It only begins a new queue where there's no queue.json. A pattern is
+  only deleted after a save, and only if its job has no sheet left. A drain keeps to the folder that
+  it opened. That the saved pattern is a true copy of your file, the patterns' file names, that old
+  ones do get deleted, and refusing a folder of stray ones are only tested.
+- **Changes during a drain.** Before each save, a drain locks the queue, reads it, and takes in any
+  text that it doesn't recognize. That keeps other commands' changes and the drain's own answers. It
+  never undoes a stop, or changes which jobs are under way or what's known of a plotter. An answer
+  about a removed job changes nothing in the queue. **That no change is then overwritten is only
+  tested,** as are noticing one within a second and waiting for a removed job's sheets.
+- **`settle`** only saves after it has looked for a drain that's waiting for that ticket, and found
+  none. That it finds one whenever it should is only tested.
+- **The rush order.** A plotter's next sheet is chosen from the first job in the queue's order that
+  it may take, and the choice is checked again before it's sent. That this check sees the latest
+  changes is only tested.
+- **Answers.** A line means done exactly when it's `DONE` and the sheet's own ticket, and then
+  either nothing or a space. The same goes for the other three answers. In a drain, only `DONE`
+  counts a sheet as plotted, only `FAILED` or `REJECTED` queues a sent one again, and neither
+  changes any other sheet. A drain makes up no answer about a sheet that it has sent, and records
+  the answer of every request that succeeds. That a request does succeed when its plotter answers,
+  early or not, is only tested.
+- **Sending.** Once a sheet is chosen for a plotter, it's sent at most once, with the pattern that
+  was read for its job. That pattern isn't empty, and matches the job's checksum if it has one. How
+  the request is spelled and how a checksum is worked out are only tested.
+- **Who gets a sheet.** A plotter is only chosen if it takes the paper, hasn't rejected the job or
+  set it aside, and has answered for all of its unconfirmed sheets, even during a stop. When a drain
+  ends, a job with waiting sheets is held exactly when no working plotter will take it. It's marked
+  as fitting none exactly when that's so. Connecting to the right machine is only tested.
+- **Stopping.** Once a drain has counted one interrupt, it allows only sheets of the jobs under way.
+  It goes on offering those while a working plotter could take one, or be asked about one. Once it
+  has counted a second, it allows none. That it counts every Ctrl-C isn't proved.
+- **Quitting.** A drain quits at the third interrupt that it counts, or at one after SIGTERM or
+  SIGHUP, and at nothing else. A request that's left unanswered then isn't a plotter's failure, and
+  a sheet that crease never tried to send is put back. That it quits at once is only tested.
+- **Retries.** Until the drain is over, each of these uses up a retry: a failed connection, a
+  request that gets no answer, and `FAILED` or `UNKNOWN` for a new sheet. Only a plotted sheet gives
+  retries back. The first failure with none left sets the job aside for that plotter, if it's a
+  `FAILED` for a new sheet. Any other failure with none left puts the plotter out for the run, and
+  the drain doesn't wait for it. The timeouts, the pauses, and that the jobs behind a jamming one do
+  get plotted are only tested.
 
 ### Checked at run time
 - Before each sheet is sent, crease checks that the queue that it has just saved holds that sheet's
@@ -178,13 +180,12 @@ is `DONE`. An early `DONE` counts even if a timeout or quitting then cuts the pa
 - Each queue that's read is checked for a ticket that's on two sheets. That check is only tested.
 
 ### Only tested
-Each proof is about one command, one plotter's task or one call to the dispatcher. How the tasks run
-together is only tested, and so are the ten rules in NOTES.md as wholes. The tests play the
-plotters, send the interrupts, and compare the saved queue with what the plotters scored, through
-generated mishaps, kills, power cuts and failing disks. The generated drains also check what's sent
-after each interrupt, and compare what's sent after each change with a plain model. Scripts in test/
-try the built program with real sockets and signals, a 50 MB pattern, 10,000 jobs, and many commands
-at once during a busy drain.
+The ten rules in NOTES.md, taken as wholes, are only tested. So are what a listing shows and a
+drain's exit code. The tests play the plotters, send the interrupts, and compare the saved queue
+with what the plotters scored, through generated mishaps, kills, power cuts and failing disks. The
+generated drains also check what's sent after each interrupt, and compare what's sent after each
+change with a plain model. Scripts in test/ try the built program with real sockets and signals, a
+50 MB pattern, 10,000 jobs, and many commands at once during a busy drain.
 
 A job that an older crease added has no checksum, so damage to its pattern is only noticed if that
 leaves it empty. crease has never been tried with a real plotter.
