@@ -64,3 +64,69 @@ I saw each of these. None breaks a written rule, but each could hurt.
 - A closed terminal, `nohup`, a drain suspended past its timeout, and Ctrl-C on `drain 2>&1 | cat`.
 - A queue reached by a link, moved during a drain, inside another, or cut short, and `list` piped
   into `add`.
+
+## 2027-01-06, second review, of 6cfa881
+Two more bugs, both in rare situations, and seen in the built program with stand-in plotters on real
+sockets. Neither loses a sheet or plots one twice. The code hasn't changed since the review above.
+
+### Bug 3: if a queue is begun afresh during a drain, new jobs are taken for the old ones
+**Input.** Jobs bad (1 sheet) and old (3). ada answers `REJECTED TICKET too dense` for bad, and
+takes 2 s over a sheet of old. During that sheet, send one Ctrl-C. Then clear the queue and enter
+new orders, leaving the .lock files alone:
+
+    rm queue/queue.json queue/*.pattern
+    crease add new1 p.svg --paper 150x150 --sheets 2
+    crease add new2 p.svg --paper 150x150 --sheets 2
+
+**Right answer.** Nothing more is sent, and both new jobs are listed as `2 of 2 to plot`, and not
+held. SPEC.md and rule 4 say that no job starts after one interrupt, and NOTES.md says that a drain
+stops if queue.json is deleted. No plotter has ever seen new1.
+
+**What it did.** It started new2 after the interrupt and plotted both sheets, with no warning. It
+listed new1 as `held: ada: too dense`, which was ada's answer about another job. That happened in
+ten runs of ten from a script, and in two of two with a 1 s wait after `rm` while the drain was
+suspended by Ctrl-Z. With that wait and no Ctrl-Z it did stop, but still gave new1 the false reason.
+
+### Bug 4: a SIGHUP that follows one SIGINT makes a suspended drain quit
+**Input.** One job of 2 sheets, and ada takes 5 s over each. During the first, suspend the drain
+with SIGTSTP (Ctrl-Z). Send SIGINT, then SIGHUP, then SIGCONT, 1 s apart.
+
+**Right answer.** It waits for ada's `DONE`, and lists `1 of 2 to plot` with nothing flagged. Rule 5
+and README.md say that SIGHUP never quits, and no Ctrl-C came after it. It does wait when it isn't
+suspended, or with SIGTERM in place of SIGHUP.
+
+**What it did.** It printed `quitting`, and left the sheet `UNCONFIRMED`, in four runs of four. The
+opposite happens too: with SIGTERM and then SIGINT while it's suspended, it should quit, but waits.
+
+### For the owner to decide
+I saw each of these. README.md or NOTES.md allows them, or is silent, but each could hurt.
+- **An early `DONE` can leave a kit of half-scored sheets, without a word.** A plotter answered
+  `DONE` and then read a 10 MB pattern too slowly for `--timeout 2s`. It got a third or less of each
+  of three sheets. The drain said `plotted a sheet` three times, deleted the pattern and exited with
+  0. Suspending the drain past its timeout did the same to one sheet on a plotter that was fast
+  enough. Should a drain flag such a sheet, or at least say that it cut the pattern short?
+- **That can also happen with no timeout.** A plotter sent an early `DONE`, and a blank line 2 s
+  later, before reading. It got 120 KB of a 200 KB pattern and then a reset, and the sheet counted.
+  README.md doesn't say whether a plotter may send anything after its answer.
+- **Two orders of one jamming pattern block the jobs behind them, in every run,** as README.md
+  warns. But the good job is listed as `held: ada: jam` just as they are, so the listing doesn't say
+  which to `remove`.
+- **Ctrl-Z on a drain can lock out every change** until it's resumed, with `the queue is in use`.
+  That was 8 tries in 20 with two plotters at 10 ms a sheet, and should be rare with real ones.
+- **After SIGTERM, a plotter that greets but never answers still gets every retry.** The stop took
+  four timeouts, which would be 20 minutes by default.
+
+### What else I tried, and found right
+- Real waits: answers after 70, 290 and 310 s with the default timeout. With `--timeout 1h`, an
+  answer after 400 s, and a greeting or a read that stalled for 330 s.
+- An early `DONE` and then up to 280 s of slow or stalled reading. The whole pattern arrived.
+- An address that never connects, IPv6, host names, `--pause 0s` with endless retries, three queues
+  sharing two plotters, and too few file descriptors for 20 plotters.
+- Each kind of stop while another process held the queue's lock. Commands while standard error was
+  blocked with up to six plotters. A second drain after the .lock files were deleted.
+- Patterns from pipes, links, the queue's own files and names that aren't UTF-8. Odd `--queue`
+  paths, malformed lists of plotters, hand edits of queue.json, links in place of the queue's files,
+  closed or full standard streams, and `add` killed while it saved a 200 MB pattern.
+- Reasons with quotes, backslashes and invalid UTF-8, and at the 4,096-byte edge, saved and listed.
+- A 2.2 GB pattern, 200 plotters on 1,000 jobs (3 s), and commands during drains of 300 MB patterns
+  or 100,000 jobs (0.4 s at most). A drain's memory is about twice the pattern for each plotter.
