@@ -39,6 +39,7 @@ pub data Attempt {
   ticket: Text,
   job: Text,
   conduct: Conduct,
+  is_scored: Bool,  // in full, which takes the whole pattern
   until: MonotonicTime,
   is_answered: Bool,  // It has replied about this ticket, or will without being asked.
 }
@@ -53,6 +54,7 @@ pub data Workshop {
   mute: Set<Machine> = Set(),
   greeting_delays: Map<Machine, Duration> = Map(),
   haste: Haste? = none,
+  is_careless: Bool = false,  // Its haste extends to the sheets that it says it has scored.
   reply_bytes: Size = 0,  // It pads its replies to PLOT with spaces, to this size.
   calls: List<Machine> = [],
   void_tickets: Set<Text> = Set(),
@@ -75,6 +77,7 @@ pub shared port Studio = Workshop {
   scored,
   is_scored,
   scored_on,
+  set_careless,
   set_greeting_delay,
   set_haste,
   set_jamming,
@@ -104,8 +107,11 @@ fn Workshop.set_reply_bytes(edit self, size: Size) { @reply_bytes = size }
 
 fn Workshop.set_haste(edit self, haste: Haste) { @haste = haste }
 
-// A machine that will score its next sheet has to read the pattern, sooner or later.
+fn Workshop.set_careless(edit self, is_careless: Bool) { @is_careless = is_careless }
+
+// A careful machine that will score its next sheet reads the pattern, sooner or later.
 fn Workshop.haste_for(self, machine: Machine) -> Haste? {
+  if @is_careless { return @haste }
   conduct = @plans.get(machine)?.first() else Conduct.normal
   if conduct.scores and @haste is not some(:reads_on) { none } else { @haste }
 }
@@ -143,7 +149,9 @@ fn Workshop.plot(
 
   if conduct is :die { @set_mute(machine, true) }
   is_answered = conduct.reply.contains("#")
-  @attempts.push(Attempt { machine, ticket, job, conduct, until: now + conduct.time, is_answered })
+  is_scored = conduct.scores and not (@is_careless and @haste is some(:stops_reading | :hangs_up))
+  until = now + conduct.time
+  @attempts.push(Attempt { machine, ticket, job, conduct, is_scored, until, is_answered })
   Reply { line: conduct.reply.replace("#", ticket).pad_end(@reply_bytes), after: conduct.time }
 }
 
@@ -170,15 +178,15 @@ fn Workshop.tickets_sent(self) -> List<Text> { @attempts.map(each => each.ticket
 
 // How many of a job's sheets have been scored, or are being scored now.
 fn Workshop.scored(self, job: Str) -> Int {
-  @attempts.count(each => each.job == job and each.conduct.scores)
+  @attempts.count(each => each.job == job and each.is_scored)
 }
 
 fn Workshop.is_scored(self, ticket: Str) -> Bool {
-  @attempts.any(each => each.ticket == ticket and each.conduct.scores)
+  @attempts.any(each => each.ticket == ticket and each.is_scored)
 }
 
 fn Workshop.scored_on(self, machine: Machine) -> List<Text> {
-  @attempts.filter(each => each.machine == machine and each.conduct.scores).map(each => each.job)
+  @attempts.filter(each => each.machine == machine and each.is_scored).map(each => each.job)
 }
 
 // The job of each sheet that has reached a plotter, in order.
