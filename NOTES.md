@@ -5,6 +5,9 @@
   The ticket doesn't mention unconfirmed sheets, which include those on the plotters now. With 4
   plotted and 1 unconfirmed, it would have `sheets JOB 4` finish the job. That would drop the flag
   of a sheet that may be plotted, against rule 2, so it's refused for now.
+- Should a `DONE` in answer to `ASK` count, if crease had cut that sheet's pattern short? The ticket
+  describes an early `DONE`, but its rule covers any. So it doesn't count, and the sheet is flagged
+  in the same way. It's no second failure of the plotter's, and gives back no retries.
 
 ## Rules that must always hold
 1. No paper is wasted: a sheet that was plotted, or may have been, is never sent again.
@@ -24,6 +27,7 @@
 9. Whatever is changed during a drain, rules 1 and 2 still hold.
 10. Once `sheets` exits with 0, that job's order is the number that was given, and every other job
     is as it was. When it's refused, the queue is as it was, short of a failed last sync.
+11. A sheet never counts as plotted on a `DONE` whose pattern crease knows it cut short.
 
 ## Other rules
 - Several plotters may work on one job. A job is "under way" once this run has sent one of its
@@ -35,7 +39,8 @@
   free plotter gets a sheet of the first job in it that it may take. Rush never breaks off a sheet
   or overrides a stop, and changes nothing else about a job.
 - If the disk fails at a command's very last sync, it exits with 2, though the change may be made.
-- An early `DONE` counts, even if a timeout or quitting then cuts its pattern short.
+- A sheet whose pattern was cut short is asked about and listed like any other, until its plotter
+  says `DONE`. The cut is saved, so that later runs know of it.
 - After one interrupt, a job under way may be finished by any plotter that takes its paper.
 - On quitting, answers that were already read count. A sheet that was sent, even partly, and not
   answered stays flagged, and one that was never sent is still to plot. Quitting isn't a plotter's
@@ -44,8 +49,9 @@
   `UNKNOWN`. During a stop, it's asked about a job that isn't under way only if there's a new sheet
   for it.
 - Whatever follows the ticket and a space in a `DONE` or `UNKNOWN` line is ignored.
-- A plotter's failures are a failed connection, silence, a wrong greeting or reply, and `FAILED` or
-  `UNKNOWN` in answer to `PLOT`. A plotted sheet resets their count.
+- A plotter's failures are a failed connection, silence, a wrong greeting or reply, and in answer to
+  `PLOT`, `FAILED`, `UNKNOWN` or a `DONE` whose pattern was cut short. A plotted sheet resets their
+  count.
 - Retries, jobs that were set aside and plotters that were left out are forgotten when a run ends.
 - A job is held, with each plotter's reason, if all those that take its paper have set it aside or
   been left out. So is one whose pattern can't be read, or has changed since it was added. Every run

@@ -92,6 +92,11 @@ flagged:
 If the plotter can't say, look in its tray, and run `crease settle TICKET plotted` or
 `crease settle TICKET unplotted`.
 
+If a timeout, a hang-up or quitting keeps crease from sending a sheet's whole pattern, a `DONE` for
+that sheet doesn't count, whenever it comes. The sheet may be half scored, so it stays flagged, and
+its line ends with `, pattern cut short`. No run asks about it again, and it holds no plotter back.
+Look at it, and `settle` it. Unless you quit, it's a failure of the plotter's.
+
 ## What a plotter has to do
 crease opens a TCP connection for each request. Lines end with a newline, and a plotter's are at
 most 4,096 bytes, counting that. The plotter begins with `READY NAME`, giving its name in
@@ -103,7 +108,7 @@ plotters.json. crease then hangs up, or sends one of these:
 
 | Answer | Meaning | What crease does |
 |-|-|-|
-| `DONE TICKET` | It was plotted | Takes it off the queue |
+| `DONE TICKET` | It was plotted | Takes it off the queue, unless its pattern was cut short |
 | `FAILED TICKET WHY` | It wasn't, and never will be | Queues it again |
 | `REJECTED TICKET WHY` | The same, and this machine won't take this job | Leaves the job to other plotters |
 | `UNKNOWN TICKET` | The plotter can't tell, as after losing its memory | Keeps it flagged |
@@ -112,7 +117,11 @@ An answer is final. So a plotter that's asked about a ticket that it never got a
 refuses that ticket if it comes late. The queue is only as exact as these answers are true.
 
 A plotter needn't read a pattern before it answers. crease then stops sending it, unless the answer
-is `DONE`. An early `DONE` counts even if a timeout or quitting then cuts the pattern short.
+is `DONE`. A plotter must send nothing after its answer, or it may lose the end of the pattern.
+
+crease can't see what a plotter really reads. It only knows whether it could hand the whole pattern
+to the network, whose buffers may hold megabytes. After a kill or a power cut it doesn't know even
+that, and believes the plotter.
 
 ## What's proved and what's tested
 Each proof covers one command, one plotter's work, or one of the drain's decisions. What joins them

@@ -7,6 +7,54 @@ with scenarios, Studio = Workshop {}
 
 const lions: [(Str, Int, Int)] = [("huge-lion", 300, 3)]
 
+fn flags(remark: Str) -> Text {
+  Studio.tickets_sent()
+    .map(ticket => "  and 1 UNCONFIRMED on large, ticket {ticket}{remark}\n")
+    .join("")
+}
+
+test "a DONE whose pattern was cut short is a failure, and its sheet is left for a person" {
+  with_queue(lions, () => {
+    Studio.set_haste(each(:stops_reading, :hangs_up))
+    Studio.set_careless(true)
+    drained = run_command("drain --timeout 30s --retries 1")
+    cut = flags(", pattern cut short")
+    expect drained.exit_code == 1 and not drained.stderr.contains("plotted a sheet")
+    expect drained.stdout
+      == "job 1 huge-lion 300x300: 1 of 3 to plot\n{cut}  held: large: its pattern was cut short\n"
+
+    Studio.set_haste(:reads_on)
+    expect run_command("drain").stdout == "job 1 huge-lion 300x300: 0 of 3 to plot\n{cut}"
+    expect Studio.attempts_on(:large) == 3 and Studio.questions_asked().is_empty()
+
+    for at, fate in ["plotted", "unplotted"] {
+      expect run_command("settle {Studio.tickets_sent()[at]} {fate}").exit_code == 0
+    }
+
+    expect listed() == "job 1 huge-lion 300x300: 1 of 3 to plot\n"
+  })
+}
+
+test "a pattern that was cut short with no answer is asked about, and only a denial settles it" {
+  with_queue([("huge-lion", 300, 1)], () => {
+    (conduct, is_denied) = each((Conduct.lose_reply, false), (Conduct.lose_request, true))
+    Studio.plan(:large, [conduct])
+    Studio.set_haste(:stops_reading)
+    Studio.set_careless(true)
+    killed = start_command("drain --timeout 30s")
+    wait(31s)
+    send_signals(killed, [:kill])
+    expect listed() == "job 1 huge-lion 300x300: 0 of 1 to plot\n{flags("")}"
+
+    left = "job 1 huge-lion 300x300: 0 of 1 to plot\n{flags(", pattern cut short")}"
+    Studio.set_careless(false)
+    for _ in 0..2 {
+      expect run_command("drain").stdout == if is_denied { "the queue is empty\n" } else { left }
+      expect Studio.questions_asked().size == 1
+    }
+  })
+}
+
 type Skimping = Haste where it is not :reads_on
 type Plan = List<Conduct> where it.size <= 3
 type Seconds = Int where 0 <= it <= 80

@@ -1,6 +1,6 @@
 // Decides which plotter gets which sheet during one drain. It uses no ports. It knows plotters by
 // their positions, and jobs by their ids, since jobs come and go while it lives.
-import ./jobs { Fate, Job, JobId, Queue, Reason, SentSheet, Word }
+import ./jobs { Cut, Fate, Job, JobId, Queue, Reason, SentSheet, Word }
 import ./paper { Paper }
 import ./protocol { Answer }
 
@@ -47,6 +47,7 @@ pub type Dispatcher {
   signaled: Stage = :running,  // what signals have asked for, which a failed save may overtake
   under_way: Set<JobId> = Set(),  // the jobs of which this drain has sent a sheet
   fates: Map<Text, Fate> = Map(),  // of the tickets that this drain has settled, saved or not
+  cuts: Map<Text, Cut> = Map(),  // the marks that this drain has made, which each snapshot gets
   turns: Size = 0,  // how many plotters are between a greeting and the save of their answer
 }
   // A drain has stopped at least as far as it was asked to, and only quits if it was asked to.
@@ -65,6 +66,11 @@ pub type Dispatcher {
   // Only a reservation, an answer or another command changes the queue.
   claim every method except [reserve, renew, record, settle, follow] { @queue == old @queue }
   claim every method except [renew, record, settle] { identical(@fates, old @fates) }
+  // A pattern that was cut short is never forgotten.
+  claim every method except [note_cut, record] { identical(@cuts, old @cuts) }
+  claim every method {
+    every ticket: Text { not (old @cuts).has(ticket) or @cuts.has(ticket) }
+  }
   // Only a failure or an answer changes what's known of a plotter, and one that's left out stays
   // out.
   claim every method except [note_failure, record] { identical(@stations, old @stations) }
@@ -89,7 +95,7 @@ pub type Dispatcher {
 pub fn Dispatcher.new(queue: Queue, stations: List<Station>, retries: Size) -> Dispatcher {
   claim result.queue == queue and identical(result.stations, stations) and result.retries == retries
   claim result.stage is :running and result.signaled is :running and result.under_way.is_empty()
-  claim result.fates.is_empty()
+  claim result.fates.is_empty() and result.cuts.is_empty()
 
   Dispatcher { queue, stations, retries }
 }
@@ -189,12 +195,14 @@ fn Dispatcher.next_job(self, plotter: Size) -> Size? {
   first
 }
 
-// Whether the plotter has an unconfirmed sheet of any job, and hasn't even said UNKNOWN of it.
+// Whether the plotter has an unconfirmed sheet of any job, and has said neither UNKNOWN of it, nor
+// a DONE that couldn't count.
 spec fn Dispatcher.owes_an_answer(self, plotter: Size) -> Bool {
   any job in @queue.jobs {
     any sent in job.unconfirmed {
       sent.plotter == @stations[plotter].name
         and not @stations[plotter].unknown_tickets.has(sent.ticket)
+        and sent.marked(@cuts).cut is not some(:despite_done)
     }
   }
 }
@@ -346,10 +354,13 @@ fn sheet_of(job: Job, plotter: Size, ticket: Word) -> Sheet {
 pub fn Dispatcher.sheet_in_doubt(self, plotter: Size) -> Sheet? {
   // A plotter is only asked about a sheet of its own.
   claim if result is some(sheet) {
-    sheet.plotter == plotter and @queue.is_unconfirmed(sheet.job, SentSheet {
-      ticket: sheet.ticket,
-      plotter: @stations[plotter].name,
-    })
+    sheet.plotter == plotter and any job in @queue.jobs {
+      job.id == sheet.job and any sent in job.unconfirmed {
+        sent.ticket == sheet.ticket
+          and sent.plotter == @stations[plotter].name
+          and sent.marked(@cuts).cut is not some(:despite_done)
+      }
+    }
   }
 
   // One that's wanted for a new sheet is asked just when it owes an answer, so it's never stuck.
@@ -364,7 +375,9 @@ pub fn Dispatcher.sheet_in_doubt(self, plotter: Size) -> Sheet? {
   for job in @queue.jobs {
     if not (asks_about_any_job or @under_way.has(job.id)) { continue }
     for sent in job.unconfirmed {
-      if sent.plotter == station.name and not station.unknown_tickets.has(sent.ticket) {
+      if sent.plotter == station.name
+          and not station.unknown_tickets.has(sent.ticket)
+          and sent.marked(@cuts).cut is not some(:despite_done) {
         return sheet_of(job, plotter, sent.ticket)
       }
     }
@@ -373,16 +386,40 @@ pub fn Dispatcher.sheet_in_doubt(self, plotter: Size) -> Sheet? {
   none
 }
 
+// Takes the news that crease couldn't send the whole of this sheet's pattern.
+pub fn Dispatcher.note_cut(edit self, sheet: Sheet) {
+  claim @is_cut_short(sheet)
+
+  @cuts[sheet.ticket] = :awaiting_answer
+}
+
+// Whether this drain or an earlier one couldn't send the whole of this sheet's pattern.
+pub fn Dispatcher.is_cut_short(self, sheet: Sheet) -> Bool {
+  @cuts.has(sheet.ticket) or @queue.jobs.any(job => {
+    job.unconfirmed.any(sent => sent.ticket == sheet.ticket and sent.cut is not none)
+  })
+}
+
 pub fn Dispatcher.record(edit self, sheet: Sheet, answer: Answer) {
   // The sheet's job may have been removed meanwhile.
   spec is_queued =
     (old @queue).jobs.any(job => job.id == sheet.job and job.has_ticket(sheet.ticket))
+  spec is_confirmed = answer is :done and not (old self).is_cut_short(sheet)
+
+  // No sheet that's marked as cut short is ever counted as plotted.
+  claim every position, was in (old @queue).jobs {
+    every sent in was.unconfirmed {
+      if sent.ticket == sheet.ticket and sent.marked(old @cuts).cut is not none {
+        @queue.jobs[position].plotted == was.plotted
+      }
+    }
+  }
 
   // Only a confirmation counts a sheet as plotted, and only a denial lets it be sent again.
   claim @queue.jobs.size == (old @queue).jobs.size
   claim every position, was in (old @queue).jobs {
     @queue.jobs[position].plotted
-      == was.plotted + if is_queued and was.id == sheet.job and answer is :done { 1 } else { 0 }
+      == was.plotted + if is_queued and was.id == sheet.job and is_confirmed { 1 } else { 0 }
   }
 
   claim every position, was in (old @queue).jobs {
@@ -398,7 +435,8 @@ pub fn Dispatcher.record(edit self, sheet: Sheet, answer: Answer) {
   // It's this very ticket that's settled, and nothing else in the queue changes. So no answer
   // brings back a job that was removed.
   claim match answer {
-    :done if is_queued => @queue.is_settled_from(old @queue, sheet.ticket, :plotted)
+    :done if is_queued and is_confirmed =>
+      @queue.is_settled_from(old @queue, sheet.ticket, :plotted)
     :failed(_) | :rejected(_) if is_queued =>
       @queue.is_settled_from(old @queue, sheet.ticket, :unplotted)
     else => @queue == old @queue
@@ -407,13 +445,23 @@ pub fn Dispatcher.record(edit self, sheet: Sheet, answer: Answer) {
   // The same fate is kept for `follow`.
   claim every ticket: Text {
     @fates.get(ticket) == match answer {
-      :done if ticket == sheet.ticket => some(:plotted)
+      :done if ticket == sheet.ticket and is_confirmed => some(:plotted)
       :failed(_) | :rejected(_) if ticket == sheet.ticket => some(:unplotted)
       else => (old @fates).get(ticket)
     }
   }
 
-  // A plotter is only excused from answering for a sheet by saying that it can't.
+  // A DONE that can't count leaves its sheet for a person, and nothing else does.
+  claim every ticket: Text {
+    @cuts.get(ticket)
+      == if ticket == sheet.ticket and answer is :done and not is_confirmed {
+        some(:despite_done)
+      } else {
+        (old @cuts).get(ticket)
+      }
+  }
+
+  // Otherwise a plotter is only excused from answering for a sheet by saying that it can't.
   claim every plotter, was in old @stations {
     every ticket in @stations[plotter].unknown_tickets {
       was.unknown_tickets.has(ticket)
@@ -425,7 +473,7 @@ pub fn Dispatcher.record(edit self, sheet: Sheet, answer: Answer) {
   claim every plotter, was in old @stations {
     @stations[plotter].given_up == was.given_up
       and @stations[plotter].failures
-        == if plotter == sheet.plotter and answer is :done { 0 } else { was.failures }
+        == if plotter == sheet.plotter and is_confirmed { 0 } else { was.failures }
   }
 
   // One that has said UNKNOWN isn't asked again, or it would be asked for ever.
@@ -434,6 +482,7 @@ pub fn Dispatcher.record(edit self, sheet: Sheet, answer: Answer) {
   claim if answer is :rejected(_) { @stations[sheet.plotter].rejections.has(sheet.job) }
 
   match answer {
+    :done if @is_cut_short(sheet) => @cuts[sheet.ticket] = :despite_done
     :done => {
       @settle(sheet, :plotted)
       @stations[sheet.plotter].failures = 0
@@ -518,7 +567,9 @@ pub fn Dispatcher.is_over(self) -> Bool {
             or not job.paper.fits_within(station.largest_paper)
             or station.rejections.has(job.id))
           and every sent in job.unconfirmed {
-            sent.plotter != station.name or station.unknown_tickets.has(sent.ticket)
+            sent.plotter != station.name
+              or station.unknown_tickets.has(sent.ticket)
+              or sent.marked(@cuts).cut is some(:despite_done)
           }
       }
     }
@@ -581,11 +632,15 @@ pub fn Dispatcher.snapshot(self) -> Queue {
     result.jobs[position].is_same_order(job)
       and result.jobs[position].waiting == job.waiting
       and result.jobs[position].plotted == job.plotted
-      and result.jobs[position].unconfirmed == job.unconfirmed
+      and result.jobs[position].unconfirmed == job.unconfirmed.map(sent => sent.marked(@cuts))
       and result.jobs[position].reason == @reason_to_hold(job)
   }
 
   var queue = copy @queue
-  for position, job in @queue.jobs { queue.set_reason_at(position, @reason_to_hold(job)) }
+  for position, job in @queue.jobs {
+    queue.set_reason_at(position, @reason_to_hold(job))
+    queue.mark_cuts_at(position, @cuts)
+  }
+
   queue
 }

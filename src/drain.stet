@@ -1,6 +1,7 @@
 // Runs a task for each plotter, until none of them has anything left to do. Other commands may
 // change the queue meanwhile, so each save first locks it and follows what they've saved.
 import io
+import net
 import semaphore
 import sockets
 import tasks
@@ -21,9 +22,11 @@ shared port Run = Dispatcher {
   halt,
   has_work,
   interrupt,
+  is_cut_short,
   is_over,
   is_quitting,
   may_end,
+  note_cut,
   note_failure,
   record,
   renew,
@@ -204,9 +207,8 @@ fn take_turn(lease: Lease, index: Size, plotter: Plotter, timeout: Duration) {
   }
 
   // A request that's broken off by quitting is never held against the plotter.
-  claim succeeds
-    or (Link.plot never failed and Link.ask never failed)
-    or last Run.is_quitting returned false
+  claim succeeds or after Link.plot failed _ { Run.is_quitting returned false }
+  claim succeeds or after Link.ask failed _ { Run.is_quitting returned false }
 
   // A job can be blamed exactly when the plotter has answered its PLOT with FAILED.
   claim if fails Trouble(trouble) {
@@ -304,6 +306,14 @@ fn plot(
     sheet.checksum is none or sheet.checksum == jobs.checksum_of(bytes)
   }
 
+  // The plotter's answer is only recorded once the whole pattern has been written, or the sheet has
+  // been marked as cut short. It's marked even if there's no answer.
+  claim before Run.record(_, _) {
+    not Link.plot called or net.Conn.add returned _ or Run.note_cut(sheet) called
+  }
+
+  claim not Link.plot called or net.Conn.add returned _ or Run.note_cut(sheet) called
+
   pattern = lease.read_pattern(sheet.job, sheet.checksum) catch e {
     refusal = Answer.rejected("can't read the pattern: {e}")
     saved = save_answer(lease, sheet, refusal)
@@ -320,9 +330,23 @@ fn plot(
     return true
   }
 
-  answer = unless_quitting(() => line.plot(sheet, pattern)) else return true
+  // A cut is saved even without an answer, since a later ASK may still get a DONE.
+  reply = unless_quitting(() => line.plot(sheet, pattern)) catch trouble {
+    if not line.has_sent_all {
+      Run.note_cut(sheet)
+      _ = save_or_halt(lease)
+    }
+
+    fail trouble
+  }
+
+  if not line.has_sent_all { Run.note_cut(sheet) }
+  answer = reply else return true
   record(lease, plotter, sheet, answer, awaited)
   match answer {
+    :done if not line.has_sent_all and not Run.is_quitting() => fail Trouble {
+      why: "its pattern was cut short",
+    }
     :done | :rejected(_) => true
     :failed(why) => fail Trouble { why, jammed: sheet }
     :unknown => fail Trouble { why: "it lost track of a sheet" }
@@ -371,6 +395,8 @@ fn save_answer(lease: Lease, sheet: Sheet, answer: Answer) -> Queue? {
 
 fn report_answer(plotter: Plotter, sheet: Sheet, answer: Answer) {
   news = match answer {
+    :done if Run.is_cut_short(sheet) =>
+      "said DONE without the whole pattern, so ticket {sheet.ticket} stays unconfirmed"
     :done => "plotted a sheet"
     :failed(_) => "didn't plot a sheet"
     :rejected(why) => "won't plot it: {why}"

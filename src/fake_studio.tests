@@ -55,7 +55,7 @@ pub data Workshop {
   greeting_delays: Map<Machine, Duration> = Map(),
   haste: Haste? = none,
   is_careless: Bool = false,  // Its haste extends to the sheets that it says it has scored.
-  reply_bytes: Size = 0,  // It pads its replies to PLOT with spaces, to this size.
+  reply_bytes: Size = 0,      // It pads its replies to PLOT with spaces, to this size.
   calls: List<Machine> = [],
   void_tickets: Set<Text> = Set(),
   excused: Set<Text> = Set(),

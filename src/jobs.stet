@@ -18,7 +18,18 @@ pub fn is_word(text: Str) -> Bool {
 pub fn checksum_of(pattern: [u8]) -> Text { codec.hex(sha256.sha256(pattern)) }
 
 // A sheet that may have reached a plotter. Its ticket is never used for another attempt.
-pub data SentSheet { ticket: Word, plotter: Word }
+pub data SentSheet { ticket: Word, plotter: Word, cut: Cut? = none }
+
+pub SentSheet is Json { omits_defaults = true }
+
+// Marks a sheet whose pattern crease couldn't send whole. No DONE counts it as plotted.
+pub type Cut =
+  | awaiting_answer  // Its plotter may still say that it wasn't plotted.
+  | despite_done     // Its plotter has said DONE, so only a person can settle it.
+
+pub fn SentSheet.marked(self, cuts: Map<Text, Cut>) -> SentSheet {
+  SentSheet { ..self, cut: cuts.get(@ticket) else @cut }
+}
 
 pub type Fate = plotted | unplotted
 
@@ -121,6 +132,11 @@ pub fn Job.settle(edit self, ticket: Str, fate: Fate) -> Bool {
   }
 
   true
+}
+
+// Gives each unconfirmed sheet its ticket's mark, if there is one.
+fn Job.mark_cuts(edit self, cuts: Map<Text, Cut>) {
+  @unconfirmed = @unconfirmed.map(sheet => sheet.marked(cuts))
 }
 
 // Whether this is the job that it was, but for each sheet with one of these tickets having met that
@@ -256,6 +272,10 @@ pub fn Queue.settle_in(edit self, id: JobId, ticket: Str, fate: Fate) -> Bool {
 
 pub fn Queue.set_reason_at(edit self, position: Size, reason: Reason?) {
   @jobs[position].reason = reason
+}
+
+pub fn Queue.mark_cuts_at(edit self, position: Size, cuts: Map<Text, Cut>) {
+  @jobs[position].mark_cuts(cuts)
 }
 
 // Whether one job has had this ticket settled, and all the rest of the queue is as it was.

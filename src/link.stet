@@ -14,7 +14,12 @@ pub data Trouble {
   jammed: Sheet? = none,  // the sheet, if the plotter answered its PLOT with FAILED
 }
 
-pub type Link { connection: net.Conn, lines: streams.LineReader, timeout: Duration }
+pub type Link {
+  connection: net.Conn,
+  lines: streams.LineReader,
+  timeout: Duration,
+  pub readonly has_sent_all: Bool = false,  // of its request, whether or not that was answered
+}
 
 // Connects, and waits for the plotter to say that it's ready. So no sheet is put in doubt by a
 // machine that was silent all along, or sent to another machine that now has this address.
@@ -49,6 +54,7 @@ pub fn Link.plot(edit self, sheet: Sheet, pattern: [u8]) -> Answer {
     last protocol.plot_request returned request and request == bytes
   }
 
+  claim @has_sent_all == (net.Conn.add returned _)
   claim if succeeds { was_read(result, sheet.ticket) }
   claim if fails Trouble(trouble) { trouble.jammed is none }
 
@@ -66,28 +72,35 @@ pub fn Link.ask(edit self, sheet: Sheet) -> Answer {
 
 // Listens while it sends, since a plotter may refuse a sheet without reading its pattern.
 fn Link.exchange(edit self, request: [u8], ticket: Word) -> Answer {
-  (answer, _) = with_timeout(@timeout, () => {
-    tasks.all(
-      () => listen(@connection, edit @lines, ticket),
-      () => send(@connection, request, @timeout),
-    )
-  })
+  // If the listener failed the whole call, that would lose the sender's result.
+  var trouble = Trouble { why: "its reply wasn't an answer about this sheet" }
+  (answer, has_sent_all) = tasks.all(
+    () => with_timeout(@timeout, () => listen(@connection, edit @lines, ticket)) catch e {
+      Net.shutdown(@connection)
+      trouble = e
+      none
+    },
+    () => tasks.limit_waits(@timeout, () => send(@connection, request, @timeout)),
+  )
 
-  answer else fail Trouble { why: "its reply wasn't an answer about this sheet" }
+  @has_sent_all = has_sent_all
+  answer else fail trouble
 }
 
 fn listen(connection: net.Conn, edit lines: streams.LineReader, ticket: Word) -> Answer? {
   answer = try protocol.read_answer(read_line(connection, edit lines), ticket)
 
-  // This breaks off a pattern that's still being sent, but never that of a sheet that will count.
+  // This breaks off a pattern that's still being sent, but never that of a sheet that may count.
   if answer is not :done { Net.shutdown(connection) }
   answer
 }
 
-// A failed write isn't the outcome. The listener gets an answer, a hang-up or silence.
-fn send(connection: net.Conn, request: [u8], timeout: Duration) {
+// Returns whether all of it was written. A failed write isn't the outcome, since the listener still
+// gets an answer, a hang-up or silence.
+fn send(connection: net.Conn, request: [u8], timeout: Duration) -> Bool {
   // A plotter may read the pattern as it plots, which can outlast a write's default limit.
-  tasks.idle_write_timeout(timeout, () => connection.add(request)) catch _ {}
+  tasks.idle_write_timeout(timeout, () => connection.add(request)) catch _ { return false }
+  true
 }
 
 fn read_line(connection: net.Conn, edit lines: streams.LineReader) -> Text {

@@ -10,7 +10,8 @@ fn describe_job(job: Job) -> Text {
   mark = if job.rush { ", rush" } else { "" }
   var text = "job {job.id} {job.name} {job.paper}: {job.waiting} of {job.ordered} to plot{mark}\n"
   for sheet in job.unconfirmed {
-    text.add("  and 1 UNCONFIRMED on {sheet.plotter}, ticket {sheet.ticket}\n")
+    remark = if sheet.cut is some(:despite_done) { ", pattern cut short" } else { "" }
+    text.add("  and 1 UNCONFIRMED on {sheet.plotter}, ticket {sheet.ticket}{remark}\n")
   }
 
   match job.reason {

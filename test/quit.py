@@ -23,15 +23,15 @@ for queue in ["silent", "answered"]:
     subprocess.run([*crease, "add", "kit", "pattern", "--paper", "9x9", "--sheets", "3"], check=True)
     pipe = subprocess.PIPE
     drain = subprocess.Popen([*crease, "drain", "--retries", "0"], stdout=pipe, stderr=pipe)
-    expected = b"job 1 kit 9x9: 2 of 3 to plot\n"
     with listener.accept()[0] as connection:
         connection.sendall(b"READY ada\n")
         ticket = connection.makefile("rb").readline().split()[1]
+        expected = b"job 1 kit 9x9: 2 of 3 to plot\n  and 1 UNCONFIRMED on ada, ticket " + ticket
         if queue == "answered":
             connection.sendall(b"DONE " + ticket + b"\n")
             time.sleep(1)  # crease shows no sign of having read it.
-        else:
-            expected += b"  and 1 UNCONFIRMED on ada, ticket " + ticket + b"\n"
+            expected += b", pattern cut short"
+        expected += b"\n"
 
         for notice in [b"finishing the jobs", b"stopping each plotter", b"quitting"]:
             drain.send_signal(signal.SIGINT)
