@@ -83,6 +83,7 @@ pub shared port Studio = Workshop {
   set_jamming,
   set_mute,
   set_reply_bytes,
+  tickets_answered,
   tickets_sent,
 }
 
@@ -173,6 +174,12 @@ fn Workshop.ask(edit self, machine: Machine, ticket: Text, now: MonotonicTime) -
 fn Workshop.excuse(edit self, ticket_or_job: Text) { _ = @excused.add(ticket_or_job) }
 
 fn Workshop.questions_asked(self) -> List<Text> { @questions }
+
+// The tickets that the machine has replied about, or will without being asked again.
+fn Workshop.tickets_answered(self, machine: Machine) -> List<Text> {
+  @attempts.filter(each => each.machine == machine and each.is_answered).map(each => each.ticket)
+    + @void_tickets.keys()
+}
 
 fn Workshop.tickets_sent(self) -> List<Text> { @attempts.map(each => each.ticket) }
 

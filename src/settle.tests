@@ -1,9 +1,10 @@
 // A person who settles sheets while a drain has answers that it couldn't save.
 import server/scenarios {
-  CommandResult, read_file, remove_file, run_command, start_command, wait, write_file,
+  CommandResult, read_file, remove_file, run_command, set_disk_fault, start_command, wait,
+  write_file,
 }
 import ./fake_studio { Conduct, Studio, Workshop }
-import ./scenes { saved_queue, with_queue }
+import ./scenes { check_accounts, saved_queue, with_queue }
 
 with scenarios, Studio = Workshop {}
 
@@ -35,5 +36,65 @@ test "settle can't overrule an answer that came while the queue couldn't be save
 
     expect process.wait_for_exit(1m) is not none and process.stdout() == left
     expect Studio.jobs_sent().size == 2
+  })
+}
+
+type Outage = queue_aside | disk_full | disk_error
+
+fn suffer(outage: Outage, time: Duration) {
+  if outage is :queue_aside { return with_queue_aside(time) }
+  set_disk_fault(if outage is :disk_full { :full } else { :error }, optional: true)
+  wait(time)
+  set_disk_fault(:ok)
+}
+
+// An earlier run left these flags. The small plotter never got their sheets, and will say so.
+fn write_flagged_cranes(flags: Size) {
+  sheets = List.filled_by(flags, n => `{"ticket": "t` + "{n}" + `", "plotter": "small"}`)
+  write_file("queue/job-1.pattern", fake_studio.pattern_of("crane"))
+  write_file(
+    "queue/queue.json",
+    `{"last_id": 1, "jobs": [{"id": 1, "name": "crane", "paper": "150x150", "ordered": 5, `
+      + `"plotted": 0, "waiting": `
+      + "{5 - flags}"
+      + `, "unconfirmed": [`
+      + sheets.join(", ")
+      + "]}]}",
+  )
+}
+
+type Truthful = Conduct where it is :normal | :jam | :reject | :lose_reply | :lose_request
+type Flags = Int where 0 <= it <= 3
+type Start = Int where 0 <= it <= 3
+type Length = Int where 1 <= it <= 8
+
+test "whenever saves fail, and however an answer comes, nobody can settle that sheet otherwise" (
+  conduct: Truthful,
+  flags: Flags,
+  outage: Outage,
+  start: Start,
+  length: Length,
+) {
+  set_time_limit(120s)
+  with_queue([], () => {
+    write_flagged_cranes(flags)
+    Studio.plan(:small, [conduct])
+    Studio.set_greeting_delay(:small, 2s)
+    Studio.plan(:large, [:slow])  // This keeps the drain alive.
+    process = start_command("drain --timeout 12s --pause 1s")
+    wait(500ms + 2s * start)
+    suffer(outage, 3s * length)
+
+    for _ in 0..3 {
+      for ticket in Studio.tickets_answered(:small) {
+        wrong_fate = if Studio.is_scored(ticket) { "unplotted" } else { "plotted" }
+        expect run_command("settle {ticket} {wrong_fate}").exit_code == 2
+      }
+
+      wait(3s)
+    }
+
+    expect process.wait_for_exit(1h) is some(0 | 1)
+    check_accounts([("crane", 150, 5)])
   })
 }
