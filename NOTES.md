@@ -28,6 +28,7 @@
 10. Once `sheets` exits with 0, that job's order is the number that was given, and every other job
     is as it was. When it's refused, the queue is as it was, short of a failed last sync.
 11. A sheet never counts as plotted on a `DONE` whose pattern crease knows it cut short.
+12. No command overrules an answer that a living drain has counted, saved or not.
 
 ## Other rules
 - Several plotters may work on one job. A job is "under way" once this run has sent one of its
@@ -73,6 +74,9 @@
   `PLOT` or `ASK`.
 - `settle` gives that refusal even if the sheet's job has been removed, and until a `DONE`, `FAILED`
   or `REJECTED` has been saved. It works during the pause and the greeting before an `ASK`.
+- If a drain asks a plotter about a sheet while it can't write that plotter's lock file, or has an
+  unsaved answer from it, `settle` is refused for every sheet until that drain ends. It's already
+  stopping by then.
 - A drain waits for as long as another command holds the queue. Once it's quitting, it gives each
   save two seconds, and exits with 2 if the last one can't be made.
 - If queue.json is damaged or deleted during a drain, the drain stops as for a failed save, and
@@ -86,7 +90,8 @@
   `sheets`.
 - In a queue's folder, every file named `job-N.pattern` is crease's to replace or delete. So `add`
   won't begin a queue in a folder that has one already, but no queue.json. A drain also keeps
-  drain.lock, next.lock and `plotter-N.lock` there, which mustn't be deleted while it runs.
+  drain.lock, next.lock, settle.lock and `plotter-N.lock` there, which mustn't be deleted while it
+  runs.
 - A saved queue is refused as damaged, by every command, if two jobs have the same id, an id is
   greater than `last_id`, or two sheets have the same ticket.
 - `remove` also drops the job's unconfirmed sheets.

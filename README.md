@@ -52,7 +52,8 @@ job that comes after that waits for the next run.
 
 - `remove` begins no more of the job's sheets. The drain still waits for those on the plotters.
 - `sheets` leaves a job under way, so after one Ctrl-C it's finished to its new order.
-- `settle` is refused while the drain is sending that sheet, or waiting for an answer about it.
+- `settle` is refused while the drain is sending that sheet, or waiting for an answer about it, or
+  has an answer that it hasn't been able to save.
 - A second drain is refused, and so is a command that can't get at the queue in two seconds.
 
 The .lock files in the queue's folder are how commands and a drain keep out of each other's way.

@@ -50,6 +50,19 @@ fn KnownText.matches(self, text: [u8]) -> Bool { @text == text }
 
 fn KnownText.replace(edit self, take text: List<u8>) { @text = text }
 
+// Keeps `settle` away from each plotter's answer that couldn't be saved, until a save succeeds.
+shared port Unsaved = UnsavedAnswers { clear, has, keep }
+
+type UnsavedAnswers { by_plotter: Map<Size, Awaited> = Map() }
+
+fn UnsavedAnswers.keep(edit self, plotter: Size, take awaited: Awaited) {
+  @by_plotter[plotter] = awaited
+}
+
+fn UnsavedAnswers.has(self, plotter: Size) -> Bool { @by_plotter.has(plotter) }
+
+fn UnsavedAnswers.clear(edit self) { @by_plotter.clear() }
+
 // An idle plotter has to start on new work within a second.
 const watch_interval = 250ms
 
@@ -66,6 +79,7 @@ pub fn run(lease: Lease, plotters: [Plotter], patience: Patience) -> Queue {
   // It keeps to the folder that was opened for it, and opens no other.
   claim never uses files except [
     Lease.await,
+    Lease.bar_settling,
     Lease.lock_queue,
     io.Folder.read,
     io.Folder.list_names,
@@ -76,7 +90,10 @@ pub fn run(lease: Lease, plotters: [Plotter], patience: Patience) -> Queue {
   stations = plotters.map(each => Station { name: each.name, largest_paper: each.largest_paper })
   text = lease.read_text()
   dispatcher = Dispatcher(lease.parse(text), stations, patience.retries)
-  with Run = dispatcher, Known = KnownText { text }, Saving = semaphore.Semaphore.new(1) {
+  with Run = dispatcher,
+      Known = KnownText { text },
+      Unsaved = UnsavedAnswers {},
+      Saving = semaphore.Semaphore.new(1) {
     sockets.receive_signals([:int, :term, :hup], signals => {
       tasks.cancel_when(
         () => watch(lease),
@@ -233,7 +250,7 @@ fn take_turn(lease: Lease, index: Size, plotter: Plotter, timeout: Duration) {
     if Run.sheet_in_doubt(index) is some(sheet) {
       // Asking uses no paper, so it goes ahead even if the disk has failed.
       awaited =
-        await_or_halt(lease, index, SentSheet { ticket: sheet.ticket, plotter: plotter.name })
+        await_or_bar(lease, index, SentSheet { ticket: sheet.ticket, plotter: plotter.name })
       _ = save_or_halt(lease)
       if Run.sheet_in_doubt(index) != sheet { continue }
       answer = unless_quitting(() => line.ask(sheet)) else return
@@ -316,7 +333,7 @@ fn plot(
 
   pattern = lease.read_pattern(sheet.job, sheet.checksum) catch e {
     refusal = Answer.rejected("can't read the pattern: {e}")
-    saved = save_answer(lease, sheet, refusal)
+    saved = save_answer(lease, sheet, refusal, awaited)
     is_removed = saved is some(queue) and queue.position_of(sheet.job) is none
     if not is_removed { report_answer(plotter, sheet, refusal) }
     return true
@@ -380,17 +397,18 @@ fn save_reservation(lease: Lease, plotter: Plotter, sheet: Sheet) -> Reservation
 }
 
 fn record(lease: Lease, plotter: Plotter, sheet: Sheet, answer: Answer, take awaited: Awaited?) {
-  // Until an answer is saved, `settle` could contradict it, unless it's UNKNOWN.
-  if answer is :unknown { awaited = none }
-  _ = save_answer(lease, sheet, answer)
-  _ = take awaited
+  _ = save_answer(lease, sheet, answer, awaited)
   report_answer(plotter, sheet, answer)
 }
 
-fn save_answer(lease: Lease, sheet: Sheet, answer: Answer) -> Queue? {
+// Until an answer is saved, `settle` could contradict it, unless it's UNKNOWN.
+fn save_answer(lease: Lease, sheet: Sheet, answer: Answer, take awaited: Awaited?) -> Queue? {
+  if answer is :unknown { awaited = none }
   Run.record(sheet, answer)
   changed.wake_all()
-  save_or_halt(lease)
+  saved = save_or_halt(lease)
+  if saved is none and take awaited is some(lock) { Unsaved.keep(sheet.plotter, lock) }
+  saved
 }
 
 fn report_answer(plotter: Plotter, sheet: Sheet, answer: Answer) {
@@ -428,6 +446,20 @@ fn await_or_halt(lease: Lease, index: Size, sheet: SentSheet) -> Awaited? {
   }
 }
 
+// A plotter's lock names one sheet, which may still be an unsaved one, and it takes a write.
+// Without it, `settle` is kept from every sheet. The drain is stopping by then, as a write has
+// failed.
+fn await_or_bar(lease: Lease, index: Size, sheet: SentSheet) -> Awaited? {
+  claim result is not none or Lease.bar_settling called
+
+  if not Unsaved.has(index) and await_or_halt(lease, index, sheet) is some(awaited) {
+    return awaited
+  }
+
+  patiently(() => lease.bar_settling()) catch e { halt("{e}") }
+  none
+}
+
 fn halt(why: Str) {
   Run.halt()
   changed.wake_all()
@@ -441,6 +473,7 @@ fn save(lease: Lease, once_locked: fn()) -> Queue {
     once_locked()
     queue = Run.snapshot()
     Known.replace(storage.save(queue).into_bytes())
+    Unsaved.clear()
     queue
   })
 }

@@ -134,7 +134,10 @@ fn settle(path: Path, ticket: Word, fate: Fate) {
   }
 
   // A person never answers for a plotter that a drain is waiting for.
-  claim before Store.save(_, _) { last Store.awaited_plotter(_, ticket) returned none }
+  claim before Store.save(_, _) {
+    last Store.awaited_plotter(_, ticket) returned none
+      and last Store.is_settling_barred returned false
+  }
 
   claim if succeeds { Store.save returned _ }
 
@@ -142,6 +145,10 @@ fn settle(path: Path, ticket: Word, fate: Fate) {
   storage = Store.open(folder)
   if storage.awaited_plotter(ticket) is some(plotter) {
     fail error.other("still waiting for {plotter} to answer about ticket {ticket}")
+  }
+
+  if storage.is_settling_barred() {
+    fail error.other("a drain may have answers that it couldn't save, so wait for it to end")
   }
 
   var queue = storage.load()

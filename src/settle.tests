@@ -39,6 +39,21 @@ test "settle can't overrule an answer that came while the queue couldn't be save
   })
 }
 
+test "an unsaved answer doesn't keep another sheet from being settled" {
+  with_queue([("crane", 150, 3)], () => {
+    Studio.plan(:small, [:lose_track])
+    Studio.plan(:large, [:slow])
+    process = start_command("drain")
+    wait(10s)
+    with_queue_aside(10s)
+    [lost, answered] = Studio.tickets_answered(:small) else panic("it has had two sheets")
+    expect run_command("settle {answered} unplotted").exit_code == 2
+    expect run_command("settle {lost} unplotted") == CommandResult {}
+    expect process.wait_for_exit(1m) == 1
+    expect process.stdout() == "job 1 crane 150x150: 1 of 3 to plot\n"
+  })
+}
+
 type Outage = queue_aside | disk_full | disk_error
 
 fn suffer(outage: Outage, time: Duration) {

@@ -17,6 +17,9 @@ const drain_lock = "drain.lock"
 // busy drain would take the queue back after each save, before a waiting command had tried again.
 const next_lock = "next.lock"
 
+// A drain holds this in place of a plotter's own lock that it can't use.
+const settle_lock = "settle.lock"
+
 pub data InUse {}
 
 pub InUse is Shown {
@@ -49,7 +52,7 @@ fn wait_to_be_next(folder: io.Folder) -> io.File? {
 
 // The right to drain a queue, which only one process has at a time. It keeps no other command out,
 // so a drain takes a Store for each of its saves.
-pub type Lease { folder: io.Folder, lock: io.File }
+pub type Lease { folder: io.Folder, lock: io.File, settling: io.File }
 
 pub fn Lease.open(path: Path) -> Lease {
   folder = io.Folder.open_to_edit(path)
@@ -57,10 +60,11 @@ pub fn Lease.open(path: Path) -> Lease {
   _ = folder.open(queue_file)   // No lock file is left in a folder that isn't a queue.
   lock = folder.open_to_write(drain_lock, durable: false)
   folder.open_to_write(next_lock, durable: false).close()
+  settling = folder.open_to_write(settle_lock, durable: false)
   _ = take storage
 
   lock.lock(lock_wait) catch io.Error { reason: :busy, .. } { fail InUse {} }
-  Lease { folder, lock }
+  Lease { folder, lock, settling }
 }
 
 pub fn Lease.lock_queue(self) -> Store { Store.open(@folder) }
@@ -77,6 +81,17 @@ pub fn Lease.await(self, plotter: Size, sheet: SentSheet) -> Awaited {
   lock.resize(note.size)
   lock.lock(lock_wait) catch io.Error { reason: :busy, .. } { fail InUse {} }
   Awaited { lock }
+}
+
+// Keeps every sheet from being settled until the drain ends. This needs no working disk.
+pub fn Lease.bar_settling(self) {
+  @settling.lock(lock_wait) catch io.Error { reason: :busy, .. } { fail InUse {} }
+}
+
+pub fn Store.is_settling_barred(self) -> Bool {
+  file = @folder.open(settle_lock) catch io.Error { reason: :missing, .. } { return false }
+  file.lock(0s, shared: true) catch io.Error { reason: :busy, .. } { return true }
+  false
 }
 
 // Returns the plotter that a living drain is waiting for, if it's about this ticket.
