@@ -267,9 +267,10 @@ test "through kills, power cuts and bad disks, a kit comes out at its old order 
   sim.set_max_delay(4s)  // A process may stall for longer than another waits for its lock.
   with_queue([("crane", 300, 2)], () => {
     wanted = each(1, 3)
-    (_, changed) =
+    (drained, changed) =
       simulate(() => tasks.all(() => run_command(drain), () => run_later("sheets 1 {wanted}")))
 
+    expect not drained.stderr.contains("replaced")
     ordered = saved_queue().jobs.first()?.ordered else Studio.scored("crane")
     expect ordered == wanted or (ordered == 2 and changed.exit_code != 0)
     if changed.stderr.contains("job 1 ") or changed.stderr.contains("in use") {
@@ -397,7 +398,7 @@ test "through kills, power cuts and bad disks, changes during a drain are made o
   sim.set_max_delay(4s)  // A process may stall for longer than another waits for its lock.
   with_queue([("crane", 300, 1), ("giant", 900, 1)], () => {
     write_file("pattern", fake_studio.pattern_of("frog"))
-    (_, added, removed) = simulate(
+    (drained, added, removed) = simulate(
       () => tasks.all(
         () => run_command(drain),
         () => run_later("add frog pattern --paper 300x300 --sheets 1"),
@@ -405,6 +406,7 @@ test "through kills, power cuts and bad disks, changes during a drain are made o
       )
     )
 
+    expect not drained.stderr.contains("replaced")
     left = saved_queue().jobs.map(job => job.name)
     if removed.exit_code == 0 { expect not left.has("giant") }
     expect left.has("giant") or not removed.stderr.contains("in use")
