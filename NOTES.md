@@ -29,6 +29,7 @@
     is as it was. When it's refused, the queue is as it was, short of a failed last sync.
 11. A sheet never counts as plotted on a `DONE` whose pattern crease knows it cut short.
 12. No command overrules an answer that a living drain has counted, saved or not.
+13. No mix of crease's own commands makes a queue look replaced.
 
 ## Other rules
 - Several plotters may work on one job. A job is "under way" once this run has sent one of its
@@ -79,8 +80,9 @@
   stopping by then.
 - A drain waits for as long as another command holds the queue. Once it's quitting, it gives each
   save two seconds, and exits with 2 if the last one can't be made.
-- If queue.json is damaged or deleted during a drain, the drain stops as for a failed save, and
-  doesn't overwrite it.
+- If queue.json is damaged, deleted or replaced during a drain, the drain stops as for a failed
+  save, and doesn't overwrite it. A replaced one stays refused whatever commands then do to it. Only
+  if the very file that the drain last saved or followed is put back does it save again.
 - A drain ends when it has nothing to do, and its listing and exit code describe the queue at that
   moment. A job that comes later waits for the next run.
 - A command keeps to the folder that it opened. A drain follows one that's moved, and stops as for a

@@ -56,6 +56,16 @@ job that comes after that waits for the next run.
   has an answer that it hasn't been able to save.
 - A second drain is refused, and so is a command that can't get at the queue in two seconds.
 
+Don't put another queue.json in place during a drain. The drain takes it to be replaced if, compared
+with the last that it saved or followed, it has any of these:
+
+- a lower last id, or a job back that had left;
+- a job's id with another name, paper or pattern;
+- a job with fewer plotted, or without a sheet whose answer the drain awaits or hasn't yet saved.
+
+It then stops after the current sheets, leaves that file alone, and exits with 2, saying
+`queue.json was replaced during the drain`. Any other difference is taken for a command's change.
+
 The .lock files in the queue's folder are how commands and a drain keep out of each other's way.
 They hold nothing back once a drain has ended or died, so there's never a need to delete them.
 

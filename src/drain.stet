@@ -1,5 +1,6 @@
 // Runs a task for each plotter, until none of them has anything left to do. Other commands may
 // change the queue meanwhile, so each save first locks it and follows what they've saved.
+import error
 import io
 import net
 import semaphore
@@ -8,6 +9,7 @@ import tasks
 import uuid
 import ./dispatch { Dispatcher, Sheet, Station }
 import ./jobs { Queue, SentSheet }
+import ./known { KnownFile }
 import ./link { Link, Trouble }
 import ./plotters { Plotter }
 import ./protocol { Answer }
@@ -41,27 +43,38 @@ shared port Run = Dispatcher {
 // A task holds this to lock the queue, or to compare it with what's known.
 shared port Saving = semaphore.Semaphore
 
-// The text that the drain last saved or followed. Any other is another command's.
-shared port Known = KnownText { matches, replace }
-
-type KnownText { text: List<u8> }
-
-fn KnownText.matches(self, text: [u8]) -> Bool { @text == text }
-
-fn KnownText.replace(edit self, take text: List<u8>) { @text = text }
-
-// Keeps `settle` away from each plotter's answer that couldn't be saved, until a save succeeds.
-shared port Unsaved = UnsavedAnswers { clear, has, keep }
-
-type UnsavedAnswers { by_plotter: Map<Size, Awaited> = Map() }
-
-fn UnsavedAnswers.keep(edit self, plotter: Size, take awaited: Awaited) {
-  @by_plotter[plotter] = awaited
+shared port Known = KnownFile {
+  admits,
+  await,
+  confirm_waits,
+  last_text,
+  matches,
+  note_failed_save,
+  stop_awaiting,
+  update,
 }
 
-fn UnsavedAnswers.has(self, plotter: Size) -> Bool { @by_plotter.has(plotter) }
+// While there's one of these, `settle` refuses this ticket, so a queue whose job lacks it has been
+// replaced. It has no lock if settling has been barred altogether.
+unique type Wait { plotter: Size, ticket: Text, lock: Awaited? } cleanup end_wait(ticket)
 
-fn UnsavedAnswers.clear(edit self) { @by_plotter.clear() }
+fn begin_wait(plotter: Size, ticket: Text, take lock: Awaited?) -> Wait {
+  Known.await(ticket)
+  Wait { plotter, ticket, lock }
+}
+
+fn end_wait(ticket: Text) { Known.stop_awaiting(ticket) }
+
+// The waits for answers that couldn't be saved, which go on until a save succeeds.
+shared port Unsaved = UnsavedAnswers { has, keep, release }
+
+type UnsavedAnswers { waits: List<Wait> = [] }
+
+fn UnsavedAnswers.keep(edit self, take wait: Wait) { @waits.push(wait) }
+
+fn UnsavedAnswers.has(self, plotter: Size) -> Bool { @waits.any(wait => wait.plotter == plotter) }
+
+fn UnsavedAnswers.release(edit self) -> List<Wait> { replace(edit @waits, []) }
 
 // An idle plotter has to start on new work within a second.
 const watch_interval = 250ms
@@ -91,7 +104,7 @@ pub fn run(lease: Lease, plotters: [Plotter], patience: Patience) -> Queue {
   text = lease.read_text()
   dispatcher = Dispatcher(lease.parse(text), stations, patience.retries)
   with Run = dispatcher,
-      Known = KnownText { text },
+      Known = KnownFile(text),
       Unsaved = UnsavedAnswers {},
       Saving = semaphore.Semaphore.new(1) {
     sockets.receive_signals([:int, :term, :hup], signals => {
@@ -253,7 +266,7 @@ fn take_turn(lease: Lease, index: Size, plotter: Plotter, timeout: Duration) {
         await_or_bar(lease, index, SentSheet { ticket: sheet.ticket, plotter: plotter.name })
       _ = save_or_halt(lease)
       if Run.sheet_in_doubt(index) != sheet { continue }
-      answer = unless_quitting(() => line.ask(sheet)) else return
+      answer = await_answer(lease, () => line.ask(sheet)) else return
       return record(lease, plotter, sheet, answer, awaited)
     }
 
@@ -275,6 +288,22 @@ fn connect(plotter: Plotter, timeout: Duration) -> Link? {
   }
 }
 
+// A wait that settles nothing ends without a save, and a person may then settle its sheet. So this
+// is the last chance to see that a queue without the sheet has been replaced.
+fn await_answer(lease: Lease, request: fn() -> Answer fails Trouble) -> Answer? {
+  answer = unless_quitting(request) catch trouble {
+    catch_up(lease)
+    fail trouble
+  }
+
+  if answer is none | some(:unknown) { catch_up(lease) }
+  answer
+}
+
+fn catch_up(lease: Lease) {
+  if has_changed(lease) { _ = save_or_halt(lease) }
+}
+
 // Returns none if the drain quits before the answer has been read. That leaves the sheet flagged,
 // and is no failure of the plotter's.
 fn unless_quitting(request: fn() -> Answer fails Trouble) -> Answer? {
@@ -288,13 +317,7 @@ fn unless_quitting(request: fn() -> Answer fails Trouble) -> Answer? {
 }
 
 // Returns false, having sent nothing, if the sheet's job turns out to be removed or overtaken.
-fn plot(
-  lease: Lease,
-  plotter: Plotter,
-  edit line: Link,
-  sheet: Sheet,
-  take awaited: Awaited,
-) -> Bool {
+fn plot(lease: Lease, plotter: Plotter, edit line: Link, sheet: Sheet, take awaited: Wait) -> Bool {
   // A reserved sheet is sent at most once, and only with the dispatcher's consent.
   claim Link.plot.calls.size <= 1
   claim before Link.plot(_, sent, _) { sent == sheet and last Run.start(sheet) returned true }
@@ -348,7 +371,7 @@ fn plot(
   }
 
   // A cut is saved even without an answer, since a later ASK may still get a DONE.
-  reply = unless_quitting(() => line.plot(sheet, pattern)) catch trouble {
+  reply = await_answer(lease, () => line.plot(sheet, pattern)) catch trouble {
     if not line.has_sent_all {
       Run.note_cut(sheet)
       _ = save_or_halt(lease)
@@ -396,18 +419,18 @@ fn save_reservation(lease: Lease, plotter: Plotter, sheet: Sheet) -> Reservation
   :saved
 }
 
-fn record(lease: Lease, plotter: Plotter, sheet: Sheet, answer: Answer, take awaited: Awaited?) {
+fn record(lease: Lease, plotter: Plotter, sheet: Sheet, answer: Answer, take awaited: Wait?) {
   _ = save_answer(lease, sheet, answer, awaited)
   report_answer(plotter, sheet, answer)
 }
 
 // Until an answer is saved, `settle` could contradict it, unless it's UNKNOWN.
-fn save_answer(lease: Lease, sheet: Sheet, answer: Answer, take awaited: Awaited?) -> Queue? {
+fn save_answer(lease: Lease, sheet: Sheet, answer: Answer, take awaited: Wait?) -> Queue? {
   if answer is :unknown { awaited = none }
   Run.record(sheet, answer)
   changed.wake_all()
   saved = save_or_halt(lease)
-  if saved is none and take awaited is some(lock) { Unsaved.keep(sheet.plotter, lock) }
+  if saved is none and take awaited is some(wait) { Unsaved.keep(wait) }
   saved
 }
 
@@ -439,25 +462,27 @@ fn save_or_halt(lease: Lease) -> Queue? {
   }
 }
 
-fn await_or_halt(lease: Lease, index: Size, sheet: SentSheet) -> Awaited? {
-  patiently(() => lease.await(index, sheet)) catch e {
+fn await_or_halt(lease: Lease, index: Size, sheet: SentSheet) -> Wait? {
+  lock = patiently(() => lease.await(index, sheet)) catch e {
     halt("{e}")
     return none
   }
+
+  begin_wait(index, sheet.ticket, lock)
 }
 
 // A plotter's lock names one sheet, which may still be an unsaved one, and it takes a write.
 // Without it, `settle` is kept from every sheet. The drain is stopping by then, as a write has
 // failed.
-fn await_or_bar(lease: Lease, index: Size, sheet: SentSheet) -> Awaited? {
-  claim result is not none or Lease.bar_settling called
+fn await_or_bar(lease: Lease, index: Size, sheet: SentSheet) -> Wait {
+  claim result.lock is not none or Lease.bar_settling called
 
   if not Unsaved.has(index) and await_or_halt(lease, index, sheet) is some(awaited) {
     return awaited
   }
 
   patiently(() => lease.bar_settling()) catch e { halt("{e}") }
-  none
+  begin_wait(index, sheet.ticket, none)
 }
 
 fn halt(why: Str) {
@@ -472,8 +497,14 @@ fn save(lease: Lease, once_locked: fn()) -> Queue {
     storage = lock_and_follow(lease)
     once_locked()
     queue = Run.snapshot()
-    Known.replace(storage.save(queue).into_bytes())
-    Unsaved.clear()
+    text = storage.save(queue) catch e {
+      Known.note_failed_save(queue)
+      fail e
+    }
+
+    Known.update(text.into_bytes())
+    ended = Unsaved.release()
+    _ = take ended
     queue
   })
 }
@@ -484,17 +515,26 @@ fn lock_and_follow(lease: Lease) -> Store {
   claim if succeeds {
     last Lease.read_text returned text
       and (last Known.matches(text) returned true
-        or (last Lease.parse(_, text) returned saved and Run.follow(saved) called))
+        or (last Lease.parse(_, text) returned saved
+          and Known.admits(_, saved) returned true
+          and Run.follow(saved) called))
   }
 
   storage = patiently(() => lease.lock_queue())
   text = lease.read_text()
   if not Known.matches(text) {
-    Run.follow(lease.parse(text))
-    Known.replace(text)
+    last = lease.parse(Known.last_text())
+    saved = lease.parse(text)
+    if not Known.admits(last, saved) {
+      fail error.other("queue.json was replaced during the drain")
+    }
+
+    Run.follow(saved)
+    Known.update(text)
     changed.wake_all()
   }
 
+  Known.confirm_waits()
   storage
 }
 

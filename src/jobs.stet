@@ -175,6 +175,18 @@ fn Job.resize(edit self, sheets: SheetCount) {
   @ordered = sheets
 }
 
+// Whether commands could have made this job from that one, given that they can't settle the
+// awaited tickets.
+pub fn Job.could_follow(self, was: Job, awaited: Set<Text>) -> Bool {
+  @name == was.name
+    and @paper == was.paper
+    and @checksum == was.checksum
+    and @plotted >= was.plotted
+    and was.unconfirmed.all(sheet => {
+      not awaited.has(sheet.ticket) or @unconfirmed.any(kept => kept.ticket == sheet.ticket)
+    })
+}
+
 // The jobs are in the order that they were added.
 pub type Queue { pub readonly last_id: Size, pub readonly jobs: List<Job> }
   // An id names its job's pattern file, so it's never used twice.
@@ -351,6 +363,22 @@ pub fn Queue.resize_at(edit self, position: Size, sheets: SheetCount) {
   claim @is_resized_from(old self, (old @jobs)[position].id, sheets)
 
   @jobs[position].resize(sheets)
+}
+
+// Whether commands could have made this queue from that one. If not, it has been replaced.
+pub fn Queue.could_follow(self, was: Queue, awaited: Set<Text>) -> Bool {
+  claim result
+    == (@last_id >= was.last_id and every job in @jobs {
+      job.id > was.last_id
+        or any earlier in was.jobs { earlier.id == job.id and job.could_follow(earlier, awaited) }
+    })
+
+  var positions = Map<JobId, Size>()
+  for position, job in was.jobs { positions[job.id] = position }
+  @last_id >= was.last_id and @jobs.all(job => {
+    job.id > was.last_id
+      or (positions.get(job.id) is some(position) and job.could_follow(was.jobs[position], awaited))
+  })
 }
 
 pub fn Queue.without_finished_jobs(self) -> Queue {

@@ -35,6 +35,18 @@ test "an older queue that's put back stops the drain, and isn't overwritten" {
   })
 }
 
+test "an older queue is noticed even if the wait for a sheet then ends with nothing settled" {
+  with_queue([("crane", 300, 4)], () => {
+    older = queue_text()
+    (conduct, moment) = each((Conduct.lose_track, 1s), (Conduct.lose_reply, 30s))
+    Studio.plan(:large, [conduct])
+    process = start_command(drain)
+    wait(moment + 5ms * each(0..3))
+    write_file("queue/queue.json", older)
+    expect_refused(process)
+  })
+}
+
 test "the jobs of a queue that's begun afresh aren't taken for the old ones" {
   with_queue([("bad", 300, 1), ("old", 300, 3)], () => {
     Studio.plan(:large, [:reject])
