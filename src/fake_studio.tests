@@ -17,12 +17,13 @@ pub const plotters_file = """
   """
 
 // What a plotter does with a sheet: whether it scores it, how long that takes, how it replies, and
-// what it says if it's asked later. An empty reply is silence.
+// what it says if it's asked later. An empty reply is silence, or for a crash, a hang-up.
 pub table Conduct | scores: Bool | time: Duration | reply: Str               | verdict: Str {
   normal          | true         | 10s            | "DONE #"                 | "DONE #"
   slow            | true         | 45s            | "DONE #"                 | "DONE #"
   lose_reply      | true         | 10s            | ""                       | "DONE #"
   lose_request    | false        | 0s             | ""                       | "FAILED # never received"
+  crash           | false        | 0s             | ""                       | "FAILED # crashed"
   jam             | false        | 1s             | "FAILED # paper jam"     | "FAILED # paper jam"
   reject          | false        | 0s             | "REJECTED # bad pattern" | "REJECTED # bad pattern"
   wrong_ticket    | false        | 0s             | "DONE other"             | "FAILED # never started"
@@ -45,12 +46,13 @@ pub data Attempt {
 }
 
 // The plotter sends this line, unless it's empty, once `after` has passed.
-pub data Reply { line: Text, after: Duration = 0s }
+pub data Reply { line: Text, after: Duration = 0s, hangs_up: Bool = false }
 
 pub data Workshop {
   attempts: List<Attempt> = [],
   plans: Map<Machine, Deque<Conduct>> = Map(),
-  jamming_jobs: Set<Text> = Set(),
+  bad_jobs: Map<Text, Conduct> = Map(),
+  drops_questions: Bool = false,  // It hangs up on each ASK.
   mute: Set<Machine> = Set(),
   greeting_delays: Map<Machine, Duration> = Map(),
   haste: Haste? = none,
@@ -77,7 +79,9 @@ pub shared port Studio = Workshop {
   scored,
   is_scored,
   scored_on,
+  set_bad_job,
   set_careless,
+  set_drops_questions,
   set_greeting_delay,
   set_haste,
   set_jamming,
@@ -92,8 +96,14 @@ fn Workshop.plan(edit self, machine: Machine, conducts: [Conduct]) {
   for conduct in conducts { @plans.get_or_insert(machine, Deque()).push_back(conduct) }
 }
 
-// Every machine jams on each sheet of these jobs, and keeps its plan for the others.
-fn Workshop.set_jamming(edit self, jobs: [Text]) { @jamming_jobs = Set.of(jobs) }
+// Every machine does this with each sheet of the job, and keeps its plan for the others.
+fn Workshop.set_bad_job(edit self, job: Text, conduct: Conduct) { @bad_jobs[job] = conduct }
+
+fn Workshop.set_jamming(edit self, jobs: [Text]) {
+  for job in jobs { @set_bad_job(job, :jam) }
+}
+
+fn Workshop.set_drops_questions(edit self) { @drops_questions = true }
 
 // A mute machine accepts connections, and says nothing.
 fn Workshop.set_mute(edit self, machine: Machine, is_mute: Bool) {
@@ -142,8 +152,8 @@ fn Workshop.plot(
     }
   }
 
-  conduct: Conduct = if @jamming_jobs.has(job) {
-    :jam
+  conduct: Conduct = if @bad_jobs.get(job) is some(mishap) {
+    mishap
   } else {
     @plans.get_or_insert(machine, Deque()).pop_front() else :normal
   }
@@ -153,11 +163,16 @@ fn Workshop.plot(
   is_scored = conduct.scores and not (@is_careless and @haste is some(:stops_reading | :hangs_up))
   until = now + conduct.time
   @attempts.push(Attempt { machine, ticket, job, conduct, is_scored, until, is_answered })
-  Reply { line: conduct.reply.replace("#", ticket).pad_end(@reply_bytes), after: conduct.time }
+  Reply {
+    line: conduct.reply.replace("#", ticket).pad_end(@reply_bytes),
+    after: conduct.time,
+    hangs_up: conduct is :crash,
+  }
 }
 
 fn Workshop.ask(edit self, machine: Machine, ticket: Text, now: MonotonicTime) -> Reply {
   @questions.push(ticket)
+  if @drops_questions { return Reply { line: "", hangs_up: true } }
   edit attempt = @attempts.first_where(
     each => each.machine == machine and each.ticket == ticket
   ) else {
@@ -226,8 +241,8 @@ fn answer(machine: Machine, client: net.Conn) {
   if not client.next_line(edit lines) { return }
 
   words: List<Text> = lines.line().utf8_lossy().split(' ').map(word => copy word)
-  match words {
-    ["ASK", ticket] => send(client, Studio.ask(machine, ticket, Clock.monotonic()))
+  reply = match words {
+    ["ASK", ticket] => Studio.ask(machine, ticket, Clock.monotonic())
     ["PLOT", ticket, job, paper, size] => {
       expect paper.split('x').all(side => side.to_int() is some(mm) and mm <= machine.largest_side)
       if Studio.haste_for(machine) is some(haste) {
@@ -237,10 +252,13 @@ fn answer(machine: Machine, client: net.Conn) {
 
       if not client.next_line(edit lines) { return }
       expect lines.line_with_ending() == pattern_of(job).bytes and size == "{pattern_of(job).size}"
-      send(client, Studio.plot(machine, ticket, job, Clock.monotonic()))
+      Studio.plot(machine, ticket, job, Clock.monotonic())
     }
     else => panic("that isn't a request: {words}")
   }
+
+  send(client, reply)
+  if reply.hangs_up { return }
 
   sent_more = client.next_line(edit lines)
   expect not sent_more  // It's crease that hangs up, after one request.

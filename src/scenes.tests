@@ -255,6 +255,36 @@ test "a plotted sheet lets a plotter blame another job, and the first stays set 
   })
 }
 
+test "a job that crashes or silences a plotter is set aside once that answers FAILED for it" {
+  with_queue([("knot", 300, 1), ("crane", 300, 2)], () => {
+    (conduct, why) = each((Conduct.crash, "crashed"), (Conduct.lose_request, "never received"))
+    Studio.set_bad_job("knot", conduct)
+    drained = run_command("drain --retries 1")
+    expect Studio.jobs_sent() == ["knot", "knot", "crane", "crane"]
+    expect Studio.questions_asked() == Studio.tickets_sent()[..2]
+    expect drained.exit_code == 1
+      and drained.stdout == "job 1 knot 300x300: 1 of 1 to plot\n  held: large: {why}\n"
+    expect drained.stderr.count("large: job 1 knot: set aside for the rest of this run\n") == 1
+  })
+}
+
+test "a plotter that hangs up on everything gets one ASK after its last retry, and is left out" {
+  with_queue([("knot", 300, 1), ("crane", 300, 2)], () => {
+    Studio.set_bad_job("knot", :crash)
+    Studio.set_drops_questions()
+    drained = run_command("drain --retries 0")
+    [ticket] = Studio.tickets_sent() else panic("only the knot was sent")
+    expect Studio.questions_asked() == [ticket] and drained.exit_code == 1
+    expect drained.stdout == """
+      job 1 knot 300x300: 0 of 1 to plot
+        and 1 UNCONFIRMED on large, ticket {ticket}
+      job 2 crane 300x300: 2 of 2 to plot
+        held: large: it hung up
+
+      """
+  })
+}
+
 test "a job whose saved pattern has become empty is held, until that's put back" {
   with_queue([("dragon", 300, 2), ("bear", 300, 1)], () => {
     write_file("queue/job-1.pattern", "")
