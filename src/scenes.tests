@@ -849,8 +849,12 @@ type FewSheets = Int where 1 <= it <= 3
 data Kit { is_large: Bool, sheets: FewSheets }
 type Kits = List<Kit> where 2 <= it.size <= 4
 
-test "wherever a jamming job is in the queue, every other job is plotted" (
+// Each way for a sheet to go wrong after which the plotter says, sooner or later, that it failed.
+type Mishap = Conduct where it.verdict.starts_with("FAILED")
+
+test "wherever a bad job is in the queue, and however it fails, every other job is plotted" (
   kits: Kits,
+  mishap: Mishap,
   pick: u8,
   retries: Retries,
   greetings: [Seconds; 2],
@@ -865,14 +869,14 @@ test "wherever a jamming job is in the queue, every other job is plotted" (
       Studio.set_greeting_delay(machine, 1s * greetings[Int(machine)])
     }
 
-    jamming = Int(pick) % kits.size
-    Studio.set_jamming(["kit{jamming}"])
+    bad = Int(pick) % kits.size
+    Studio.set_bad_job("kit{bad}", mishap)
     expect run_command("drain --retries {retries}").exit_code == 1
     for at, kit in kits {
-      expect Studio.scored("kit{at}") == if at == jamming { 0 } else { kit.sheets }
+      expect Studio.scored("kit{at}") == if at == bad { 0 } else { kit.sheets }
     }
 
-    expect saved_queue().jobs.map(job => job.waiting) == [kits[jamming].sheets]
+    expect saved_queue().jobs.map(job => job.waiting) == [kits[bad].sheets]
   })
 }
 
@@ -885,12 +889,10 @@ fn jobs_due(names: [Text], plan: [Conduct], retries: Int) -> List<Text> {
       sent.push(name)
       if conduct is :die { return sent }
       if conduct is :reject { break }
-      if conduct is :jam and retries_left == 0 and may_blame {
+      is_blamed = retries_left == 0 and may_blame and conduct is not :normal | :lose_track
+      if is_blamed {
         may_blame = false
-        break
-      }
-
-      if conduct is not :normal {
+      } else if conduct is not :normal {
         if retries_left == 0 { return sent }
         retries_left -= 1
       }
@@ -900,7 +902,7 @@ fn jobs_due(names: [Text], plan: [Conduct], retries: Int) -> List<Text> {
         may_blame = true
       }
 
-      if not conduct.verdict.starts_with("FAILED") { break }
+      if is_blamed or not conduct.verdict.starts_with("FAILED") { break }
     }
   }
 
