@@ -20,8 +20,8 @@
    the current ones, unless a further Ctrl-C quits it. SIGTERM and SIGHUP never do.
 6. A plotter fails at most `--retries` + 2 times in a run without plotting a sheet in between, and
    a silent or broken one doesn't hold up the others.
-7. One job that plotters always answer with `FAILED` never, by itself, keeps another job from being
-   plotted.
+7. One job that plotters always answer with `FAILED`, at once or when they're asked, never by itself
+   keeps another job from being plotted.
 8. A change that exits with 0 is made exactly once and never lost, even if a drain ends or is killed
    meanwhile. One that's refused is never made, short of a failed last sync.
 9. Whatever is changed during a drain, rules 1 and 2 still hold.
@@ -54,6 +54,8 @@
 - A plotter's failures are a failed connection, silence, a wrong greeting or reply, and in answer to
   `PLOT`, `FAILED`, `UNKNOWN` or a `DONE` whose pattern was cut short. A plotted sheet resets their
   count.
+- A plotter that has used its chance to blame a job on an unanswered `PLOT` doesn't get it back if it
+  then says `UNKNOWN`, or a person settles that sheet. No job is set aside then.
 - Retries, jobs that were set aside and plotters that were left out are forgotten when a run ends.
 - A job is held, with each plotter's reason, if all those that take its paper have set it aside or
   been left out. So is one whose pattern can't be read, or has changed since it was added. Every run

@@ -93,6 +93,11 @@ pause the plotter carries on, and its next failure of any kind leaves it out. On
 gives back its retries, and this one chance to blame a job. So two jamming jobs in a row can't be
 told from a broken plotter, and still put it out. `remove` one of them to reach the jobs behind.
 
+A plotter with no retries left that gives no valid answer to a sheet, as when the pattern crashes
+it, uses that same chance. After the pause it's asked about the sheet, and if it answers `FAILED`,
+the job is set aside with that reason. So a crashed plotter must be back within `--pause`, or the
+failed connection leaves it out.
+
 Each sheet is saved as unconfirmed before it's sent. If no answer comes, crease asks the plotter
 what became of it, in this run and in later ones, and never just sends it again. Meanwhile it's
 flagged:

@@ -12,6 +12,7 @@ pub data Station {
   given_up: Text? = none,                // its last failure, once it's been left out
   rejections: Map<JobId, Text> = Map(),  // why each of these jobs is set aside for it
   unknown_tickets: Set<Text> = Set(),    // those that it can't account for
+  blamed_ticket: Text? = none,           // A FAILED about this sheet sets its job aside.
 }
 
 fn Station.objection(self, job: JobId) -> Text? { @rejections.get(job) else @given_up }
@@ -479,7 +480,14 @@ pub fn Dispatcher.record(edit self, sheet: Sheet, answer: Answer) {
   // One that has said UNKNOWN isn't asked again, or it would be asked for ever.
   claim if answer is :unknown { @stations[sheet.plotter].unknown_tickets.has(sheet.ticket) }
 
-  claim if answer is :rejected(_) { @stations[sheet.plotter].rejections.has(sheet.job) }
+  // A job is set aside, with the answer's reason, just if it's rejected or a blamed sheet failed.
+  claim every job: JobId {
+    @stations[sheet.plotter].rejections.get(job) == match answer {
+      :rejected(why) if job == sheet.job => some(why)
+      :failed(why) if job == sheet.job and (old self).is_blamed(sheet) => some(why)
+      else => (old @stations)[sheet.plotter].rejections.get(job)
+    }
+  }
 
   match answer {
     :done if @is_cut_short(sheet) => @cuts[sheet.ticket] = :despite_done
@@ -487,8 +495,8 @@ pub fn Dispatcher.record(edit self, sheet: Sheet, answer: Answer) {
       @settle(sheet, :plotted)
       @stations[sheet.plotter].failures = 0
     }
-    :failed(_) => @settle(sheet, :unplotted)
-    :rejected(why) => {
+    :failed(_) if not @is_blamed(sheet) => @settle(sheet, :unplotted)
+    :failed(why) | :rejected(why) => {
       @settle(sheet, :unplotted)
       @stations[sheet.plotter].rejections[sheet.job] = why
     }
@@ -501,17 +509,38 @@ fn Dispatcher.settle(edit self, sheet: Sheet, fate: Fate) {
   _ = @queue.settle_in(sheet.job, sheet.ticket, fate)
 }
 
-// What a failure costs: a retry, the job of this sheet, or the plotter.
-pub type Penalty = retry | set_aside(Sheet) | left_out
+// Whether a FAILED about this sheet sets its job aside for its plotter.
+pub fn Dispatcher.is_blamed(self, sheet: Sheet) -> Bool {
+  @stations[sheet.plotter].blamed_ticket == sheet.ticket
+}
 
-// `jammed` is the sheet, if the failure was a FAILED in answer to its PLOT.
-pub fn Dispatcher.note_failure(edit self, plotter: Size, why: Text, jammed: Sheet?) -> Penalty {
-  // Each failure uses up one retry. The first that finds none left is blamed on its job if it's a
-  // jam, and any other puts the plotter out.
+// A sheet whose job may have caused a failure.
+pub type Suspect =
+  | jammed(Sheet)      // Its PLOT was answered with FAILED.
+  | unanswered(Sheet)  // Its PLOT got no valid answer.
+
+// What a failure costs.
+pub type Penalty =
+  | retry
+  | set_aside(Sheet)  // the job of this sheet
+  | blamed(Sheet)     // the same, once the plotter answers FAILED about it
+  | left_out
+
+pub fn Dispatcher.note_failure(edit self, plotter: Size, why: Text, suspect: Suspect?) -> Penalty {
+  // Each failure uses up one retry. The first that finds none left is blamed on its suspect, if it
+  // has one, and any other puts the plotter out.
   claim @stations[plotter].failures == (old @stations)[plotter].failures + 1
   claim (result is :retry) == (@stations[plotter].failures <= @retries)
   claim (result is :set_aside(_))
-    == (@stations[plotter].failures == @retries + 1 and jammed is not none)
+    == (@stations[plotter].failures == @retries + 1 and suspect is some(:jammed(_)))
+  claim (result is :blamed(_))
+    == (@stations[plotter].failures == @retries + 1 and suspect is some(:unanswered(_)))
+  claim if result is :blamed(sheet) {
+    suspect == some(:unanswered(sheet)) and @stations[plotter].blamed_ticket == sheet.ticket
+  } else {
+    @stations[plotter].blamed_ticket == (old @stations)[plotter].blamed_ticket
+  }
+
   claim if result is :left_out {
     @stations[plotter].given_up == why
   } else {
@@ -521,7 +550,7 @@ pub fn Dispatcher.note_failure(edit self, plotter: Size, why: Text, jammed: Shee
   // Only the job that jammed is set aside, with the plotter's reason.
   claim every job: JobId {
     if result is :set_aside(sheet) and job == sheet.job {
-      jammed == sheet and @stations[plotter].rejections.get(job) == why
+      suspect == some(:jammed(sheet)) and @stations[plotter].rejections.get(job) == why
     } else {
       @stations[plotter].rejections.get(job) == (old @stations)[plotter].rejections.get(job)
     }
@@ -536,13 +565,21 @@ pub fn Dispatcher.note_failure(edit self, plotter: Size, why: Text, jammed: Shee
   edit station = @stations[plotter]
   station.failures += 1
   if station.failures <= @retries { return :retry }
-  if station.failures == @retries + 1 and jammed is some(sheet) {
-    station.rejections[sheet.job] = why
-    return :set_aside(sheet)
+  may_blame = station.failures == @retries + 1
+  match suspect {
+    some(:jammed(sheet)) if may_blame => {
+      station.rejections[sheet.job] = why
+      :set_aside(sheet)
+    }
+    some(:unanswered(sheet)) if may_blame => {
+      station.blamed_ticket = sheet.ticket
+      :blamed(sheet)
+    }
+    else => {
+      station.given_up = why
+      :left_out
+    }
   }
-
-  station.given_up = why
-  :left_out
 }
 
 // A sheet that's being plotted is in doubt, so it counts as work for its plotter.

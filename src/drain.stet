@@ -24,6 +24,7 @@ shared port Run = Dispatcher {
   halt,
   has_work,
   interrupt,
+  is_blamed,
   is_cut_short,
   is_over,
   is_quitting,
@@ -171,19 +172,19 @@ fn work(lease: Lease, index: Size, plotter: Plotter, patience: Patience) {
     turn == index
       and not Run.note_failure returned :left_out
       and after take_turn failed Trouble(trouble) {
-        Run.note_failure(index, trouble.why, trouble.jammed) called
+        Run.note_failure(index, trouble.why, trouble.suspect) called
       }
   }
 
   // The drain's end cancels this task, but only outside a Turn.
   while changed.wait_until(forever, () => Run.has_work(index)) {
     take_turn(lease, index, plotter, patience.timeout) catch Trouble(trouble) {
-      penalty = Run.note_failure(index, trouble.why, trouble.jammed)
+      penalty = Run.note_failure(index, trouble.why, trouble.suspect)
       changed.wake_all()
       io.print_error("{plotter.name}: {trouble.why}")
       match penalty {
-        :retry => {}
-        :set_aside(sheet) => report(plotter, sheet, "set aside for the rest of this run")
+        :retry | :blamed(_) => {}
+        :set_aside(sheet) => report_set_aside(plotter, sheet)
         :left_out => return io.print_error("{plotter.name}: left out for the rest of this run")
       }
 
@@ -240,12 +241,13 @@ fn take_turn(lease: Lease, index: Size, plotter: Plotter, timeout: Duration) {
   claim succeeds or after Link.plot failed _ { Run.is_quitting returned false }
   claim succeeds or after Link.ask failed _ { Run.is_quitting returned false }
 
-  // A job can be blamed exactly when the plotter has answered its PLOT with FAILED.
+  // A job can be blamed exactly when the plotter has answered its PLOT with FAILED, or not at
+  // all.
   claim if fails Trouble(trouble) {
-    if trouble.jammed is some(sheet) {
-      Link.plot(_, sheet) returned :failed(_)
-    } else {
-      Link.plot never returned :failed(_)
+    match trouble.suspect {
+      some(:jammed(sheet)) => Link.plot(_, sheet) returned :failed(_)
+      some(:unanswered(sheet)) => Link.plot(_, sheet) failed _
+      none => Link.plot never returned :failed(_) and Link.plot never failed
     }
   }
 
@@ -377,7 +379,7 @@ fn plot(lease: Lease, plotter: Plotter, edit line: Link, sheet: Sheet, take awai
       _ = save_or_halt(lease)
     }
 
-    fail trouble
+    fail Trouble { why: trouble.why, suspect: :unanswered(sheet) }
   }
 
   if not line.has_sent_all { Run.note_cut(sheet) }
@@ -388,7 +390,7 @@ fn plot(lease: Lease, plotter: Plotter, edit line: Link, sheet: Sheet, take awai
       why: "its pattern was cut short",
     }
     :done | :rejected(_) => true
-    :failed(why) => fail Trouble { why, jammed: sheet }
+    :failed(why) => fail Trouble { why, suspect: :jammed(sheet) }
     :unknown => fail Trouble { why: "it lost track of a sheet" }
   }
 }
@@ -445,6 +447,11 @@ fn report_answer(plotter: Plotter, sheet: Sheet, answer: Answer) {
   }
 
   report(plotter, sheet, news)
+  if answer is :failed(_) and Run.is_blamed(sheet) { report_set_aside(plotter, sheet) }
+}
+
+fn report_set_aside(plotter: Plotter, sheet: Sheet) {
+  report(plotter, sheet, "set aside for the rest of this run")
 }
 
 fn report(plotter: Plotter, sheet: Sheet, news: Str) {

@@ -103,7 +103,7 @@ fn Workshop.set_jamming(edit self, jobs: [Text]) {
   for job in jobs { @set_bad_job(job, :jam) }
 }
 
-fn Workshop.set_drops_questions(edit self) { @drops_questions = true }
+fn Workshop.set_drops_questions(edit self, drops: Bool) { @drops_questions = drops }
 
 // A mute machine accepts connections, and says nothing.
 fn Workshop.set_mute(edit self, machine: Machine, is_mute: Bool) {

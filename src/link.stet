@@ -3,16 +3,13 @@ import error
 import net
 import streams
 import tasks
-import ./dispatch { Sheet }
+import ./dispatch { Sheet, Suspect }
 import ./jobs { Word }
 import ./plotters { Plotter }
 import ./protocol { Answer }
 
 // An attempt that went wrong. Its sheet may have been plotted all the same, unless it jammed.
-pub data Trouble {
-  why: Text,
-  jammed: Sheet? = none,  // the sheet, if the plotter answered its PLOT with FAILED
-}
+pub data Trouble { why: Text, suspect: Suspect? = none }
 
 pub type Link {
   connection: net.Conn,
@@ -24,7 +21,7 @@ pub type Link {
 // Connects, and waits for the plotter to say that it's ready. So no sheet is put in doubt by a
 // machine that was silent all along, or sent to another machine that now has this address.
 pub fn Link.open(plotter: Plotter, timeout: Duration) -> Link {
-  claim if fails Trouble(trouble) { trouble.jammed is none }
+  claim if fails Trouble(trouble) { trouble.suspect is none }
 
   with_timeout(timeout, () => {
     connection = net.connect_within(plotter.address.host, plotter.address.port, timeout)
@@ -56,7 +53,7 @@ pub fn Link.plot(edit self, sheet: Sheet, pattern: [u8]) -> Answer {
 
   claim @has_sent_all == (net.Conn.add returned _)
   claim if succeeds { was_read(result, sheet.ticket) }
-  claim if fails Trouble(trouble) { trouble.jammed is none }
+  claim if fails Trouble(trouble) { trouble.suspect is none }
 
   @exchange(protocol.plot_request(sheet.ticket, sheet.name, sheet.paper, pattern), sheet.ticket)
 }
@@ -64,7 +61,7 @@ pub fn Link.plot(edit self, sheet: Sheet, pattern: [u8]) -> Answer {
 // Asks what became of a sheet. This never uses paper, so it's safe to repeat.
 pub fn Link.ask(edit self, sheet: Sheet) -> Answer {
   claim if succeeds { was_read(result, sheet.ticket) }
-  claim if fails Trouble(trouble) { trouble.jammed is none }
+  claim if fails Trouble(trouble) { trouble.suspect is none }
   claim never uses protocol.plot_request
 
   @exchange(protocol.ask_request(sheet.ticket), sheet.ticket)

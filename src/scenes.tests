@@ -29,6 +29,14 @@ pub fn with_queue(orders: [(Str, Int, Int)], scene: fn()) {
 
 pub fn listed() -> Text { run_command("list").stdout }
 
+// A sheet whose PLOT gets no answer is left flagged.
+fn drain_with_asks_dropped() -> CommandResult {
+  Studio.set_drops_questions(true)
+  drained = run_command("drain --timeout 30s --retries 0")
+  Studio.set_drops_questions(false)
+  drained
+}
+
 test "the plotters work at once, and each gets only paper that it takes" {
   with_queue([("dragon", 400, 2), ("crane", 150, 4)], () => {
     process = start_command(drain)
@@ -130,7 +138,7 @@ test "a plotter's line may have 4,096 bytes with its newline, and a longer one c
   with_queue([("dragon", 300, 1)], () => {
     (size, flags) = each((4096, 0), (4097, 1))
     Studio.set_reply_bytes(size - 1)
-    expect run_command("drain --retries 0").stdout.count("UNCONFIRMED") == flags
+    expect drain_with_asks_dropped().stdout.count("UNCONFIRMED") == flags
     finish_and_check([("dragon", 300, 1)])
   })
 }
@@ -271,7 +279,7 @@ test "a job that crashes or silences a plotter is set aside once that answers FA
 test "a plotter that hangs up on everything gets one ASK after its last retry, and is left out" {
   with_queue([("knot", 300, 1), ("crane", 300, 2)], () => {
     Studio.set_bad_job("knot", :crash)
-    Studio.set_drops_questions()
+    Studio.set_drops_questions(true)
     drained = run_command("drain --retries 0")
     [ticket] = Studio.tickets_sent() else panic("only the knot was sent")
     expect Studio.questions_asked() == [ticket] and drained.exit_code == 1
@@ -392,7 +400,7 @@ test "a sheet that its plotter forgot stays flagged, and is never sent again" {
 test "a renamed plotter's sheet is left for a person, and no other plotter is asked about it" {
   with_queue([("dragon", 300, 2)], () => {
     Studio.plan(:large, [:normal, :lose_reply])
-    expect run_command("drain --timeout 30s --retries 0").exit_code == 1
+    expect drain_with_asks_dropped().exit_code == 1
     flagged = listed()
     expect flagged.starts_with(
       "job 1 dragon 300x300: 0 of 2 to plot\n  and 1 UNCONFIRMED on large,"
@@ -439,7 +447,7 @@ test "after an interrupt, a plotter answers for an earlier run's sheet before it
       (Conduct.lose_request, 1, "job 1 dragon 300x300: 1 of 1 to plot\n"),
     )
     Studio.plan(:large, [conduct])
-    expect run_command("drain --timeout 30s --retries 0").exit_code == 1
+    expect drain_with_asks_dropped().exit_code == 1
     add_job("crane", 150, 4)
 
     // The large plotter greets just after the interrupt, when only the cranes are under way.
