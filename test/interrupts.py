@@ -1,6 +1,8 @@
 #!/usr/bin/env python3
 """Each Ctrl-C counts, even if it comes while the drain is held up."""
+import concurrent.futures
 import fcntl
+import itertools
 import json
 import os
 import queue
@@ -85,5 +87,43 @@ def large_pattern():
     assert drain.wait(PATIENCE) == 1 and studio.sent.qsize() <= 2
 
 
+def held_up_through(signals):
+    """bo is on a sheet of c, and the drain is blocked on its line about ada's first sheet of a."""
+    studio = Studio()
+    ada, bo = threading.Event(), threading.Event()
+    studio.add_plotter("ada", "9x9", ada)
+    studio.add_plotter("bo", "99x99", bo)
+    for name, paper in [("c", "99x99"), ("a", "9x9"), ("b", "9x9")]:
+        studio.add_job(name, paper, 2)
+    drain, progress = studio.drain_to_full_pipe()
+    assert {studio.sent.get(timeout=PATIENCE) for _ in range(2)} == {"a", "c"}
+    ada.set()
+    command = [PROGRAM, "list"]
+    while subprocess.check_output(command, cwd=studio.folder).count(b"UNCONFIRMED") != 1:
+        time.sleep(0.05)
+    time.sleep(0.3)
+    send(drain, signals, apart=0.1)
+    threading.Thread(target=progress.read, daemon=True).start()
+
+    stops = [n for n, each in enumerate(signals) if n > 0 or each != signal.SIGINT]
+    quits = bool(stops) and signal.SIGINT in signals[stops[0] + 1:]
+    if not quits:
+        threading.Timer(0.3, bo.set).start()
+    left = drain.communicate(timeout=PATIENCE)[0]
+    bo.set()
+    assert studio.sent.qsize() == (0 if stops else 2), (signals, left)
+    assert left.count("UNCONFIRMED") == quits, (signals, left)
+
+
+def any_signals():
+    """Signals mean the same to a drain that's held up as to one that takes each as it comes."""
+    kinds = [signal.SIGINT, signal.SIGTERM, signal.SIGHUP]
+    orders = [each for size in [1, 2, 3] for each in itertools.product(kinds, repeat=size)]
+    with concurrent.futures.ThreadPoolExecutor(4) as pool:
+        list(pool.map(held_up_through, orders))
+
+
+signal.signal(signal.SIGHUP, signal.SIG_DFL)  # Under nohup, the drains would ignore it too.
+any_signals()
 blocked_progress()
 large_pattern()
