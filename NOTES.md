@@ -109,5 +109,6 @@
 - The list of plotters can't be inside the queue's folder, since crease may not edit what names its
   hosts.
 - A drain's progress goes to standard error, and the queue that's left to standard output.
-- While standard error is blocked, as by Ctrl-S or a pager, a drain sends no sheet and obeys no
-  signal. Other commands still work, unless a line about a signal or a failure blocked in mid-save.
+- While standard error is blocked, as by Ctrl-S or a pager, a drain sends no sheet, and not even
+  SIGTERM ends it. Once it's unblocked, it obeys each signal that came, before it sends another
+  sheet. Other commands still work, unless a line about a signal or a failure blocked in mid-save.

@@ -77,6 +77,9 @@ They hold nothing back once a drain has ended or died, so there's never a need t
   never quit like this, however many come.
 - **After a kill or a power cut**, the sheets that were on the plotters are flagged, as below.
 
+Ctrl-Cs that are at least 0.1 s apart each count, however busy or blocked the drain is, unless it's
+suspended.
+
 `drain` exits with 0 if the queue is empty, and with 1 if sheets are left. Any command exits with 2
 for wrong input, or a queue that it can't read or save. Once `add` has saved its job, it exits
 with 0. If it can't write `added job N` to standard output, it tries standard error. A save that

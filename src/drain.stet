@@ -4,7 +4,6 @@ import error
 import io
 import net
 import semaphore
-import sockets
 import tasks
 import uuid
 import ./dispatch { Dispatcher, Sheet, Station }
@@ -13,6 +12,7 @@ import ./known { KnownFile }
 import ./link { Link, Trouble }
 import ./plotters { Plotter }
 import ./protocol { Answer }
+import ./signals { Inbox, PendingSignals }
 import ./store { Awaited, InUse, Lease, Store }
 
 pub data Patience { timeout: Duration, retries: Size, pause: Duration }
@@ -101,6 +101,12 @@ pub fn run(lease: Lease, plotters: [Plotter], patience: Patience) -> Queue {
     io.Folder.remove,
   ]
 
+  with Inbox = PendingSignals() {
+    signals.collect_during(() => run_tasks(lease, plotters, patience))
+  }
+}
+
+fn run_tasks(lease: Lease, plotters: [Plotter], patience: Patience) -> Queue {
   stations = plotters.map(each => Station { name: each.name, largest_paper: each.largest_paper })
   text = lease.read_text()
   dispatcher = Dispatcher(lease.parse(text), stations, patience.retries)
@@ -108,17 +114,15 @@ pub fn run(lease: Lease, plotters: [Plotter], patience: Patience) -> Queue {
       Known = KnownFile(text),
       Unsaved = UnsavedAnswers {},
       Saving = semaphore.Semaphore.new(1) {
-    sockets.receive_signals([:int, :term, :hup], signals => {
-      tasks.cancel_when(
-        () => watch(lease),
-        () => {
-          _ = tasks.all(
-            () => tasks.each_index(plotters.size, i => work(lease, i, plotters[i], patience)),
-            () => obey(signals),
-          )
-        },
-      )
-    })
+    tasks.cancel_when(
+      () => watch(lease),
+      () => {
+        _ = tasks.all(
+          () => tasks.each_index(plotters.size, i => work(lease, i, plotters[i], patience)),
+          () => while signals.wait_for_one() { obey_signals() },
+        )
+      },
+    )
   }
 }
 
@@ -158,8 +162,8 @@ fn finish(lease: Lease) -> Queue? {
 
 // A signal never cancels a plotter's task, which could lose an answer or break off a save. It only
 // tells the dispatcher, and each task then sees what it may still send or wait for.
-fn obey(signals: sockets.SignalQueue) {
-  while signals.next() is some(signal) {
+fn obey_signals() {
+  while Inbox.pop() is some(signal) {
     if signal is :int { Run.interrupt() } else { Run.terminate() }
     changed.wake_all()
     io.print_error(Run.stop_notice())
@@ -325,6 +329,9 @@ fn plot(lease: Lease, plotter: Plotter, edit line: Link, sheet: Sheet, take awai
   claim before Link.plot(_, sent, _) { sent == sheet and last Run.start(sheet) returned true }
   claim before Link.plot(_, _, _) { last Run.renew(sheet) returned true }
 
+  // That consent is only asked for once no signal is left to obey.
+  claim before Run.start(_) { last Inbox.pop returned none }
+
   // By then, a queue has been saved in which its job has its ticket, as unconfirmed on this
   // plotter.
   claim before Link.plot(_, _, _) {
@@ -367,6 +374,9 @@ fn plot(lease: Lease, plotter: Plotter, edit line: Link, sheet: Sheet, take awai
   // The sheet is saved as unconfirmed before it's sent, so that a crash can't get it sent twice.
   reservation = save_reservation(lease, plotter, sheet)
   if reservation is :withdrawn { return false }
+
+  // After a hold-up, this task may well run before the one that obeys signals.
+  obey_signals()
   if reservation is :unsaved or not Run.start(sheet) {
     record(lease, plotter, sheet, :failed("never sent"), awaited)
     return true
