@@ -52,6 +52,7 @@ pub data Workshop {
   attempts: List<Attempt> = [],
   plans: Map<Machine, Deque<Conduct>> = Map(),
   bad_jobs: Map<Text, Conduct> = Map(),
+  breaks_off: Bool = false,       // It hangs up just before the end of each answer.
   drops_questions: Bool = false,  // It hangs up on each ASK.
   mute: Set<Machine> = Set(),
   greeting_delays: Map<Machine, Duration> = Map(),
@@ -73,6 +74,7 @@ pub shared port Studio = Workshop {
   haste_for,
   jobs_sent,
   jobs_sent_to,
+  omits_newline,
   plan,
   plot,
   questions_asked,
@@ -86,6 +88,7 @@ pub shared port Studio = Workshop {
   set_haste,
   set_jamming,
   set_mute,
+  set_omits_newline,
   set_reply_bytes,
   tickets_answered,
   tickets_sent,
@@ -115,6 +118,10 @@ fn Workshop.set_greeting_delay(edit self, machine: Machine, delay: Duration) {
 }
 
 fn Workshop.set_reply_bytes(edit self, size: Size) { @reply_bytes = size }
+
+fn Workshop.set_omits_newline(edit self) { @breaks_off = true }
+
+fn Workshop.omits_newline(self) -> Bool { @breaks_off }
 
 fn Workshop.set_haste(edit self, haste: Haste) { @haste = haste }
 
@@ -257,6 +264,7 @@ fn answer(machine: Machine, client: net.Conn) {
     else => panic("that isn't a request: {words}")
   }
 
+  if Studio.omits_newline() { return client.add(reply.line) }
   send(client, reply)
   if reply.hangs_up { return }
 

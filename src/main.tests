@@ -206,6 +206,16 @@ test "sheets takes just the numbers that add takes" {
   })
 }
 
+test "the help and the refusals say that the fewest sheets is 1" {
+  with_tool(() => {
+    expect run_command("add --help").stdout
+      .contains("how many sheets to plot (at least 1) (required)")
+    refusal =
+      run_command("{each("sheets 1", "add frog crane.svg --paper 9x9 --sheets")} {each(-1, 0)}")
+    expect refusal.exit_code == 2 and refusal.stderr.contains("must be at least 1")
+  })
+}
+
 test "--help mentions sheets" {
   with_tool(() => expect run_command("--help").stdout.contains("\n  sheets JOB N "))
 }

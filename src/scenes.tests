@@ -143,6 +143,16 @@ test "a plotter's line may have 4,096 bytes with its newline, and a longer one c
   })
 }
 
+test "a reply that's cut off before its newline is a hang-up, and confirms nothing" {
+  with_queue([("dragon", 300, 2)], () => {
+    Studio.set_omits_newline()
+    drained = run_command("drain --retries 0")
+    expect drained.stderr.starts_with("large: it hung up\nlarge: it hung up\n")
+    expect drained.stdout.count("UNCONFIRMED") == 1
+      and drained.stdout.ends_with("  held: large: it hung up\n")
+  })
+}
+
 test "a silent plotter is tried three times, while the other carries on" {
   with_queue([("dragon", 300, 1), ("crane", 150, 2)], () => {
     Studio.set_mute(:large, true)
