@@ -5,7 +5,9 @@ import sha256
 import ./paper { Paper }
 
 pub type JobId = Int where it >= 1
-pub type SheetCount = Size where it >= 1, "must be 1 or more"
+
+// Its top is a Size's. If it were declared as one, the help would give a Size's bottom of 0.
+pub type SheetCount = Int where 1 <= it <= 1 << 56
 
 // A job's name, a plotter's name or a ticket. Each has to fit between spaces in a plotter's line.
 pub type Word = Text where is_word(it), "must be one word of ASCII letters, digits, - _ and ."

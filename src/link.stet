@@ -101,7 +101,8 @@ fn send(connection: net.Conn, request: [u8], timeout: Duration) -> Bool {
 }
 
 fn read_line(connection: net.Conn, edit lines: streams.LineReader) -> Text {
-  if not connection.next_line(edit lines) { fail Trouble { why: "it hung up" } }
+  has_line = connection.next_line(edit lines) catch error.Error { cause: :gone, .. } { false }
+  if not has_line { fail Trouble { why: "it hung up" } }
   lines.line().utf8_lossy()
 }
 

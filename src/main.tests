@@ -177,7 +177,7 @@ test "sheets changes an order, which its plotted sheets count towards and may fi
 
     expect_refusal("sheets 1 3", "job 1 already has 4 plotted")
     expect run_command("list").stdout == "{giant}job 1 crane 150x150: 6 of 10 to plot\n"
-    expect_refusal("sheets 2 0", "N: must be 1 or more (see --help)")
+    expect_refusal("sheets 2 0", "N must be at least 1, and not too large (see --help)")
 
     expect run_command("sheets 1 4") == CommandResult {}
     expect_refusal("sheets 1 5", "there's no job 1 in the queue")
