@@ -481,11 +481,14 @@ pub fn Dispatcher.record(edit self, sheet: Sheet, answer: Answer) {
   claim if answer is :unknown { @stations[sheet.plotter].unknown_tickets.has(sheet.ticket) }
 
   // A job is set aside, with the answer's reason, just if it's rejected or a blamed sheet failed.
-  claim every job: JobId {
-    @stations[sheet.plotter].rejections.get(job) == match answer {
-      :rejected(why) if job == sheet.job => some(why)
-      :failed(why) if job == sheet.job and (old self).is_blamed(sheet) => some(why)
-      else => (old @stations)[sheet.plotter].rejections.get(job)
+  claim every plotter, was in old @stations {
+    @stations[plotter].blamed_ticket == was.blamed_ticket and every job: JobId {
+      @stations[plotter].rejections.get(job) == match answer {
+        _ if plotter != sheet.plotter or job != sheet.job => was.rejections.get(job)
+        :rejected(why) => some(why)
+        :failed(why) if was.blamed_ticket == sheet.ticket => some(why)
+        else => was.rejections.get(job)
+      }
     }
   }
 

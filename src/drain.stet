@@ -242,8 +242,7 @@ fn take_turn(lease: Lease, index: Size, plotter: Plotter, timeout: Duration) {
   }
 
   // A request that's broken off by quitting is never held against the plotter.
-  claim succeeds or after Link.plot failed _ { Run.is_quitting returned false }
-  claim succeeds or after Link.ask failed _ { Run.is_quitting returned false }
+  claim succeeds or (Link.plot never failed and Link.ask never failed) or unless_quitting failed _
 
   // A job can be blamed exactly when the plotter has answered its PLOT with FAILED, or not at
   // all.
@@ -313,6 +312,8 @@ fn catch_up(lease: Lease) {
 // Returns none if the drain quits before the answer has been read. That leaves the sheet flagged,
 // and is no failure of the plotter's.
 fn unless_quitting(request: fn() -> Answer fails Trouble) -> Answer? {
+  claim succeeds or last Run.is_quitting returned false
+
   tasks.cancel_when(
     request,
     () => _ = changed.wait_until(forever, () => Run.is_quitting()),

@@ -376,7 +376,14 @@ pub fn Queue.could_follow(self, was: Queue, awaited: Set<Text>) -> Bool {
     })
 
   var positions = Map<JobId, Size>()
-  for position, job in was.jobs { positions[job.id] = position }
+  for position, job in was.jobs {
+    invariant every id: JobId {
+      positions.get(id) == was.jobs[..position].find_where(earlier => earlier.id == id)
+    }
+
+    positions[job.id] = position
+  }
+
   @last_id >= was.last_id and @jobs.all(job => {
     job.id > was.last_id
       or (positions.get(job.id) is some(position) and job.could_follow(was.jobs[position], awaited))

@@ -105,7 +105,7 @@ fn add(path: Path, name: Word, pattern_file: Path, order: Order) -> JobId {
       }
   }
 
-  claim if succeeds { Store.save returned _ }
+  claim succeeds == (Store.save returned _)
 
   pattern = store.read_new_pattern(pattern_file)
   io.make_folders(path)
@@ -139,7 +139,7 @@ fn settle(path: Path, ticket: Word, fate: Fate) {
       and last Store.is_settling_barred returned false
   }
 
-  claim if succeeds { Store.save returned _ }
+  claim succeeds == (Store.save returned _)
 
   folder = io.Folder.open_to_edit(path)
   storage = Store.open(folder)
@@ -163,7 +163,7 @@ fn remove(path: Path, job: JobId) {
       and saved.jobs == was.jobs.filter(other => other.id != job)
   }
 
-  claim if succeeds { Store.save returned _ }
+  claim succeeds == (Store.save returned _)
 
   folder = io.Folder.open_to_edit(path)
   storage = Store.open(folder)
@@ -219,7 +219,7 @@ fn set_rush(path: Path, job: JobId, rush: Bool) {
     last Store.load returned was and saved.is_marked_from(was, job, rush)
   }
 
-  claim if succeeds { Store.save returned _ }
+  claim succeeds == (Store.save returned _)
 
   folder = io.Folder.open_to_edit(path)
   storage = Store.open(folder)
