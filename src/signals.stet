@@ -1,6 +1,7 @@
 // Signals that wait to be read are merged, and lose their order. A drain's own thread can be held
 // up for long, by a full pipe or a large pattern, so another thread reads them as they come.
 import cores
+import error
 import sockets
 import tasks
 import unix { SignalKind }
@@ -37,13 +38,13 @@ pub fn wait_for_one() -> Bool { changed.wait_until(forever, () => not Inbox.is_e
 
 // Runs `work`, while SIGINT, SIGTERM and SIGHUP go to the Inbox.
 pub inline fn collect_during<R: Copy + Owned, E: Copy>(work: concurrent fn() -> R fails E) -> R
-    fails E {
+    fails E | error.Error {
   sockets.receive_signals([:int, :term, :hup], received => {
     with Reader = cores.Crew<Int>.new(1) {
       cores.with_threads(
         Reader,
         () => {
-          if not Reader.start(0) { panic("the reader is the crew's only work") }
+          if not Reader.start(0) { fail error.other("can't start a thread to read signals") }
           outcome = work()
           Inbox.close()
           outcome
