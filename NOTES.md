@@ -1,10 +1,6 @@
 # Notes
 
 ## Open questions about the spec
-- Should `sheets JOB N` be able to cut an order below its plotted and unconfirmed sheets together?
-  The ticket doesn't mention unconfirmed sheets, which include those on the plotters now. With 4
-  plotted and 1 unconfirmed, it would have `sheets JOB 4` finish the job. That would drop the flag
-  of a sheet that may be plotted, against rule 2, so it's refused for now.
 - Should a `DONE` in answer to `ASK` count, if crease had cut that sheet's pattern short? The ticket
   describes an early `DONE`, but its rule covers any. So it doesn't count, and the sheet is flagged
   in the same way. It's no second failure of the plotter's, and gives back no retries.
@@ -54,14 +50,13 @@
 - A plotter's failures are a failed connection, silence, a wrong greeting or reply, and in answer to
   `PLOT`, `FAILED`, `UNKNOWN` or a `DONE` whose pattern was cut short. A plotted sheet resets their
   count.
-- A plotter that has used its chance to blame a job on an unanswered `PLOT` doesn't get it back if it
-  then says `UNKNOWN`, or a person settles that sheet. No job is set aside then.
+- A plotter that has used its chance to blame a job on an unanswered `PLOT` doesn't get it back if
+  it then says `UNKNOWN`, or a person settles that sheet. No job is set aside then.
 - Retries, jobs that were set aside and plotters that were left out are forgotten when a run ends.
 - A job is held, with each plotter's reason, if all those that take its paper have set it aside or
   been left out. So is one whose pattern can't be read, or has changed since it was added. Every run
   works its reasons out afresh.
 - A saved pattern can't be edited. To change one, `remove` its job and add it again.
-- A job that was saved without a checksum is plotted from its file as it is, unless that's empty.
 - If a save fails during a drain, each plotter stops after its current sheet, and the save is
   retried. That doesn't count as an interrupt, so it still takes three Ctrl-Cs to quit.
 - Every command but a second drain works while a drain runs or stops, and `list` shows the sheets
@@ -98,7 +93,6 @@
   runs.
 - A saved queue is refused as damaged, by every command, if two jobs have the same id, an id is
   greater than `last_id`, or two sheets have the same ticket.
-- `remove` also drops the job's unconfirmed sheets.
 - `sheets JOB N` only changes the job's order and how many of its sheets are to plot. Its plotted
   and unconfirmed sheets count towards N, and it's refused if they're more than N. If N are plotted
   and none is unconfirmed, the job is finished.

@@ -56,8 +56,8 @@ job that comes after that waits for the next run.
   has an answer that it hasn't been able to save.
 - A second drain is refused, and so is a command that can't get at the queue in two seconds.
 
-Don't put another queue.json in place during a drain. The drain takes it to be replaced if, compared
-with the last that it saved or followed, it has any of these:
+Don't put another queue.json in place during a drain. The drain takes it to be replaced if,
+compared with the last that it saved or followed, it has any of these:
 
 - a lower last id, or a job back that had left;
 - a job's id with another name, paper or pattern;
@@ -142,11 +142,26 @@ crease can't see what a plotter really reads. It only knows whether it could han
 to the network, whose buffers may hold megabytes. After a kill or a power cut it doesn't know even
 that, and believes the plotter.
 
+## Limits
+- Signals to a suspended drain may be merged, or taken out of order. So SIGINT and then SIGHUP can
+  quit it, and SIGTERM and then SIGINT may not.
+- Ctrl-Z can catch a drain in mid-save. Every change is then refused as `in use` until it's resumed.
+- While standard error is blocked, not even SIGTERM ends a drain until that's read.
+- After SIGTERM, a plotter that greets but never answers still gets every try. The stop can take
+  `--retries` + 2 timeouts, which is 25 minutes by default. A Ctrl-C then quits.
+- When two bad jobs in a row put a plotter out, the good jobs behind are held with the same reason,
+  so the listing doesn't say which to `remove`. The drain's progress does.
+- `remove` drops a job's unconfirmed sheets without a word.
+- A job that an older crease added has no checksum. It's plotted from its file as it is, even if
+  that has been cut short, unless it's empty.
+- An older crease doesn't know of sheets whose patterns were cut short, and may count them.
+- A drain needs about twice the pattern's size in memory for each plotter.
+
 ## What's proved and what's tested
 Each proof covers one command, one plotter's work, or one of the drain's decisions. What joins them
 up is only tested: running the command that you typed with the values that you gave, reading the
 list of plotters, passing on signals, and the locks and timing that let plotters and commands work
-at once. REVIEWS.md lists the known bugs.
+at once.
 
 ### Proved, and where each proof stops
 - **The accounts.** A job's plotted, waiting and unconfirmed sheets always add up to its order. No
@@ -169,8 +184,13 @@ at once. REVIEWS.md lists the known bugs.
   never undoes a stop, or changes which jobs are under way or what's known of a plotter. An answer
   about a removed job changes nothing in the queue. **That no change is then overwritten is only
   tested,** as are noticing one within a second and waiting for a removed job's sheets.
-- **`settle`** only saves after it has looked for a drain that's waiting for that ticket, and found
-  none. That it finds one whenever it should is only tested.
+- **A replaced queue.** A drain only takes in a queue that has passed the check for the differences
+  listed above. That check compares the last id and every job with the earlier queue, or with a
+  save that failed. What it compares within a job, which sheets are awaited, and that crease's own
+  commands always pass it are only tested.
+- **`settle`** only saves after it has looked for a drain that's waiting for that ticket, or has
+  barred all settling, and found none. That it finds one whenever it should, as it must until an
+  answer is saved, is only tested.
 - **The rush order.** A plotter's next sheet is chosen from the first job in the queue's order that
   it may take, and the choice is checked again before it's sent. That this check sees the latest
   changes is only tested.
@@ -180,6 +200,9 @@ at once. REVIEWS.md lists the known bugs.
   changes any other sheet. A drain makes up no answer about a sheet that it has sent, and records
   the answer of every request that succeeds. That a request does succeed when its plotter answers,
   early or not, is only tested.
+- **Patterns that are cut short.** Unless the whole request was written, its sheet is marked, before
+  any answer is recorded. No answer counts a marked sheet as plotted, or gives back retries for it.
+  That the mark lasts into later runs, and that such a `DONE` uses up a retry, are only tested.
 - **Sending.** Once a sheet is chosen for a plotter, it's sent at most once, with the pattern that
   was read for its job. That pattern isn't empty, and matches the job's checksum if it has one. How
   the request is spelled and how a checksum is worked out are only tested.
@@ -189,16 +212,18 @@ at once. REVIEWS.md lists the known bugs.
   as fitting none exactly when that's so. Connecting to the right machine is only tested.
 - **Stopping.** Once a drain has counted one interrupt, it allows only sheets of the jobs under way.
   It goes on offering those while a working plotter could take one, or be asked about one. Once it
-  has counted a second, it allows none. That it counts every Ctrl-C isn't proved.
+  has counted a second, it allows none. Before each sheet, it counts every signal that it has read.
+  That it reads each Ctrl-C in time is only tested.
 - **Quitting.** A drain quits at the third interrupt that it counts, or at one after SIGTERM or
   SIGHUP, and at nothing else. A request that's left unanswered then isn't a plotter's failure, and
   a sheet that crease never tried to send is put back. That it quits at once is only tested.
 - **Retries.** Until the drain is over, each of these uses up a retry: a failed connection, a
   request that gets no answer, and `FAILED` or `UNKNOWN` for a new sheet. Only a plotted sheet gives
   retries back. The first failure with none left sets the job aside for that plotter, if it's a
-  `FAILED` for a new sheet. Any other failure with none left puts the plotter out for the run, and
-  the drain doesn't wait for it. The timeouts, the pauses, and that the jobs behind a jamming one do
-  get plotted are only tested.
+  `FAILED` for a new sheet. If it's a new sheet with no valid answer, a later `FAILED` about that
+  sheet does so. Any other failure with none left puts the plotter out for the run, and the drain
+  doesn't wait for it. The timeouts, the pauses, and that the jobs behind a bad one do get plotted
+  are only tested.
 
 ### Checked at run time
 - Before each sheet is sent, crease checks that the queue that it has just saved holds that sheet's
@@ -208,12 +233,12 @@ at once. REVIEWS.md lists the known bugs.
 - Each queue that's read is checked for a ticket that's on two sheets. That check is only tested.
 
 ### Only tested
-The ten rules in NOTES.md, taken as wholes, are only tested. So are what a listing shows and a
+The rules in NOTES.md, taken as wholes, are only tested. So are what a listing shows and a
 drain's exit code. The tests play the plotters, send the interrupts, and compare the saved queue
 with what the plotters scored, through generated mishaps, kills, power cuts and failing disks. The
 generated drains also check what's sent after each interrupt, and compare what's sent after each
 change with a plain model. Scripts in test/ try the built program with real sockets and signals, a
-50 MB pattern, 10,000 jobs, and many commands at once during a busy drain.
+300 MB pattern, 10,000 jobs, a blocked standard error, and many commands at once during a busy
+drain.
 
-A job that an older crease added has no checksum, so damage to its pattern is only noticed if that
-leaves it empty. crease has never been tried with a real plotter.
+crease has never been tried with a real plotter.

@@ -1,4 +1,6 @@
 # Reviews
+These describe the program as it was. Bugs 1 to 3 have since been fixed, and so have the early
+`DONE`, the crashing pattern and the older queue.json. README.md gives the rest, under "Limits".
 
 ## 2027-01-06, of 203c020
 Two bugs, both seen in the built program with stand-in plotters on real sockets.
