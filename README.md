@@ -212,8 +212,9 @@ at once.
   as fitting none exactly when that's so. Connecting to the right machine is only tested.
 - **Stopping.** Once a drain has counted one interrupt, it allows only sheets of the jobs under way.
   It goes on offering those while a working plotter could take one, or be asked about one. Once it
-  has counted a second, it allows none. Before each sheet, it counts every signal that it has read.
-  That it reads each Ctrl-C in time is only tested.
+  has counted a second, it allows none. It only allows a sheet when no signal that it has read is
+  waiting to be obeyed. That it reads each Ctrl-C in time, and counts each just once, is only
+  tested.
 - **Quitting.** A drain quits at the third interrupt that it counts, or at one after SIGTERM or
   SIGHUP, and at nothing else. A request that's left unanswered then isn't a plotter's failure, and
   a sheet that crease never tried to send is put back. That it quits at once is only tested.

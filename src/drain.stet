@@ -163,6 +163,10 @@ fn finish(lease: Lease) -> Queue? {
 // A signal never cancels a plotter's task, which could lose an answer or break off a save. It only
 // tells the dispatcher, and each task then sees what it may still send or wait for.
 fn obey_signals() {
+  claim after Inbox.pop() returned some(signal) {
+    if signal is :int { Run.interrupt called } else { Run.terminate called }
+  }
+
   while Inbox.pop() is some(signal) {
     if signal is :int { Run.interrupt() } else { Run.terminate() }
     changed.wake_all()
@@ -244,8 +248,7 @@ fn take_turn(lease: Lease, index: Size, plotter: Plotter, timeout: Duration) {
   // A request that's broken off by quitting is never held against the plotter.
   claim succeeds or (Link.plot never failed and Link.ask never failed) or unless_quitting failed _
 
-  // A job can be blamed exactly when the plotter has answered its PLOT with FAILED, or not at
-  // all.
+  // A job can be blamed exactly when the plotter has answered its PLOT with FAILED, or not at all.
   claim if fails Trouble(trouble) {
     match trouble.suspect {
       some(:jammed(sheet)) => Link.plot(_, sheet) returned :failed(_)
