@@ -1,10 +1,5 @@
 # Notes
 
-## Open questions about the spec
-- Should a `DONE` in answer to `ASK` count, if crease had cut that sheet's pattern short? The ticket
-  describes an early `DONE`, but its rule covers any. So it doesn't count, and the sheet is flagged
-  in the same way. It's no second failure of the plotter's, and gives back no retries.
-
 ## Rules that must always hold
 1. No paper is wasted: a sheet that was plotted, or may have been, is never sent again.
 2. No kit is short: a sheet leaves the queue only when it's known to be plotted, so however a drain
@@ -23,7 +18,8 @@
 9. Whatever is changed during a drain, rules 1 and 2 still hold.
 10. Once `sheets` exits with 0, that job's order is the number that was given, and every other job
     is as it was. When it's refused, the queue is as it was, short of a failed last sync.
-11. A sheet never counts as plotted on a `DONE` whose pattern crease knows it cut short.
+11. A sheet never counts as plotted on a `DONE` whose pattern crease knows it cut short, even if
+    that `DONE` answers a later `ASK`. Such a late one isn't a second failure of the plotter's.
 12. No command overrules an answer that a living drain has counted, saved or not.
 13. No mix of crease's own commands makes a queue look replaced.
 
