@@ -1,5 +1,5 @@
 // Plotters that don't take the whole of a pattern. Only the large plotter takes 300x300 paper.
-import server/scenarios { run_command, start_command, wait }
+import server/scenarios { HostProcess, run_command, start_command, wait }
 import ./fake_studio { Conduct, Haste, Studio, Workshop }
 import ./scenes { check_accounts, listed, saved_queue, send_signals, with_queue }
 
@@ -52,6 +52,43 @@ test "a pattern that was cut short with no answer is asked about, and only a den
       expect run_command("drain").stdout == if is_denied { "the queue is empty\n" } else { left }
       expect Studio.questions_asked().size == 1
     }
+  })
+}
+
+const cut_done = "large: job 1 huge-lion: said DONE without the whole pattern"
+
+// The sheet times out at 30s. The pause lasts until 35s, and its ASK is answered at 45s.
+fn start_drain_that_cuts_a_sheet() -> HostProcess {
+  Studio.plan(:large, [:slow])
+  Studio.set_haste(:stops_reading)
+  Studio.set_careless(true)
+  start_command("drain --timeout 30s --retries 1")
+}
+
+test "a DONE that answers an ASK about a cut sheet is no second failure, and gives back no retry" {
+  with_queue([("huge-lion", 300, 1), ("crane", 300, 1)], () => {
+    process = start_drain_that_cuts_a_sheet()
+    Studio.set_jamming(["crane"])
+    expect process.wait_for_exit(1m) == 1
+    expect Studio.jobs_sent() == ["huge-lion", "crane"]
+    expect process.stderr() == """
+      large: silent for 30s
+      {cut_done}, so ticket {Studio.tickets_sent()[0]} stays unconfirmed
+      large: job 2 crane: didn't plot a sheet
+      large: paper jam
+      large: job 2 crane: set aside for the rest of this run
+
+      """
+  })
+}
+
+test "a drain remembers its cut through a change to the queue, even one that removes the job" {
+  with_queue([("huge-lion", 300, 1)], () => {
+    process = start_drain_that_cuts_a_sheet()
+    (command, exit_code) = each(("rush 1", 1), ("remove 1", 0))
+    wait(40s)
+    expect run_command(command).exit_code == 0
+    expect process.wait_for_exit(1m) == exit_code and process.stderr().contains(cut_done)
   })
 }
 

@@ -89,6 +89,49 @@ test "a plotter that can't be reached keeps its flagged sheet" {
   })
 }
 
+const cut_cranes_fan_and_kite = `
+  {"last_id": 3, "jobs": [
+    {"id": 1, "name": "crane", "paper": "150x150", "ordered": 2, "plotted": 0, "waiting": 0,
+      "unconfirmed": [{"ticket": "t1", "plotter": "ada", "cut": "despite_done"},
+        {"ticket": "t2", "plotter": "ada", "cut": "awaiting_answer"}]},
+    {"id": 2, "name": "fan", "paper": "297x210", "ordered": 1, "plotted": 0, "waiting": 1,
+      "unconfirmed": []},
+    {"id": 3, "name": "kite", "paper": "211x297", "ordered": 1, "plotted": 0, "waiting": 1,
+      "unconfirmed": []}
+  ]}
+  `
+
+test "a saved queue's cuts and reasons last through a drain and other jobs' changes" {
+  with_tool(() => {
+    write_file("queue/queue.json", cut_cranes_fan_and_kite)
+    for id in 1..=3 { write_file("queue/job-{id}.pattern", "<svg/>") }
+    expect drain_with_absent_plotter() == """
+      job 1 crane 150x150: 0 of 2 to plot
+        and 1 UNCONFIRMED on ada, ticket t1, pattern cut short
+        and 1 UNCONFIRMED on ada, ticket t2
+      job 2 fan 297x210: 1 of 1 to plot
+        held: ada: connection refused
+      job 3 kite 211x297: 1 of 1 to plot
+        held: no plotter takes 211x297 paper
+
+      """
+
+    expect run_command("settle t1 plotted") == CommandResult {}
+    expect_refusal("settle t1 unplotted", "no unconfirmed sheet has ticket t1")
+    expect run_command("remove 3") == CommandResult {}
+    expect run_command("add frog crane.svg --paper 150x150 --sheets 2")
+      == CommandResult { stdout: "added job 4\n" }
+    expect run_command("list").stdout == """
+      job 1 crane 150x150: 0 of 2 to plot
+        and 1 UNCONFIRMED on ada, ticket t2
+      job 2 fan 297x210: 1 of 1 to plot
+        held: ada: connection refused
+      job 4 frog 150x150: 2 of 2 to plot
+
+      """
+  })
+}
+
 const crane_and_giant = `
   {"last_id": 2, "jobs": [
     {"id": 1, "name": "crane", "paper": "150x150", "ordered": 3, "plotted": 0, "waiting": 2,
@@ -409,7 +452,7 @@ test "a queue that has one ticket on two sheets is refused" {
   with_tool(() => {
     write_file("queue/queue.json", flagged_queue.replace(each("t2", "t3"), "t1"))
     write_file("plotters.json", "[]")
-    expect run_command(each("drain", "settle t1 plotted")) == CommandResult {
+    expect run_command(each("drain", "list", "settle t1 plotted")) == CommandResult {
       exit_code: 2,
       stderr: "crease: \"queue/queue.json\" is damaged: two sheets have ticket t1\n",
     }
@@ -438,6 +481,16 @@ test "add doesn't begin a queue over the patterns of one whose queue.json was pu
     }
 
     expect read_file("queue/job-1.pattern") == "<svg/>" and read_file("queue/queue.json") is none
+  })
+}
+
+test "add doesn't begin a queue over a stray pattern in the folder that --queue names" {
+  with_tool(() => {
+    write_file("kits/job-7.pattern", "<svg/>")
+    expect run_command("{add_frog} --queue kits") == CommandResult {
+      exit_code: 2,
+      stderr: "crease: won't begin a queue in a folder that has job-7.pattern but no queue.json\n",
+    }
   })
 }
 

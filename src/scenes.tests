@@ -286,6 +286,22 @@ test "a job that crashes or silences a plotter is set aside once that answers FA
   })
 }
 
+test "a blamed job is announced after its FAILED, and is held from the next save on" {
+  with_queue([("knot", 300, 1), ("crane", 150, 1)], () => {
+    denial = "large: job 1 knot: didn't plot a sheet\n"
+    (conduct, news, is_held): (Conduct, Text, Bool) = each(
+      (:jam, "{denial}large: paper jam\n", false),
+      (:crash, "large: it hung up\n{denial}", true),
+    )
+    Studio.set_bad_job("knot", conduct)
+    process = start_command("drain --retries 0")
+    wait(8s)
+    expect process.stderr() == "{news}large: job 1 knot: set aside for the rest of this run\n"
+    expect listed().contains("held") == is_held  // A jam is blamed after its answer is saved.
+    expect process.wait_for_exit(3s) == 1 and listed().contains("held")
+  })
+}
+
 test "a plotter that hangs up on everything gets one ASK after its last retry, and is left out" {
   with_queue([("knot", 300, 1), ("crane", 300, 2)], () => {
     Studio.set_bad_job("knot", :crash)

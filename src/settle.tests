@@ -78,6 +78,24 @@ fn write_flagged_cranes(flags: Size) {
   )
 }
 
+test "a drain that asks a plotter while it has an unsaved answer from it refuses every settle" {
+  with_queue([], () => {
+    write_flagged_cranes(2)
+    Studio.set_greeting_delay(:small, 2s)
+    Studio.plan(:large, [:slow])
+    process = start_command("drain")
+    wait(1s)
+    with_queue_aside(5s)
+    expect run_command("settle another plotted") == CommandResult {
+      exit_code: 2,
+      stderr: "crease: a drain may have answers that it couldn't save, so wait for it to end\n",
+    }
+
+    expect process.wait_for_exit(1m) == 1 and Studio.questions_asked() == ["t0", "t1"]
+    expect run_command("settle another plotted").stderr.contains("no unconfirmed sheet")
+  })
+}
+
 type Truthful = Conduct where it is :normal | :jam | :reject | :lose_reply | :lose_request
 type Flags = Int where 0 <= it <= 3
 type Start = Int where 0 <= it <= 3
