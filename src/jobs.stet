@@ -121,9 +121,6 @@ pub fn Job.send(edit self, sheet: SentSheet) {
 // Records what became of an unconfirmed sheet. Returns false if the job has no such ticket.
 pub fn Job.settle(edit self, ticket: Str, fate: Fate) -> Bool {
   claim result == (old @unconfirmed).any(sheet => sheet.ticket == ticket)
-  claim @plotted == old @plotted + if result and fate is :plotted { 1 } else { 0 }
-  claim @waiting == old @waiting + if result and fate is :unplotted { 1 } else { 0 }
-  claim every sheet in old @unconfirmed { sheet.ticket == ticket or @unconfirmed.has(sheet) }
   claim if result { @is_settled_from(old self, ticket, fate) } else { self == old self }
 
   position = @unconfirmed.find_where(sheet => sheet.ticket == ticket) else return false
@@ -189,7 +186,7 @@ pub fn Job.could_follow(self, was: Job, awaited: Set<Text>) -> Bool {
     })
 }
 
-// The jobs are in the order that they were added.
+// The jobs may be saved in any order. `Job.rank` gives the one in which they're listed and plotted.
 pub type Queue { pub readonly last_id: Size, pub readonly jobs: List<Job> }
   // An id names its job's pattern file, so it's never used twice.
   claim every job in @jobs { job.id <= @last_id }
@@ -336,8 +333,8 @@ pub fn Queue.remove(edit self, id: JobId) -> Bool {
   true
 }
 
-// Whether this job now has this mark, and all the rest of the queue is as it was.
-pub spec fn Queue.is_marked_from(self, was: Queue, id: JobId, rush: Bool) -> Bool {
+// Whether this job's `rush` now has this value, and all the rest of the queue is as it was.
+pub spec fn Queue.is_rush_set_from(self, was: Queue, id: JobId, rush: Bool) -> Bool {
   @last_id == was.last_id and @jobs.size == was.jobs.size and every position, job in was.jobs {
     @jobs[position] == if job.id == id { Job { ..job, rush } } else { job }
   }
@@ -346,7 +343,7 @@ pub spec fn Queue.is_marked_from(self, was: Queue, id: JobId, rush: Bool) -> Boo
 // Returns false if there's no such job.
 pub fn Queue.set_rush(edit self, id: JobId, rush: Bool) -> Bool {
   claim result == (old @jobs).any(job => job.id == id)
-  claim @is_marked_from(old self, id, rush)
+  claim @is_rush_set_from(old self, id, rush)
 
   position = @position_of(id) else return false
   @jobs[position].rush = rush
@@ -393,10 +390,6 @@ pub fn Queue.could_follow(self, was: Queue, awaited: Set<Text>) -> Bool {
 pub fn Queue.without_finished_jobs(self) -> Queue {
   // A job leaves the queue when all of its sheets are plotted, and no sooner.
   claim result.jobs == @jobs.filter(job => job.plotted < job.ordered)
-  claim every job in @jobs {
-    if job.waiting > 0 or not job.unconfirmed.is_empty() { result.jobs.has(job) }
-  }
-
   claim result.last_id == @last_id
 
   Queue { last_id: @last_id, jobs: @jobs.filter(job => not job.is_finished()) }

@@ -216,7 +216,7 @@ fn too_few(job: Job, sheets: SheetCount) -> error.Error {
 
 fn set_rush(path: Path, job: JobId, rush: Bool) {
   claim before Store.save(_, saved) {
-    last Store.load returned was and saved.is_marked_from(was, job, rush)
+    last Store.load returned was and saved.is_rush_set_from(was, job, rush)
   }
 
   claim succeeds == (Store.save returned _)
