@@ -8,14 +8,14 @@ import ./protocol { Answer }
 pub data Station {
   name: Word,
   largest_paper: Paper,
-  failures: Size = 0,                    // in a row, since it last plotted a sheet
-  given_up: Text? = none,                // its last failure, once it's been left out
-  rejections: Map<JobId, Text> = Map(),  // why each of these jobs is set aside for it
-  unknown_tickets: Set<Text> = Set(),    // those that it can't account for
-  blamed_ticket: Text? = none,           // A FAILED about this sheet sets its job aside.
+  failures: Size = 0,                   // in a row, since it last plotted a sheet
+  left_out: Text? = none,               // its last failure, once it's been left out
+  set_aside: Map<JobId, Text> = Map(),  // why each of these jobs is set aside for it
+  unknown_tickets: Set<Text> = Set(),   // those that it can't account for
+  blamed_ticket: Text? = none,          // A FAILED about this sheet sets its job aside.
 }
 
-fn Station.objection(self, job: JobId) -> Text? { @rejections.get(job) else @given_up }
+fn Station.objection(self, job: JobId) -> Text? { @set_aside.get(job) else @left_out }
 
 // One attempt at one sheet.
 pub data Sheet {
@@ -65,30 +65,30 @@ pub type Dispatcher {
   // Only sending a sheet puts a job under way.
   claim every method except [start] { identical(@under_way, old @under_way) }
   // Only a reservation, an answer or another command changes the queue.
-  claim every method except [reserve, renew, record, settle, follow] { @queue == old @queue }
-  claim every method except [renew, record, settle] { identical(@fates, old @fates) }
+  claim every method except [reserve, renew, note_answer, settle, follow] { @queue == old @queue }
+  claim every method except [renew, note_answer, settle] { identical(@fates, old @fates) }
   // A pattern that was cut short is never forgotten.
-  claim every method except [note_cut, record] { identical(@cuts, old @cuts) }
+  claim every method except [note_cut, note_answer] { identical(@cuts, old @cuts) }
   claim every method {
     every ticket: Text { not (old @cuts).has(ticket) or @cuts.has(ticket) }
   }
   // Only a failure or an answer changes what's known of a plotter, and one that's left out stays
   // out.
-  claim every method except [note_failure, record] { identical(@stations, old @stations) }
+  claim every method except [note_failure, note_answer] { identical(@stations, old @stations) }
   claim every method {
     @retries == old @retries
       and @stations.size == (old @stations).size
       and every plotter, was in old @stations {
         @stations[plotter].name == was.name
           and @stations[plotter].largest_paper == was.largest_paper
-          and (was.given_up is none or @stations[plotter].given_up is not none)
+          and (was.left_out is none or @stations[plotter].left_out is not none)
       }
   }
   // A job that's set aside for a plotter stays so.
   claim every method {
     every plotter, was in old @stations {
       every job: JobId {
-        not was.rejections.has(job) or @stations[plotter].rejections.has(job)
+        not was.set_aside.has(job) or @stations[plotter].set_aside.has(job)
       }
     }
   }
@@ -233,9 +233,9 @@ pub fn Dispatcher.reserve(edit self, plotter: Size, ticket: Word) -> Sheet? {
     @queue == old @queue
   }
 
-  // A plotter gets nothing once it's been left out, nor a job that it has rejected.
+  // A plotter gets nothing once it's been left out, nor a job that's set aside for it.
   claim if result is some(sheet) {
-    @stations[plotter].given_up is none and not @stations[plotter].rejections.has(sheet.job)
+    @stations[plotter].left_out is none and not @stations[plotter].set_aside.has(sheet.job)
   }
 
   // At every stage, a plotter gets no new sheet until it has answered for its earlier ones.
@@ -247,8 +247,8 @@ pub fn Dispatcher.reserve(edit self, plotter: Size, ticket: Word) -> Sheet? {
     if job.waiting > 0
         and not (old self).owes_an_answer(plotter)
         and job.paper.fits_within(@stations[plotter].largest_paper)
-        and @stations[plotter].given_up is none
-        and not @stations[plotter].rejections.has(job.id)
+        and @stations[plotter].left_out is none
+        and not @stations[plotter].set_aside.has(job.id)
         and (@stage is :running or (@stage is :finishing_jobs and @under_way.has(job.id))) {
       result is some(sheet) and every chosen in (old @queue).jobs {
         chosen.id != sheet.job or not job.is_ahead_of(chosen)
@@ -368,7 +368,7 @@ pub fn Dispatcher.sheet_in_doubt(self, plotter: Size) -> Sheet? {
   claim if @next_job(plotter) is not none { (result is not none) == @owes_an_answer(plotter) }
 
   station = @stations[plotter]
-  if station.given_up is not none or @stage is :quitting { return none }
+  if station.left_out is not none or @stage is :quitting { return none }
 
   // A shutdown still asks about the jobs under way, or it couldn't save an exact queue. It only
   // asks about the others if it has a new sheet for this plotter, so as not to wait in vain.
@@ -401,7 +401,7 @@ pub fn Dispatcher.is_cut_short(self, sheet: Sheet) -> Bool {
   })
 }
 
-pub fn Dispatcher.record(edit self, sheet: Sheet, answer: Answer) {
+pub fn Dispatcher.note_answer(edit self, sheet: Sheet, answer: Answer) {
   // The sheet's job may have been removed meanwhile.
   spec is_queued =
     (old @queue).jobs.any(job => job.id == sheet.job and job.has_ticket(sheet.ticket))
@@ -470,9 +470,9 @@ pub fn Dispatcher.record(edit self, sheet: Sheet, answer: Answer) {
     }
   }
 
-  // Only a sheet that it plotted gives a plotter its retries back, and a rejection is remembered.
+  // Only a sheet that it plotted gives a plotter its retries back, and no answer leaves it out.
   claim every plotter, was in old @stations {
-    @stations[plotter].given_up == was.given_up
+    @stations[plotter].left_out == was.left_out
       and @stations[plotter].failures
         == if plotter == sheet.plotter and is_confirmed { 0 } else { was.failures }
   }
@@ -483,11 +483,11 @@ pub fn Dispatcher.record(edit self, sheet: Sheet, answer: Answer) {
   // A job is set aside, with the answer's reason, just if it's rejected or a blamed sheet failed.
   claim every plotter, was in old @stations {
     @stations[plotter].blamed_ticket == was.blamed_ticket and every job: JobId {
-      @stations[plotter].rejections.get(job) == match answer {
-        _ if plotter != sheet.plotter or job != sheet.job => was.rejections.get(job)
+      @stations[plotter].set_aside.get(job) == match answer {
+        _ if plotter != sheet.plotter or job != sheet.job => was.set_aside.get(job)
         :rejected(why) => some(why)
         :failed(why) if was.blamed_ticket == sheet.ticket => some(why)
-        else => was.rejections.get(job)
+        else => was.set_aside.get(job)
       }
     }
   }
@@ -501,7 +501,7 @@ pub fn Dispatcher.record(edit self, sheet: Sheet, answer: Answer) {
     :failed(_) if not @is_blamed(sheet) => @settle(sheet, :unplotted)
     :failed(why) | :rejected(why) => {
       @settle(sheet, :unplotted)
-      @stations[sheet.plotter].rejections[sheet.job] = why
+      @stations[sheet.plotter].set_aside[sheet.job] = why
     }
     :unknown => _ = @stations[sheet.plotter].unknown_tickets.add(sheet.ticket)
   }
@@ -545,22 +545,22 @@ pub fn Dispatcher.note_failure(edit self, plotter: Size, why: Text, suspect: Sus
   }
 
   claim if result is :left_out {
-    @stations[plotter].given_up == why
+    @stations[plotter].left_out == why
   } else {
-    @stations[plotter].given_up == (old @stations)[plotter].given_up
+    @stations[plotter].left_out == (old @stations)[plotter].left_out
   }
 
   // Only the job that jammed is set aside, with the plotter's reason.
   claim every job: JobId {
     if result is :set_aside(sheet) and job == sheet.job {
-      suspect == some(:jammed(sheet)) and @stations[plotter].rejections.get(job) == why
+      suspect == some(:jammed(sheet)) and @stations[plotter].set_aside.get(job) == why
     } else {
-      @stations[plotter].rejections.get(job) == (old @stations)[plotter].rejections.get(job)
+      @stations[plotter].set_aside.get(job) == (old @stations)[plotter].set_aside.get(job)
     }
   }
 
   // A broken plotter can't go on blaming one job after another.
-  claim @stations[plotter].failures < @retries + 2 or @stations[plotter].given_up is not none
+  claim @stations[plotter].failures < @retries + 2 or @stations[plotter].left_out is not none
 
   // It costs the other plotters nothing.
   claim every other, was in old @stations { other == plotter or identical(@stations[other], was) }
@@ -571,7 +571,7 @@ pub fn Dispatcher.note_failure(edit self, plotter: Size, why: Text, suspect: Sus
   may_blame = station.failures == @retries + 1
   match suspect {
     some(:jammed(sheet)) if may_blame => {
-      station.rejections[sheet.job] = why
+      station.set_aside[sheet.job] = why
       :set_aside(sheet)
     }
     some(:unanswered(sheet)) if may_blame => {
@@ -579,7 +579,7 @@ pub fn Dispatcher.note_failure(edit self, plotter: Size, why: Text, suspect: Sus
       :blamed(sheet)
     }
     else => {
-      station.given_up = why
+      station.left_out = why
       :left_out
     }
   }
@@ -588,7 +588,7 @@ pub fn Dispatcher.note_failure(edit self, plotter: Size, why: Text, suspect: Sus
 // A sheet that's being plotted is in doubt, so it counts as work for its plotter.
 pub fn Dispatcher.has_work(self, plotter: Size) -> Bool {
   // Nobody waits for a plotter that has been left out.
-  claim if @stations[plotter].given_up is not none { not result }
+  claim if @stations[plotter].left_out is not none { not result }
 
   @next_job(plotter) is not none or @sheet_in_doubt(plotter) is not none
 }
@@ -601,11 +601,11 @@ pub fn Dispatcher.is_over(self) -> Bool {
   // waiting sheets, or be asked about one of its unconfirmed ones.
   claim @stage is :quitting or every station in @stations {
     every job in @queue.jobs {
-      if result and station.given_up is none and (@stage is :running or @under_way.has(job.id)) {
+      if result and station.left_out is none and (@stage is :running or @under_way.has(job.id)) {
         (job.waiting == 0
             or @stage is :finishing_sheets
             or not job.paper.fits_within(station.largest_paper)
-            or station.rejections.has(job.id))
+            or station.set_aside.has(job.id))
           and every sent in job.unconfirmed {
             sent.plotter != station.name
               or station.unknown_tickets.has(sent.ticket)
@@ -617,11 +617,11 @@ pub fn Dispatcher.is_over(self) -> Bool {
 
   // Nor does it go on unless a working plotter could take a waiting sheet, or owes an answer.
   claim result or any plotter, station in @stations {
-    station.given_up is none
+    station.left_out is none
       and (@owes_an_answer(plotter) or any job in @queue.jobs {
         job.waiting > 0
           and job.paper.fits_within(station.largest_paper)
-          and not station.rejections.has(job.id)
+          and not station.set_aside.has(job.id)
           and (@stage is :running or (@stage is :finishing_jobs and @under_way.has(job.id)))
       })
   }
@@ -649,8 +649,8 @@ fn Dispatcher.reason_to_hold(self, job: Job) -> Reason? {
   claim (result is not none)
     == (job.waiting > 0 and every station in @stations {
       not job.paper.fits_within(station.largest_paper)
-        or station.given_up is not none
-        or station.rejections.has(job.id)
+        or station.left_out is not none
+        or station.set_aside.has(job.id)
     })
 
   if job.waiting == 0 { return none }

@@ -25,7 +25,7 @@ fn Dispatcher.reserved(edit self, plotter: Size, ticket: Word) -> Sheet {
 fn Dispatcher.plotted(edit self, plotter: Size, ticket: Word) -> Sheet {
   sheet = @reserved(plotter, ticket)
   expect @start(sheet)
-  @record(sheet, :done)
+  @note_answer(sheet, :done)
   sheet
 }
 
@@ -51,8 +51,8 @@ test "a sheet that wasn't plotted can go to another plotter" {
   sheet = run.reserved(small, "a")
   expect run.reserve(large, "b") is none
 
-  run.record(sheet, :failed("jam"))
-  run.record(run.reserved(large, "b"), :done)
+  run.note_answer(sheet, :failed("jam"))
+  run.note_answer(run.reserved(large, "b"), :done)
   expect run.snapshot().jobs[0].is_finished()
 }
 
@@ -64,7 +64,7 @@ test "only a job that fits no plotter is held" {
 test "only failures in a row use up a plotter's retries" {
   var run = dispatcher_for([(300, 2)])
   expect run.note_failure(large, "smoke", none) is :retry
-  run.record(run.reserved(large, "a"), :done)
+  run.note_answer(run.reserved(large, "a"), :done)
   expect run.note_failure(large, "smoke", none) is :retry
   expect run.note_failure(large, "fire", none) is :left_out
   expect run.is_over() and run.snapshot().jobs[0].reason == :plotters_failed("large: fire")
@@ -75,7 +75,7 @@ test "a sheet in doubt is its own plotter's to account for" {
   sheet = run.reserved(small, "a")
   expect run.sheet_in_doubt(small) == sheet and not run.has_work(large) and not run.is_over()
 
-  run.record(sheet, :unknown)
+  run.note_answer(sheet, :unknown)
   expect run.is_over() and run.snapshot().jobs[0].unconfirmed.size == 1
 }
 
@@ -104,8 +104,8 @@ test "following a command's change keeps the answers that weren't saved, and cou
   first = run.reserved(small, "a")
   second = run.reserved(large, "b")
   var saved = run.snapshot()
-  run.record(first, :done)
-  run.record(second, :failed("jam"))
+  run.note_answer(first, :done)
+  run.note_answer(second, :failed("jam"))
   if each(false, true) { saved = run.snapshot() }
 
   _ = saved.add("frog", first.paper, 1, jobs.checksum_of("<svg/>"))
@@ -122,7 +122,7 @@ test "an answer about a removed job counts for its plotter, and doesn't bring th
   run.follow(saved)
 
   answer = each(Answer.done, :failed("jam"), :rejected("no"), :unknown)
-  run.record(sheet, answer)
+  run.note_answer(sheet, answer)
   expect run.snapshot() == saved and run.is_over()
   expect (run.note_failure(small, "fire", none) is :retry) == (answer is :done)
 }

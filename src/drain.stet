@@ -29,9 +29,9 @@ shared port Run = Dispatcher {
   is_over,
   is_quitting,
   may_end,
+  note_answer,
   note_cut,
   note_failure,
-  record,
   renew,
   reserve,
   sheet_in_doubt,
@@ -219,13 +219,13 @@ fn take_turn(lease: Lease, index: Size, plotter: Plotter, timeout: Duration) {
   // The only sheet that's sent is one that was just reserved for this plotter, and hasn't come
   // back.
   claim before Link.plot(_, sheet, _) {
-    last Run.reserve(index) returned some(sheet) and not Run.record called
+    last Run.reserve(index) returned some(sheet) and not Run.note_answer called
   }
 
   // What's recorded is the plotter's own answer about that sheet. crease only speaks for it to put
   // back a sheet that it has just reserved, and not sent. So silence never changes the queue.
-  claim Run.record.calls.size <= 1
-  claim before Run.record(sheet, answer) {
+  claim Run.note_answer.calls.size <= 1
+  claim before Run.note_answer(sheet, answer) {
     Link.plot(_, sheet) returned answer
       or Link.ask(_, sheet) returned answer
       or (Run.reserve(index) returned some(sheet)
@@ -235,7 +235,7 @@ fn take_turn(lease: Lease, index: Size, plotter: Plotter, timeout: Duration) {
 
   // A reserved sheet that crease doesn't try to send is put back, and not left flagged.
   claim after Run.reserve(_, _) returned some(sheet) {
-    Link.plot(_, sheet) called or Run.record(sheet) called or Run.renew(sheet) returned false
+    Link.plot(_, sheet) called or Run.note_answer(sheet) called or Run.renew(sheet) returned false
   }
 
   // Silence fails the turn unless the drain is quitting, and so do FAILED and UNKNOWN for a new
@@ -258,9 +258,9 @@ fn take_turn(lease: Lease, index: Size, plotter: Plotter, timeout: Duration) {
   }
 
   // No answer is dropped, and a save is tried after each.
-  claim after Link.plot(_, sheet, _) returned answer { Run.record(sheet, answer) called }
-  claim after Link.ask(_, sheet) returned answer { Run.record(sheet, answer) called }
-  claim after Run.record(_, _) returned _ { save called }
+  claim after Link.plot(_, sheet, _) returned answer { Run.note_answer(sheet, answer) called }
+  claim after Link.ask(_, sheet) returned answer { Run.note_answer(sheet, answer) called }
+  claim after Run.note_answer(_, _) returned _ { save called }
 
   var line = connect(plotter, timeout) else return
   _turn = begin_turn()
@@ -361,7 +361,7 @@ fn plot(lease: Lease, plotter: Plotter, edit line: Link, sheet: Sheet, take awai
 
   // The plotter's answer is only recorded once the whole pattern has been written, or the sheet has
   // been marked as cut short. It's marked even if there's no answer.
-  claim before Run.record(_, _) {
+  claim before Run.note_answer(_, _) {
     not Link.plot called or net.Conn.add returned _ or Run.note_cut(sheet) called
   }
 
@@ -443,7 +443,7 @@ fn record(lease: Lease, plotter: Plotter, sheet: Sheet, answer: Answer, take awa
 // Until an answer is saved, `settle` could contradict it, unless it's UNKNOWN.
 fn save_answer(lease: Lease, sheet: Sheet, answer: Answer, take awaited: Wait?) -> Queue? {
   if answer is :unknown { awaited = none }
-  Run.record(sheet, answer)
+  Run.note_answer(sheet, answer)
   changed.wake_all()
   saved = save_or_halt(lease)
   if saved is none and take awaited is some(wait) { Unsaved.keep(wait) }

@@ -17,7 +17,7 @@ import ./store { Lease, Store }
 claim never uses link.Link.plot except [drain.plot]
 claim never uses drain.plot except [drain.take_turn]
 claim never uses dispatch.Dispatcher.reserve except [drain.take_turn]
-claim never uses dispatch.Dispatcher.record except [drain.take_turn]
+claim never uses dispatch.Dispatcher.note_answer except [drain.take_turn]
 claim never uses dispatch.Dispatcher.renew except [drain.take_turn]
 claim never uses dispatch.Dispatcher.follow except [drain.lock_and_follow]
 
