@@ -1,6 +1,6 @@
 // Decides which plotter gets which sheet during one drain. It uses no ports. It knows plotters by
 // their positions, and jobs by their ids, since jobs come and go while it lives.
-import ./jobs { Cut, Fate, Job, JobId, Queue, Reason, SentSheet, Word }
+import ./jobs { Cut, Fate, Finding, Job, JobId, Queue, Reason, SentSheet, Word }
 import ./paper { Paper }
 import ./protocol { Answer }
 
@@ -47,8 +47,7 @@ pub type Dispatcher {
   stage: Stage = :running,
   signaled: Stage = :running,  // what signals have asked for, which a failed save may overtake
   under_way: Set<JobId> = Set(),  // the jobs of which this drain has sent a sheet
-  fates: Map<Text, Fate> = Map(),  // of the tickets that this drain has settled, saved or not
-  cuts: Map<Text, Cut> = Map(),  // the marks that this drain has made, which each snapshot gets
+  findings: Map<Text, Finding> = Map(),  // what it has done to each ticket, for `follow` to redo
   turns: Size = 0,  // how many plotters are between a greeting and the save of their answer
 }
   // A drain has stopped at least as far as it was asked to, and only quits if it was asked to.
@@ -64,13 +63,20 @@ pub type Dispatcher {
   claim every method { Int(@stage) >= Int(old @stage) }
   // Only sending a sheet puts a job under way.
   claim every method except [start] { identical(@under_way, old @under_way) }
-  // Only a reservation, an answer or another command changes the queue.
-  claim every method except [reserve, renew, note_answer, settle, follow] { @queue == old @queue }
-  claim every method except [renew, note_answer, settle] { identical(@fates, old @fates) }
-  // A pattern that was cut short is never forgotten.
-  claim every method except [note_cut, note_answer] { identical(@cuts, old @cuts) }
-  claim every method {
-    every ticket: Text { not (old @cuts).has(ticket) or @cuts.has(ticket) }
+  // Only a reservation, a cut, an answer or another command changes the queue.
+  claim every method except [reserve, renew, note_cut, note_answer, settle, mark_cut, follow] {
+    @queue == old @queue
+  }
+  claim every method except [renew, note_cut, note_answer, settle, mark_cut] {
+    identical(@findings, old @findings)
+  }
+  // A pattern that was cut short is never forgotten, until its sheet is known to be unplotted.
+  claim every method except [settle] {
+    every ticket: Text {
+      if (old @findings).get(ticket) is some(:cut(_)) {
+        @findings.get(ticket) is some(:cut(_) | :settled(:unplotted))
+      }
+    }
   }
   // Only a failure or an answer changes what's known of a plotter, and one that's left out stays
   // out.
@@ -96,18 +102,18 @@ pub type Dispatcher {
 pub fn Dispatcher.new(queue: Queue, stations: List<Station>, retries: Size) -> Dispatcher {
   claim result.queue == queue and identical(result.stations, stations) and result.retries == retries
   claim result.stage is :running and result.signaled is :running and result.under_way.is_empty()
-  claim result.fates.is_empty() and result.cuts.is_empty()
+  claim result.findings.is_empty()
 
   Dispatcher { queue, stations, retries }
 }
 
-// Takes over the queue as another command has saved it. That may lack this drain's latest answers,
-// which are put back, and its latest reservations, which `renew` makes again.
+// Takes over the queue as another command has saved it. That may lack this drain's latest
+// findings, which are put back, and its latest reservations, which `renew` makes again.
 pub fn Dispatcher.follow(edit self, take saved: Queue) {
-  // No command's change is undone, and no answer is lost.
-  claim @queue.is_all_settled_from(old saved, @fates)
+  // No command's change is undone, and no answer or cut is lost.
+  claim @queue.is_updated_from(old saved, @findings)
 
-  saved.settle_all(@fates)
+  saved.update(@findings)
   @queue = saved
 }
 
@@ -203,7 +209,7 @@ spec fn Dispatcher.owes_an_answer(self, plotter: Size) -> Bool {
     any sent in job.unconfirmed {
       sent.plotter == @stations[plotter].name
         and not @stations[plotter].unknown_tickets.has(sent.ticket)
-        and sent.marked(@cuts).cut is not some(:despite_done)
+        and sent.cut is not some(:despite_done)
     }
   }
 }
@@ -306,11 +312,11 @@ pub fn Dispatcher.renew(edit self, sheet: Sheet) -> Bool {
   }
 
   claim every ticket: Text {
-    @fates.get(ticket)
+    @findings.get(ticket)
       == if ticket == sheet.ticket and not result {
-        some(:unplotted)
+        some(:settled(:unplotted))
       } else {
-        (old @fates).get(ticket)
+        (old @findings).get(ticket)
       }
   }
 
@@ -325,7 +331,7 @@ pub fn Dispatcher.renew(edit self, sheet: Sheet) -> Bool {
     return true
   }
 
-  @fates[sheet.ticket] = :unplotted
+  @findings[sheet.ticket] = :settled(:unplotted)
   false
 }
 
@@ -359,7 +365,7 @@ pub fn Dispatcher.sheet_in_doubt(self, plotter: Size) -> Sheet? {
       job.id == sheet.job and any sent in job.unconfirmed {
         sent.ticket == sheet.ticket
           and sent.plotter == @stations[plotter].name
-          and sent.marked(@cuts).cut is not some(:despite_done)
+          and sent.cut is not some(:despite_done)
       }
     }
   }
@@ -378,7 +384,7 @@ pub fn Dispatcher.sheet_in_doubt(self, plotter: Size) -> Sheet? {
     for sent in job.unconfirmed {
       if sent.plotter == station.name
           and not station.unknown_tickets.has(sent.ticket)
-          and sent.marked(@cuts).cut is not some(:despite_done) {
+          and sent.cut is not some(:despite_done) {
         return sheet_of(job, plotter, sent.ticket)
       }
     }
@@ -390,15 +396,23 @@ pub fn Dispatcher.sheet_in_doubt(self, plotter: Size) -> Sheet? {
 // Takes the news that crease couldn't send the whole of this sheet's pattern.
 pub fn Dispatcher.note_cut(edit self, sheet: Sheet) {
   claim @is_cut_short(sheet)
+  claim @queue.is_cut_from(old @queue, sheet.ticket, :awaiting_answer)
+  claim every ticket: Text {
+    @findings.get(ticket)
+      == if ticket == sheet.ticket {
+        some(:cut(:awaiting_answer))
+      } else {
+        (old @findings).get(ticket)
+      }
+  }
 
-  @cuts[sheet.ticket] = :awaiting_answer
+  @mark_cut(sheet, :awaiting_answer)
 }
 
-// Whether this drain or an earlier one couldn't send the whole of this sheet's pattern.
+// Whether the queue marks this sheet as cut short, or would if its job hadn't been removed since
+// this drain cut it.
 pub fn Dispatcher.is_cut_short(self, sheet: Sheet) -> Bool {
-  @cuts.has(sheet.ticket) or @queue.jobs.any(job => {
-    job.unconfirmed.any(sent => sent.ticket == sheet.ticket and sent.cut is not none)
-  })
+  @queue.is_cut_short(sheet.ticket) or @findings.get(sheet.ticket) is some(:cut(_))
 }
 
 pub fn Dispatcher.note_answer(edit self, sheet: Sheet, answer: Answer) {
@@ -410,7 +424,7 @@ pub fn Dispatcher.note_answer(edit self, sheet: Sheet, answer: Answer) {
   // No sheet that's marked as cut short is ever counted as plotted.
   claim every position, was in (old @queue).jobs {
     every sent in was.unconfirmed {
-      if sent.ticket == sheet.ticket and sent.marked(old @cuts).cut is not none {
+      if sent.ticket == sheet.ticket and sent.cut is not none {
         @queue.jobs[position].plotted == was.plotted
       }
     }
@@ -434,32 +448,25 @@ pub fn Dispatcher.note_answer(edit self, sheet: Sheet, answer: Answer) {
   }
 
   // It's this very ticket that's settled, and nothing else in the queue changes. So no answer
-  // brings back a job that was removed.
+  // brings back a job that was removed. A DONE that can't count leaves its sheet for a person.
   claim match answer {
     :done if is_queued and is_confirmed =>
       @queue.is_settled_from(old @queue, sheet.ticket, :plotted)
+    :done if not is_confirmed => @queue.is_cut_from(old @queue, sheet.ticket, :despite_done)
     :failed(_) | :rejected(_) if is_queued =>
       @queue.is_settled_from(old @queue, sheet.ticket, :unplotted)
     else => @queue == old @queue
   }
 
-  // The same fate is kept for `follow`.
+  // The same finding is kept for `follow`.
   claim every ticket: Text {
-    @fates.get(ticket) == match answer {
-      :done if ticket == sheet.ticket and is_confirmed => some(:plotted)
-      :failed(_) | :rejected(_) if ticket == sheet.ticket => some(:unplotted)
-      else => (old @fates).get(ticket)
+    @findings.get(ticket) == match answer {
+      _ if ticket != sheet.ticket => (old @findings).get(ticket)
+      :done if is_confirmed => some(:settled(:plotted))
+      :done => some(:cut(:despite_done))
+      :failed(_) | :rejected(_) => some(:settled(:unplotted))
+      :unknown => (old @findings).get(ticket)
     }
-  }
-
-  // A DONE that can't count leaves its sheet for a person, and nothing else does.
-  claim every ticket: Text {
-    @cuts.get(ticket)
-      == if ticket == sheet.ticket and answer is :done and not is_confirmed {
-        some(:despite_done)
-      } else {
-        (old @cuts).get(ticket)
-      }
   }
 
   // Otherwise a plotter is only excused from answering for a sheet by saying that it can't.
@@ -493,7 +500,7 @@ pub fn Dispatcher.note_answer(edit self, sheet: Sheet, answer: Answer) {
   }
 
   match answer {
-    :done if @is_cut_short(sheet) => @cuts[sheet.ticket] = :despite_done
+    :done if @is_cut_short(sheet) => @mark_cut(sheet, :despite_done)
     :done => {
       @settle(sheet, :plotted)
       @stations[sheet.plotter].failures = 0
@@ -508,8 +515,13 @@ pub fn Dispatcher.note_answer(edit self, sheet: Sheet, answer: Answer) {
 }
 
 fn Dispatcher.settle(edit self, sheet: Sheet, fate: Fate) {
-  @fates[sheet.ticket] = fate
+  @findings[sheet.ticket] = :settled(fate)
   _ = @queue.settle_in(sheet.job, sheet.ticket, fate)
+}
+
+fn Dispatcher.mark_cut(edit self, sheet: Sheet, cut: Cut) {
+  @findings[sheet.ticket] = :cut(cut)
+  @queue.mark_cut(sheet.ticket, cut)
 }
 
 // Whether a FAILED about this sheet sets its job aside for its plotter.
@@ -609,7 +621,7 @@ pub fn Dispatcher.is_over(self) -> Bool {
           and every sent in job.unconfirmed {
             sent.plotter != station.name
               or station.unknown_tickets.has(sent.ticket)
-              or sent.marked(@cuts).cut is some(:despite_done)
+              or sent.cut is some(:despite_done)
           }
       }
     }
@@ -672,15 +684,12 @@ pub fn Dispatcher.snapshot(self) -> Queue {
     result.jobs[position].is_same_order(job)
       and result.jobs[position].waiting == job.waiting
       and result.jobs[position].plotted == job.plotted
-      and result.jobs[position].unconfirmed == job.unconfirmed.map(sent => sent.marked(@cuts))
+      and result.jobs[position].unconfirmed == job.unconfirmed
       and result.jobs[position].reason == @reason_to_hold(job)
   }
 
   var queue = copy @queue
-  for position, job in @queue.jobs {
-    queue.set_reason_at(position, @reason_to_hold(job))
-    queue.mark_cuts_at(position, @cuts)
-  }
+  for position, job in @queue.jobs { queue.set_reason_at(position, @reason_to_hold(job)) }
 
   queue
 }

@@ -113,6 +113,20 @@ test "following a command's change keeps the answers that weren't saved, and cou
   expect run.snapshot().jobs.map(job => (job.plotted, job.waiting)) == [(1, 2), (0, 1)]
 }
 
+test "following a command's change keeps a cut that wasn't saved" {
+  var run = dispatcher_for([(100, 1)])
+  sheet = run.reserved(small, "a")
+  saved = run.snapshot()
+  run.note_cut(sheet)
+  cut = each(Cut.awaiting_answer, :despite_done)
+  if cut is :despite_done { run.note_answer(sheet, :done) }
+
+  marked = run.snapshot()
+  expect marked.jobs[0].unconfirmed == [SentSheet { ticket: "a", plotter: "small", cut }]
+  run.follow(saved)
+  expect run.snapshot() == marked
+}
+
 test "an answer about a removed job counts for its plotter, and doesn't bring the job back" {
   var run = dispatcher_for([(100, 2)])
   expect run.note_failure(small, "smoke", none) is :retry

@@ -29,11 +29,10 @@ pub type Cut =
   | awaiting_answer  // Its plotter may still say that it wasn't plotted.
   | despite_done     // Its plotter has said DONE, so only a person can settle it.
 
-pub fn SentSheet.marked(self, cuts: Map<Text, Cut>) -> SentSheet {
-  SentSheet { ..self, cut: cuts.get(@ticket) else @cut }
-}
-
 pub type Fate = plotted | unplotted
+
+// What a drain has found out about an unconfirmed sheet.
+pub type Finding = settled(Fate) | cut(Cut)
 
 // Why the latest drain had to leave a job's waiting sheets in the queue.
 pub type Reason =
@@ -133,26 +132,49 @@ pub fn Job.settle(edit self, ticket: Str, fate: Fate) -> Bool {
   true
 }
 
-// Gives each unconfirmed sheet its ticket's mark, if there is one.
-fn Job.mark_cuts(edit self, cuts: Map<Text, Cut>) {
-  @unconfirmed = @unconfirmed.map(sheet => sheet.marked(cuts))
+// Whether this is the job that it was, but for the sheet with this ticket having this mark.
+pub spec fn Job.is_cut_from(self, was: Job, ticket: Str, cut: Cut) -> Bool {
+  self == Job { ..was, unconfirmed: @unconfirmed }
+    and @unconfirmed.size == was.unconfirmed.size
+    and every position, sheet in was.unconfirmed {
+      @unconfirmed[position]
+        == if sheet.ticket == ticket { SentSheet { ..sheet, cut } } else { sheet }
+    }
 }
 
-// Whether this is the job that it was, but for each sheet with one of these tickets having met that
-// ticket's fate.
-pub spec fn Job.is_all_settled_from(self, was: Job, fates: Map<Text, Fate>) -> Bool {
+fn Job.mark_cut(edit self, ticket: Str, cut: Cut) {
+  claim @is_cut_from(old self, ticket, cut)
+
+  for edit sheet in @unconfirmed {
+    if sheet.ticket == ticket { sheet.cut = cut }
+  }
+}
+
+// Whether this is the job that it was, but for each sheet with a finding having been settled or
+// marked as that says.
+pub spec fn Job.is_updated_from(self, was: Job, findings: Map<Text, Finding>) -> Bool {
   @is_same_order(was)
     and @plotted
-      == was.plotted + was.unconfirmed.count(sheet => fates.get(sheet.ticket) == :plotted)
-    and @unconfirmed == was.unconfirmed.filter(sheet => not fates.has(sheet.ticket))
+      == was.plotted
+        + was.unconfirmed.count(sheet => findings.get(sheet.ticket) == :settled(:plotted))
+    and @unconfirmed
+      == was.unconfirmed
+        .filter(sheet => findings.get(sheet.ticket) is not some(:settled(_)))
+        .map(sheet => match findings.get(sheet.ticket) {
+          some(:cut(cut)) => SentSheet { ..sheet, cut }
+          else => sheet
+        })
 }
 
-fn Job.settle_all(edit self, fates: Map<Text, Fate>) {
-  claim @is_all_settled_from(old self, fates)
+fn Job.update(edit self, findings: Map<Text, Finding>) {
+  claim @is_updated_from(old self, findings)
 
-  @plotted += @unconfirmed.count(sheet => fates.get(sheet.ticket) == :plotted)
-  @waiting += @unconfirmed.count(sheet => fates.get(sheet.ticket) == :unplotted)
-  @unconfirmed.retain(sheet => not fates.has(sheet.ticket))
+  @plotted += @unconfirmed.count(sheet => findings.get(sheet.ticket) == :settled(:plotted))
+  @waiting += @unconfirmed.count(sheet => findings.get(sheet.ticket) == :settled(:unplotted))
+  @unconfirmed.retain(sheet => findings.get(sheet.ticket) is not some(:settled(_)))
+  @unconfirmed = @unconfirmed.map(sheet => {
+    if findings.get(sheet.ticket) is some(:cut(cut)) { SentSheet { ..sheet, cut } } else { sheet }
+  })
 }
 
 // The sheets that are plotted, or may be. No order can be smaller.
@@ -285,8 +307,21 @@ pub fn Queue.set_reason_at(edit self, position: Size, reason: Reason?) {
   @jobs[position].reason = reason
 }
 
-pub fn Queue.mark_cuts_at(edit self, position: Size, cuts: Map<Text, Cut>) {
-  @jobs[position].mark_cuts(cuts)
+// Whether the sheet with this ticket now has this mark, and all the rest of the queue is as it was.
+pub spec fn Queue.is_cut_from(self, was: Queue, ticket: Str, cut: Cut) -> Bool {
+  @last_id == was.last_id
+    and @jobs.size == was.jobs.size
+    and every position, job in was.jobs { @jobs[position].is_cut_from(job, ticket, cut) }
+}
+
+pub fn Queue.mark_cut(edit self, ticket: Str, cut: Cut) {
+  claim @is_cut_from(old self, ticket, cut)
+
+  for position in 0..@jobs.size { @jobs[position].mark_cut(ticket, cut) }
+}
+
+pub fn Queue.is_cut_short(self, ticket: Str) -> Bool {
+  @jobs.any(job => job.unconfirmed.any(sheet => sheet.ticket == ticket and sheet.cut is not none))
 }
 
 // Whether one job has had this ticket settled, and all the rest of the queue is as it was.
@@ -309,18 +344,18 @@ pub fn Queue.settle(edit self, ticket: Str, fate: Fate) -> Bool {
   false
 }
 
-// Whether this has the jobs that it had, and all that's changed is that these tickets are settled.
-pub spec fn Queue.is_all_settled_from(self, was: Queue, fates: Map<Text, Fate>) -> Bool {
+// Whether this has the jobs that it had, and all that's changed is what these findings say.
+pub spec fn Queue.is_updated_from(self, was: Queue, findings: Map<Text, Finding>) -> Bool {
   @last_id == was.last_id
     and @jobs.size == was.jobs.size
-    and every position, job in was.jobs { @jobs[position].is_all_settled_from(job, fates) }
+    and every position, job in was.jobs { @jobs[position].is_updated_from(job, findings) }
 }
 
-// Settles whichever of these tickets it has.
-pub fn Queue.settle_all(edit self, fates: Map<Text, Fate>) {
-  claim @is_all_settled_from(old self, fates)
+// Settles or marks whichever of these tickets it has.
+pub fn Queue.update(edit self, findings: Map<Text, Finding>) {
+  claim @is_updated_from(old self, findings)
 
-  for position in 0..@jobs.size { @jobs[position].settle_all(fates) }
+  for position in 0..@jobs.size { @jobs[position].update(findings) }
 }
 
 // Returns false if there's no such job.
