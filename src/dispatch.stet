@@ -8,14 +8,22 @@ import ./protocol { Answer }
 pub data Station {
   name: Word,
   largest_paper: Paper,
-  failures: Size = 0,                   // in a row, since it last plotted a sheet
-  left_out: Text? = none,               // its last failure, once it's been left out
+  failures: Size = 0,  // in a row, since it last plotted a sheet
+  left_out: Text? = none,  // its last failure, once it's been left out
   set_aside: Map<JobId, Text> = Map(),  // why each of these jobs is set aside for it
-  unknown_tickets: Set<Text> = Set(),   // those that it can't account for
-  blamed_ticket: Text? = none,          // A FAILED about this sheet sets its job aside.
+  unknown_tickets: Set<Text> = Set(),  // those that it can't account for
+  blamed_ticket: Text? = none,  // of the sheet that it last blamed for running out of retries
+  culprit: Sheet? = none,  // that sheet, from when its job is set aside until that's announced
 }
 
 fn Station.objection(self, job: JobId) -> Text? { @set_aside.get(job) else @left_out }
+
+// Takes the plotter's FAILED about a sheet, which sets the job aside if that sheet is blamed.
+fn Station.uphold_blame(edit self, sheet: Sheet, why: Text) {
+  if @blamed_ticket != sheet.ticket { return }
+  @set_aside[sheet.job] = why
+  @culprit = sheet
+}
 
 // One attempt at one sheet.
 pub data Sheet {
@@ -80,7 +88,9 @@ pub type Dispatcher {
   }
   // Only a failure or an answer changes what's known of a plotter, and one that's left out stays
   // out.
-  claim every method except [note_failure, note_answer] { identical(@stations, old @stations) }
+  claim every method except [note_failure, note_answer, take_culprit] {
+    identical(@stations, old @stations)
+  }
   claim every method {
     @retries == old @retries
       and @stations.size == (old @stations).size
@@ -505,8 +515,11 @@ pub fn Dispatcher.note_answer(edit self, sheet: Sheet, answer: Answer) {
       @settle(sheet, :plotted)
       @stations[sheet.plotter].failures = 0
     }
-    :failed(_) if not @is_blamed(sheet) => @settle(sheet, :unplotted)
-    :failed(why) | :rejected(why) => {
+    :failed(why) => {
+      @settle(sheet, :unplotted)
+      @stations[sheet.plotter].uphold_blame(sheet, why)
+    }
+    :rejected(why) => {
       @settle(sheet, :unplotted)
       @stations[sheet.plotter].set_aside[sheet.job] = why
     }
@@ -524,11 +537,6 @@ fn Dispatcher.mark_cut(edit self, sheet: Sheet, cut: Cut) {
   @queue.mark_cut(sheet.ticket, cut)
 }
 
-// Whether a FAILED about this sheet sets its job aside for its plotter.
-pub fn Dispatcher.is_blamed(self, sheet: Sheet) -> Bool {
-  @stations[sheet.plotter].blamed_ticket == sheet.ticket
-}
-
 // A sheet whose job may have caused a failure.
 pub type Suspect =
   | jammed(Sheet)      // Its PLOT was answered with FAILED.
@@ -537,8 +545,7 @@ pub type Suspect =
 // What a failure costs.
 pub type Penalty =
   | retry
-  | set_aside(Sheet)  // the job of this sheet
-  | blamed(Sheet)     // the same, once the plotter answers FAILED about it
+  | blamed  // The suspect's job is set aside, once the plotter has answered FAILED about it.
   | left_out
 
 pub fn Dispatcher.note_failure(edit self, plotter: Size, why: Text, suspect: Suspect?) -> Penalty {
@@ -546,14 +553,10 @@ pub fn Dispatcher.note_failure(edit self, plotter: Size, why: Text, suspect: Sus
   // has one, and any other puts the plotter out.
   claim @stations[plotter].failures == (old @stations)[plotter].failures + 1
   claim (result is :retry) == (@stations[plotter].failures <= @retries)
-  claim (result is :set_aside(_))
-    == (@stations[plotter].failures == @retries + 1 and suspect is some(:jammed(_)))
-  claim (result is :blamed(_))
-    == (@stations[plotter].failures == @retries + 1 and suspect is some(:unanswered(_)))
-  claim if result is :blamed(sheet) {
-    suspect == some(:unanswered(sheet)) and @stations[plotter].blamed_ticket == sheet.ticket
-  } else {
-    @stations[plotter].blamed_ticket == (old @stations)[plotter].blamed_ticket
+  claim (result is :blamed) == (@stations[plotter].failures == @retries + 1 and suspect is not none)
+  claim @stations[plotter].blamed_ticket == match suspect {
+    some(:jammed(sheet) | :unanswered(sheet)) if result is :blamed => some(sheet.ticket)
+    else => (old @stations)[plotter].blamed_ticket
   }
 
   claim if result is :left_out {
@@ -564,8 +567,8 @@ pub fn Dispatcher.note_failure(edit self, plotter: Size, why: Text, suspect: Sus
 
   // Only the job that jammed is set aside, with the plotter's reason.
   claim every job: JobId {
-    if result is :set_aside(sheet) and job == sheet.job {
-      suspect == some(:jammed(sheet)) and @stations[plotter].set_aside.get(job) == why
+    if result is :blamed and suspect is some(:jammed(sheet)) and job == sheet.job {
+      @stations[plotter].set_aside.get(job) == why
     } else {
       @stations[plotter].set_aside.get(job) == (old @stations)[plotter].set_aside.get(job)
     }
@@ -580,21 +583,30 @@ pub fn Dispatcher.note_failure(edit self, plotter: Size, why: Text, suspect: Sus
   edit station = @stations[plotter]
   station.failures += 1
   if station.failures <= @retries { return :retry }
-  may_blame = station.failures == @retries + 1
   match suspect {
-    some(:jammed(sheet)) if may_blame => {
-      station.set_aside[sheet.job] = why
-      :set_aside(sheet)
-    }
-    some(:unanswered(sheet)) if may_blame => {
+    some(:jammed(sheet) | :unanswered(sheet)) if station.failures == @retries + 1 => {
       station.blamed_ticket = sheet.ticket
-      :blamed(sheet)
+      if suspect is some(:jammed(_)) { station.uphold_blame(sheet, why) }  // Its FAILED came first.
+      :blamed
     }
     else => {
       station.left_out = why
       :left_out
     }
   }
+}
+
+// Returns the blamed sheet whose job has been set aside since this was last called, if any.
+pub fn Dispatcher.take_culprit(edit self, plotter: Size) -> Sheet? {
+  claim result == (old @stations)[plotter].culprit
+  claim every other, was in old @stations {
+    identical(
+      @stations[other],
+      if other == plotter { Station { ..was, culprit: none } } else { was },
+    )
+  }
+
+  @stations[plotter].culprit.take()
 }
 
 // A sheet that's being plotted is in doubt, so it counts as work for its plotter.

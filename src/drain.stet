@@ -6,7 +6,7 @@ import net
 import semaphore
 import tasks
 import uuid
-import ./dispatch { Dispatcher, Sheet, Station }
+import ./dispatch { Dispatcher, Penalty, Sheet, Station }
 import ./jobs { Queue, SentSheet }
 import ./known { KnownFile }
 import ./link { Link, Trouble }
@@ -24,7 +24,6 @@ shared port Run = Dispatcher {
   halt,
   has_work,
   interrupt,
-  is_blamed,
   is_cut_short,
   is_over,
   is_quitting,
@@ -38,6 +37,7 @@ shared port Run = Dispatcher {
   snapshot,
   start,
   stop_notice,
+  take_culprit,
   terminate,
 }
 
@@ -186,19 +186,26 @@ fn work(lease: Lease, index: Size, plotter: Plotter, patience: Patience) {
 
   // The drain's end cancels this task, but only outside a Turn.
   while changed.wait_until(forever, () => Run.has_work(index)) {
-    take_turn(lease, index, plotter, patience.timeout) catch Trouble(trouble) {
-      penalty = Run.note_failure(index, trouble.why, trouble.suspect)
-      changed.wake_all()
-      io.print_error("{plotter.name}: {trouble.why}")
-      match penalty {
-        :retry | :blamed(_) => {}
-        :set_aside(sheet) => report_set_aside(plotter, sheet)
-        :left_out => return io.print_error("{plotter.name}: left out for the rest of this run")
-      }
-
-      _ = tasks.sleep(patience.pause)
+    penalty = try_turn(lease, index, plotter, patience.timeout)
+    if Run.take_culprit(index) is some(sheet) { report_set_aside(plotter, sheet) }
+    match penalty {
+      none => {}
+      some(:retry | :blamed) => _ = tasks.sleep(patience.pause)
+      some(:left_out) => return io.print_error("{plotter.name}: left out for the rest of this run")
     }
   }
+}
+
+// Returns what the turn cost the plotter, if it failed.
+fn try_turn(lease: Lease, index: Size, plotter: Plotter, timeout: Duration) -> Penalty? {
+  take_turn(lease, index, plotter, timeout) catch Trouble(trouble) {
+    penalty = Run.note_failure(index, trouble.why, trouble.suspect)
+    changed.wake_all()
+    io.print_error("{plotter.name}: {trouble.why}")
+    return penalty
+  }
+
+  none
 }
 
 // The drain doesn't end while there's one of these.
@@ -461,7 +468,6 @@ fn report_answer(plotter: Plotter, sheet: Sheet, answer: Answer) {
   }
 
   report(plotter, sheet, news)
-  if answer is :failed(_) and Run.is_blamed(sheet) { report_set_aside(plotter, sheet) }
 }
 
 fn report_set_aside(plotter: Plotter, sheet: Sheet) {
