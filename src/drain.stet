@@ -11,35 +11,13 @@ import ./jobs { Queue, SentSheet }
 import ./known { KnownFile }
 import ./link { Link, Trouble }
 import ./plotters { Plotter }
+import ./progress
 import ./protocol { Answer }
+import ./run_state { Run, changed, halt, obey_signals, patiently }
 import ./signals { Inbox, PendingSignals }
 import ./store { Awaited, InUse, Lease, Store }
 
 pub data Patience { timeout: Duration, retries: Size, pause: Duration }
-
-shared port Run = Dispatcher {
-  begin_turn,
-  end_turn,
-  follow,
-  halt,
-  has_work,
-  interrupt,
-  is_cut_short,
-  is_over,
-  is_quitting,
-  may_end,
-  note_answer,
-  note_cut,
-  note_failure,
-  renew,
-  reserve,
-  sheet_in_doubt,
-  snapshot,
-  start,
-  stop_notice,
-  take_culprit,
-  terminate,
-}
 
 // A task holds this to lock the queue, or to compare it with what's known.
 shared port Saving = semaphore.Semaphore
@@ -79,9 +57,6 @@ fn UnsavedAnswers.release(edit self) -> List<Wait> { replace(edit @waits, []) }
 
 // An idle plotter has to start on new work within a second.
 const watch_interval = 250ms
-
-// This is woken after each change that could give a plotter work, or end the drain.
-const changed = tasks.Notify.new()
 
 // Returns the queue as it was last saved.
 pub fn run(lease: Lease, plotters: [Plotter], patience: Patience) -> Queue {
@@ -160,20 +135,6 @@ fn finish(lease: Lease) -> Queue? {
   })
 }
 
-// A signal never cancels a plotter's task, which could lose an answer or break off a save. It only
-// tells the dispatcher, and each task then sees what it may still send or wait for.
-fn obey_signals() {
-  claim after Inbox.pop() returned some(signal) {
-    if signal is :int { Run.interrupt called } else { Run.terminate called }
-  }
-
-  while Inbox.pop() is some(signal) {
-    if signal is :int { Run.interrupt() } else { Run.terminate() }
-    changed.wake_all()
-    io.print_error(Run.stop_notice())
-  }
-}
-
 fn work(lease: Lease, index: Size, plotter: Plotter, patience: Patience) {
   // Each failure is counted before the next try, and there's none once the plotter is left out.
   claim before take_turn(_, turn, _, _) {
@@ -187,11 +148,11 @@ fn work(lease: Lease, index: Size, plotter: Plotter, patience: Patience) {
   // The drain's end cancels this task, but only outside a Turn.
   while changed.wait_until(forever, () => Run.has_work(index)) {
     penalty = try_turn(lease, index, plotter, patience.timeout)
-    if Run.take_culprit(index) is some(sheet) { report_set_aside(plotter, sheet) }
+    if Run.take_culprit(index) is some(sheet) { progress.report_set_aside(plotter, sheet) }
     match penalty {
       none => {}
       some(:retry | :blamed) => _ = tasks.sleep(patience.pause)
-      some(:left_out) => return io.print_error("{plotter.name}: left out for the rest of this run")
+      some(:left_out) => return progress.report_left_out(plotter)
     }
   }
 }
@@ -201,7 +162,7 @@ fn try_turn(lease: Lease, index: Size, plotter: Plotter, timeout: Duration) -> P
   take_turn(lease, index, plotter, timeout) catch Trouble(trouble) {
     penalty = Run.note_failure(index, trouble.why, trouble.suspect)
     changed.wake_all()
-    io.print_error("{plotter.name}: {trouble.why}")
+    progress.report_failure(plotter, trouble.why)
     return penalty
   }
 
@@ -378,7 +339,10 @@ fn plot(lease: Lease, plotter: Plotter, edit line: Link, sheet: Sheet, take awai
     refusal = Answer.rejected("can't read the pattern: {e}")
     saved = save_answer(lease, sheet, refusal, awaited)
     is_removed = saved is some(queue) and queue.position_of(sheet.job) is none
-    if not is_removed { report_answer(plotter, sheet, refusal) }
+    if not is_removed {
+      progress.report_answer(plotter, sheet, refusal, is_cut_short: false)
+    }
+
     return true
   }
 
@@ -444,7 +408,7 @@ fn save_reservation(lease: Lease, plotter: Plotter, sheet: Sheet) -> Reservation
 
 fn record(lease: Lease, plotter: Plotter, sheet: Sheet, answer: Answer, take awaited: Wait?) {
   _ = save_answer(lease, sheet, answer, awaited)
-  report_answer(plotter, sheet, answer)
+  progress.report_answer(plotter, sheet, answer, Run.is_cut_short(sheet))
 }
 
 // Until an answer is saved, `settle` could contradict it, unless it's UNKNOWN.
@@ -455,27 +419,6 @@ fn save_answer(lease: Lease, sheet: Sheet, answer: Answer, take awaited: Wait?) 
   saved = save_or_halt(lease)
   if saved is none and take awaited is some(wait) { Unsaved.keep(wait) }
   saved
-}
-
-fn report_answer(plotter: Plotter, sheet: Sheet, answer: Answer) {
-  news = match answer {
-    :done if Run.is_cut_short(sheet) =>
-      "said DONE without the whole pattern, so ticket {sheet.ticket} stays unconfirmed"
-    :done => "plotted a sheet"
-    :failed(_) => "didn't plot a sheet"
-    :rejected(why) => "won't plot it: {why}"
-    :unknown => "can't tell whether it plotted ticket {sheet.ticket}"
-  }
-
-  report(plotter, sheet, news)
-}
-
-fn report_set_aside(plotter: Plotter, sheet: Sheet) {
-  report(plotter, sheet, "set aside for the rest of this run")
-}
-
-fn report(plotter: Plotter, sheet: Sheet, news: Str) {
-  io.print_error("{plotter.name}: job {sheet.job} {sheet.name}: {news}")
 }
 
 // Returns the queue that was saved, if any. Failing here would cancel the other plotters' tasks,
@@ -510,12 +453,6 @@ fn await_or_bar(lease: Lease, index: Size, sheet: SentSheet) -> Wait {
 
   patiently(() => lease.bar_settling()) catch e { halt("{e}") }
   begin_wait(index, sheet.ticket, none)
-}
-
-fn halt(why: Str) {
-  Run.halt()
-  changed.wake_all()
-  io.print_error("can't save the queue, so each plotter stops after its current sheet: {why}")
 }
 
 // Saves take turns, and each takes its snapshot during its turn, so an older one never lands last.
@@ -563,14 +500,4 @@ fn lock_and_follow(lease: Lease) -> Store {
 
   Known.confirm_waits()
   storage
-}
-
-// A slow command is no reason to stop a drain, so this only gives up on a lock when it's quitting.
-fn patiently<T: Any>(lock: fn() -> T fails InUse | io.Error) -> T {
-  loop {
-    return lock() catch InUse(busy) {
-      if Run.is_quitting() { fail busy }
-      continue
-    }
-  }
 }
