@@ -15,45 +15,15 @@ import ./progress
 import ./protocol { Answer }
 import ./run_state { Run, changed, halt, obey_signals, patiently }
 import ./signals { Inbox, PendingSignals }
-import ./store { Awaited, InUse, Lease, Store }
+import ./store { Lease, Store }
+import ./waits { WaitList, Waits }
 
 pub data Patience { timeout: Duration, retries: Size, pause: Duration }
 
 // A task holds this to lock the queue, or to compare it with what's known.
 shared port Saving = semaphore.Semaphore
 
-shared port Known = KnownFile {
-  admits,
-  await,
-  confirm_waits,
-  last_text,
-  matches,
-  note_failed_save,
-  stop_awaiting,
-  update,
-}
-
-// While there's one of these, `settle` refuses this ticket, so a queue whose job lacks it has been
-// replaced. It has no lock if settling has been barred altogether.
-unique type Wait { plotter: Size, ticket: Text, lock: Awaited? } cleanup end_wait(ticket)
-
-fn begin_wait(plotter: Size, ticket: Text, take lock: Awaited?) -> Wait {
-  Known.await(ticket)
-  Wait { plotter, ticket, lock }
-}
-
-fn end_wait(ticket: Text) { Known.stop_awaiting(ticket) }
-
-// The waits for answers that couldn't be saved, which go on until a save succeeds.
-shared port Unsaved = UnsavedAnswers { has, keep, release }
-
-type UnsavedAnswers { waits: List<Wait> = [] }
-
-fn UnsavedAnswers.keep(edit self, take wait: Wait) { @waits.push(wait) }
-
-fn UnsavedAnswers.has(self, plotter: Size) -> Bool { @waits.any(wait => wait.plotter == plotter) }
-
-fn UnsavedAnswers.release(edit self) -> List<Wait> { replace(edit @waits, []) }
+shared port Known = KnownFile { admits, last_text, matches, note_failed_save, update }
 
 // An idle plotter has to start on new work within a second.
 const watch_interval = 250ms
@@ -67,8 +37,8 @@ pub fn run(lease: Lease, plotters: [Plotter], patience: Patience) -> Queue {
 
   // It keeps to the folder that was opened for it, and opens no other.
   claim never uses files except [
-    Lease.await,
-    Lease.bar_settling,
+    waits.lock_ticket,
+    waits.lock_every_ticket,
     Lease.lock_queue,
     io.Folder.read,
     io.Folder.list_names,
@@ -87,7 +57,7 @@ fn run_tasks(lease: Lease, plotters: [Plotter], patience: Patience) -> Queue {
   dispatcher = Dispatcher(lease.parse(text), stations, patience.retries)
   with Run = dispatcher,
       Known = KnownFile(text),
-      Unsaved = UnsavedAnswers {},
+      Waits = WaitList(),
       Saving = semaphore.Semaphore.new(1) {
     tasks.cancel_when(
       () => watch(lease),
@@ -119,7 +89,8 @@ fn has_changed(lease: Lease) -> Bool {
 }
 
 // Returns none if a late change has brought more work. No change can come between deciding that and
-// the last save.
+// the last save. That needs none of `save`'s bookkeeping, since the drain ends whether it succeeds
+// or fails: nothing is compared with the file again, and every wait ends with the drain.
 fn finish(lease: Lease) -> Queue? {
   claim before Run.may_end() { lock_and_follow returned _ }
   claim before Store.save(_, queue) {
@@ -169,15 +140,16 @@ fn try_turn(lease: Lease, index: Size, plotter: Plotter, timeout: Duration) -> P
   none
 }
 
-// The drain doesn't end while there's one of these.
-unique type Turn {} cleanup end_turn()
+// The drain doesn't end while there's one of these. However it ends, so does its plotter's wait.
+unique type Turn { index: Size } cleanup end_turn(index)
 
-fn begin_turn() -> Turn {
+fn begin_turn(index: Size) -> Turn {
   Run.begin_turn()
-  Turn {}
+  Turn { index }
 }
 
-fn end_turn() {
+fn end_turn(index: Size) {
+  Waits.end(index)
   Run.end_turn()
   changed.wake_all()
 }
@@ -231,25 +203,29 @@ fn take_turn(lease: Lease, index: Size, plotter: Plotter, timeout: Duration) {
   claim after Run.note_answer(_, _) returned _ { save called }
 
   var line = connect(plotter, timeout) else return
-  _turn = begin_turn()
+  _turn = begin_turn(index)
 
-  // Another command's change may undo a choice, but only before it has been sent. A ticket is
-  // awaited before the save that checks the choice, so a `settle` is either seen then, or refused.
+  // Another command's change may undo a choice, but only before it has been sent. A wait begins
+  // before the save that checks the choice, so a `settle` is either seen then, or refused.
   while Run.has_work(index) {
     if Run.sheet_in_doubt(index) is some(sheet) {
       // Asking uses no paper, so it goes ahead even if the disk has failed.
-      awaited =
-        await_or_bar(lease, index, SentSheet { ticket: sheet.ticket, plotter: plotter.name })
+      waits.begin(lease, index, SentSheet { ticket: sheet.ticket, plotter: plotter.name })
       _ = save_or_halt(lease)
-      if Run.sheet_in_doubt(index) != sheet { continue }
-      answer = await_answer(lease, () => line.ask(sheet)) else return
-      return record(lease, plotter, sheet, answer, awaited)
+      if Run.sheet_in_doubt(index) == sheet {
+        answer = await_answer(lease, () => line.ask(sheet)) else return
+        return record(lease, plotter, sheet, answer)
+      }
+    } else {
+      sent = SentSheet { ticket: "{uuid.v4(Random.bytes(16))}", plotter: plotter.name }
+      if waits.try_to_begin(lease, index, sent)
+          and Run.reserve(index, sent.ticket) is some(sheet)
+          and plot(lease, plotter, edit line, sheet) {
+        return
+      }
     }
 
-    sent = SentSheet { ticket: "{uuid.v4(Random.bytes(16))}", plotter: plotter.name }
-    awaited = await_or_halt(lease, index, sent) else continue
-    sheet = Run.reserve(index, sent.ticket) else continue
-    if plot(lease, plotter, edit line, sheet, awaited) { return }
+    Waits.end(index)
   }
 }
 
@@ -295,7 +271,7 @@ fn unless_quitting(request: fn() -> Answer fails Trouble) -> Answer? {
 }
 
 // Returns false, having sent nothing, if the sheet's job turns out to be removed or overtaken.
-fn plot(lease: Lease, plotter: Plotter, edit line: Link, sheet: Sheet, take awaited: Wait) -> Bool {
+fn plot(lease: Lease, plotter: Plotter, edit line: Link, sheet: Sheet) -> Bool {
   // A reserved sheet is sent at most once, and only with the dispatcher's consent.
   claim Link.plot.calls.size <= 1
   claim before Link.plot(_, sent, _) { sent == sheet and last Run.start(sheet) returned true }
@@ -337,7 +313,7 @@ fn plot(lease: Lease, plotter: Plotter, edit line: Link, sheet: Sheet, take awai
 
   pattern = lease.read_pattern(sheet.job, sheet.checksum) catch e {
     refusal = Answer.rejected("can't read the pattern: {e}")
-    saved = save_answer(lease, sheet, refusal, awaited)
+    saved = save_answer(lease, sheet, refusal)
     is_removed = saved is some(queue) and queue.position_of(sheet.job) is none
     if not is_removed {
       progress.report_answer(plotter, sheet, refusal, is_cut_short: false)
@@ -353,7 +329,7 @@ fn plot(lease: Lease, plotter: Plotter, edit line: Link, sheet: Sheet, take awai
   // After a hold-up, this task may well run before the one that obeys signals.
   obey_signals()
   if reservation is :unsaved or not Run.start(sheet) {
-    record(lease, plotter, sheet, :failed("never sent"), awaited)
+    record(lease, plotter, sheet, :failed("never sent"))
     return true
   }
 
@@ -369,7 +345,7 @@ fn plot(lease: Lease, plotter: Plotter, edit line: Link, sheet: Sheet, take awai
 
   if not line.has_sent_all { Run.note_cut(sheet) }
   answer = reply else return true
-  record(lease, plotter, sheet, answer, awaited)
+  record(lease, plotter, sheet, answer)
   match answer {
     :done if not line.has_sent_all and not Run.is_quitting() => fail Trouble {
       why: "its pattern was cut short",
@@ -406,18 +382,18 @@ fn save_reservation(lease: Lease, plotter: Plotter, sheet: Sheet) -> Reservation
   :saved
 }
 
-fn record(lease: Lease, plotter: Plotter, sheet: Sheet, answer: Answer, take awaited: Wait?) {
-  _ = save_answer(lease, sheet, answer, awaited)
+fn record(lease: Lease, plotter: Plotter, sheet: Sheet, answer: Answer) {
+  _ = save_answer(lease, sheet, answer)
   progress.report_answer(plotter, sheet, answer, Run.is_cut_short(sheet))
 }
 
 // Until an answer is saved, `settle` could contradict it, unless it's UNKNOWN.
-fn save_answer(lease: Lease, sheet: Sheet, answer: Answer, take awaited: Wait?) -> Queue? {
-  if answer is :unknown { awaited = none }
+fn save_answer(lease: Lease, sheet: Sheet, answer: Answer) -> Queue? {
+  if answer is :unknown { Waits.end(sheet.plotter) }
   Run.note_answer(sheet, answer)
   changed.wake_all()
   saved = save_or_halt(lease)
-  if saved is none and take awaited is some(wait) { Unsaved.keep(wait) }
+  if saved is none { Waits.keep_until_saved(sheet.plotter) } else { Waits.end(sheet.plotter) }
   saved
 }
 
@@ -432,29 +408,6 @@ fn save_or_halt(lease: Lease) -> Queue? {
   }
 }
 
-fn await_or_halt(lease: Lease, index: Size, sheet: SentSheet) -> Wait? {
-  lock = patiently(() => lease.await(index, sheet)) catch e {
-    halt("{e}")
-    return none
-  }
-
-  begin_wait(index, sheet.ticket, lock)
-}
-
-// A plotter's lock names one sheet, which may still be an unsaved one, and it takes a write.
-// Without it, `settle` is kept from every sheet. The drain is stopping by then, as a write has
-// failed.
-fn await_or_bar(lease: Lease, index: Size, sheet: SentSheet) -> Wait {
-  claim result.lock is not none or Lease.bar_settling called
-
-  if not Unsaved.has(index) and await_or_halt(lease, index, sheet) is some(awaited) {
-    return awaited
-  }
-
-  patiently(() => lease.bar_settling()) catch e { halt("{e}") }
-  begin_wait(index, sheet.ticket, none)
-}
-
 // Saves take turns, and each takes its snapshot during its turn, so an older one never lands last.
 fn save(lease: Lease, once_locked: fn()) -> Queue {
   semaphore.with_permit(Saving, () => {
@@ -467,8 +420,7 @@ fn save(lease: Lease, once_locked: fn()) -> Queue {
     }
 
     Known.update(text.into_bytes())
-    ended = Unsaved.release()
-    _ = take ended
+    Waits.end_unsaved()
     queue
   })
 }
@@ -489,7 +441,7 @@ fn lock_and_follow(lease: Lease) -> Store {
   if not Known.matches(text) {
     last = lease.parse(Known.last_text())
     saved = lease.parse(text)
-    if not Known.admits(last, saved) {
+    if not Known.admits(last, saved, Waits.confirmed_tickets()) {
       fail error.other("queue.json was replaced during the drain")
     }
 
@@ -498,6 +450,6 @@ fn lock_and_follow(lease: Lease) -> Store {
     changed.wake_all()
   }
 
-  Known.confirm_waits()
+  Waits.confirm_all()
   storage
 }

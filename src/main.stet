@@ -12,6 +12,7 @@ import ./listing
 import ./paper { Paper }
 import ./plotters
 import ./store { Lease, Store }
+import ./waits
 
 // Sheets are only reserved, sent and accounted for by the functions whose claims say how.
 claim never uses link.Link.plot except [drain.plot]
@@ -135,22 +136,15 @@ fn settle(path: Path, ticket: Word, fate: Fate) {
 
   // A person never answers for a plotter that a drain is waiting for.
   claim before Store.save(_, _) {
-    last Store.awaited_plotter(_, ticket) returned none
-      and last Store.is_settling_barred returned false
+    last waits.awaited_plotter(_, ticket) returned none
+      and last waits.is_every_ticket_locked returned false
   }
 
   claim succeeds == (Store.save returned _)
 
   folder = io.Folder.open_to_edit(path)
   storage = Store.open(folder)
-  if storage.awaited_plotter(ticket) is some(plotter) {
-    fail error.other("still waiting for {plotter} to answer about ticket {ticket}")
-  }
-
-  if storage.is_settling_barred() {
-    fail error.other("a drain may have answers that it couldn't save, so wait for it to end")
-  }
-
+  waits.check_may_settle(storage, ticket)
   var queue = storage.load()
   if not queue.settle(ticket, fate) { fail error.other("no unconfirmed sheet has ticket {ticket}") }
   storage.save_and_tidy(queue)

@@ -2,7 +2,7 @@
 import error
 import io
 import json
-import ./jobs { JobId, Queue, SentSheet }
+import ./jobs { JobId, Queue }
 
 // This is long enough for another command's change, or one of a drain's saves.
 const lock_wait = 2s
@@ -17,8 +17,8 @@ const drain_lock = "drain.lock"
 // busy drain would take the queue back after each save, before a waiting command had tried again.
 const next_lock = "next.lock"
 
-// A drain holds this in place of a plotter's own lock that it can't use.
-const settle_lock = "settle.lock"
+// waits.stet says when a drain locks this. It's opened in advance, as the disk has failed by then.
+pub const settle_lock = "settle.lock"
 
 pub data InUse {}
 
@@ -29,7 +29,7 @@ pub InUse is Shown {
 // The right to change a queue. Only one process has it at a time, until it drops this or dies.
 // It has the folder open, and so keeps to the one that it locked, even if that's moved or
 // deleted.
-pub type Store { folder: read io.Folder, lock: io.Lock }
+pub type Store { pub readonly folder: read io.Folder, lock: io.Lock }
 
 pub fn Store.open(folder: io.Folder) -> Store {
   deadline = Clock.monotonic() + lock_wait
@@ -52,7 +52,7 @@ fn wait_to_be_next(folder: io.Folder) -> io.File? {
 
 // The right to drain a queue, which only one process has at a time. It keeps no other command out,
 // so a drain takes a Store for each of its saves.
-pub type Lease { folder: io.Folder, lock: io.File, settling: io.File }
+pub type Lease { folder: io.Folder, lock: io.File, pub readonly settle_lock: io.File }
 
 pub fn Lease.open(path: Path) -> Lease {
   folder = io.Folder.open_to_edit(path)
@@ -63,49 +63,19 @@ pub fn Lease.open(path: Path) -> Lease {
   settling = folder.open_to_write(settle_lock, durable: false)
   _ = take storage
 
-  lock.lock(lock_wait) catch io.Error { reason: :busy, .. } { fail InUse {} }
-  Lease { folder, lock, settling }
+  take_lock(lock)
+  Lease { folder, lock, settle_lock: settling }
 }
 
 pub fn Lease.lock_queue(self) -> Store { Store.open(@folder) }
 
-// Shows other commands that the drain is waiting for an answer about a sheet. It's a lock on a file
-// that names the sheet, so it ends when it's dropped, or when the drain dies.
-pub type Awaited { lock: io.File }
-
-// Each plotter has a file of its own, and one sheet at a time.
-pub fn Lease.await(self, plotter: Size, sheet: SentSheet) -> Awaited {
-  lock = @folder.open_to_write("plotter-{plotter}.lock", durable: false)
-  note = "{sheet.ticket} {sheet.plotter}"
-  lock.write_at(0, note)
-  lock.resize(note.size)
-  lock.lock(lock_wait) catch io.Error { reason: :busy, .. } { fail InUse {} }
-  Awaited { lock }
+pub fn Lease.open_lock_file(self, name: Str) -> io.File {
+  @folder.open_to_write(name, durable: false)
 }
 
-// Keeps every sheet from being settled until the drain ends. This needs no working disk.
-pub fn Lease.bar_settling(self) {
-  @settling.lock(lock_wait) catch io.Error { reason: :busy, .. } { fail InUse {} }
-}
-
-pub fn Store.is_settling_barred(self) -> Bool {
-  file = @folder.open(settle_lock) catch io.Error { reason: :missing, .. } { return false }
-  file.lock(0s, shared: true) catch io.Error { reason: :busy, .. } { return true }
-  false
-}
-
-// Returns the plotter that a living drain is waiting for, if it's about this ticket.
-pub fn Store.awaited_plotter(self, ticket: Str) -> Text? {
-  for name in @folder.list_names() {
-    if not (name.starts_with("plotter-") and name.ends_with(".lock")) { continue }
-    file = @folder.open(name)
-    file.lock(0s, shared: true) catch io.Error { reason: :busy, .. } {
-      note = file.read_all().utf8_lossy()
-      if note.strip_prefix("{ticket} ") is some(plotter) { return copy plotter }
-    }
-  }
-
-  none
+// The lock lasts until the file is dropped, or the process dies.
+pub fn take_lock(file: io.File) {
+  file.lock(lock_wait) catch io.Error { reason: :busy, .. } { fail InUse {} }
 }
 
 pub fn Store.open_or_create(folder: io.Folder) -> Store {
