@@ -1,6 +1,4 @@
-// Runs a task for each plotter, until none of them has anything left to do. Other commands may
-// change the queue meanwhile, so each save first locks it and follows what they've saved.
-import error
+// Runs a task for each plotter, until none of them has anything left to do.
 import io
 import net
 import semaphore
@@ -14,16 +12,12 @@ import ./plotters { Plotter }
 import ./progress
 import ./protocol { Answer }
 import ./run_state { Run, changed, halt, obey_signals, patiently }
+import ./saving { Known, Saving, catch_up, has_changed, save, save_or_halt }
 import ./signals { Inbox, PendingSignals }
 import ./store { Lease, Store }
 import ./waits { WaitList, Waits }
 
 pub data Patience { timeout: Duration, retries: Size, pause: Duration }
-
-// A task holds this to lock the queue, or to compare it with what's known.
-shared port Saving = semaphore.Semaphore
-
-shared port Known = KnownFile { admits, last_text, matches, note_failed_save, update }
 
 // An idle plotter has to start on new work within a second.
 const watch_interval = 250ms
@@ -33,7 +27,7 @@ pub fn run(lease: Lease, plotters: [Plotter], patience: Patience) -> Queue {
   claim if succeeds { Store.save(_, result) returned _ }
 
   // It can only save through a Store, so it never saves without having followed the queue first.
-  claim never uses Store.open except [lock_and_follow]
+  claim never uses Store.open except [saving.lock_and_follow]
 
   // It keeps to the folder that was opened for it, and opens no other.
   claim never uses files except [
@@ -76,34 +70,11 @@ fn watch(lease: Lease) -> Queue {
   var can_save = true
   loop {
     if changed.wait_until(watch_interval, () => Run.may_end()) {
-      if finish(lease) is some(queue) { return queue }
+      if saving.finish(lease) is some(queue) { return queue }
     } else if can_save and has_changed(lease) {
       can_save = save_or_halt(lease) is not none  // A damaged queue would be reported every time.
     }
   }
-}
-
-// If the queue can't be read, the save that follows says why.
-fn has_changed(lease: Lease) -> Bool {
-  semaphore.with_permit(Saving, () => not Known.matches(lease.read_text())) catch _ { true }
-}
-
-// Returns none if a late change has brought more work. No change can come between deciding that and
-// the last save. That needs none of `save`'s bookkeeping, since the drain ends whether it succeeds
-// or fails: nothing is compared with the file again, and every wait ends with the drain.
-fn finish(lease: Lease) -> Queue? {
-  claim before Run.may_end() { lock_and_follow returned _ }
-  claim before Store.save(_, queue) {
-    Run.may_end returned true and last Run.snapshot returned queue
-  }
-
-  semaphore.with_permit(Saving, () => {
-    storage = lock_and_follow(lease)
-    if not Run.may_end() { return none }
-    queue = Run.snapshot()
-    storage.save_and_tidy(queue)
-    some(queue)
-  })
 }
 
 fn work(lease: Lease, index: Size, plotter: Plotter, patience: Patience) {
@@ -252,10 +223,6 @@ fn await_answer(lease: Lease, request: fn() -> Answer fails Trouble) -> Answer? 
   answer
 }
 
-fn catch_up(lease: Lease) {
-  if has_changed(lease) { _ = save_or_halt(lease) }
-}
-
 // Returns none if the drain quits before the answer has been read. That leaves the sheet flagged,
 // and is no failure of the plotter's.
 fn unless_quitting(request: fn() -> Answer fails Trouble) -> Answer? {
@@ -395,61 +362,4 @@ fn save_answer(lease: Lease, sheet: Sheet, answer: Answer) -> Queue? {
   saved = save_or_halt(lease)
   if saved is none { Waits.keep_until_saved(sheet.plotter) } else { Waits.end(sheet.plotter) }
   saved
-}
-
-// Returns the queue that was saved, if any. Failing here would cancel the other plotters' tasks,
-// and leave their sheets in doubt. So they finish those, and the last save has another try.
-fn save_or_halt(lease: Lease) -> Queue? {
-  claim result is not none or Run.halt called
-
-  save(lease, () => {}) catch e {
-    halt("{e}")
-    return none
-  }
-}
-
-// Saves take turns, and each takes its snapshot during its turn, so an older one never lands last.
-fn save(lease: Lease, once_locked: fn()) -> Queue {
-  semaphore.with_permit(Saving, () => {
-    storage = lock_and_follow(lease)
-    once_locked()
-    queue = Run.snapshot()
-    text = storage.save(queue) catch e {
-      Known.note_failed_save(queue)
-      fail e
-    }
-
-    Known.update(text.into_bytes())
-    Waits.end_unsaved()
-    queue
-  })
-}
-
-// Until the result is dropped, the dispatcher has every change that another command has saved.
-fn lock_and_follow(lease: Lease) -> Store {
-  claim before Lease.read_text(_) { Lease.lock_queue returned _ }
-  claim if succeeds {
-    last Lease.read_text returned text
-      and (last Known.matches(text) returned true
-        or (last Lease.parse(_, text) returned saved
-          and Known.admits(_, saved) returned true
-          and Run.follow(saved) called))
-  }
-
-  storage = patiently(() => lease.lock_queue())
-  text = lease.read_text()
-  if not Known.matches(text) {
-    last = lease.parse(Known.last_text())
-    saved = lease.parse(text)
-    if not Known.admits(last, saved, Waits.confirmed_tickets()) {
-      fail error.other("queue.json was replaced during the drain")
-    }
-
-    Run.follow(saved)
-    Known.update(text)
-    changed.wake_all()
-  }
-
-  Waits.confirm_all()
-  storage
 }

@@ -11,6 +11,7 @@ import ./link
 import ./listing
 import ./paper { Paper }
 import ./plotters
+import ./saving
 import ./store { Lease, Store }
 import ./waits
 
@@ -20,7 +21,7 @@ claim never uses drain.plot except [drain.take_turn]
 claim never uses dispatch.Dispatcher.reserve except [drain.take_turn]
 claim never uses dispatch.Dispatcher.note_answer except [drain.take_turn]
 claim never uses dispatch.Dispatcher.renew except [drain.take_turn]
-claim never uses dispatch.Dispatcher.follow except [drain.lock_and_follow]
+claim never uses dispatch.Dispatcher.follow except [saving.lock_and_follow]
 
 // A folder's name may come to mean another folder, which this command hasn't locked. So the queue's
 // files are only reached through the open folder. A name only opens that, or reads the user's
