@@ -13,14 +13,15 @@ import ./paper { Paper }
 import ./plotters
 import ./saving
 import ./store { Lease, Store }
+import ./turn
 import ./waits
 
 // Sheets are only reserved, sent and accounted for by the functions whose claims say how.
-claim never uses link.Link.plot except [drain.plot]
-claim never uses drain.plot except [drain.take_turn]
-claim never uses dispatch.Dispatcher.reserve except [drain.take_turn]
-claim never uses dispatch.Dispatcher.note_answer except [drain.take_turn]
-claim never uses dispatch.Dispatcher.renew except [drain.take_turn]
+claim never uses link.Link.plot except [turn.plot]
+claim never uses turn.plot except [turn.take_turn]
+claim never uses dispatch.Dispatcher.reserve except [turn.take_turn]
+claim never uses dispatch.Dispatcher.note_answer except [turn.take_turn]
+claim never uses dispatch.Dispatcher.renew except [turn.take_turn]
 claim never uses dispatch.Dispatcher.follow except [saving.lock_and_follow]
 
 // A folder's name may come to mean another folder, which this command hasn't locked. So the queue's
