@@ -64,6 +64,7 @@ pub fn has_changed(lease: Lease) -> Bool {
   semaphore.with_permit(Saving, () => not Known.matches(lease.read_text())) catch _ { true }
 }
 
+// Follows the queue now, if it has changed.
 pub fn catch_up(lease: Lease) {
   if has_changed(lease) { _ = save_or_halt(lease) }
 }

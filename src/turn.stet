@@ -28,6 +28,11 @@ fn end_turn(index: Size) {
   changed.wake_all()
 }
 
+// How a turn goes on after a sheet has been chosen for it.
+type Next =
+  | hang_up       // The sheet has been dealt with, whether or not it was sent or answered.
+  | choose_again  // The choice was undone, and nothing has been sent.
+
 // A plotter gets no new sheet until it has answered for its earlier ones.
 pub fn take_turn(lease: Lease, index: Size, plotter: Plotter, timeout: Duration) {
   // The only sheet that's sent is one that was just reserved for this plotter, and hasn't come
@@ -82,23 +87,15 @@ pub fn take_turn(lease: Lease, index: Size, plotter: Plotter, timeout: Duration)
   // Another command's change may undo a choice, but only before it has been sent. A wait begins
   // before the save that checks the choice, so a `settle` is either seen then, or refused.
   while Run.has_work(index) {
-    if Run.sheet_in_doubt(index) is some(sheet) {
-      // Asking uses no paper, so it goes ahead even if the disk has failed.
-      waits.begin(lease, index, SentSheet { ticket: sheet.ticket, plotter: plotter.name })
-      _ = save_or_halt(lease)
-      if Run.sheet_in_doubt(index) == sheet {
-        answer = await_answer(lease, () => line.ask(sheet)) else return
-        return record(lease, plotter, sheet, answer)
-      }
+    next = if Run.sheet_in_doubt(index) is some(sheet) {
+      ask(lease, plotter, edit line, sheet)
+    } else if reserve(lease, index, plotter) is some(sheet) {
+      plot(lease, plotter, edit line, sheet)
     } else {
-      sent = SentSheet { ticket: "{uuid.v4(Random.bytes(16))}", plotter: plotter.name }
-      if waits.try_to_begin(lease, index, sent)
-          and Run.reserve(index, sent.ticket) is some(sheet)
-          and plot(lease, plotter, edit line, sheet) {
-        return
-      }
+      Next.choose_again
     }
 
+    if next is :hang_up { return }
     Waits.end(index)
   }
 }
@@ -114,34 +111,30 @@ fn connect(plotter: Plotter, timeout: Duration) -> Link? {
   }
 }
 
-// A wait that settles nothing ends without a save, and a person may then settle its sheet. So this
-// is the last chance to see that a queue without the sheet has been replaced.
-fn await_answer(lease: Lease, request: fn() -> Answer fails Trouble) -> Answer? {
-  answer = unless_quitting(request) catch trouble {
-    catch_up(lease)
-    fail trouble
+// Asking uses no paper, so it goes ahead even if the disk has failed.
+fn ask(lease: Lease, plotter: Plotter, edit line: Link, sheet: Sheet) -> Next {
+  waits.begin(lease, sheet.plotter, SentSheet { ticket: sheet.ticket, plotter: plotter.name })
+  _ = save_or_halt(lease)
+  if Run.sheet_in_doubt(sheet.plotter) != sheet { return :choose_again }
+
+  match get_reply(lease, () => line.ask(sheet)) {
+    :answered(answer) => save_and_report(lease, plotter, sheet, answer)
+    :unanswered(why) => fail Trouble { why }
+    :quit => {}
   }
 
-  if answer is none | some(:unknown) { catch_up(lease) }
-  answer
+  :hang_up
 }
 
-// Returns none if the drain quits before the answer has been read. That leaves the sheet flagged,
-// and is no failure of the plotter's.
-fn unless_quitting(request: fn() -> Answer fails Trouble) -> Answer? {
-  claim succeeds or last Run.is_quitting returned false
-
-  tasks.cancel_when(
-    request,
-    () => _ = changed.wait_until(forever, () => Run.is_quitting()),
-  ) catch trouble {
-    if Run.is_quitting() { return none }
-    fail trouble
-  }
+// Chooses the plotter's next sheet, under a new ticket whose wait has begun.
+fn reserve(lease: Lease, index: Size, plotter: Plotter) -> Sheet? {
+  sent = SentSheet { ticket: "{uuid.v4(Random.bytes(16))}", plotter: plotter.name }
+  if not waits.try_to_begin(lease, index, sent) { return none }
+  Run.reserve(index, sent.ticket)
 }
 
-// Returns false, having sent nothing, if the sheet's job turns out to be removed or overtaken.
-fn plot(lease: Lease, plotter: Plotter, edit line: Link, sheet: Sheet) -> Bool {
+// Sends a reserved sheet, or else puts it back.
+fn plot(lease: Lease, plotter: Plotter, edit line: Link, sheet: Sheet) -> Next {
   // A reserved sheet is sent at most once, and only with the dispatcher's consent.
   claim Link.plot.calls.size <= 1
   claim before Link.plot(_, sent, _) { sent == sheet and last Run.start(sheet) returned true }
@@ -182,59 +175,40 @@ fn plot(lease: Lease, plotter: Plotter, edit line: Link, sheet: Sheet) -> Bool {
   claim not Link.plot called or net.Conn.add returned _ or Run.note_cut(sheet) called
 
   pattern = lease.read_pattern(sheet.job, sheet.checksum) catch e {
-    refusal = Answer.rejected("can't read the pattern: {e}")
-    saved = save_answer(lease, sheet, refusal)
-    is_removed = saved is some(queue) and queue.position_of(sheet.job) is none
-    if not is_removed {
-      progress.report_answer(plotter, sheet, refusal, is_cut_short: false)
-    }
-
-    return true
+    reject(lease, plotter, sheet, "can't read the pattern: {e}")
+    return :hang_up
   }
 
-  // The sheet is saved as unconfirmed before it's sent, so that a crash can't get it sent twice.
-  reservation = save_reservation(lease, plotter, sheet)
-  if reservation is :withdrawn { return false }
-
-  // After a hold-up, this task may well run before the one that obeys signals.
-  obey_signals()
-  if reservation is :unsaved or not Run.start(sheet) {
-    record(lease, plotter, sheet, :failed("never sent"))
-    return true
+  match get_consent(lease, plotter, sheet) {
+    :given => send(lease, plotter, edit line, sheet, pattern)
+    :refused => save_and_report(lease, plotter, sheet, :failed("never sent"))
+    :withdrawn => return :choose_again
   }
 
-  // A cut is saved even without an answer, since a later ASK may still get a DONE.
-  reply = await_answer(lease, () => line.plot(sheet, pattern)) catch trouble {
-    if not line.has_sent_all {
-      Run.note_cut(sheet)
-      _ = save_or_halt(lease)
-    }
-
-    fail Trouble { why: trouble.why, suspect: :unanswered(sheet) }
-  }
-
-  if not line.has_sent_all { Run.note_cut(sheet) }
-  answer = reply else return true
-  record(lease, plotter, sheet, answer)
-  match answer {
-    :done if not line.has_sent_all and not Run.is_quitting() => fail Trouble {
-      why: "its pattern was cut short",
-    }
-    :done | :rejected(_) => true
-    :failed(why) => fail Trouble { why, suspect: :jammed(sheet) }
-    :unknown => fail Trouble { why: "it lost track of a sheet" }
-  }
+  :hang_up
 }
 
-type Reservation = saved | withdrawn | unsaved
+// Rejects a sheet on its plotter's behalf. That's no news if the job has been removed.
+fn reject(lease: Lease, plotter: Plotter, sheet: Sheet, why: Text) {
+  saved = save_answer(lease, sheet, :rejected(why))
+  if saved is some(queue) and queue.position_of(sheet.job) is none { return }
+  progress.report_answer(plotter, sheet, :rejected(why), is_cut_short: false)
+}
 
-// Other tasks and commands run between a reservation and its save, so this chooses the sheet again
-// while the queue is locked, and looks at what was really saved.
-fn save_reservation(lease: Lease, plotter: Plotter, sheet: Sheet) -> Reservation {
+type Consent =
+  | given
+  | refused    // The drain is stopping, so the sheet has to be put back.
+  | withdrawn  // It has been put back, as when its job was removed or overtaken.
+
+// The sheet is saved as unconfirmed before it's sent, so that a crash can't get it sent twice.
+// Other tasks and commands have run since it was reserved, so it's chosen again while the queue is
+// locked.
+fn get_consent(lease: Lease, plotter: Plotter, sheet: Sheet) -> Consent {
   var is_kept = false
   saved = save(lease, () => is_kept = Run.renew(sheet)) catch e {
     halt("{e}")
-    return :unsaved
+    obey_signals()
+    return :refused
   }
 
   if not is_kept {
@@ -242,22 +216,78 @@ fn save_reservation(lease: Lease, plotter: Plotter, sheet: Sheet) -> Reservation
     return :withdrawn
   }
 
-  if not saved.is_unconfirmed(sheet.job, SentSheet {
-    ticket: sheet.ticket,
-    plotter: plotter.name,
-  }) {
+  sent = SentSheet { ticket: sheet.ticket, plotter: plotter.name }
+  if not saved.is_unconfirmed(sheet.job, sent) {
     panic("a renewed sheet stays unconfirmed until its own plotter's task settles it")
   }
 
-  :saved
+  // After a hold-up, this task may well run before the one that obeys signals.
+  obey_signals()
+  if Run.start(sheet) { :given } else { :refused }
 }
 
-fn record(lease: Lease, plotter: Plotter, sheet: Sheet, answer: Answer) {
+fn send(lease: Lease, plotter: Plotter, edit line: Link, sheet: Sheet, pattern: [u8]) {
+  reply = get_reply(lease, () => line.plot(sheet, pattern))
+  is_cut = not line.has_sent_all
+  if is_cut { Run.note_cut(sheet) }
+
+  match reply {
+    :answered(answer) => {
+      save_and_report(lease, plotter, sheet, answer)
+      if trouble_with(sheet, answer, is_cut, Run.is_quitting()) is some(trouble) { fail trouble }
+    }
+    :unanswered(why) => {
+      if is_cut { _ = save_or_halt(lease) }  // A later ASK may still get a DONE.
+      fail Trouble { why, suspect: :unanswered(sheet) }
+    }
+    :quit => {}
+  }
+}
+
+// Returns the failure that this answer to a PLOT counts as, if any.
+fn trouble_with(sheet: Sheet, answer: Answer, is_cut: Bool, is_quitting: Bool) -> Trouble? {
+  match answer {
+    :done if is_cut and not is_quitting => Trouble { why: "its pattern was cut short" }
+    :done | :rejected(_) => none
+    :failed(why) => Trouble { why, suspect: :jammed(sheet) }
+    :unknown => Trouble { why: "it lost track of a sheet" }
+  }
+}
+
+// What came of a PLOT or an ASK.
+type Reply = answered(Answer) | unanswered(why: Text) | quit
+
+// A wait that settles nothing ends without a save, and a person may then settle its sheet. So this
+// is the last chance to see that a queue without the sheet has been replaced.
+fn get_reply(lease: Lease, request: fn() -> Answer fails Trouble) -> Reply {
+  reply = unless_quitting(request) catch trouble { Reply.unanswered(trouble.why) }
+  if reply is :answered(:unknown) | :unanswered(_) | :quit { catch_up(lease) }
+  reply
+}
+
+// Quitting before the answer has been read leaves the sheet flagged, and is no failure of the
+// plotter's.
+fn unless_quitting(request: fn() -> Answer fails Trouble) -> Reply {
+  claim succeeds or last Run.is_quitting returned false
+
+  answer = tasks.cancel_when(
+    request,
+    () => _ = changed.wait_until(forever, () => Run.is_quitting()),
+  ) catch trouble {
+    if Run.is_quitting() { return :quit }
+    fail trouble
+  }
+
+  :answered(answer)
+}
+
+fn save_and_report(lease: Lease, plotter: Plotter, sheet: Sheet, answer: Answer) {
   _ = save_answer(lease, sheet, answer)
   progress.report_answer(plotter, sheet, answer, Run.is_cut_short(sheet))
 }
 
-// Until an answer is saved, `settle` could contradict it, unless it's UNKNOWN.
+// Gives the dispatcher an answer, and returns the queue that was then saved, if any. Until it's
+// saved, `settle` could contradict it, unless it's UNKNOWN.
 fn save_answer(lease: Lease, sheet: Sheet, answer: Answer) -> Queue? {
   if answer is :unknown { Waits.end(sheet.plotter) }
   Run.note_answer(sheet, answer)
