@@ -7,26 +7,21 @@ import server/scenarios {
 }
 import ./fake_studio { Conduct, Machine, Studio, Workshop }
 import ./scenes {
-  add_job, check_accounts, drain, finish_and_check, listed, saved_queue, send_signals, with_queue,
+  add_job, check_accounts, finish_and_check, listed, queue_text, run_drain, saved_queue,
+  send_signals, start_drain, with_queue,
 }
 
 with scenarios, Studio = Workshop {}
 
 const cranes_and_boat: [(Str, Int, Int)] = [("crane", 300, 3), ("boat", 300, 1)]
 
-fn add_rush_frogs() {
-  write_file("pattern", fake_studio.pattern_of("frog"))
-  expect run_command("add frog pattern --paper 300x300 --sheets 2 --rush")
-    == CommandResult { stdout: "added job 3\n" }
-}
-
 fn change(command: Str) { expect run_command(command) == CommandResult {} }
 
 test "a rush job that's added overtakes a half-plotted one, without a word from the drain" {
   with_queue(cranes_and_boat, () => {
-    process = start_command(drain)
+    process = start_drain()
     wait(each(5s, 9.99s))
-    add_rush_frogs()
+    add_job("frog", 300, 2, is_rush: true, id: 3)
     expect listed().starts_with("job 3 frog 300x300: 2 of 2 to plot, rush\n")
     expect process.wait_for_exit(1m) == 0
     expect Studio.jobs_sent() == ["crane", "frog", "frog", "crane", "crane", "boat"]
@@ -41,9 +36,9 @@ test "rush doesn't override a stop, in which the jobs under way go on in the new
       (0s, ["crane", "crane", "crane"], "job 3 frog 300x300: 2 of 2 to plot, rush\n{boat}"),
       (10s, ["crane", "frog", "frog", "crane", "crane"], boat),
     )
-    process = start_command(drain)
+    process = start_drain()
     wait(5s)
-    add_rush_frogs()
+    add_job("frog", 300, 2, is_rush: true, id: 3)
     wait(delay)
     process.signal(:int)
     expect process.wait_for_exit(1m) == 1 and process.stdout() == left
@@ -54,10 +49,10 @@ test "rush doesn't override a stop, in which the jobs under way go on in the new
 test "a rush job that's added during a stop is kept for the next run" {
   with_queue(cranes_and_boat, () => {
     (interrupts, cranes) = each((1, 3), (2, 1))
-    process = start_command(drain)
+    process = start_drain()
     wait(5s)
     send_signals(process, List.filled(interrupts, :int))
-    add_rush_frogs()
+    add_job("frog", 300, 2, is_rush: true, id: 3)
     expect process.wait_for_exit(1m) == 1 and process.stdout().starts_with("job 3 frog")
     expect Studio.jobs_sent() == List.filled(cranes, "crane")
   })
@@ -67,7 +62,7 @@ test "a change that comes just before a greeting decides that connection's sheet
   with_queue(cranes_and_boat, () => {
     (command, first) = each(("rush 2", "boat"), ("remove 1", "boat"), ("rush 1", "crane"))
     Studio.set_greeting_delay(:large, 1.2s)
-    process = start_command(drain)
+    process = start_drain()
     wait(1.1s)
     change(command)
     wait(2s)
@@ -84,7 +79,7 @@ test "a removed job's sheet is waited for and reported, but never asked about or
       (Conduct.lose_reply, 35s, "large: silent for 30s\n"),
     )
     Studio.plan(:large, [conduct])
-    process = start_command(drain)
+    process = start_drain()
     wait(500ms)
     change("remove 1")
     Studio.excuse(Studio.tickets_sent()[0])
@@ -99,7 +94,7 @@ test "a removed job's sheet is waited for and reported, but never asked about or
 
 test "while only a removed job's sheet is left, an idle plotter stays for new work" {
   with_queue([("crane", 300, 2)], () => {
-    process = start_command(drain)
+    process = start_drain()
     wait(1s)
     change("remove 1")
     wait(2s)
@@ -112,7 +107,7 @@ test "while only a removed job's sheet is left, an idle plotter stays for new wo
 test "removing the last job ends a drain that's waiting for a greeting, or pausing" {
   with_queue([("crane", 300, 1)], () => {
     Studio.set_mute(:large, true)
-    process = start_command(drain)
+    process = start_drain()
     wait(each(5s, 31s))
     change("remove 1")
     expect process.wait_for_exit(1s) == 0 and process.stdout() == "the queue is empty\n"
@@ -185,7 +180,7 @@ test "orders that change during a drain are plotted, and in a stop are kept for 
       (0, 0, ["crane", "boat", "boat", "boat", "frog", "frog"], "the queue is empty\n"),
       (1, 1, ["crane"], "job 2 boat 150x150: 3 of 3 to plot\njob 3 frog 150x150: 2 of 2 to plot\n"),
     )
-    process = start_command(drain)
+    process = start_drain()
     wait(5s)
     send_signals(process, List.filled(interrupts, :int))
     change("sheets 2 3")
@@ -198,7 +193,7 @@ test "orders that change during a drain are plotted, and in a stop are kept for 
 test "a job that's under way stays so when its order changes, even during its last sheet" {
   with_queue(cranes_and_boat, () => {
     (moment, sheets) = each((5s, 1), (5s, 2), (5s, 5), (25s, 5))
-    process = start_command(drain)
+    process = start_drain()
     wait(moment)
     send_signals(process, [:int])
     change("sheets 1 {sheets}")
@@ -210,7 +205,7 @@ test "a job that's under way stays so when its order changes, even during its la
 
 test "an idle plotter starts on a raised order within a second" {
   with_queue([("crane", 150, 1)], () => {
-    process = start_command(drain)
+    process = start_drain()
     wait(1s)
     change("sheets 1 2")
     wait(1s)
@@ -222,7 +217,7 @@ test "an idle plotter starts on a raised order within a second" {
 test "a sheet that's on a plotter stays in the order, and is plotted again if it fails" {
   with_queue([("crane", 300, 5)], () => {
     Studio.plan(:large, [:normal, each(Conduct.normal, :lose_request, :lose_reply)])
-    process = start_command(drain)
+    process = start_drain()
     wait(15s)
     expect run_command("sheets 1 1") == CommandResult {
       exit_code: 2,
@@ -236,7 +231,7 @@ test "a sheet that's on a plotter stays in the order, and is plotted again if it
 
 test "an order that's cut to what's plotted ends a drain that's waiting for a greeting" {
   with_queue([("crane", 300, 3)], () => {
-    process = start_command(drain)
+    process = start_drain()
     wait(5s)
     Studio.set_mute(:large, true)
     wait(10s)
@@ -251,7 +246,7 @@ test "however near to a plotter's DONE an order changes, the kit is the size tha
   set_time_limit(120s)
   (ordered, wanted) = each((3, 1), (1, 2))
   with_queue([("crane", 300, ordered)], () => {
-    process = start_command(drain)
+    process = start_drain()
     step = each(0..=100)
     wait(9.98s + 1ms * step)
     is_changed = run_command("sheets 1 {wanted}").exit_code == 0
@@ -268,7 +263,7 @@ test "through kills, power cuts and bad disks, a kit comes out at its old order 
   with_queue([("crane", 300, 2)], () => {
     wanted = each(1, 3)
     (drained, changed) =
-      simulate(() => tasks.all(() => run_command(drain), () => run_later("sheets 1 {wanted}")))
+      simulate(() => tasks.all(() => run_drain(), () => run_later("sheets 1 {wanted}")))
 
     expect not drained.stderr.contains("replaced")
     ordered = saved_queue().jobs.first()?.ordered else Studio.scored("crane")
@@ -284,11 +279,11 @@ test "through kills, power cuts and bad disks, a kit comes out at its old order 
 
 test "a queue that's damaged during a drain stops it, and isn't overwritten" {
   with_queue(cranes_and_boat, () => {
-    process = start_command(drain)
+    process = start_drain()
     wait(1s)
     write_file("queue/queue.json", "\{")
     expect process.wait_for_exit(10s) == 2 and process.stderr().count("is damaged") == 3
-    expect read_file("queue/queue.json") == "\{" and Studio.jobs_sent() == ["crane"]
+    expect queue_text() == "\{" and Studio.jobs_sent() == ["crane"]
   })
 }
 
@@ -302,7 +297,7 @@ fn expect_still_waiting(ticket: Str) {
 test "a sheet that's being plotted can't be settled, and one that the plotter lost track of can" {
   with_queue([("crane", 300, 2)], () => {
     Studio.plan(:large, [:lose_track])
-    process = start_command(drain)
+    process = start_drain()
     wait(8s)
     [first, second] = Studio.tickets_sent() else panic("two sheets have been sent")
     expect_still_waiting(second)
@@ -330,7 +325,7 @@ test "a silent plotter's sheet can be settled between its PLOT and its ASK, and 
 
 test "a killed drain keeps the job that was added, and is waiting for nothing" {
   with_queue([("crane", 300, 2)], () => {
-    killed = start_command(drain)
+    killed = start_drain()
     wait(1s)
     add_job("frog", 300, 1)
     wait(each(0s, 1s))
@@ -345,7 +340,7 @@ test "a killed drain keeps the job that was added, and is waiting for nothing" {
 
     // Nor is the next one, until it asks.
     Studio.set_greeting_delay(:large, 20s)
-    next = if each(false, true) { some(start_command(drain)) } else { none }
+    next = if each(false, true) { some(start_drain()) } else { none }
     wait(100ms)
     expect start_command("settle {ticket} plotted").wait_for_exit(100ms) == 0
     Studio.excuse(ticket)
@@ -356,7 +351,7 @@ test "a killed drain keeps the job that was added, and is waiting for nothing" {
 
 test "however near to a plotter's DONE it comes, settle can't contradict it" {
   with_queue([("crane", 300, 2)], () => {
-    process = start_command(drain)
+    process = start_drain()
     wait(9.98s + 1ms * each(0..=100))
     expect run_command("settle {Studio.tickets_sent()[0]} unplotted").exit_code == 2
     expect process.wait_for_exit(1m) == 0 and Studio.scored("crane") == 2
@@ -380,7 +375,7 @@ test "plotters that keep a slow disk busy don't keep a command out" {
 
 test "a job that's added as a drain ends is plotted by it, or is left out of its listing and kept" {
   with_queue([("crane", 300, 1)], () => {
-    process = start_command(drain)
+    process = start_drain()
     step = each(0..=100)
     wait(9.98s + 1ms * step)
     add_job("frog", 300, 1)
@@ -400,7 +395,7 @@ test "through kills, power cuts and bad disks, changes during a drain are made o
     write_file("pattern", fake_studio.pattern_of("frog"))
     (drained, added, removed) = simulate(
       () => tasks.all(
-        () => run_command(drain),
+        () => run_drain(),
         () => run_later("add frog pattern --paper 300x300 --sheets 1"),
         () => run_later("remove 2"),
       )
@@ -443,13 +438,6 @@ type Step =
 // A plain model of a job. Its name is "kit" and its id.
 data Kit { id: Int, left: Int, is_rush: Bool = false, is_under_way: Bool = false }
 
-fn add_kit(id: Int, side: Int, sheets: Int, is_rush: Bool) {
-  write_file("pattern", fake_studio.pattern_of("kit{id}"))
-  command = "add kit{id} pattern --paper {side}x{side} --sheets {sheets}"
-  expect run_command(if is_rush { "{command} --rush" } else { command })
-    == CommandResult { stdout: "added job {id}\n" }
-}
-
 type Round = List<Step> where it.size <= 2
 type Rounds = List<Round> where it.size <= 5
 
@@ -460,7 +448,7 @@ test "whatever is changed during each sheet, a plotter is sent what a plain mode
   with_queue([("kit1", 300, 3), ("kit2", 300, 2)], () => {
     var kits: List<Kit> = [Kit { id: 1, left: 3 }, Kit { id: 2, left: 2 }]
     var due = List<Text>(), interrupts = 0
-    process = start_command(drain)
+    process = start_drain()
     wait(5s)
     loop {
       open = kits.filter(kit => {
@@ -479,7 +467,7 @@ test "whatever is changed during each sheet, a plotter is sent what a plain mode
           :add(sheets, is_rush) => {
             kits.push(Kit { id: kits.size + 1, left: sheets, is_rush })
             queued.push(kits.size)
-            add_kit(kits.size, 300, sheets, is_rush)
+            add_job("kit{kits.size}", 300, sheets, is_rush, id: kits.size)
           }
           :rush(id) | :unrush(id) => {
             verb = if step is :rush(_) { "rush" } else { "unrush" }
@@ -543,13 +531,13 @@ test "whatever the plotters do and whatever is changed, no sheet is plotted twic
     for machine in Machine.all { Studio.plan(machine, plans[Int(machine)]) }
     var ordered: List<Int> = [3, 3]
     var sent_when_removed = Map<Text, Int>()
-    var process = start_command(drain)
+    var process = start_drain()
     for (delay, event) in events {
       wait(100ms + 250ms * (Int(delay) % 80))
       match event {
         :step(:add(sheets, is_rush)) => {
           ordered.push(sheets)
-          add_kit(ordered.size, 150, sheets, is_rush)
+          add_job("kit{ordered.size}", 150, sheets, is_rush, id: ordered.size)
         }
         :step(:rush(id)) => _ = run_command("rush {id}")
         :step(:unrush(id)) => _ = run_command("unrush {id}")
@@ -568,7 +556,7 @@ test "whatever the plotters do and whatever is changed, no sheet is plotted twic
         :settle_all => settle_all()
         :kill_and_restart => {
           send_signals(process, [:kill])
-          process = start_command(drain)
+          process = start_drain()
         }
       }
     }

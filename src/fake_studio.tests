@@ -52,7 +52,7 @@ pub data Workshop {
   attempts: List<Attempt> = [],
   plans: Map<Machine, Deque<Conduct>> = Map(),
   bad_jobs: Map<Text, Conduct> = Map(),
-  breaks_off: Bool = false,       // It hangs up just before the end of each answer.
+  omits_newline: Bool = false,    // It hangs up just before the end of each answer.
   drops_questions: Bool = false,  // It hangs up on each ASK.
   mute: Set<Machine> = Set(),
   greeting_delays: Map<Machine, Duration> = Map(),
@@ -74,7 +74,6 @@ pub shared port Studio = Workshop {
   haste_for,
   jobs_sent,
   jobs_sent_to,
-  omits_newline,
   plan,
   plot,
   questions_asked,
@@ -92,6 +91,7 @@ pub shared port Studio = Workshop {
   set_reply_bytes,
   tickets_answered,
   tickets_sent,
+  will_omit_newline,
 }
 
 // Sets what the machine does with its next sheets. After those, it's normal.
@@ -119,9 +119,9 @@ fn Workshop.set_greeting_delay(edit self, machine: Machine, delay: Duration) {
 
 fn Workshop.set_reply_bytes(edit self, size: Size) { @reply_bytes = size }
 
-fn Workshop.set_omits_newline(edit self) { @breaks_off = true }
+fn Workshop.set_omits_newline(edit self) { @omits_newline = true }
 
-fn Workshop.omits_newline(self) -> Bool { @breaks_off }
+fn Workshop.will_omit_newline(self) -> Bool { @omits_newline }
 
 fn Workshop.set_haste(edit self, haste: Haste) { @haste = haste }
 
@@ -264,7 +264,7 @@ fn answer(machine: Machine, client: net.Conn) {
     else => panic("that isn't a request: {words}")
   }
 
-  if Studio.omits_newline() { return client.add(reply.line) }
+  if Studio.will_omit_newline() { return client.add(reply.line) }
   send(client, reply)
   if reply.hangs_up { return }
 

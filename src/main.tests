@@ -2,6 +2,7 @@
 import server/scenarios {
   CommandResult, check_all_or_nothing, check_concurrent, read_file, run_command, write_file,
 }
+import ./scenes { queue_text }
 
 with scenarios
 
@@ -205,9 +206,9 @@ fn write_half_plotted_queue() {
 }
 
 fn expect_refusal(command: Str, why: Str) {
-  saved = read_file("queue/queue.json")
+  saved = queue_text()
   expect run_command(command) == CommandResult { exit_code: 2, stderr: "crease: {why}\n" }
-  expect read_file("queue/queue.json") == saved
+  expect queue_text() == saved
 }
 
 test "sheets changes an order, which its plotted sheets count towards and may finish" {
@@ -293,20 +294,20 @@ test "removing a job deletes its pattern, and nothing else" {
 test "a damaged queue is reported, and never overwritten" {
   with_tool(() => {
     expect run_command(add_cranes).exit_code == 0
-    saved = read_file("queue/queue.json") else panic("the queue was saved")
+    saved = queue_text()
     damaged = each("", "\{}", saved.replace(`"waiting": 3`, `"waiting": 2`), saved.first_bytes(40))
     write_file("queue/queue.json", damaged)
 
     refusal = run_command(add_frog)
     expect refusal.exit_code == 2 and refusal.stderr.contains("is damaged")
-    expect read_file("queue/queue.json") == damaged
+    expect queue_text() == damaged
   })
 }
 
 test "a queue whose ids could clash is refused, and its patterns are left alone" {
   with_tool(() => {
     expect run_command(add_cranes).exit_code == 0 and run_command(add_frog).exit_code == 0
-    saved = read_file("queue/queue.json") else panic("the queue was saved")
+    saved = queue_text()
     (from, to) = each((`"last_id": 2`, `"last_id": 1`), (`"id": 2`, `"id": 1`))
     write_file("queue/queue.json", saved.replace(from, to))
     write_file("crane.svg", "<svg>another</svg>")
@@ -315,7 +316,7 @@ test "a queue whose ids could clash is refused, and its patterns are left alone"
     refusal = run_command(each(add_cranes, "list", "drain", "remove 1", "settle t1 plotted"))
     expect refusal.exit_code == 2 and refusal.stderr.contains("is damaged")
     expect refusal.stderr.contains("ids must all differ, and none may be greater than last_id")
-    expect read_file("queue/queue.json") == saved.replace(from, to)
+    expect queue_text() == saved.replace(from, to)
     expect read_file("queue/job-1.pattern") == "<svg/>"
     expect read_file("queue/job-2.pattern") == "<svg/>"
   })

@@ -1,18 +1,15 @@
 // A queue.json that's replaced during a drain. Only the large plotter takes 300x300 paper, and a
 // sheet takes 10s.
 import server/scenarios {
-  HostProcess, read_file, remove_file, run_command, set_disk_fault, start_command, wait, write_file,
+  HostProcess, remove_file, run_command, set_disk_fault, start_command, wait, write_file,
 }
 import ./fake_studio { Conduct, Machine, Studio, Workshop }
 import ./scenes {
-  add_job, check_accounts, drain, finish_and_check, listed, send_signals, with_queue,
+  add_job, check_accounts, finish_and_check, listed, queue_text, send_signals, start_drain,
+  with_queue,
 }
 
 with scenarios, Studio = Workshop {}
-
-fn queue_text() -> Text {
-  read_file("queue/queue.json") else panic("the queue was saved")
-}
 
 // The drain has to stop after its current sheets, and leave the queue as it is now.
 fn expect_refused(process: HostProcess) {
@@ -27,7 +24,7 @@ test "an older queue that's put back stops the drain, and isn't overwritten" {
   with_queue([("crane", 300, 4)], () => {
     older = queue_text()
     (moment, sent) = each((25s, 3), (5s, 1), (9.99s, 1))
-    process = start_command(drain)
+    process = start_drain()
     wait(moment)
     write_file("queue/queue.json", older)
     expect_refused(process)
@@ -40,7 +37,7 @@ test "an older queue is noticed even if the wait for a sheet then ends with noth
     older = queue_text()
     (conduct, moment) = each((Conduct.lose_track, 1s), (Conduct.lose_reply, 30s))
     Studio.plan(:large, [conduct])
-    process = start_command(drain)
+    process = start_drain()
     wait(moment + 5ms * each(0..3))
     write_file("queue/queue.json", older)
     expect_refused(process)
@@ -50,7 +47,7 @@ test "an older queue is noticed even if the wait for a sheet then ends with noth
 test "the jobs of a queue that's begun afresh aren't taken for the old ones" {
   with_queue([("bad", 300, 1), ("old", 300, 3)], () => {
     Studio.plan(:large, [:reject])
-    process = start_command(drain)
+    process = start_drain()
     wait(5s)
     send_signals(process, [:int, :stop])
     for file in ["queue.json", "job-1.pattern", "job-2.pattern"] { remove_file("queue/{file}") }
@@ -75,7 +72,7 @@ test "whichever earlier queue is put back, the drain refuses it or every kit is 
   orders: [(Str, Int, Int)] = [("frog", 150, 1), ("dragon", 300, 4), ("crane", 150, 2)]
   with_queue(orders, () => {
     for machine in Machine.all { Studio.plan(machine, plans[Int(machine)]) }
-    process = start_command(drain)
+    process = start_drain()
     wait(500ms + 1s * copied_after)
     older = queue_text()
     wait(1s * restored_after)
@@ -107,7 +104,7 @@ table Edit     | from: Str         | to: Str                | is_replacement: Bo
 test "a queue counts as replaced for just the changes that no command could make" {
   with_queue([("frog", 300, 1), ("crane", 300, 3), ("gone", 300, 1)], () => {
     expect run_command("remove 3").exit_code == 0
-    process = start_command(drain)
+    process = start_drain()
     wait(25s)
     change = each(Edit.all)
     one_line = queue_text().lines().map(line => "{line.trim()}").join(" ")
@@ -124,7 +121,7 @@ test "a queue counts as replaced for just the changes that no command could make
 test "a replaced queue stays refused, even once commands have made it look like the old one" {
   with_queue([("crane", 300, 4)], () => {
     older = queue_text()
-    process = start_command(drain)
+    process = start_drain()
     wait(1s)
     write_file("queue/queue.json", older)
     wait(1s)
@@ -152,7 +149,7 @@ test "a save that fails at any step doesn't make the queue look replaced, whatev
 test "however near to an ASK a sheet is settled, the queue doesn't look replaced" {
   with_queue([("crane", 300, 2)], () => {
     Studio.plan(:large, [:lose_reply])
-    process = start_command(drain)
+    process = start_drain()
     wait(34.97s + 1ms * each(0..=80))
     ticket = Studio.tickets_sent()[0]
     Studio.excuse(ticket)

@@ -3,7 +3,8 @@ import json
 import tasks
 import unix
 import server/scenarios {
-  set_disk_fault, CommandResult, HostProcess, run_command, start_command, wait, write_file,
+  CommandResult, HostProcess, read_file, remove_file, run_command, set_disk_fault, start_command,
+  wait, write_file,
 }
 import ./fake_studio { Conduct, Haste, Machine, Studio, Workshop }
 import ./jobs { Queue }
@@ -11,11 +12,21 @@ import ./main
 
 with scenarios, Studio = Workshop {}
 
-pub const drain = "drain --timeout 30s --retries 2"
+// These are the options for a drain whose test has no need of others.
+const usual_options = "--timeout 30s --retries 2"
 
-pub fn add_job(name: Str, side: Int, sheets: Int) {
+pub fn start_drain() -> HostProcess { start_command("drain {usual_options}") }
+
+pub fn run_drain(more_options: Str = "") -> CommandResult {
+  run_command("drain {usual_options} {more_options}".trim())
+}
+
+// The job's paper is square. It has to get the next id, or this one if it's given.
+pub fn add_job(name: Str, side: Int, sheets: Int, is_rush: Bool = false, id: Int? = none) {
   write_file("pattern", fake_studio.pattern_of(name))
-  expect run_command("add {name} pattern --paper {side}x{side} --sheets {sheets}").exit_code == 0
+  command = "add {name} pattern --paper {side}x{side} --sheets {sheets}"
+  added = run_command(if is_rush { "{command} --rush" } else { command })
+  expect added == CommandResult { stdout: "added job {id else saved_queue().last_id}\n" }
 }
 
 // Each order is a job's name, the side of its square paper, and its number of sheets.
@@ -39,7 +50,7 @@ fn drain_with_asks_dropped() -> CommandResult {
 
 test "the plotters work at once, and each gets only paper that it takes" {
   with_queue([("dragon", 400, 2), ("crane", 150, 4)], () => {
-    process = start_command(drain)
+    process = start_drain()
     expect process.wait_for_exit(35s) == 0  // That's six sheets in the time of three.
     expect process.stdout() == "the queue is empty\n" and listed() == process.stdout()
     expect Studio.scored_on(:small) == ["crane", "crane", "crane"]
@@ -50,13 +61,13 @@ test "the plotters work at once, and each gets only paper that it takes" {
 test "a job that fits no plotter stays queued with the reason, until one takes it" {
   with_queue([("banner", 300, 2), ("crane", 150, 1)], () => {
     write_file("plotters.json", fake_studio.plotters_file.replace("400x400", "400x299"))
-    expect run_command(drain).exit_code == 1
+    expect run_drain().exit_code == 1
     expect listed()
       == "job 1 banner 300x300: 2 of 2 to plot\n  held: no plotter takes 300x300 paper\n"
     expect Studio.scored("banner") == 0 and Studio.scored("crane") == 1
 
     write_file("more.json", fake_studio.plotters_file)
-    expect run_command("{drain} --plotters more.json").exit_code == 0
+    expect run_drain("--plotters more.json").exit_code == 0
     expect Studio.scored("banner") == 2
   })
 }
@@ -83,14 +94,14 @@ test "jobs are listed and plotted with rush ones first, and then by id, however 
       each(("unrush 1", ["a", "b", "c"]), ("rush 2", ["b", "a", "c"]))
     expect run_command(command) == CommandResult {}
     expect listed().lines().map(line => "{line.words().get(2) else ""}") == order
-    expect run_command(drain).exit_code == 0 and Studio.jobs_sent() == order
+    expect run_drain().exit_code == 0 and Studio.jobs_sent() == order
   })
 }
 
 test "with no plotters, every job is held" {
   with_queue([("crane", 150, 1)], () => {
     write_file("plotters.json", "[]")
-    expect run_command(drain) == CommandResult {
+    expect run_drain() == CommandResult {
       exit_code: 1,
       stdout: "job 1 crane 150x150: 1 of 1 to plot\n  held: no plotter takes 150x150 paper\n",
     }
@@ -99,11 +110,11 @@ test "with no plotters, every job is held" {
 
 test "during a drain, list shows the sheets being plotted, and a second drain is refused" {
   with_queue([("crane", 150, 2)], () => {
-    first = start_command(drain)
+    first = start_drain()
     wait(1s)
     expect listed().count("UNCONFIRMED") == 2
 
-    expect run_command(drain) == CommandResult {
+    expect run_drain() == CommandResult {
       exit_code: 2,
       stderr: "crease: the queue is in use by another crease command\n",
     }
@@ -120,7 +131,7 @@ test "a wrong list of plotters is refused before anything is plotted" {
       ("400x400", "A3", "must be a width and a height"),
     )
     write_file("plotters.json", fake_studio.plotters_file.replace(from, to))
-    refusal = run_command(drain)
+    refusal = run_drain()
     expect refusal.exit_code == 2 and refusal.stderr.contains(complaint)
     expect Studio.scored("crane") == 0
   })
@@ -129,7 +140,7 @@ test "a wrong list of plotters is refused before anything is plotted" {
 test "one mishap neither wastes a sheet nor loses one" {
   with_queue([("dragon", 300, 2)], () => {
     Studio.plan(:large, [each(Conduct.slow, :lose_reply, :lose_request, :jam, :wrong_ticket)])
-    expect run_command(drain).exit_code == 0
+    expect run_drain().exit_code == 0
     expect Studio.scored("dragon") == 2
   })
 }
@@ -156,7 +167,7 @@ test "a reply that's cut off before its newline is a hang-up, and confirms nothi
 test "a silent plotter is tried three times, while the other carries on" {
   with_queue([("dragon", 300, 1), ("crane", 150, 2)], () => {
     Studio.set_mute(:large, true)
-    process = start_command(drain)
+    process = start_drain()
     wait(21s)
     expect Studio.scored("crane") == 2 and process.exit_code() is none
 
@@ -178,14 +189,14 @@ test "by default, a silent plotter gets four tries of five minutes, five seconds
 test "the drain doesn't wait for a silent plotter that it no longer needs" {
   with_queue([("crane", 150, 1)], () => {
     Studio.set_mute(:large, true)
-    expect start_command(drain).wait_for_exit(11s) == 0
+    expect start_drain().wait_for_exit(11s) == 0
   })
 }
 
 test "a plotter that fails every sheet is tried three times" {
   with_queue([("dragon", 300, 5)], () => {
     Studio.plan(:large, List.filled(9, each(Conduct.jam, :lose_request, :lose_track)))
-    expect run_command(drain).exit_code == 1
+    expect run_drain().exit_code == 1
     expect Studio.attempts_on(:large) == 3
   })
 }
@@ -204,7 +215,7 @@ test "--retries sets the number of tries, and each run counts them afresh" {
 test "a plotter that's off, or isn't the one that was named, gets no sheet" {
   with_queue([("dragon", 300, 1)], () => {
     write_file("plotters.json", fake_studio.plotters_file.replace("7002", each("7001", "7003")))
-    expect run_command(drain).exit_code == 1
+    expect run_drain().exit_code == 1
     expect listed().starts_with("job 1 dragon 300x300: 1 of 1 to plot\n  held: large: ")
     expect Studio.scored("dragon") == 0
   })
@@ -213,7 +224,7 @@ test "a plotter that's off, or isn't the one that was named, gets no sheet" {
 test "an idle plotter takes over a sheet that comes back" {
   with_queue([("crane", 150, 2)], () => {
     Studio.plan(:small, [:lose_request, :jam, :jam])
-    expect run_command(drain).exit_code == 0
+    expect run_drain().exit_code == 0
     expect Studio.scored_on(:large) == ["crane", "crane"] and Studio.scored("crane") == 2
   })
 }
@@ -221,8 +232,8 @@ test "an idle plotter takes over a sheet that comes back" {
 test "a rejected job doesn't block the jobs behind it" {
   with_queue([("dragon", 300, 3), ("lion", 300, 1), ("bear", 300, 1)], () => {
     Studio.plan(:large, [:reject])
-    scenarios.remove_file("queue/job-2.pattern")
-    expect run_command(drain).stdout == """
+    remove_file("queue/job-2.pattern")
+    expect run_drain().stdout == """
       job 1 dragon 300x300: 3 of 3 to plot
         held: large: bad pattern
       job 2 lion 300x300: 1 of 1 to plot
@@ -322,7 +333,7 @@ test "a plotter that hangs up on everything gets one ASK after its last retry, a
 test "a job whose saved pattern has become empty is held, until that's put back" {
   with_queue([("dragon", 300, 2), ("bear", 300, 1)], () => {
     write_file("queue/job-1.pattern", "")
-    expect run_command(drain).exit_code == 1
+    expect run_drain().exit_code == 1
     expect listed() == """
       job 1 dragon 300x300: 2 of 2 to plot
         held: large: can't read the pattern: "queue/job-1.pattern" is empty
@@ -331,14 +342,14 @@ test "a job whose saved pattern has become empty is held, until that's put back"
     expect Studio.scored_on(:large) == ["bear"] and Studio.attempts_on(:large) == 1
 
     write_file("queue/job-1.pattern", fake_studio.pattern_of("dragon"))
-    expect run_command(drain).exit_code == 0 and Studio.scored("dragon") == 2
+    expect run_drain().exit_code == 0 and Studio.scored("dragon") == 2
   })
 }
 
 test "a job whose saved pattern has been cut short is held" {
   with_queue([("dragon", 300, 2), ("bear", 300, 1)], () => {
     write_file("queue/job-1.pattern", "folds of dra\n")
-    expect run_command(drain).exit_code == 1
+    expect run_drain().exit_code == 1
     expect listed() == """
       job 1 dragon 300x300: 2 of 2 to plot
         held: large: can't read the pattern: "queue/job-1.pattern" has changed since it was added
@@ -357,7 +368,7 @@ test "a job that was saved without a checksum is still plotted, unless its patte
   with_queue([], () => {
     write_file("queue/queue.json", queue_without_checksums)
     write_file("queue/job-1.pattern", "")
-    expect run_command(drain).exit_code == 1 and Studio.jobs_sent().is_empty()
+    expect run_drain().exit_code == 1 and Studio.jobs_sent().is_empty()
 
     write_file("queue/job-1.pattern", fake_studio.pattern_of("lion"))
     finish_and_check([("lion", 300, 1)])
@@ -388,7 +399,7 @@ test "whatever becomes of a saved pattern, only the one that was added is plotte
   with_queue(orders, () => {
     pattern = fake_studio.pattern_of("lion")
     if not is_during_drain { write_file("queue/job-1.pattern", damaged(pattern, damage)) }
-    process = start_command(drain)
+    process = start_drain()
     wait(5s)
     write_file("queue/job-1.pattern", damaged(pattern, damage))
     expect process.wait_for_exit(1h) == 1
@@ -402,12 +413,12 @@ test "whatever becomes of a saved pattern, only the one that was added is plotte
 test "a sheet that's never confirmed is flagged, and the next run asks about it" {
   with_queue([("crane", 150, 3)], () => {
     Studio.plan(:large, [:die])
-    expect run_command(drain).exit_code == 1
+    expect run_drain().exit_code == 1
     expect listed()
       .starts_with("job 1 crane 150x150: 0 of 3 to plot\n  and 1 UNCONFIRMED on large,")
 
     Studio.set_mute(:large, false)
-    expect run_command(drain).exit_code == 0
+    expect run_drain().exit_code == 0
     expect Studio.scored("crane") == 3
   })
 }
@@ -416,7 +427,7 @@ test "a sheet that its plotter forgot stays flagged, and is never sent again" {
   with_queue([("dragon", 300, 2)], () => {
     Studio.plan(:large, [:forget])
     for _ in 0..2 {
-      expect run_command(drain).exit_code == 1
+      expect run_drain().exit_code == 1
       expect listed().starts_with("job 1 dragon 300x300: 0 of 2 to plot\n  and 1 UNCONFIRMED")
       expect Studio.scored("dragon") == 2
     }
@@ -434,7 +445,7 @@ test "a renamed plotter's sheet is left for a person, and no other plotter is as
 
     add_job("crane", 150, 1)
     write_file("plotters.json", fake_studio.plotters_file.replace(`"large"`, `"renamed"`))
-    expect run_command(drain).exit_code == 1 and listed() == flagged
+    expect run_drain().exit_code == 1 and listed() == flagged
     expect Studio.scored("dragon") == 2 and Studio.scored("crane") == 1
   })
 }
@@ -443,7 +454,7 @@ const three_kits: [(Str, Int, Int)] = [("dragon", 300, 4), ("crane", 150, 3), ("
 
 test "one interrupt lets the jobs under way finish, and starts no more" {
   with_queue(three_kits, () => {
-    process = start_command(drain)
+    process = start_drain()
     wait(5s)
     process.signal(:int)
     expect process.wait_for_exit(36s) == 1
@@ -457,7 +468,7 @@ test "one interrupt lets the jobs under way finish, and starts no more" {
 test "a job under way finishes even if its plotter gives out after the interrupt" {
   with_queue(three_kits, () => {
     Studio.plan(:small, [:normal, :jam, :jam, :jam])
-    process = start_command(drain)
+    process = start_drain()
     wait(5s)
     process.signal(:int)
     expect process.wait_for_exit(2m) == 1
@@ -478,7 +489,7 @@ test "after an interrupt, a plotter answers for an earlier run's sheet before it
 
     // The large plotter greets just after the interrupt, when only the cranes are under way.
     Studio.set_greeting_delay(:large, 2s)
-    process = start_command(drain)
+    process = start_drain()
     wait(1s)
     process.signal(:int)
     expect process.wait_for_exit(1m) == exit_code and listed() == left
@@ -488,7 +499,7 @@ test "after an interrupt, a plotter answers for an earlier run's sheet before it
 
 test "a second interrupt stops each plotter after its current sheet, and the next run does the rest" {
   with_queue(three_kits, () => {
-    process = start_command(drain)
+    process = start_drain()
     wait(5s)
     process.signal(:int)
     wait(10s)
@@ -509,7 +520,7 @@ test "a second interrupt stops each plotter after its current sheet, and the nex
       """
     expect Studio.scored("dragon") == 2 and Studio.scored("crane") == 2
 
-    expect run_command(drain).exit_code == 0
+    expect run_drain().exit_code == 0
     for (name, _, sheets) in three_kits { expect Studio.scored(name) == sheets }
   })
 }
@@ -518,7 +529,7 @@ test "SIGTERM and SIGHUP stop after the current sheet, even if its confirmation 
   with_queue([("dragon", 300, 3)], () => {
     (conduct, left) = each((Conduct.normal, 2), (Conduct.lose_reply, 2), (Conduct.lose_request, 3))
     Studio.plan(:large, [conduct])
-    process = start_command(drain)
+    process = start_drain()
     wait(5s)
     process.signal(each(:term, :hup))
     expect process.wait_for_exit(31s) == 1
@@ -530,7 +541,7 @@ test "SIGTERM and SIGHUP stop after the current sheet, even if its confirmation 
 test "an interrupt doesn't wait for a silent plotter that has no job under way" {
   with_queue([("dragon", 300, 1)], () => {
     Studio.set_mute(:large, true)
-    process = start_command(drain)
+    process = start_drain()
     wait(each(5s, 32s))  // It's waiting for the greeting, or pausing before a retry.
     process.signal(:int)
     expect process.wait_for_exit(1s) == 1
@@ -541,7 +552,7 @@ test "an interrupt doesn't wait for a silent plotter that has no job under way" 
 test "an interrupt during the save before a job's first sheet keeps that job from starting" {
   with_queue([("dragon", 300, 1)], () => {
     set_disk_fault(:slow(2s))
-    process = start_command(drain)
+    process = start_drain()
     wait(1s)
     process.signal(:int)
     expect process.wait_for_exit(5m) == 1
@@ -642,9 +653,11 @@ test "a failed save doesn't count as an interrupt, so it still takes three to qu
   })
 }
 
-pub fn saved_queue() -> Queue {
-  json.decode_saved<Queue>(scenarios.read_file("queue/queue.json") else panic("it was saved"))
+pub fn queue_text() -> Text {
+  read_file("queue/queue.json") else panic("the queue was saved")
 }
+
+pub fn saved_queue() -> Queue { json.decode_saved<Queue>(queue_text()) }
 
 // What the plotters really scored and what the queue has left add up to each order. A flagged sheet
 // is looked up in the plotters' own records.
@@ -666,7 +679,7 @@ pub fn finish_and_check(orders: [(Str, Int, Int)]) {
 
 test "when the disk fails, the current sheets finish and no more are sent" {
   with_queue(three_kits, () => {
-    process = start_command(drain)
+    process = start_drain()
     wait(5s)
     set_disk_fault(each(:full, :error))
     expect process.wait_for_exit(6s) == 2 and process.stderr().contains("can't save the queue")
@@ -680,7 +693,7 @@ test "when the disk fails, the current sheets finish and no more are sent" {
 
 test "a save that fails ends the drain for the idle plotters too" {
   with_queue([("dragon", 300, 3)], () => {
-    process = start_command(drain)
+    process = start_drain()
     wait(5s)
 
     // The large plotter's first sheet is confirmed while the small one waits for work.
@@ -707,7 +720,7 @@ test "a slow save never lands on top of a later one, which would lose a sent she
   with_queue(orders, () => {
     Studio.set_greeting_delay(:small, 1s)
     Studio.set_greeting_delay(:large, 2s)
-    process = start_command(drain)
+    process = start_drain()
 
     // The disk stalls partway through the small plotter's turn, and has recovered by the large
     // one's.
@@ -727,7 +740,7 @@ test "a slow save never lands on top of a later one, which would lose a sent she
 test "no sheet is sent that couldn't be saved first" {
   with_queue(three_kits, () => {
     set_disk_fault(:full)
-    expect run_command(drain).exit_code == 2
+    expect run_drain().exit_code == 2
     expect Studio.attempts_on(:small) == 0 and Studio.attempts_on(:large) == 0
   })
 }
@@ -736,7 +749,7 @@ test "through kills, power cuts, bad disks and lost messages, each kit comes out
   set_time_limit(120s)
   orders: [(Str, Int, Int)] = [("dragon", 300, 1), ("crane", 150, 2)]
   with_queue(orders, () => {
-    _ = simulate(() => run_command(drain))
+    _ = simulate(() => run_drain())
     check_accounts(orders)
     finish_and_check(orders)
   })
@@ -744,9 +757,9 @@ test "through kills, power cuts, bad disks and lost messages, each kit comes out
 
 // Each delay is the time before another interrupt, in quarters of a second. What the plotters were
 // sent is compared with what each stage of the stop allows.
-fn drain_with_interrupts(command: Str, delays: [u8]) {
+fn drain_with_interrupts(delays: [u8], retries: Int) {
   earlier = Studio.jobs_sent().size
-  process = start_command(command)
+  process = start_command("drain --timeout 30s --retries {retries}")
   wait(100ms)
   var sent_by_interrupt = List<List<Text>>()
   for delay in delays {
@@ -782,7 +795,7 @@ test "whatever the plotters do and whenever it's interrupted, the queue agrees w
   with_queue(three_kits, () => {
     Studio.plan(:small, small)
     Studio.plan(:large, large)
-    drain_with_interrupts(drain, delays)
+    drain_with_interrupts(delays, retries: 2)
     check_accounts(three_kits)
   })
 }
@@ -798,7 +811,7 @@ test "a drain that follows a killed one keeps the same rules, however slowly the
   set_time_limit(120s)
   with_queue(three_kits, () => {
     for machine in Machine.all { Studio.plan(machine, plans[Int(machine)]) }
-    killed = start_command(drain)
+    killed = start_drain()
     wait(500ms + 1s * killed_after)
     killed.signal(:kill)
     wait(100ms)
@@ -808,7 +821,7 @@ test "a drain that follows a killed one keeps the same rules, however slowly the
       Studio.set_greeting_delay(machine, 1s * greetings[Int(machine)])
     }
 
-    drain_with_interrupts(drain, delays)
+    drain_with_interrupts(delays, retries: 2)
     check_accounts(three_kits)
   })
 }
@@ -825,7 +838,7 @@ test "if the plotters answer in the end, only quitting leaves a sheet flagged" (
   with_queue(three_kits, () => {
     Studio.plan(:small, small)
     Studio.plan(:large, large)
-    drain_with_interrupts("drain --timeout 30s --retries 5", delays)
+    drain_with_interrupts(delays, retries: 5)
     for machine in Machine.all {
       expect listed().count("UNCONFIRMED on {machine.name}") <= if delays.size < 3 { 0 } else { 1 }
     }
@@ -991,12 +1004,12 @@ test "a person can settle a flagged sheet either way, once" {
   with_queue([("dragon", 300, 1)], () => {
     (conduct, fate) = each((Conduct.forget, "plotted"), (Conduct.lose_track, "unplotted"))
     Studio.plan(:large, [conduct])
-    expect run_command(drain).exit_code == 1
+    expect run_drain().exit_code == 1
 
     command = "settle {saved_queue().jobs[0].unconfirmed[0].ticket} {fate}"
     expect run_command(command) == CommandResult {}
     expect run_command(command).exit_code == 2
     finish_and_check([("dragon", 300, 1)])
-    expect scenarios.read_file("queue/job-1.pattern") is none
+    expect read_file("queue/job-1.pattern") is none
   })
 }

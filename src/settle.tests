@@ -1,15 +1,14 @@
 // A person who settles sheets while a drain has answers that it couldn't save.
 import server/scenarios {
-  CommandResult, read_file, remove_file, run_command, set_disk_fault, start_command, wait,
-  write_file,
+  CommandResult, remove_file, run_command, set_disk_fault, start_command, wait, write_file,
 }
 import ./fake_studio { Conduct, Studio, Workshop }
-import ./scenes { check_accounts, saved_queue, with_queue }
+import ./scenes { check_accounts, queue_text, saved_queue, with_queue }
 
 with scenarios, Studio = Workshop {}
 
 fn with_queue_aside(time: Duration) {
-  saved = read_file("queue/queue.json") else panic("the queue was saved")
+  saved = queue_text()
   remove_file("queue/queue.json")
   wait(time)
   write_file("queue/queue.json", saved)
