@@ -7,7 +7,7 @@ import server/scenarios {
 }
 import ./fake_studio { Conduct, Machine, Studio, Workshop }
 import ./scenes {
-  add_job, check_accounts, finish_and_check, listed, queue_text, run_drain, saved_queue,
+  FewSheets, add_job, check_accounts, finish_and_check, listed, queue_text, run_drain, saved_queue,
   send_signals, start_drain, with_queue,
 }
 
@@ -423,11 +423,10 @@ fn run_later(command: Str) -> CommandResult {
   run_command(command)
 }
 
-type FewSheets = Int where 1 <= it <= 3
 type SmallOrder = Int where 1 <= it <= 5
 type SmallId = Int where 1 <= it <= 5
 
-type Step =
+type Action =
   | add(sheets: FewSheets, is_rush: Bool)
   | rush(SmallId)
   | unrush(SmallId)
@@ -436,9 +435,9 @@ type Step =
   | interrupt
 
 // A plain model of a job. Its name is "kit" and its id.
-data Kit { id: Int, left: Int, is_rush: Bool = false, is_under_way: Bool = false }
+data ModelJob { id: Int, left: Int, is_rush: Bool = false, is_under_way: Bool = false }
 
-type Round = List<Step> where it.size <= 2
+type Round = List<Action> where it.size <= 2
 type Rounds = List<Round> where it.size <= 5
 
 test "whatever is changed during each sheet, a plotter is sent what a plain model says" (
@@ -446,7 +445,7 @@ test "whatever is changed during each sheet, a plotter is sent what a plain mode
 ) {
   set_time_limit(120s)
   with_queue([("kit1", 300, 3), ("kit2", 300, 2)], () => {
-    var kits: List<Kit> = [Kit { id: 1, left: 3 }, Kit { id: 2, left: 2 }]
+    var kits: List<ModelJob> = [ModelJob { id: 1, left: 3 }, ModelJob { id: 2, left: 2 }]
     var due = List<Text>(), interrupts = 0
     process = start_drain()
     wait(5s)
@@ -462,17 +461,17 @@ test "whatever is changed during each sheet, a plotter is sent what a plain mode
       expect Studio.jobs_sent() == due
 
       var queued = kits.filter(kit => kit.left > 0 or kit.id == next.id).map(kit => kit.id)
-      for step in rounds.get(due.size - 1) else [] {
-        match step {
+      for action in rounds.get(due.size - 1) else [] {
+        match action {
           :add(sheets, is_rush) => {
-            kits.push(Kit { id: kits.size + 1, left: sheets, is_rush })
+            kits.push(ModelJob { id: kits.size + 1, left: sheets, is_rush })
             queued.push(kits.size)
             add_job("kit{kits.size}", 300, sheets, is_rush, id: kits.size)
           }
           :rush(id) | :unrush(id) => {
-            verb = if step is :rush(_) { "rush" } else { "unrush" }
+            verb = if action is :rush(_) { "rush" } else { "unrush" }
             expect run_command("{verb} {id}").exit_code == if queued.has(id) { 0 } else { 2 }
-            if queued.has(id) { kits[id - 1].is_rush = step is :rush(_) }
+            if queued.has(id) { kits[id - 1].is_rush = action is :rush(_) }
           }
           :remove(id) => {
             expect run_command("remove {id}").exit_code == if queued.has(id) { 0 } else { 2 }
@@ -499,16 +498,17 @@ test "whatever is changed during each sheet, a plotter is sent what a plain mode
     left = kits.filter(kit => kit.left > 0)
     expect process.exit_code() == if left.is_empty() { 0 } else { 1 }
     expect Studio.jobs_sent() == due and process.stdout() == listed()
-    expect saved_queue().jobs.map(job => Kit { id: job.id, left: job.waiting, is_rush: job.rush })
-      == left.map(kit => Kit { ..kit, is_under_way: false })
+    expect saved_queue().jobs
+        .map(job => ModelJob { id: job.id, left: job.waiting, is_rush: job.rush })
+      == left.map(kit => ModelJob { ..kit, is_under_way: false })
   })
 }
 
-type Event = step(Step) | settle_all | kill_and_restart
+type Event = action(Action) | settle_all | kill_and_restart
 
 // Each comes after a delay, in quarters of a second.
 type Events = List<(u8, Event)> where it.size <= 6
-type Plan = List<Conduct> where it.size <= 4
+type MediumPlan = List<Conduct> where it.size <= 4
 
 // A person looks in the trays, and settles each flagged sheet that the drain isn't waiting for.
 fn settle_all() {
@@ -523,7 +523,7 @@ fn settle_all() {
 }
 
 test "whatever the plotters do and whatever is changed, no sheet is plotted twice and no kit is short" (
-  plans: [Plan; 2],
+  plans: [MediumPlan; 2],
   events: Events,
 ) {
   set_time_limit(120s)
@@ -535,13 +535,13 @@ test "whatever the plotters do and whatever is changed, no sheet is plotted twic
     for (delay, event) in events {
       wait(100ms + 250ms * (Int(delay) % 80))
       match event {
-        :step(:add(sheets, is_rush)) => {
+        :action(:add(sheets, is_rush)) => {
           ordered.push(sheets)
           add_job("kit{ordered.size}", 150, sheets, is_rush, id: ordered.size)
         }
-        :step(:rush(id)) => _ = run_command("rush {id}")
-        :step(:unrush(id)) => _ = run_command("unrush {id}")
-        :step(:remove(id)) => {
+        :action(:rush(id)) => _ = run_command("rush {id}")
+        :action(:unrush(id)) => _ = run_command("unrush {id}")
+        :action(:remove(id)) => {
           name = "kit{id}"
           Studio.excuse(name)
           if run_command("remove {id}").exit_code == 0 {
@@ -549,10 +549,10 @@ test "whatever the plotters do and whatever is changed, no sheet is plotted twic
             sent_when_removed[name] = Studio.jobs_sent().count(job => job == name)
           }
         }
-        :step(:sheets(id, sheets)) => if run_command("sheets {id} {sheets}").exit_code == 0 {
+        :action(:sheets(id, sheets)) => if run_command("sheets {id} {sheets}").exit_code == 0 {
           ordered[id - 1] = sheets
         }
-        :step(:interrupt) => send_signals(process, [:int])
+        :action(:interrupt) => send_signals(process, [:int])
         :settle_all => settle_all()
         :kill_and_restart => {
           send_signals(process, [:kill])

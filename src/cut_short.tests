@@ -93,13 +93,13 @@ test "a drain remembers its cut through a change to the queue, even one that rem
 }
 
 type Skimping = Haste where it is not :reads_on
-type Plan = List<Conduct> where it.size <= 3
-type Seconds = Int where 0 <= it <= 80
+type ShortPlan = List<Conduct> where it.size <= 3
+type QuitDelay = Int where 0 <= it <= 80  // in seconds
 
 test "whatever a plotter says, then or later, a sheet that it got only part of never counts" (
-  plan: Plan,
+  plan: ShortPlan,
   haste: Skimping,
-  quits_after: Seconds?,
+  quits_after: QuitDelay?,
 ) {
   set_time_limit(120s)
   with_queue(lions, () => {

@@ -504,28 +504,28 @@ table Stranger | file: Str {
   backup       | "queue.json.old"
 }
 
-table Step | command: Str {
-  add      | "add frog crane.svg --paper 200x100 --sheets 1"
-  drain    | "drain"
-  remove   | "remove 1"
-  settle   | "settle t1 plotted"
+table Invocation | command: Str {
+  add            | "add frog crane.svg --paper 200x100 --sheets 1"
+  drain          | "drain"
+  remove         | "remove 1"
+  settle         | "settle t1 plotted"
 }
 
-type Steps = List<Step> where it.size <= 4
+type Invocations = List<Invocation> where it.size <= 4
 
 test "whatever is run in a folder that isn't a queue, the files that it had are kept" (
   strangers: Set<Stranger>,
-  steps: Steps,
+  invocations: Invocations,
 ) {
   with_tool(() => {
     write_file("plotters.json", "[]")
     for stranger in strangers { write_file("queue/{stranger.file}", "mine") }
-    for step in steps {
-      exit_code = run_command(step.command).exit_code
+    for invocation in invocations {
+      exit_code = run_command(invocation.command).exit_code
       for stranger in strangers { expect read_file("queue/{stranger.file}") == "mine" }
 
       // Only a name that crease might use stands in its way.
-      if step is :add {
+      if invocation is :add {
         is_in_the_way = strangers.any(stranger => stranger is :first_id | :second_id | :distant_id)
         expect exit_code == if is_in_the_way { 2 } else { 0 }
       }

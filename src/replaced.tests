@@ -59,14 +59,14 @@ test "the jobs of a queue that's begun afresh aren't taken for the old ones" {
   })
 }
 
-type Prompt = Conduct where it is :normal | :jam | :reject
-type Plan = List<Prompt> where it.size <= 3
-type Seconds = Int where 0 <= it <= 18
+type Decisive = Conduct where it is :normal | :jam | :reject
+type DecisivePlan = List<Decisive> where it.size <= 3
+type CopyDelay = Int where 0 <= it <= 18  // in seconds
 
 test "whichever earlier queue is put back, the drain refuses it or every kit is still exact" (
-  plans: [Plan; 2],
-  copied_after: Seconds,
-  restored_after: Seconds,
+  plans: [DecisivePlan; 2],
+  copied_after: CopyDelay,
+  restored_after: CopyDelay,
 ) {
   set_time_limit(120s)
   orders: [(Str, Int, Int)] = [("frog", 150, 1), ("dragon", 300, 4), ("crane", 150, 2)]

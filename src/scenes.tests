@@ -783,12 +783,12 @@ fn drain_with_interrupts(delays: [u8], retries: Int) {
   }
 }
 
-type Plan = List<Conduct> where it.size <= 5
+type LongPlan = List<Conduct> where it.size <= 5
 type Delays = List<u8> where it.size <= 3
 
 test "whatever the plotters do and whenever it's interrupted, the queue agrees with their records" (
-  small: Plan,
-  large: Plan,
+  small: LongPlan,
+  large: LongPlan,
   delays: Delays,
 ) {
   set_time_limit(120s)
@@ -803,7 +803,7 @@ test "whatever the plotters do and whenever it's interrupted, the queue agrees w
 type Seconds = Int where 0 <= it <= 25
 
 test "a drain that follows a killed one keeps the same rules, however slowly the plotters greet" (
-  plans: [Plan; 2],
+  plans: [LongPlan; 2],
   greetings: [Seconds; 2],
   killed_after: Seconds,
   delays: Delays,
@@ -892,7 +892,7 @@ test "however near to its sending a drain quits, a sheet is flagged just if it w
 }
 
 type Retries = Int where 0 <= it <= 3
-type FewSheets = Int where 1 <= it <= 3
+pub type FewSheets = Int where 1 <= it <= 3
 data Kit { is_large: Bool, sheets: FewSheets }
 type Kits = List<Kit> where 2 <= it.size <= 4
 
