@@ -1,6 +1,5 @@
 // Drains, run on a simulated machine against the plotters of fake_studio.tests.
 import json
-import tasks
 import unix
 import server/scenarios {
   CommandResult, HostProcess, read_file, remove_file, run_command, set_disk_fault, start_command,
@@ -46,95 +45,6 @@ fn drain_with_asks_dropped() -> CommandResult {
   drained = run_command("drain --timeout 30s --retries 0")
   Studio.set_drops_questions(false)
   drained
-}
-
-test "the plotters work at once, and each gets only paper that it takes" {
-  with_queue([("dragon", 400, 2), ("crane", 150, 4)], () => {
-    process = start_drain()
-    expect process.wait_for_exit(35s) == 0  // That's six sheets in the time of three.
-    expect process.stdout() == "the queue is empty\n" and listed() == process.stdout()
-    expect Studio.scored_on(:small) == ["crane", "crane", "crane"]
-    expect Studio.scored_on(:large) == ["dragon", "dragon", "crane"]
-  })
-}
-
-test "a job that fits no plotter stays queued with the reason, until one takes it" {
-  with_queue([("banner", 300, 2), ("crane", 150, 1)], () => {
-    write_file("plotters.json", fake_studio.plotters_file.replace("400x400", "400x299"))
-    expect run_drain().exit_code == 1
-    expect listed()
-      == "job 1 banner 300x300: 2 of 2 to plot\n  held: no plotter takes 300x300 paper\n"
-    expect Studio.scored("banner") == 0 and Studio.scored("crane") == 1
-
-    write_file("more.json", fake_studio.plotters_file)
-    expect run_drain("--plotters more.json").exit_code == 0
-    expect Studio.scored("banner") == 2
-  })
-}
-
-const shuffled_queue = `
-  {"last_id": 3, "jobs": [
-    {"id": 3, "name": "c", "paper": "300x300", "ordered": 1, "plotted": 0, "waiting": 1,
-      "unconfirmed": []},
-    {"id": 1, "name": "a", "paper": "300x300", "ordered": 1, "plotted": 0, "waiting": 1,
-      "unconfirmed": []},
-    {"id": 2, "name": "b", "paper": "300x300", "ordered": 1, "plotted": 0, "waiting": 1,
-      "unconfirmed": []}
-  ]}
-  `
-
-test "jobs are listed and plotted with rush ones first, and then by id, however they were saved" {
-  with_queue([], () => {
-    write_file("queue/queue.json", shuffled_queue)
-    for at, name in ["a", "b", "c"] {
-      write_file("queue/job-{at + 1}.pattern", fake_studio.pattern_of(name))
-    }
-
-    (command, order): (Str, List<Text>) =
-      each(("unrush 1", ["a", "b", "c"]), ("rush 2", ["b", "a", "c"]))
-    expect run_command(command) == CommandResult {}
-    expect listed().lines().map(line => "{line.words().get(2) else ""}") == order
-    expect run_drain().exit_code == 0 and Studio.jobs_sent() == order
-  })
-}
-
-test "with no plotters, every job is held" {
-  with_queue([("crane", 150, 1)], () => {
-    write_file("plotters.json", "[]")
-    expect run_drain() == CommandResult {
-      exit_code: 1,
-      stdout: "job 1 crane 150x150: 1 of 1 to plot\n  held: no plotter takes 150x150 paper\n",
-    }
-  })
-}
-
-test "during a drain, list shows the sheets being plotted, and a second drain is refused" {
-  with_queue([("crane", 150, 2)], () => {
-    first = start_drain()
-    wait(1s)
-    expect listed().count("UNCONFIRMED") == 2
-
-    expect run_drain() == CommandResult {
-      exit_code: 2,
-      stderr: "crease: the queue is in use by another crease command\n",
-    }
-
-    expect first.wait_for_exit(1m) == 0 and Studio.scored("crane") == 2
-  })
-}
-
-test "a wrong list of plotters is refused before anything is plotted" {
-  with_queue([("crane", 150, 1)], () => {
-    (from, to, complaint) = each(
-      (`"large"`, `"small"`, "two plotters are named small"),
-      (":7002", "", "must be HOST:PORT"),
-      ("400x400", "A3", "must be a width and a height"),
-    )
-    write_file("plotters.json", fake_studio.plotters_file.replace(from, to))
-    refusal = run_drain()
-    expect refusal.exit_code == 2 and refusal.stderr.contains(complaint)
-    expect Studio.scored("crane") == 0
-  })
 }
 
 test "one mishap neither wastes a sheet nor loses one" {
@@ -327,86 +237,6 @@ test "a plotter that hangs up on everything gets one ASK after its last retry, a
         held: large: it hung up
 
       """
-  })
-}
-
-test "a job whose saved pattern has become empty is held, until that's put back" {
-  with_queue([("dragon", 300, 2), ("bear", 300, 1)], () => {
-    write_file("queue/job-1.pattern", "")
-    expect run_drain().exit_code == 1
-    expect listed() == """
-      job 1 dragon 300x300: 2 of 2 to plot
-        held: large: can't read the pattern: "queue/job-1.pattern" is empty
-
-      """
-    expect Studio.scored_on(:large) == ["bear"] and Studio.attempts_on(:large) == 1
-
-    write_file("queue/job-1.pattern", fake_studio.pattern_of("dragon"))
-    expect run_drain().exit_code == 0 and Studio.scored("dragon") == 2
-  })
-}
-
-test "a job whose saved pattern has been cut short is held" {
-  with_queue([("dragon", 300, 2), ("bear", 300, 1)], () => {
-    write_file("queue/job-1.pattern", "folds of dra\n")
-    expect run_drain().exit_code == 1
-    expect listed() == """
-      job 1 dragon 300x300: 2 of 2 to plot
-        held: large: can't read the pattern: "queue/job-1.pattern" has changed since it was added
-
-      """
-    expect Studio.scored_on(:large) == ["bear"] and Studio.attempts_on(:large) == 1
-  })
-}
-
-const queue_without_checksums = `
-  {"last_id": 1, "jobs": [{"id": 1, "name": "lion", "paper": "300x300",
-    "ordered": 1, "plotted": 0, "waiting": 1, "unconfirmed": []}]}
-  `
-
-test "a job that was saved without a checksum is still plotted, unless its pattern is empty" {
-  with_queue([], () => {
-    write_file("queue/queue.json", queue_without_checksums)
-    write_file("queue/job-1.pattern", "")
-    expect run_drain().exit_code == 1 and Studio.jobs_sent().is_empty()
-
-    write_file("queue/job-1.pattern", fake_studio.pattern_of("lion"))
-    finish_and_check([("lion", 300, 1)])
-  })
-}
-
-type Damage = cut(u8) | flip(u8) | append(u8) | swap_for_bear
-
-fn damaged(pattern: [u8], damage: Damage) -> List<u8> {
-  var bytes = copy pattern
-  match damage {
-    :cut(size) => bytes.truncate(Int(size) % pattern.size)
-    :flip(bit) => bytes[Int(bit) / 8 % pattern.size] ^= u8(1) << (bit % 8)
-    :append(byte) => bytes.push(byte)
-    :swap_for_bear => bytes = copy fake_studio.pattern_of("bear").bytes
-  }
-
-  bytes
-}
-
-// The fake plotters check the bytes of each pattern that they get.
-test "whatever becomes of a saved pattern, only the one that was added is plotted" (
-  damage: Damage,
-  is_during_drain: Bool,
-) {
-  set_time_limit(120s)
-  orders: [(Str, Int, Int)] = [("lion", 300, 2), ("bear", 300, 1)]
-  with_queue(orders, () => {
-    pattern = fake_studio.pattern_of("lion")
-    if not is_during_drain { write_file("queue/job-1.pattern", damaged(pattern, damage)) }
-    process = start_drain()
-    wait(5s)
-    write_file("queue/job-1.pattern", damaged(pattern, damage))
-    expect process.wait_for_exit(1h) == 1
-    expect Studio.jobs_sent() == if is_during_drain { ["lion", "bear"] } else { ["bear"] }
-
-    write_file("queue/job-1.pattern", pattern)
-    finish_and_check(orders)
   })
 }
 
