@@ -2,8 +2,8 @@
 import json
 import unix
 import server/scenarios {
-  CommandResult, HostProcess, read_file, remove_file, run_command, set_disk_fault, start_command,
-  wait, write_file,
+  CommandResult, HostProcess, read_file, run_command, set_disk_fault, start_command, wait,
+  write_file,
 }
 import ./fake_studio { Conduct, Haste, Machine, Studio, Workshop }
 import ./jobs { Queue }
@@ -71,172 +71,6 @@ test "a reply that's cut off before its newline is a hang-up, and confirms nothi
     expect drained.stderr.starts_with("large: it hung up\nlarge: it hung up\n")
     expect drained.stdout.count("UNCONFIRMED") == 1
       and drained.stdout.ends_with("  held: large: it hung up\n")
-  })
-}
-
-test "a silent plotter is tried three times, while the other carries on" {
-  with_queue([("dragon", 300, 1), ("crane", 150, 2)], () => {
-    Studio.set_mute(:large, true)
-    process = start_drain()
-    wait(21s)
-    expect Studio.scored("crane") == 2 and process.exit_code() is none
-
-    expect process.wait_for_exit(80s) == 1  // That's three timeouts and two pauses in all.
-    expect Studio.calls_to(:large) == 3
-    expect listed() == "job 1 dragon 300x300: 1 of 1 to plot\n  held: large: silent for 30s\n"
-  })
-}
-
-test "by default, a silent plotter gets four tries of five minutes, five seconds apart" {
-  with_queue([("dragon", 300, 1)], () => {
-    Studio.set_mute(:large, true)
-    process = start_command("drain")
-    expect process.wait_for_exit(20m + 14s) is none
-    expect process.wait_for_exit(2s) == 1 and Studio.calls_to(:large) == 4
-  })
-}
-
-test "the drain doesn't wait for a silent plotter that it no longer needs" {
-  with_queue([("crane", 150, 1)], () => {
-    Studio.set_mute(:large, true)
-    expect start_drain().wait_for_exit(11s) == 0
-  })
-}
-
-test "a plotter that fails every sheet is tried three times" {
-  with_queue([("dragon", 300, 5)], () => {
-    Studio.plan(:large, List.filled(9, each(Conduct.jam, :lose_request, :lose_track)))
-    expect run_drain().exit_code == 1
-    expect Studio.attempts_on(:large) == 3
-  })
-}
-
-test "--retries sets the number of tries, and each run counts them afresh" {
-  with_queue([("dragon", 300, 1)], () => {
-    (option, tries) = each(("--retries 0", 1), ("--retries 1", 2), ("", 4))
-    Studio.plan(:large, List.filled(8, Conduct.jam))
-    for runs in 1..=2 {
-      expect run_command("drain {option}".trim()).exit_code == 1
-      expect Studio.attempts_on(:large) == runs * tries
-    }
-  })
-}
-
-test "a plotter that's off, or isn't the one that was named, gets no sheet" {
-  with_queue([("dragon", 300, 1)], () => {
-    write_file("plotters.json", fake_studio.plotters_file.replace("7002", each("7001", "7003")))
-    expect run_drain().exit_code == 1
-    expect listed().starts_with("job 1 dragon 300x300: 1 of 1 to plot\n  held: large: ")
-    expect Studio.scored("dragon") == 0
-  })
-}
-
-test "an idle plotter takes over a sheet that comes back" {
-  with_queue([("crane", 150, 2)], () => {
-    Studio.plan(:small, [:lose_request, :jam, :jam])
-    expect run_drain().exit_code == 0
-    expect Studio.scored_on(:large) == ["crane", "crane"] and Studio.scored("crane") == 2
-  })
-}
-
-test "a rejected job doesn't block the jobs behind it" {
-  with_queue([("dragon", 300, 3), ("lion", 300, 1), ("bear", 300, 1)], () => {
-    Studio.plan(:large, [:reject])
-    remove_file("queue/job-2.pattern")
-    expect run_drain().stdout == """
-      job 1 dragon 300x300: 3 of 3 to plot
-        held: large: bad pattern
-      job 2 lion 300x300: 1 of 1 to plot
-        held: large: can't read the pattern: "queue/job-2.pattern": no such file or folder
-
-      """
-    expect Studio.scored_on(:large) == ["bear"] and Studio.attempts_on(:large) == 2
-  })
-}
-
-test "a job that jams every plotter is set aside, and the next run tries it afresh" {
-  with_queue([("knot", 150, 5), ("crane", 150, 6)], () => {
-    Studio.set_jamming(["knot"])
-    for runs in 1..=2 {
-      drained = run_command("drain")
-      expect Studio.scored("crane") == 6 and drained.exit_code == 1
-      expect drained.stdout
-        == "job 1 knot 150x150: 5 of 5 to plot\n  held: small: paper jam; large: paper jam\n"
-      expect not drained.stderr.contains("left out")
-      for machine in Machine.all {
-        expect Studio.jobs_sent_to(machine).count(job => job == "knot") == runs * 4
-        notice = "\n{machine.name}: job 1 knot: set aside for the rest of this run\n"
-        expect drained.stderr.count(notice) == 1
-      }
-    }
-  })
-}
-
-test "a plotter that jams on a second job in a row is left out" {
-  with_queue([], () => {
-    for name in ["a", "b", "c", "d", "e", "f"] { add_job(name, 300, 1) }
-    Studio.plan(:large, List.filled(9, Conduct.jam))
-    process = start_command("drain --retries 1")
-    expect process.wait_for_exit(12s) is none  // It takes three jams and two pauses.
-    expect process.wait_for_exit(2s) == 1
-    expect Studio.jobs_sent() == ["a", "a", "b"]
-    expect process.stderr().ends_with("large: left out for the rest of this run\n")
-    expect process.stdout().count("1 of 1 to plot\n  held: large: paper jam\n") == 6
-  })
-}
-
-test "a plotted sheet lets a plotter blame another job, and the first stays set aside" {
-  with_queue([("knot", 300, 1), ("crane", 300, 1), ("snarl", 300, 1), ("frog", 300, 1)], () => {
-    Studio.set_jamming(["knot", "snarl"])
-    expect run_command("drain --retries 1").exit_code == 1
-    expect Studio.jobs_sent() == ["knot", "knot", "crane", "snarl", "snarl", "frog"]
-    expect saved_queue().jobs.map(job => job.name) == ["knot", "snarl"]
-  })
-}
-
-test "a job that crashes or silences a plotter is set aside once that answers FAILED for it" {
-  with_queue([("knot", 300, 1), ("crane", 300, 2)], () => {
-    (conduct, why) = each((Conduct.crash, "crashed"), (Conduct.lose_request, "never received"))
-    Studio.set_bad_job("knot", conduct)
-    drained = run_command("drain --retries 1")
-    expect Studio.jobs_sent() == ["knot", "knot", "crane", "crane"]
-    expect Studio.questions_asked() == Studio.tickets_sent()[..2]
-    expect drained.exit_code == 1
-      and drained.stdout == "job 1 knot 300x300: 1 of 1 to plot\n  held: large: {why}\n"
-    expect drained.stderr.count("large: job 1 knot: set aside for the rest of this run\n") == 1
-  })
-}
-
-test "a blamed job is announced after its FAILED, and is held from the next save on" {
-  with_queue([("knot", 300, 1), ("crane", 150, 1)], () => {
-    denial = "large: job 1 knot: didn't plot a sheet\n"
-    (conduct, news, is_held): (Conduct, Text, Bool) = each(
-      (:jam, "{denial}large: paper jam\n", false),
-      (:crash, "large: it hung up\n{denial}", true),
-    )
-    Studio.set_bad_job("knot", conduct)
-    process = start_command("drain --retries 0")
-    wait(8s)
-    expect process.stderr() == "{news}large: job 1 knot: set aside for the rest of this run\n"
-    expect listed().contains("held") == is_held  // A jam is blamed after its answer is saved.
-    expect process.wait_for_exit(3s) == 1 and listed().contains("held")
-  })
-}
-
-test "a plotter that hangs up on everything gets one ASK after its last retry, and is left out" {
-  with_queue([("knot", 300, 1), ("crane", 300, 2)], () => {
-    Studio.set_bad_job("knot", :crash)
-    Studio.set_drops_questions(true)
-    drained = run_command("drain --retries 0")
-    [ticket] = Studio.tickets_sent() else panic("only the knot was sent")
-    expect Studio.questions_asked() == [ticket] and drained.exit_code == 1
-    expect drained.stdout == """
-      job 1 knot 300x300: 0 of 1 to plot
-        and 1 UNCONFIRMED on large, ticket {ticket}
-      job 2 crane 300x300: 2 of 2 to plot
-        held: large: it hung up
-
-      """
   })
 }
 
@@ -630,7 +464,8 @@ test "whatever the plotters do and whenever it's interrupted, the queue agrees w
   })
 }
 
-type Seconds = Int where 0 <= it <= 25
+pub type Seconds = Int where 0 <= it <= 25
+pub type FewSheets = Int where 1 <= it <= 3
 
 test "a drain that follows a killed one keeps the same rules, however slowly the plotters greet" (
   plans: [LongPlan; 2],
@@ -718,89 +553,6 @@ test "however near to its sending a drain quits, a sheet is flagged just if it w
     expect listed().count("UNCONFIRMED") == Studio.jobs_sent().size
       and not listed().contains("held")
     finish_and_check([("crane", 150, 2)])
-  })
-}
-
-type Retries = Int where 0 <= it <= 3
-pub type FewSheets = Int where 1 <= it <= 3
-data Kit { is_large: Bool, sheets: FewSheets }
-type Kits = List<Kit> where 2 <= it.size <= 4
-
-// Each way for a sheet to go wrong after which the plotter says, sooner or later, that it failed.
-type Mishap = Conduct where it.verdict.starts_with("FAILED")
-
-test "wherever a bad job is in the queue, and however it fails, every other job is plotted" (
-  kits: Kits,
-  mishap: Mishap,
-  pick: u8,
-  retries: Retries,
-  greetings: [Seconds; 2],
-) {
-  set_time_limit(120s)
-  with_queue([], () => {
-    for at, kit in kits {
-      add_job("kit{at}", if kit.is_large { 300 } else { 150 }, kit.sheets)
-    }
-
-    for machine in Machine.all {
-      Studio.set_greeting_delay(machine, 1s * greetings[Int(machine)])
-    }
-
-    bad = Int(pick) % kits.size
-    Studio.set_bad_job("kit{bad}", mishap)
-    expect run_command("drain --retries {retries}").exit_code == 1
-    for at, kit in kits {
-      expect Studio.scored("kit{at}") == if at == bad { 0 } else { kit.sheets }
-    }
-
-    expect saved_queue().jobs.map(job => job.waiting) == [kits[bad].sheets]
-  })
-}
-
-// A plain model of which one-sheet jobs a lone plotter is sent, if it follows this plan.
-fn jobs_due(names: [Text], plan: [Conduct], retries: Int) -> List<Text> {
-  var sent = List<Text>(), retries_left = retries, may_blame = true
-  for name in names {
-    loop {
-      conduct = plan.get(sent.size) else Conduct.normal
-      sent.push(name)
-      if conduct is :die { return sent }
-      if conduct is :reject { break }
-      is_blamed = retries_left == 0 and may_blame and conduct is not :normal | :lose_track
-      if is_blamed {
-        may_blame = false
-      } else if conduct is not :normal {
-        if retries_left == 0 { return sent }
-        retries_left -= 1
-      }
-
-      if conduct.verdict.starts_with("DONE") {
-        retries_left = retries
-        may_blame = true
-      }
-
-      if is_blamed or not conduct.verdict.starts_with("FAILED") { break }
-    }
-  }
-
-  sent
-}
-
-// Each none is a jam, so that those are drawn often.
-type JammingPlan = List<Conduct?> where it.size <= 8
-
-test "whatever a plotter does, it blames one job at most between plotted sheets, and only by FAILED" (
-  steps: JammingPlan,
-  retries: Retries,
-) {
-  set_time_limit(120s)
-  with_queue([], () => {
-    names: List<Text> = ["a", "b", "c", "d"]
-    for name in names { add_job(name, 300, 1) }
-    plan = steps.map(step => step else Conduct.jam)
-    Studio.plan(:large, plan)
-    _ = run_command("drain --timeout 30s --retries {retries}")
-    expect Studio.jobs_sent() == jobs_due(names, plan, retries)
   })
 }
 
