@@ -5,7 +5,7 @@ import server/scenarios {
   CommandResult, HostProcess, read_file, run_command, set_disk_fault, start_command, wait,
   write_file,
 }
-import ./fake_studio { Conduct, Haste, Machine, Studio, Workshop }
+import ./fake_studio { Conduct, Machine, Studio, Workshop }
 import ./jobs { Queue }
 import ./main
 
@@ -40,81 +40,14 @@ pub fn with_queue(orders: [(Str, Int, Int)], scene: fn()) {
 pub fn listed() -> Text { run_command("list").stdout }
 
 // A sheet whose PLOT gets no answer is left flagged.
-fn drain_with_asks_dropped() -> CommandResult {
+pub fn drain_with_asks_dropped() -> CommandResult {
   Studio.set_drops_questions(true)
   drained = run_command("drain --timeout 30s --retries 0")
   Studio.set_drops_questions(false)
   drained
 }
 
-test "one mishap neither wastes a sheet nor loses one" {
-  with_queue([("dragon", 300, 2)], () => {
-    Studio.plan(:large, [each(Conduct.slow, :lose_reply, :lose_request, :jam, :wrong_ticket)])
-    expect run_drain().exit_code == 0
-    expect Studio.scored("dragon") == 2
-  })
-}
-
-test "a plotter's line may have 4,096 bytes with its newline, and a longer one confirms nothing" {
-  with_queue([("dragon", 300, 1)], () => {
-    (size, flags) = each((4096, 0), (4097, 1))
-    Studio.set_reply_bytes(size - 1)
-    expect drain_with_asks_dropped().stdout.count("UNCONFIRMED") == flags
-    finish_and_check([("dragon", 300, 1)])
-  })
-}
-
-test "a reply that's cut off before its newline is a hang-up, and confirms nothing" {
-  with_queue([("dragon", 300, 2)], () => {
-    Studio.set_omits_newline()
-    drained = run_command("drain --retries 0")
-    expect drained.stderr.starts_with("large: it hung up\nlarge: it hung up\n")
-    expect drained.stdout.count("UNCONFIRMED") == 1
-      and drained.stdout.ends_with("  held: large: it hung up\n")
-  })
-}
-
-test "a sheet that's never confirmed is flagged, and the next run asks about it" {
-  with_queue([("crane", 150, 3)], () => {
-    Studio.plan(:large, [:die])
-    expect run_drain().exit_code == 1
-    expect listed()
-      .starts_with("job 1 crane 150x150: 0 of 3 to plot\n  and 1 UNCONFIRMED on large,")
-
-    Studio.set_mute(:large, false)
-    expect run_drain().exit_code == 0
-    expect Studio.scored("crane") == 3
-  })
-}
-
-test "a sheet that its plotter forgot stays flagged, and is never sent again" {
-  with_queue([("dragon", 300, 2)], () => {
-    Studio.plan(:large, [:forget])
-    for _ in 0..2 {
-      expect run_drain().exit_code == 1
-      expect listed().starts_with("job 1 dragon 300x300: 0 of 2 to plot\n  and 1 UNCONFIRMED")
-      expect Studio.scored("dragon") == 2
-    }
-  })
-}
-
-test "a renamed plotter's sheet is left for a person, and no other plotter is asked about it" {
-  with_queue([("dragon", 300, 2)], () => {
-    Studio.plan(:large, [:normal, :lose_reply])
-    expect drain_with_asks_dropped().exit_code == 1
-    flagged = listed()
-    expect flagged.starts_with(
-      "job 1 dragon 300x300: 0 of 2 to plot\n  and 1 UNCONFIRMED on large,"
-    )
-
-    add_job("crane", 150, 1)
-    write_file("plotters.json", fake_studio.plotters_file.replace(`"large"`, `"renamed"`))
-    expect run_drain().exit_code == 1 and listed() == flagged
-    expect Studio.scored("dragon") == 2 and Studio.scored("crane") == 1
-  })
-}
-
-const three_kits: [(Str, Int, Int)] = [("dragon", 300, 4), ("crane", 150, 3), ("frog", 150, 2)]
+pub const three_kits: [(Str, Int, Int)] = [("dragon", 300, 4), ("crane", 150, 3), ("frog", 150, 2)]
 
 test "one interrupt lets the jobs under way finish, and starts no more" {
   with_queue(three_kits, () => {
@@ -341,84 +274,6 @@ pub fn finish_and_check(orders: [(Str, Int, Int)]) {
   for (name, _, sheets) in orders { expect Studio.scored(name) == sheets }
 }
 
-test "when the disk fails, the current sheets finish and no more are sent" {
-  with_queue(three_kits, () => {
-    process = start_drain()
-    wait(5s)
-    set_disk_fault(each(:full, :error))
-    expect process.wait_for_exit(6s) == 2 and process.stderr().contains("can't save the queue")
-    expect Studio.attempts_on(:small) == 1 and Studio.attempts_on(:large) == 1
-    check_accounts(three_kits)
-
-    set_disk_fault(:ok)
-    finish_and_check(three_kits)
-  })
-}
-
-test "a save that fails ends the drain for the idle plotters too" {
-  with_queue([("dragon", 300, 3)], () => {
-    process = start_drain()
-    wait(5s)
-
-    // The large plotter's first sheet is confirmed while the small one waits for work.
-    set_disk_fault(each(:full, :error))
-    expect process.wait_for_exit(6s) == 2 and Studio.attempts_on(:large) == 1
-  })
-}
-
-test "a save that failed is tried again when the other plotters have stopped" {
-  with_queue([("dragon", 300, 2), ("crane", 150, 2)], () => {
-    Studio.plan(:large, [:slow])
-    process = start_command("drain")
-    wait(5s)
-    set_disk_fault(:full)
-    wait(10s)
-    set_disk_fault(:ok)
-    expect process.wait_for_exit(31s) == 1
-    expect listed() == "job 1 dragon 300x300: 1 of 2 to plot\njob 2 crane 150x150: 1 of 2 to plot\n"
-  })
-}
-
-test "a slow save never lands on top of a later one, which would lose a sent sheet's ticket" {
-  orders: [(Str, Int, Int)] = [("dragon", 300, 1), ("crane", 150, 1)]
-  with_queue(orders, () => {
-    Studio.set_greeting_delay(:small, 1s)
-    Studio.set_greeting_delay(:large, 2s)
-    process = start_drain()
-
-    // The disk stalls partway through the small plotter's turn, and has recovered by the large
-    // one's.
-    wait(1s + 100us * each(0..40))
-    set_disk_fault(:slow(3s), optional: true)
-    wait(500ms)
-    set_disk_fault(:ok)
-    while process.exit_code() is none {
-      check_accounts(orders)
-      wait(500ms)
-    }
-
-    expect process.exit_code() == 0
-  })
-}
-
-test "no sheet is sent that couldn't be saved first" {
-  with_queue(three_kits, () => {
-    set_disk_fault(:full)
-    expect run_drain().exit_code == 2
-    expect Studio.attempts_on(:small) == 0 and Studio.attempts_on(:large) == 0
-  })
-}
-
-test "through kills, power cuts, bad disks and lost messages, each kit comes out exact" {
-  set_time_limit(120s)
-  orders: [(Str, Int, Int)] = [("dragon", 300, 1), ("crane", 150, 2)]
-  with_queue(orders, () => {
-    _ = simulate(() => run_drain())
-    check_accounts(orders)
-    finish_and_check(orders)
-  })
-}
-
 // Each delay is the time before another interrupt, in quarters of a second. What the plotters were
 // sent is compared with what each stage of the stop allows.
 fn drain_with_interrupts(delays: [u8], retries: Int) {
@@ -553,45 +408,5 @@ test "however near to its sending a drain quits, a sheet is flagged just if it w
     expect listed().count("UNCONFIRMED") == Studio.jobs_sent().size
       and not listed().contains("held")
     finish_and_check([("crane", 150, 2)])
-  })
-}
-
-type Prompt = Conduct where it is :normal | :jam | :reject | :lose_track
-type PromptPlan = List<Prompt> where it.size <= 4
-
-test "an answer counts the same however early it comes, and is never asked for again" (
-  plan: PromptPlan,
-  haste: Haste,
-) {
-  set_time_limit(120s)
-  orders: [(Str, Int, Int)] = [("huge-lion", 300, 1), ("huge-bear", 300, 2), ("dragon", 300, 1)]
-  with_queue(orders, () => {
-    Studio.plan(:large, plan)
-    Studio.set_haste(haste)
-    faults = plan.count(conduct => conduct is :jam | :lose_track)
-    drained = run_command("drain --timeout 30s --retries {faults}")
-    wait(2s)
-
-    expect not drained.stderr.contains("left out") and not drained.stderr.contains("silent")
-    expect Studio.calls_to(:large) == Studio.attempts_on(:large)
-    expect saved_queue().jobs.all(job => {
-      job.waiting == 0 or job.reason == :plotters_failed("large: bad pattern")
-    })
-
-    check_accounts(orders)
-  })
-}
-
-test "a person can settle a flagged sheet either way, once" {
-  with_queue([("dragon", 300, 1)], () => {
-    (conduct, fate) = each((Conduct.forget, "plotted"), (Conduct.lose_track, "unplotted"))
-    Studio.plan(:large, [conduct])
-    expect run_drain().exit_code == 1
-
-    command = "settle {saved_queue().jobs[0].unconfirmed[0].ticket} {fate}"
-    expect run_command(command) == CommandResult {}
-    expect run_command(command).exit_code == 2
-    finish_and_check([("dragon", 300, 1)])
-    expect read_file("queue/job-1.pattern") is none
   })
 }

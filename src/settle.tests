@@ -1,11 +1,26 @@
-// A person who settles sheets while a drain has answers that it couldn't save.
+// A person who settles sheets, above all while a drain has answers that it couldn't save.
 import server/scenarios {
-  CommandResult, remove_file, run_command, set_disk_fault, start_command, wait, write_file,
+  CommandResult, read_file, remove_file, run_command, set_disk_fault, start_command, wait,
+  write_file,
 }
 import ./fake_studio { Conduct, Studio, Workshop }
-import ./scenes { check_accounts, queue_text, saved_queue, with_queue }
+import ./scenes { check_accounts, finish_and_check, queue_text, run_drain, saved_queue, with_queue }
 
 with scenarios, Studio = Workshop {}
+
+test "a person can settle a flagged sheet either way, once" {
+  with_queue([("dragon", 300, 1)], () => {
+    (conduct, fate) = each((Conduct.forget, "plotted"), (Conduct.lose_track, "unplotted"))
+    Studio.plan(:large, [conduct])
+    expect run_drain().exit_code == 1
+
+    command = "settle {saved_queue().jobs[0].unconfirmed[0].ticket} {fate}"
+    expect run_command(command) == CommandResult {}
+    expect run_command(command).exit_code == 2
+    finish_and_check([("dragon", 300, 1)])
+    expect read_file("queue/job-1.pattern") is none
+  })
+}
 
 fn with_queue_aside(time: Duration) {
   saved = queue_text()
