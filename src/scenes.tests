@@ -23,7 +23,7 @@ pub fn with_queue(orders: [(Str, Int, Int)], scene: fn()) {
   })
 }
 
-// The job's paper is square. It has to get the next id, or this one if it's given.
+// The job's paper is square. `add` has to print `id`, or without one, the queue's last id.
 pub fn add_job(name: Str, side: Int, sheets: Int, is_rush: Bool = false, id: Int? = none) {
   write_file("pattern", fake_studio.pattern_of(name))
   command = "add {name} pattern --paper {side}x{side} --sheets {sheets}"

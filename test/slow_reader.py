@@ -1,32 +1,20 @@
-#!/usr/bin/env python3
+#!/usr/bin/env -S python3 -B
 """A plotter may stall partway through a pattern for as long as --timeout allows.
 
 This one stalls for longer than the 30 seconds that a socket write gets by default.
 """
-import json
-import os
-import socket
-import subprocess
 import time
 
-PROGRAM = os.environ["PROGRAM"]
-PATTERN = b"fold\n" * 10_000_000  # This is more than the sockets can buffer.
+from studio import Studio, expect_exit, huge_pattern
 
-listener = socket.create_server(("127.0.0.1", 0))
-listener.settimeout(60)
-address = f"127.0.0.1:{listener.getsockname()[1]}"
-with open("plotters.json", "w") as file:
-    json.dump([{"name": "ada", "address": address, "largest_paper": "200x200"}], file)
-with open("pattern", "wb") as file:
-    file.write(PATTERN)
-subprocess.run([PROGRAM, "add", "kit", "pattern", "--paper", "9x9", "--sheets", "1"], check=True)
+pattern = huge_pattern()
+studio = Studio()
+ada = studio.add_puppet()
+studio.add_job("kit", "9x9", 1, pattern=pattern)
 
-drain = subprocess.Popen([PROGRAM, "drain", "--timeout", "2m", "--retries", "0"])
-with listener.accept()[0] as connection:
-    connection.sendall(b"READY ada\n")
-    incoming = connection.makefile("rb")
-    ticket = incoming.readline().split()[1]
-    time.sleep(33)
-    assert incoming.read(len(PATTERN)) == PATTERN
-    connection.sendall(b"DONE " + ticket + b"\n")
-    assert drain.wait(60) == 0
+drain = studio.start("drain", "--timeout", "2m", "--retries", "0")
+sheet = ada.next_sheet()
+time.sleep(33)
+assert sheet.read_pattern() == pattern
+sheet.answer("DONE")
+expect_exit(drain, 0, "the queue is empty\n")
