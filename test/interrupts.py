@@ -1,58 +1,24 @@
-#!/usr/bin/env python3
+#!/usr/bin/env -S python3 -B
 """Each Ctrl-C counts, even if it comes while the drain is held up."""
 import concurrent.futures
 import fcntl
 import itertools
-import json
 import os
-import queue
 import signal
 import subprocess
-import sys
-import tempfile
 import threading
 import time
 
-sys.dont_write_bytecode = True
-from stand_in import StandIn
-
-PROGRAM = os.environ["PROGRAM"]
-PATIENCE = 60  # seconds, for anything that should happen at once
+from studio import PATIENCE, Studio, huge_pattern
 
 
-class Studio:
-    def __init__(self):
-        self.folder = tempfile.mkdtemp(dir=".")
-        self.plotters = []
-        self.sent = queue.Queue()
-
-    def add_plotter(self, name, paper, may_finish=None):
-        def score(job, _):
-            self.sent.put(job)
-            if may_finish:
-                may_finish.wait(PATIENCE)
-
-        port = StandIn(name, 0, score).start().server_address[1]
-        self.plotters.append({"name": name, "address": f"127.0.0.1:{port}", "largest_paper": paper})
-        with open(f"{self.folder}/plotters.json", "w") as file:
-            json.dump(self.plotters, file)
-
-    def add_job(self, name, paper, sheets, pattern=b"<svg/>"):
-        command = [PROGRAM, "add", name, "/dev/stdin", "--paper", paper, "--sheets", str(sheets)]
-        subprocess.run(command, cwd=self.folder, input=pattern, stdout=subprocess.DEVNULL, check=True)
-
-    def drain(self, stderr):
-        return subprocess.Popen(
-            [PROGRAM, "drain"], cwd=self.folder, stdout=subprocess.PIPE, stderr=stderr, text=True
-        )
-
-    def drain_to_full_pipe(self):
-        """Returns the drain, which blocks at its first line of progress, and that pipe's reader."""
-        reader, writer = os.pipe()
-        os.write(writer, b"\n" * fcntl.fcntl(writer, fcntl.F_GETPIPE_SZ))
-        drain = self.drain(writer)
-        os.close(writer)
-        return drain, os.fdopen(reader)
+def drain_to_full_pipe(studio):
+    """Returns the drain, which blocks at its first line of progress, and that pipe's reader."""
+    reader, writer = os.pipe()
+    os.write(writer, b"\n" * fcntl.fcntl(writer, fcntl.F_GETPIPE_SZ))
+    drain = studio.start("drain", stderr=writer)
+    os.close(writer)
+    return drain, os.fdopen(reader)
 
 
 def send(drain, signals, apart):
@@ -63,43 +29,43 @@ def send(drain, signals, apart):
 
 def blocked_progress():
     studio = Studio()
-    studio.add_plotter("ada", "150x150")
+    studio.add_stand_in("ada", "150x150")
     studio.add_job("a", "150x150", 5)
     studio.add_job("b", "150x150", 2)
-    drain, progress = studio.drain_to_full_pipe()
-    studio.sent.get(timeout=PATIENCE)
+    drain, progress = drain_to_full_pipe(studio)
+    studio.wait_until(lambda: studio.scored)
     time.sleep(1)
     send(drain, [signal.SIGINT] * 2, apart=2)
     progress.read()
-    assert drain.wait(PATIENCE) == 1 and studio.sent.empty()
+    assert drain.wait(PATIENCE) == 1 and studio.scored == ["a"]
     assert drain.stdout.read() == "job 1 a 150x150: 4 of 5 to plot\njob 2 b 150x150: 2 of 2 to plot\n"
 
 
 def large_pattern():
     """The Ctrl-Cs come while the second sheet's pattern is being read and checked."""
     studio = Studio()
-    studio.add_plotter("ada", "150x150")
-    studio.add_job("a", "150x150", 5, b"fold\n" * 60_000_000)
-    drain = studio.drain(subprocess.PIPE)
+    studio.add_stand_in("ada", "150x150")
+    studio.add_job("a", "150x150", 5, pattern=huge_pattern(megabytes=300), is_piped=True)
+    drain = studio.start("drain", stderr=subprocess.PIPE)
     assert "plotted a sheet" in drain.stderr.readline()
     time.sleep(0.2)
     send(drain, [signal.SIGINT] * 2, apart=0.15)
-    assert drain.wait(PATIENCE) == 1 and studio.sent.qsize() <= 2
+    assert drain.wait(PATIENCE) == 1 and len(studio.scored) <= 2
 
 
 def held_up_through(signals):
     """bo is on a sheet of c, and the drain is blocked on its line about ada's first sheet of a."""
     studio = Studio()
     ada, bo = threading.Event(), threading.Event()
-    studio.add_plotter("ada", "9x9", ada)
-    studio.add_plotter("bo", "99x99", bo)
+    studio.add_stand_in("ada", "9x9", ada)
+    studio.add_stand_in("bo", "99x99", bo)
     for name, paper in [("c", "99x99"), ("a", "9x9"), ("b", "9x9")]:
         studio.add_job(name, paper, 2)
-    drain, progress = studio.drain_to_full_pipe()
-    assert {studio.sent.get(timeout=PATIENCE) for _ in range(2)} == {"a", "c"}
+    drain, progress = drain_to_full_pipe(studio)
+    studio.wait_until(lambda: len(studio.scored) == 2)
+    assert sorted(studio.scored) == ["a", "c"]
     ada.set()
-    command = [PROGRAM, "list"]
-    while subprocess.check_output(command, cwd=studio.folder).count(b"UNCONFIRMED") != 1:
+    while studio.output("list").count("UNCONFIRMED") != 1:
         time.sleep(0.05)
     time.sleep(0.3)
     send(drain, signals, apart=0.1)
@@ -111,7 +77,7 @@ def held_up_through(signals):
         threading.Timer(0.3, bo.set).start()
     left = drain.communicate(timeout=PATIENCE)[0]
     bo.set()
-    assert studio.sent.qsize() == (0 if stops else 2), (signals, left)
+    assert len(studio.scored) == (2 if stops else 4), (signals, left)
     assert left.count("UNCONFIRMED") == quits, (signals, left)
 
 

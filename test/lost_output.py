@@ -1,13 +1,14 @@
-#!/usr/bin/env python3
+#!/usr/bin/env -S python3 -B
 """An add that has saved its job exits with 0, whatever becomes of its output."""
 import os
 import subprocess
 
-PROGRAM = os.environ["PROGRAM"]
-ADD = [PROGRAM, "add", "crane", "crane.svg", "--paper", "150x150", "--sheets", "2"]
+from studio import Studio
 
-with open("crane.svg", "w") as file:
-    file.write("<svg/>")
+ADD = ["add", "crane", "crane.svg", "--paper", "150x150", "--sheets", "2"]
+
+studio = Studio()
+studio.write("crane.svg", b"<svg/>")
 full_disk = os.open("/dev/full", os.O_WRONLY)
 reader, closed_pipe = os.pipe()
 os.close(reader)
@@ -15,9 +16,9 @@ os.close(reader)
 jobs = 0
 for stdout in [full_disk, closed_pipe]:
     for stderr in [subprocess.PIPE, full_disk, closed_pipe]:
-        added = subprocess.run(ADD, stdout=stdout, stderr=stderr, text=True, timeout=60)
+        added = studio.run(*ADD, stdout=stdout, stderr=stderr)
         jobs += 1
-        assert subprocess.check_output([PROGRAM, "list"]).count(b"2 of 2 to plot") == jobs
+        assert studio.output("list").count("2 of 2 to plot") == jobs
         assert added.returncode == 0, added
         if stderr == subprocess.PIPE:
             assert added.stderr == f"added job {jobs}\n", added
