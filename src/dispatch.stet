@@ -86,7 +86,7 @@ pub type Dispatcher {
       }
     }
   }
-  // Only a failure or an answer changes what's known of a plotter, and one that's left out stays
+  // Only a failure or an answer adds to what's known of a plotter, and one that's left out stays
   // out.
   claim every method except [note_failure, note_answer, take_culprit] {
     identical(@stations, old @stations)
