@@ -1,30 +1,54 @@
 # crease
 
-Works through a saved queue of origami crease patterns, keeping several plotters busy at once.
-However it stops, the next run neither plots a sheet twice nor leaves a kit short.
+crease is for an origami studio that prepares kits on plotters, the machines that score fold lines
+into paper. You queue jobs, each a crease pattern with a paper size and a number of sheets, and
+crease shares the sheets among your plotters, keeping several busy at once. This is called draining
+the queue. You can stop a drain at any time. The saved queue then lists the sheets that are left, so
+the next run neither plots a sheet twice nor leaves a kit short.
 
 ## Try it
-Build it with `stet build`, which writes tmp/main. Then, from this folder, with two pretend
-plotters:
+This example needs Stet and Python 3, but no real plotter. In this folder, build crease and put it
+in an empty folder:
 
-    mkdir tmp/demo && cp tmp/main tmp/demo/crease && cd tmp/demo
-    timeout 120 python3 ../../test/stand_in.py ada 7001 &
-    timeout 120 python3 ../../test/stand_in.py bo 7002 &
+    stet build
+    rm -rf tmp/demo && mkdir tmp/demo && cp tmp/main tmp/demo/crease && cd tmp/demo
+
+Start two pretend plotters, and tell crease about them. Each of the first two lines waits until its
+plotter is listening. The plotters take two seconds over a sheet, and end after ten minutes.
+
+    (timeout 600 python3 ../../test/stand_in.py ada 7001 &) | head -n 1
+    (timeout 600 python3 ../../test/stand_in.py bo 7002 &) | head -n 1
     echo '[{"name": "ada", "address": "127.0.0.1:7001", "largest_paper": "210x297"},
            {"name": "bo", "address": "127.0.0.1:7002", "largest_paper": "420x594"}]' > plotters.json
+
+Queue two jobs, and drain the queue:
 
     echo '<svg/>' > crane.svg
     ./crease add crane crane.svg --paper 150x150 --sheets 6
     ./crease add giant-crane crane.svg --paper 900x900 --sheets 1
     ./crease drain
 
-The cranes are plotted, and it ends by printing what's left, as `./crease list` does at any time:
+The drain reports each of the six cranes on standard error, in a line such as
+`ada: job 1 crane: plotted a sheet`. It ends by printing what's left on standard output, as
+`./crease list` does at any time. The giant crane is too large for either plotter, so the drain
+exits with 1:
 
     job 2 giant-crane 900x900: 1 of 1 to plot
       held: no plotter takes 900x900 paper
 
-`./crease remove 2` cancels that job. Sizes are in millimeters. The queue is the folder queue/,
-unless you give `--queue`, and `./crease drain --help` lists the other options.
+`./crease remove 2` cancels that job. The queue is kept in the folder queue/, unless you give
+`--queue`, and `./crease drain --help` lists the other options.
+
+## The list of plotters
+A drain reads its plotters from plotters.json, or from the file that `--plotters` names. That file
+can't be inside the queue's folder. It's a JSON list like the one above, with three fields for each
+plotter:
+
+- `name` is what the plotter calls itself when crease connects, and no two plotters may share one.
+  Like a job's name, it's one word of ASCII letters, digits, `-`, `_` and `.`.
+- `address` is where the plotter listens, written as `HOST:PORT`.
+- `largest_paper` is a width and a height in whole millimeters, as every paper size is. The plotter
+  takes any paper that fits within that, either way round.
 
 ## Rush orders
 `add ... --rush` adds a rush job, `rush JOB` marks a queued one, and `unrush JOB` makes it ordinary
@@ -158,88 +182,73 @@ that, and believes the plotter.
 - A drain needs about twice the pattern's size in memory for each plotter.
 
 ## What's proved and what's tested
-Each proof covers one command, one plotter's work, or one of the drain's decisions. What joins them
-up is only tested: running the command that you typed with the values that you gave, reading the
-list of plotters, passing on signals, and the locks and timing that let plotters and commands work
-at once.
+A proof shows that one part of crease keeps a rule in every case, while a test only tries some
+cases. Each proof here covers one command, one plotter's work, or one decision that a drain makes.
+That the parts work together is only tested, and so is the overall promise that no sheet is wasted
+and no kit is short. crease has never been tried with a real plotter.
 
-### Proved, and where each proof stops
-- **The accounts.** A job's plotted, waiting and unconfirmed sheets always add up to its order. No
-  two jobs share an id, and none is above the last id that was given out. A saved queue that breaks
-  these rules is refused. The step that drops jobs before a save drops just the finished ones.
-- **`add`, `settle`, `remove`, `sheets`, `rush` and `unrush`** each save the queue that they read,
-  with their one change and every other job as it was. Once that save has succeeded, they exit with
-  0, short of a kill or a panic. That they accept every valid request is proved for `sheets` alone.
-  What they print, and that a broken standard error can't change the exit code, are only tested.
-- **`sheets`** sets the job's order to N, and changes only its waiting sheets to match. Having read
-  the queue, it tries to save exactly when the job is there and has at most N sheets plotted or
-  unconfirmed. It succeeds exactly when that save does.
-- **Saved patterns.** `add` saves a pattern before its job, under an id that no queued job has, and
-  gives the job its checksum. It only begins a new queue where there's no queue.json. A pattern is
-  only deleted after a save, and only if its job has no sheet left. A drain keeps to the folder that
-  it opened. That the saved pattern is a true copy of your file, the patterns' file names, that old
-  ones do get deleted, and refusing a folder of stray ones are only tested.
-- **Changes during a drain.** Before each save, a drain locks the queue, reads it, and takes in any
-  text that it doesn't recognize. That keeps other commands' changes and the drain's own answers. It
-  never undoes a stop, or changes which jobs are under way or what's known of a plotter. An answer
-  about a removed job changes nothing in the queue. **That no change is then overwritten is only
-  tested,** as are noticing one within a second and waiting for a removed job's sheets.
-- **A replaced queue.** A drain only takes in a queue that has passed the check for the differences
-  listed above. That check compares the last id and every job with the earlier queue, or with a
-  save that failed. What it compares within a job, which sheets are awaited, and that crease's own
-  commands always pass it are only tested.
-- **`settle`** only saves after it has looked for a drain that's waiting for that ticket, or has
-  barred all settling, and found none. That it finds one whenever it should, as it must until an
-  answer is saved, is only tested.
-- **The rush order.** A plotter's next sheet is chosen from the first job in the queue's order that
-  it may take, and the choice is checked again before it's sent. That this check sees the latest
-  changes is only tested.
-- **Answers.** A line means done exactly when it's `DONE` and the sheet's own ticket, and then
-  either nothing or a space. The same goes for the other three answers. In a drain, only `DONE`
-  counts a sheet as plotted, only `FAILED` or `REJECTED` queues a sent one again, and neither
-  changes any other sheet. A drain makes up no answer about a sheet that it has sent, and records
-  the answer of every request that succeeds. That a request does succeed when its plotter answers,
-  early or not, is only tested.
-- **Patterns that are cut short.** Unless the whole request was written, its sheet is marked, before
-  any answer is recorded. No answer counts a marked sheet as plotted, or gives back retries for it.
-  That the mark lasts into later runs, and that such a `DONE` uses up a retry, are only tested.
-- **Sending.** Once a sheet is chosen for a plotter, it's sent at most once, with the pattern that
-  was read for its job. That pattern isn't empty, and matches the job's checksum if it has one. How
-  the request is spelled and how a checksum is worked out are only tested.
-- **Who gets a sheet.** A plotter is only chosen if it takes the paper, hasn't rejected the job or
-  set it aside, and has answered for all of its unconfirmed sheets, even during a stop. When a drain
-  ends, a job with waiting sheets is held exactly when no working plotter will take it. It's marked
-  as fitting none exactly when that's so. Connecting to the right machine is only tested.
-- **Stopping.** Once a drain has counted one interrupt, it allows only sheets of the jobs under way.
-  It goes on offering those while a working plotter could take one, or be asked about one. Once it
-  has counted a second, it allows none. It only allows a sheet when no signal that it has read is
-  waiting to be obeyed. That it reads each Ctrl-C in time, and counts each just once, is only
+### What's proved
+Each item also says where its proof stops.
+
+- **A job's numbers always add up.** Its plotted sheets, its unconfirmed ones and those still to
+  plot make up exactly its order, and no two jobs have the same id. A saved queue that breaks these
+  rules is refused. When finished jobs are cleared away, no other job goes with them.
+- **A command makes just the change that you asked for.** `add`, `settle`, `remove`, `sheets`,
+  `rush` and `unrush` leave every other job as it was. Once the change is saved they exit with 0,
+  unless they're killed or crash. `sheets` tries to save exactly when the job is queued and the new
+  order has room for its plotted and unconfirmed sheets. That the other commands accept every valid
+  request is only tested.
+- **A drain takes only the plotter's word for a sheet that it has sent.** It counts the sheet as
+  plotted only on `DONE` with that sheet's own ticket, and queues it again only on `FAILED` or
+  `REJECTED`. Silence does neither, and an answer never changes another sheet. That crease hears
+  every answer that a plotter gives is only tested.
+- **A sheet whose pattern crease cut short isn't counted.** It's marked as cut short, and no answer
+  counts a marked sheet as plotted. That later runs remember the mark is only tested.
+- **A chosen sheet is sent at most once, with its own job's pattern.** That pattern isn't empty, and
+  it matches the checksum that was taken when the job was added, if the job has one. That the saved
+  pattern is a true copy of your file, and that a checksum notices damage, are only tested.
+- **A queued job keeps its pattern.** `add` saves the pattern before the job, under an id that no
+  queued job has. A pattern is deleted only after a save in which its job has no sheet left. The
+  names of the files, and that old patterns do get deleted, are only tested.
+- **A sheet is only chosen for a plotter that can take it.** The paper fits, the job isn't set aside
+  for that plotter, and the plotter has answered for its earlier sheets. When a drain ends, a job
+  with sheets to plot is held exactly when no working plotter will take it. That crease connects to
+  the right machine is only tested.
+- **Rush jobs go first.** A plotter's next sheet is from the first job that it may take, with rush
+  jobs ahead of the others and then the lowest id. That a last-moment change is seen in time is only
   tested.
-- **Quitting.** A drain quits at the third interrupt that it counts, or at one after SIGTERM or
-  SIGHUP, and at nothing else. A request that's left unanswered then isn't a plotter's failure, and
-  a sheet that crease never tried to send is put back. That it quits at once is only tested.
-- **Retries.** Until the drain is over, each of these uses up a retry: a failed connection, a
-  request that gets no answer, and `FAILED` or `UNKNOWN` for a new sheet. Only a plotted sheet gives
-  retries back. The first failure with none left sets the job aside for that plotter, if it's a
-  `FAILED` for a new sheet. If it's a new sheet with no valid answer, a later `FAILED` about that
-  sheet does so. Any other failure with none left puts the plotter out for the run, and the drain
-  doesn't wait for it. The timeouts, the pauses, and that the jobs behind a bad one do get plotted
+- **A drain stops in the stages that are described above.** Once it has counted one Ctrl-C, it
+  allows only sheets of the jobs under way, and goes on while a working plotter could take one.
+  After a second, or SIGTERM or SIGHUP, it allows no new sheet. It quits only on a further Ctrl-C,
+  and then puts back any sheet that it hadn't tried to send. That each Ctrl-C is noticed in time and
+  counted once, and that quitting is immediate, are only tested.
+- **A failing plotter gets a limited number of tries.** Unless the drain is ending, a failed
+  connection, a request with no answer, and `FAILED` or `UNKNOWN` for a new sheet each use up a
+  retry. Only `DONE` gives retries back. With none left, a plotter may blame one job, and any other
+  failure leaves it out. The timeouts, the pauses, and that the jobs behind a bad one do get plotted
   are only tested.
+- **A drain takes in your changes before each save.** Doing so loses none of the plotters' answers,
+  and never undoes a stop. It first checks that the queue hasn't been replaced. That this check
+  catches a replacement, that a change is noticed within a second, and that none is overwritten
+  afterwards are only tested.
+- **`settle` looks before it acts.** It only saves if it has found no drain waiting for that sheet.
+  That it finds one whenever there is one is only tested.
 
-### Checked at run time
-- Before each sheet is sent, crease checks that the queue that it has just saved holds that sheet's
-  ticket, under its job and its plotter, and panics if it doesn't. It's proved that no sheet is sent
-  without passing this check, and that a save only succeeds after a durable write of that queue's
-  text. That the text reads back, and that an older save never lands on top of it, are only tested.
+### What's checked each time
+- Before a sheet is sent, crease checks that the queue that it has just written to disk lists that
+  sheet as unconfirmed, and crashes if it doesn't. It's proved that no sheet skips this check. That
+  the file reads back, and that an older save never lands on top of it, are only tested.
 - Each queue that's read is checked for a ticket that's on two sheets. That check is only tested.
 
-### Only tested
-The rules in NOTES.md, taken as wholes, are only tested. So are what a listing shows and a
-drain's exit code. The tests play the plotters, send the interrupts, and compare the saved queue
-with what the plotters scored, through generated mishaps, kills, power cuts and failing disks. The
-generated drains also check what's sent after each interrupt, and compare what's sent after each
-change with a plain model. Scripts in test/ try the built program with real sockets and signals, a
-300 MB pattern, 10,000 jobs, a blocked standard error, and many commands at once during a busy
-drain.
+### What's only tested
+Everything else is only tested. That includes reading your command line and the list of plotters,
+all that crease prints, a drain's exit code, and several plotters and commands working at once.
 
-crease has never been tried with a real plotter.
+The tests play the plotters and send the interrupts. They compare the saved queue with what the
+plotters really scored, through jams, lost answers, kills, power cuts and failing disks. They also
+compare the sheets that are sent with a simple model of the rules. The scripts in test/ try the
+built program with real connections and signals, a 300 MB pattern, 10,000 jobs, a blocked standard
+error, and many commands at once during a busy drain.
+
+`stet prove` checks the proofs, and `stet test --scripts` runs the tests. NOTES.md has the rules
+that must always hold, and the finer points that this page leaves out.

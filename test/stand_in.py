@@ -46,4 +46,6 @@ class Request(socketserver.StreamRequestHandler):
 
 if __name__ == "__main__":
     seconds = float(sys.argv[3]) if len(sys.argv) > 3 else 2
-    StandIn(sys.argv[1], int(sys.argv[2]), lambda job, pattern: time.sleep(seconds)).serve_forever()
+    plotter = StandIn(sys.argv[1], int(sys.argv[2]), lambda job, pattern: time.sleep(seconds))
+    print(f"{plotter.name} is listening", flush=True)  # README.md's example waits for this.
+    plotter.serve_forever()
